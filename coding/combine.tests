@@ -1,0 +1,77 @@
+import random
+
+// The plain version, which shares no arithmetic with the fast one.
+fn plain_combine(terms: [Term], size: Size) -> List<Int>? {
+  var out = List<Int>()
+  for at in 0..size {
+    var sum = i128(0)
+    for term in terms {
+      if i128(term.values[at]).abs() > term.bound { return none }
+      sum = (sum + i128(term.weight) * term.values[at]).floor_mod(prime)
+    }
+
+    out.push(Int(if sum > prime / 2 { sum - prime } else { sum }))
+  }
+
+  out
+}
+
+fn fast_combine(terms: [Term], size: Size) -> List<Int>? {
+  var out = List.filled(size, Int.max_value())  // What's there already mustn't count.
+  combine(terms, edit out) catch _ { return none }
+  out
+}
+
+// Favors the ends of the range, where carries go wrong.
+fn any_within(edit rng: random.Rng, bound: Int) -> Int {
+  match rng.below(5) {
+    0 => bound
+    1 => -bound
+    2 => (rng.below(5) - 2).clamp(-bound, bound)
+    else => rng.below(2 * bound + 1) - bound
+  }
+}
+
+fn expect_agreement(seed: u32, count: Size, size: Size) {
+  var rng = random.new(seed), terms = List<Term>()
+  bounds = List.filled_by(count, _ => any_within(edit rng, max_magnitude).abs())
+  vectors = bounds.map(bound => List.filled_by(size, _ => any_within(edit rng, bound)))
+  for at, values in vectors {
+    terms.push(Term { values, weight: any_within(edit rng, max_magnitude), bound: bounds[at] })
+  }
+
+  expect fast_combine(terms, size) is some(out) and out == plain_combine(terms, size)
+}
+
+test "it agrees with the plain version" (seed: u32, count: u8, size: u8) {
+  expect_agreement(seed, count % 20, size)
+}
+
+test "it agrees at the edges of rows, tiles and groups" {
+  expect_agreement(1, each(0, 1, 8, 9), each(lanes, tile_size) + each(-1, 0, 1))
+}
+
+test "it agrees on a vector that's shared among threads" {
+  expect_agreement(2, 2, items_per_thread + tile_size + lanes + 1)
+}
+
+test "the largest products don't overflow a lane" {
+  values = List.filled(lanes, each(max_magnitude, -max_magnitude))
+  weight = each(-1, max_magnitude, -max_magnitude)
+  terms = List.filled(300, Term { values, weight, bound: max_magnitude })
+  expect fast_combine(terms, lanes) is some(out) and out == plain_combine(terms, lanes)
+}
+
+test "a value that breaks its bound is found wherever it is" {
+  size = 2 * lanes + 1
+  bound = each(0, 1000, max_magnitude)
+  zeros = List.filled(size, 0)
+  for bad in [bound + 1, -bound - 1, Int.max_value(), Int.min_value()] {
+    for at in 0..size {
+      values = List.filled_by(size, index => if index == at { bad } else { 0 })
+      var terms = List.filled(10, Term { values: zeros, weight: 1, bound: max_magnitude })
+      terms[at % 10] = Term { values, weight: 0, bound }
+      expect fast_combine(terms, size) is none
+    }
+  }
+}
