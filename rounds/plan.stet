@@ -1,0 +1,64 @@
+// What a caller declares about a run, and the checks that it has to pass.
+import ../coding/field
+
+pub data Config {
+  // For each partition, the largest magnitude that an item of its partial sum may have. There are
+  // as many workers as partitions.
+  partition_bounds: List<Int>,
+  // How many items each partial sum has.
+  vector_size: Size,
+  // The most partitions that one worker may be given in a round.
+  work_budget: Int,
+  // How many workers every round can do without, however prompt they have all been so far.
+  min_overlap: Size = 0,
+}
+
+pub type BadConfig =
+  | no_partitions
+  | negative_bound
+  | could_wrap
+  | budget_too_small
+  | too_few_workers
+
+BadConfig is Shown {
+  fn text(self) -> Text {
+    match self {
+      :no_partitions => "partition_bounds is empty"
+      :negative_bound => "partition_bounds has a negative bound"
+      :could_wrap => "partition_bounds add up to 2^60 or more, so a total could wrap the field"
+      :budget_too_small => "work_budget has to be at least min_overlap + 1"
+      :too_few_workers => "min_overlap has to be less than the number of workers"
+    }
+  }
+}
+
+// A Config that has been checked.
+pub type Plan { pub readonly config: Config }
+  claim @config.partition_bounds.all(bound => bound >= 0)
+  claim @config.partition_bounds.sum() < 1 << 60
+  claim @config.min_overlap < min(@config.work_budget, @config.partition_bounds.size)
+
+pub fn Plan.new(take config: Config) -> Plan fails BadConfig {
+  spec declared = old config
+
+  claim succeeds
+    == (declared.partition_bounds.all(bound => bound >= 0)
+      and declared.partition_bounds.sum() < 1 << 60
+      and declared.min_overlap < min(declared.work_budget, declared.partition_bounds.size))
+  claim if succeeds { result.config == declared }
+
+  if config.partition_bounds.is_empty() { fail :no_partitions }
+  if config.min_overlap >= config.partition_bounds.size { fail :too_few_workers }
+  if config.min_overlap >= config.work_budget { fail :budget_too_small }
+  if config.partition_bounds.any(bound => bound < 0) { fail :negative_bound }
+
+  var reach = i128(0)
+  for bound in config.partition_bounds { reach += bound }
+  if reach > field.max_magnitude { fail :could_wrap }
+
+  Plan { config }
+}
+
+pub fn Plan.workers(self) -> Size { @config.partition_bounds.size }
+
+pub fn Plan.max_overlap(self) -> Size { min(@config.work_budget, @workers()) - 1 }
