@@ -1,0 +1,75 @@
+import random
+import tasks
+import ./plan { Config, Plan }
+import ./round { RoundId }
+
+const most_in_total = (1 << 60) - 1
+
+fn plain_total(partial_sums: [List<Int>]) -> List<Int> {
+  List.filled_by(partial_sums[0].size, at => partial_sums.sum(values => values[at]))
+}
+
+// The overlap is just enough for the workers that aren't present. The bounds fill the field.
+fn quorum_of(present: [Int], partial_sums: [List<Int>]) -> Quorum {
+  workers = partial_sums.size
+  plan = Plan.new(Config {
+    partition_bounds: List.filled(workers, most_in_total / workers),
+    vector_size: partial_sums[0].size,
+    work_budget: workers,
+  })
+
+  id = RoundId { run: tasks.Notify.new(), number: 1 }
+  round = Round.new(id, workers - present.size, Frozen.of(plan))
+  replies = present.map(worker => {
+    round.encode(worker, round.partitions(worker).map(partition => partial_sums[partition][..]))
+  })
+
+  Quorum.new(round, replies)
+}
+
+// A third of the items add up to the largest total, and a third to the smallest.
+fn any_partial_sums(edit rng: random.Rng, workers: Int, size: Size) -> List<List<Int>> {
+  bound = most_in_total / workers
+  List.filled_by(workers, _ => {
+    List.filled_by(size, at => [bound, -bound, rng.below(2 * bound + 1) - bound][at % 3])
+  })
+}
+
+test "the total is the plain sum, for every set of up to 8 workers that may be missing" {
+  workers = each(1..=8)
+  var rng = random.new(workers)
+  partial_sums = any_partial_sums(edit rng, workers, 19)
+  everyone = List.filled_by(workers, worker => worker)
+  for set in 1..1 << workers {
+    quorum = quorum_of(everyone.filter(worker => ((set >> worker) & 1) == 1), partial_sums)
+    expect quorum.total() == plain_total(partial_sums)
+    expect quorum.missing() == everyone.filter(worker => ((set >> worker) & 1) == 0)
+  }
+}
+
+fn expect_exact_total(seed: u32, workers: Int, overlap: Int, size: Size) {
+  var rng = random.new(seed), order = List.filled_by(workers, worker => worker)
+  rng.shuffle(edit order)
+  partial_sums = any_partial_sums(edit rng, workers, size)
+  expect quorum_of(order[overlap..], partial_sums).total() == plain_total(partial_sums)
+}
+
+test "the total is the plain sum, in any order of replies" (
+  seed: u32,
+  count: u8,
+  overlap: u8,
+  size: u8,
+) {
+  workers = Int(count) % 24 + 1
+  expect_exact_total(seed, workers, Int(overlap) % workers, size % 40)
+}
+
+test "the total is the plain sum for hundreds of workers" {
+  expect_exact_total(1, 300, each(0, 12), 17)
+}
+
+test "a total overwrites what its buffer held" {
+  var total = [7, 7]
+  quorum_of([2, 0], [[1, -2], [30, -40], [500, 600]]).write_total(edit total)
+  expect total == [531, 558]
+}

@@ -1,0 +1,91 @@
+// A worker's side of a round: which partitions it has, and the reply that it makes from them.
+import tasks
+import ../coding/combine { Term }
+import ../coding/scheme { Scheme, Share }
+import ./plan { Plan }
+
+// Nothing waits on `run`. It's a key that no other coordinator has, so that a reply that's left
+// over from one fit can't pass for the round of the same number in the next.
+pub data RoundId { run: tasks.Notify, number: Int }
+
+// A round's assignments. It's cheap to copy, so give one to each worker.
+pub type Round {
+  pub readonly id: RoundId,
+  pub readonly overlap: Size,
+  internal readonly plan: Frozen<Plan>,
+}
+  claim @plan.config.min_overlap <= @overlap < min(@plan.config.work_budget, @plan.workers())
+
+// One worker's coded combination of its partial sums. It's unique so that it's never copied.
+pub unique type Reply {
+  pub readonly round: RoundId,
+  pub readonly worker: Int,
+  internal readonly shares: List<Share>,
+  internal readonly values: List<Int>,
+}
+
+pub type BadPartialSum =
+  | wrong_size(partition: Int, size: Int)
+  | out_of_bounds(partition: Int, index: Int, value: Int)
+
+BadPartialSum is Shown {
+  fn text(self) -> Text {
+    match self {
+      :wrong_size(partition, size) =>
+        "partition {partition} has {size} items, which isn't vector_size"
+      :out_of_bounds(partition, index, value) =>
+        "item {index} of partition {partition} is {value}, which is beyond its declared bound"
+    }
+  }
+}
+
+internal fn Round.new(id: RoundId, overlap: Size, take plan: Frozen<Plan>) -> Round {
+  proved require plan.config.min_overlap <= overlap <= plan.max_overlap()
+
+  Round { id, overlap, plan }
+}
+
+// The partitions whose partial sums this worker has to compute.
+pub fn Round.partitions(self, worker: Int) -> List<Int> {
+  require 0 <= worker < @workers()
+  claim result.size == @overlap + 1 and result.size <= @plan.config.work_budget
+
+  @scheme().partitions(worker)
+}
+
+pub fn Round.workers(self) -> Size { @plan.workers() }
+
+internal fn Round.scheme(self) -> Scheme { Scheme { workers: @workers(), overlap: @overlap } }
+
+// Makes a worker's reply from the partial sums of `partitions(worker)`, given in that order.
+pub fn Round.encode(self, worker: Int, partial_sums: [[Int]]) -> Reply fails BadPartialSum {
+  require 0 <= worker < @workers(), partial_sums.size == @overlap + 1
+  claim if succeeds { result.round == @id and result.worker == worker }
+
+  shares = @scheme().shares(worker)
+  var terms = List<Term>()
+  for at, values in partial_sums {
+    Share { partition, coefficient } = shares[at]
+    if values.size != @plan.config.vector_size { fail :wrong_size(partition, values.size) }
+    terms.push(Term {
+      values,
+      weight: coefficient,
+      bound: @plan.config.partition_bounds[partition],
+    })
+  }
+
+  var values = List.filled(@plan.config.vector_size, 0)
+  combine.combine(terms, edit values) catch _ { fail find_broken_bound(shares, terms) }
+  Reply { round: @id, worker, shares, values }
+}
+
+// Combining only notices that some value is out of bounds, so this goes back for the first one.
+fn find_broken_bound(shares: [Share], terms: [Term]) -> BadPartialSum {
+  for at, term in terms {
+    if term.values.find_where(value => value < -term.bound or value > term.bound) is some(index) {
+      return :out_of_bounds(shares[at].partition, index, term.values[index])
+    }
+  }
+
+  panic("combine only fails if a value is out of bounds")
+}
