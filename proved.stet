@@ -1,6 +1,6 @@
 // Laws that tie several modules together. This file is only here for its proofs.
 import ./coding/field
-import ./rounds/plan { Plan }
+import ./plan { Plan }
 
 // Under any plan that was accepted, a sum that's right in the field is right as an integer.
 pub proof fn totals_never_wrap(plan: Plan, values: [Int], decoded: field.Residue) {

@@ -1,7 +1,7 @@
 // A worker's side of a round: which partitions it has, and the reply that it makes from them.
 import tasks
-import ../coding/combine { Term }
-import ../coding/scheme { Scheme, Share }
+import ./coding/combine { Term }
+import ./coding/scheme { Scheme, Share }
 import ./plan { Plan }
 
 // Nothing waits on `run`. It's a key that no other coordinator has, so that a reply that's left

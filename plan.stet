@@ -1,5 +1,5 @@
 // What a caller declares about a run, and the checks that it has to pass.
-import ../coding/field
+import ./coding/field
 
 pub data Config {
   // For each partition, the largest magnitude that an item of its partial sum may have. There are

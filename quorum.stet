@@ -1,7 +1,7 @@
 // Decodes a round's total from just enough of its replies.
-import ../coding/combine { Term }
-import ../coding/field
-import ../coding/scheme
+import ./coding/combine { Term }
+import ./coding/field
+import ./coding/scheme
 import ./round { Reply, Round }
 
 // Decoding needs nothing else, so it can be done outside whatever lock guards a Coordinator.
