@@ -10,9 +10,12 @@ pub module
 
 import tasks
 import ./coding/field
+import ./delays { Delays }
 import ./plan { Plan }
 import ./quorum { all_belong_to }
 import ./round
+
+pub type History = plan.History
 
 // The most that a Config's bounds may add up to, which is 2^60 - 1.
 pub const max_total = field.max_magnitude
@@ -29,6 +32,7 @@ pub type Quorum = quorum.Quorum
 // would hand out the same round ids as the original.
 pub unique type Coordinator {
   plan: Frozen<Plan>,
+  delays: Delays,
   latest: RoundId,
   open: Round? = none,
   replies: List<Reply> = [],
@@ -49,29 +53,37 @@ pub type Receipt =
 pub fn Coordinator.new(take config: Config) -> Coordinator fails BadConfig uses tasks {
   claim if succeeds { result.plan.config == old config }
 
+  checked = Plan.new(config)
   Coordinator {
-    plan: Frozen.of(Plan.new(config)),
+    delays: Delays.new(checked.workers(), checked.config.history),
+    plan: Frozen.of(checked),
     latest: RoundId { run: tasks.Notify.new(), number: 0 },
   }
 }
 
 pub fn Coordinator.workers(self) -> Size { @plan.workers() }
 
-// Opens the next round. If the last one is still open, it's given up, and its replies are dropped.
-pub fn Coordinator.begin_round(edit self) -> Round {
+// Opens the next round, with an overlap that suits the recent delays. If the last one is still
+// open, it's given up, and its replies are dropped.
+pub fn Coordinator.begin_round(edit self, now: MonotonicTime) -> Round {
   claim @plan.config.min_overlap <= result.overlap < @plan.config.work_budget
   claim identical(result.plan, old @plan) and identical(@plan, old @plan)
   claim result.id.run == old @latest.run and result.id.number == old @latest.number + 1
   claim identical(@open, some(result)) and @replies.is_empty()
 
   @latest.number += 1
-  round = Round.new(@latest, @plan.max_overlap(), @plan)
+  overlap = @delays.choose_overlap(@plan.config.min_overlap, @plan.max_overlap())
+  @delays.begin_round(@latest.number, overlap, now)
+
+  round = Round.new(@latest, overlap, @plan)
   @open = round
   @replies.clear()
   round
 }
 
-pub fn Coordinator.receive(edit self, take reply: Reply) -> Receipt {
+// Takes a reply that arrived at `now`. Pass late ones too, since they show how slow their workers
+// are.
+pub fn Coordinator.receive(edit self, take reply: Reply, now: MonotonicTime) -> Receipt {
   spec is_current = old @open is not none and old reply.round == old @latest
   spec is_repeat = (old @replies).any(earlier => earlier.worker == old reply.worker)
 
@@ -92,6 +104,8 @@ pub fn Coordinator.receive(edit self, take reply: Reply) -> Receipt {
 
   claim @latest == old @latest and identical(@plan, old @plan)
 
+  @record_progress(reply.round, reply.worker, reply.shares.size, now)
+
   round = @open else return :late
   if reply.round != round.id { return :late }
   if @replies.any(earlier => earlier.worker == reply.worker) { return :duplicate }
@@ -101,4 +115,21 @@ pub fn Coordinator.receive(edit self, take reply: Reply) -> Receipt {
 
   @open = none
   :complete(Quorum.new(round, replace(edit @replies, [])))
+}
+
+// Whether a reply to this round could still be used.
+pub fn Coordinator.is_open(self, id: RoundId) -> Bool { @open is not none and id == @latest }
+
+// Records how far a worker got. A worker that drops a round because it's over should report this in
+// place of a reply, or it will be taken for one that has stopped.
+pub fn Coordinator.record_progress(
+  edit self,
+  id: RoundId,
+  worker: Int,
+  partitions_done: Int,
+  now: MonotonicTime,
+) {
+  require partitions_done > 0
+
+  if id.run == @latest.run { @delays.record(id.number, worker, partitions_done, now) }
 }

@@ -1,5 +1,7 @@
 const workers = 4
 
+fn now() -> MonotonicTime { Clock.monotonic() }
+
 fn new_coordinator(work_budget: Int, min_overlap: Size = 0) -> Coordinator {
   partition_bounds = List.filled(workers, max_total / workers)
   Coordinator.new(Config { partition_bounds, vector_size: 2, work_budget, min_overlap })
@@ -18,29 +20,29 @@ fn is_total_of(receipt: Receipt, number: Int) -> Bool {
 
 test "a round ends as soon as enough different workers have replied" {
   var lab = new_coordinator(2)
-  first = lab.begin_round()
-  expect lab.receive(reply_to(first, 3)) is :kept
-  expect lab.receive(reply_to(first, 0)) is :kept
-  expect lab.receive(reply_to(first, 0)) is :duplicate
-  expect is_total_of(lab.receive(reply_to(first, 2)), 1)
-  expect lab.receive(reply_to(first, 1)) is :late
+  first = lab.begin_round(now())
+  expect lab.receive(reply_to(first, 3), now()) is :kept
+  expect lab.receive(reply_to(first, 0), now()) is :kept
+  expect lab.receive(reply_to(first, 0), now()) is :duplicate
+  expect is_total_of(lab.receive(reply_to(first, 2), now()), 1)
+  expect lab.receive(reply_to(first, 1), now()) is :late
 }
 
 test "nothing of a round that was given up enters the next" {
   var lab = new_coordinator(3, min_overlap: 2)
-  first = lab.begin_round()
-  expect lab.receive(reply_to(first, 0)) is :kept
-  second = lab.begin_round()
-  expect lab.receive(reply_to(first, 1)) is :late
-  expect lab.receive(reply_to(second, 1)) is :kept
-  expect is_total_of(lab.receive(reply_to(second, 0)), 2)
+  first = lab.begin_round(now())
+  expect lab.receive(reply_to(first, 0), now()) is :kept
+  second = lab.begin_round(now())
+  expect lab.receive(reply_to(first, 1), now()) is :late
+  expect lab.receive(reply_to(second, 1), now()) is :kept
+  expect is_total_of(lab.receive(reply_to(second, 0), now()), 2)
 }
 
 test "a reply from an earlier fit doesn't enter the round with the same number" {
   var earlier = new_coordinator(4), lab = new_coordinator(4)
-  left_over = reply_to(earlier.begin_round(), 0)
-  expect lab.begin_round().id.number == left_over.round.number
-  expect lab.receive(left_over) is :late
+  left_over = reply_to(earlier.begin_round(now()), 0)
+  expect lab.begin_round(now()).id.number == left_over.round.number
+  expect lab.receive(left_over, now()) is :late
 }
 
 type Worker = Int where 0 <= it < workers
@@ -49,11 +51,11 @@ type Step = begin | reply(Worker) | stale_reply(Worker, u8)
 test "the coordinator agrees with a list of who has replied" (budget: u8, steps: List<Step>) {
   work_budget = Int(budget) % 5 + 1
   var lab = new_coordinator(work_budget), heard = Set<Int>()
-  var rounds: List<Round> = [lab.begin_round()]
+  var rounds: List<Round> = [lab.begin_round(now())]
   for step in steps {
     (worker, number) = match step {
       :begin => {
-        rounds.push(lab.begin_round())
+        rounds.push(lab.begin_round(now()))
         heard.clear()
         continue
       }
@@ -65,7 +67,7 @@ test "the coordinator agrees with a list of who has replied" (budget: u8, steps:
     expect answered.partitions(worker).size <= work_budget
 
     needed = workers - answered.overlap
-    receipt = lab.receive(reply_to(answered, worker))
+    receipt = lab.receive(reply_to(answered, worker), now())
     if number < rounds.size or heard.size == needed {
       expect receipt is :late
     } else if not heard.add(worker) {
@@ -76,4 +78,43 @@ test "the coordinator agrees with a list of who has replied" (budget: u8, steps:
       expect is_total_of(receipt, number)
     }
   }
+}
+
+// Plays a round in which worker 3 takes this long for each partition and the others take 10 ms.
+// Returns its overlap.
+fn play_round(edit lab: Coordinator, last_pace: Duration?) -> Int {
+  start = now()
+  opened = lab.begin_round(start)
+  paces: List<Duration?> = [10ms, 10ms, 10ms, last_pace]
+  var totals = 0
+  for worker, known in paces {
+    pace = known else continue
+    receipt = lab.receive(reply_to(opened, worker), start + pace * (opened.overlap + 1))
+    if is_total_of(receipt, opened.id.number) { totals += 1 }
+  }
+
+  expect totals == 1
+  opened.overlap
+}
+
+test "overlap follows a straggler as it comes and goes" {
+  var lab = new_coordinator(3)
+  expect List.filled_by(3, _ => play_round(edit lab, 11ms)) == [2, 0, 0]
+  expect List.filled_by(3, _ => play_round(edit lab, 1s)) == [0, 1, 1]
+  expect List.filled_by(33, _ => play_round(edit lab, 11ms))[30..] == [1, 1, 0]
+}
+
+test "a worker that never answers is never waited for" {
+  var lab = new_coordinator(3)
+  expect List.filled_by(5, _ => play_round(edit lab, none)) == [2, 2, 1, 1, 1]
+}
+
+test "a worker that reports its progress isn't taken for one that has stopped" {
+  var lab = new_coordinator(2)
+  start = now()
+  first = lab.begin_round(start)
+  for worker in 0..3 { _ = lab.receive(reply_to(first, worker), start + 20ms) }
+  lab.record_progress(first.id, 3, 2, start + 21ms)
+  expect not lab.is_open(first.id)
+  expect lab.begin_round(start + 22ms).overlap == 0
 }

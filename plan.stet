@@ -1,6 +1,8 @@
 // What a caller declares about a run, and the checks that it has to pass.
 import ./coding/field
 
+pub type History = Size where it >= 2
+
 pub data Config {
   // For each partition, the largest magnitude that an item of its partial sum may have. There are
   // as many workers as partitions.
@@ -11,6 +13,9 @@ pub data Config {
   work_budget: Int,
   // How many workers every round can do without, however prompt they have all been so far.
   min_overlap: Size = 0,
+  // How many rounds' delays the overlap is chosen from. The newest is often too fresh to judge, so
+  // it takes at least two.
+  history: History = 32,
 }
 
 pub type BadConfig =
