@@ -55,6 +55,8 @@ pub fn Round.partitions(self, worker: Int) -> List<Int> {
 
 pub fn Round.workers(self) -> Size { @plan.workers() }
 
+pub fn Round.vector_size(self) -> Size { @plan.config.vector_size }
+
 internal fn Round.scheme(self) -> Scheme { Scheme { workers: @workers(), overlap: @overlap } }
 
 // Makes a worker's reply from the partial sums of `partitions(worker)`, given in that order.

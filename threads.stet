@@ -1,0 +1,243 @@
+// Runs each worker on a thread of its own. The threads last from round to round, so the next round
+// begins while a straggler is still busy with the last.
+//
+//     locked port Workers = threads.Pool<Model>
+//
+//     with Workers = threads.Pool<Model>.new(config) {
+//       threads.run(Workers, add_gradient, () => {
+//         var model = Model {}
+//         for _ in 0..100 { model.step(threads.sum(Workers, model).values) }
+//         model
+//       })
+//     }
+
+pub module
+
+import cores
+import tasks
+import ./gradsum { BadConfig, BadPartialSum, Config, Coordinator, Quorum, Reply, Round, RoundId }
+
+// The runtime has 256 threads, and one is the caller's.
+pub const max_workers = 255
+
+// What the threads share. An Input is what a round's partial sums are computed from.
+pub unique port type Pool<Input: Owned> {
+  coordinator: Coordinator,
+  state: State<Input> = :stopped,
+  signals: Signals,
+}
+
+internal type Signals {
+  job_posted: tasks.Notify,
+  round_ended: tasks.Notify,
+  stopping: tasks.Notify,
+}
+
+type State<Input: Owned> = stopped | idle | working(Job<Input>) | complete(Quorum)
+
+internal type Job<Input: Owned> { round: Round, input: Frozen<Input> }
+
+// One partition, and the worker that's adding it up. The answer mustn't depend on the worker.
+pub data Piece { partition: Int, worker: Int }
+
+// A round's total, and the workers that it did without. There are as many of those as its overlap.
+pub data Total { values: List<Int>, missing: List<Int> }
+
+pub data TooManyWorkers {}
+pub type NoTotal = interrupted | not_running
+
+TooManyWorkers is Shown {
+  fn text(self) -> Text { "a pool has threads for at most {max_workers} workers" }
+}
+
+NoTotal is Shown {
+  fn text(self) -> Text {
+    match self {
+      :interrupted => "the round was canceled or timed out before enough workers had replied"
+      :not_running => "threads.sum was called outside threads.run"
+    }
+  }
+}
+
+pub fn Pool.new(take config: Config) -> Pool<Input> fails BadConfig | TooManyWorkers uses tasks {
+  if config.partition_bounds.size > max_workers { fail TooManyWorkers {} }
+
+  Pool {
+    coordinator: Coordinator.new(config),
+    signals: Signals {
+      job_posted: tasks.Notify.new(),
+      round_ended: tasks.Notify.new(),
+      stopping: tasks.Notify.new(),
+    },
+  }
+}
+
+// Starts the workers, calls `body`, and returns its result once they have all stopped. Only main's
+// own task can start threads, so call it from there.
+//
+// `partial_sum(input, piece, sum)` adds up one partition into `sum`, which starts as zeros. It has
+// to give the same answer on every thread. If it fails or breaks a bound, the whole run fails.
+pub fn run<Input: Owned, Answer: Copy + Owned, E: Copy>(
+  pool: port Pool<Input>,
+  partial_sum: concurrent fn(Input, Piece, edit [Int]) fails E,
+  body: concurrent fn() -> Answer fails E,
+) -> Answer fails BadPartialSum | E uses tasks, Clock {
+  with Outcome = Slot<Answer> {} {
+    cores.each(pool.start() + 1, thread => {
+      if thread == 0 {
+        Outcome<Answer>.put(body())
+        pool.stop()
+      } else {
+        work_until_stopped(pool, thread - 1, partial_sum)
+      }
+    }) catch failure {
+      pool.stop()
+      fail failure
+    }
+
+    Outcome<Answer>.remove() else panic("the body returned, since no thread failed")
+  }
+}
+
+// Runs one round, and returns as soon as enough workers have replied. Calls from several tasks take
+// turns. For a time limit, call it inside `tasks.limit_waits`.
+pub fn sum<Input: Owned>(pool: port Pool<Input>, take input: Input) -> Total fails NoTotal
+    uses tasks, Clock {
+  shared_input = Frozen.of(input)
+  round_ended = pool.signals().round_ended
+  if not round_ended.wait_until(forever, () => pool.try_begin(shared_input)) {
+    fail NoTotal.interrupted
+  }
+
+  :ok(quorum) = round_ended.wait_for_item(() => pool.collect()) else {
+    pool.give_up()
+    fail NoTotal.interrupted
+  }
+
+  Total { values: quorum.total(), missing: quorum.missing() }
+}
+
+// Stopping cancels any wait in `partial_sum`, so that a stuck worker doesn't hold up the run's end.
+fn work_until_stopped<Input: Owned, E>(
+  pool: port Pool<Input>,
+  worker: Int,
+  partial_sum: concurrent fn(Input, Piece, edit [Int]) fails E,
+) fails BadPartialSum | E {
+  tasks.cancel_when(
+    () => work(pool, worker, partial_sum),
+    () => {
+      _ = pool.signals().stopping.wait_until(forever, () => pool.is_stopped())
+    },
+  ) catch failure {
+    // After the stop every total is in, and a failure may be only the cancel's doing.
+    if not pool.is_stopped() { fail failure }
+  }
+}
+
+fn work<Input: Owned, E>(
+  pool: port Pool<Input>,
+  worker: Int,
+  partial_sum: concurrent fn(Input, Piece, edit [Int]) fails E,
+) fails BadPartialSum | E {
+  job_posted = pool.signals().job_posted
+  var buffers = List<List<Int>>(), last_number = 0
+  while job_posted.wait_for_item(() => pool.job_after(last_number)) is :ok(job) {
+    last_number = job.round.id.number
+    partitions = job.round.partitions(worker)
+
+    // Once the round is over, the rest of its partitions would only make this worker late again.
+    var done = 0
+    while done == 0 or (done < partitions.size and pool.is_working_on(job.round.id)) {
+      if done == buffers.size { buffers.push(List.filled(job.round.vector_size(), 0)) }
+      buffers[done].fill(0)
+      partial_sum(
+        job.input.value,
+        Piece { partition: partitions[done], worker },
+        edit buffers[done],
+      )
+      done += 1
+    }
+
+    if pool.is_working_on(job.round.id) {
+      pool.deliver(job.round.encode(worker, buffers[..done].map(buffer => buffer[..])))
+    } else {
+      pool.record_progress(job.round.id, worker, done)
+    }
+  }
+}
+
+internal fn Pool.signals(self) -> Signals { @signals }
+
+// Returns the number of workers.
+internal fn Pool.start(edit self) -> Size {
+  @state = :idle
+  @coordinator.workers()
+}
+
+internal fn Pool.stop(edit self) uses tasks {
+  @state = :stopped
+  @signals.stopping.wake_all()
+  @signals.round_ended.wake_all()
+}
+
+internal fn Pool.is_stopped(self) -> Bool { @state is :stopped }
+
+// Returns false if it's another caller's turn.
+internal fn Pool.try_begin(edit self, take input: Frozen<Input>) -> Bool fails NoTotal
+    uses tasks, Clock {
+  if @state is :stopped { fail :not_running }
+  if @state is not :idle { return false }
+
+  @state = :working(Job { round: @coordinator.begin_round(Clock.monotonic()), input })
+  @signals.job_posted.wake_all()
+  true
+}
+
+internal fn Pool.job_after(self, number: Int) -> Job<Input>? {
+  if @state is :working(job) and job.round.id.number > number { job } else { none }
+}
+
+internal fn Pool.is_working_on(self, id: RoundId) -> Bool {
+  @state is :working(job) and job.round.id == id
+}
+
+internal fn Pool.deliver(edit self, take reply: Reply) uses tasks, Clock {
+  receipt = @coordinator.receive(reply, Clock.monotonic())
+
+  // If the round was given up, nobody is waiting for it.
+  if @state is :working(_) and take receipt is :complete(quorum) {
+    @state = :complete(quorum)
+    @signals.round_ended.wake_all()
+  }
+}
+
+internal fn Pool.record_progress(edit self, id: RoundId, worker: Int, done: Int) uses Clock {
+  @coordinator.record_progress(id, worker, done, Clock.monotonic())
+}
+
+internal fn Pool.collect(edit self) -> Quorum? fails NoTotal uses tasks {
+  if @state is :stopped { fail :not_running }
+  if @state is not :complete(_) { return none }
+
+  :complete(quorum) = replace(edit @state, :idle) else panic("the round is complete")
+  @signals.round_ended.wake_all()
+  quorum
+}
+
+internal fn Pool.give_up(edit self) uses tasks {
+  if @state is not :stopped { @state = :idle }
+  @signals.round_ended.wake_all()
+}
+
+// Carries the body's result out of `cores.each`, which returns nothing.
+port Outcome<Answer: Owned> {
+  put(take answer: Answer)
+  remove() -> Answer?
+}
+
+locked type Slot<Answer: Owned> { answer: Answer? = none }
+
+Slot<Answer> is Outcome<Answer> {
+  fn put(edit self, take answer: Answer) { @answer = answer }
+  fn remove(edit self) -> Answer? { @answer.take() }
+}

@@ -1,0 +1,116 @@
+import sim
+
+locked port Workers = Pool<Int>
+
+data Broken {}
+
+fn four_workers(work_budget: Int) -> Pool<Int> {
+  Pool<Int>.new(Config { partition_bounds: List.filled(4, 100_000), vector_size: 2, work_budget })
+}
+
+// It adds to the buffer, so anything that was left there would show in the total.
+fn add_up(input: Int, piece: Piece, edit out: [Int], delay: Duration) {
+  if tasks.sleep(delay) is not :woke { fail Broken {} }
+  out[0] += input * 10.pow(piece.partition)
+  out[1] -= 1
+}
+
+test "rounds go on, and the run ends, while a worker is stuck" with Workers = four_workers(2) {
+  start = Clock.monotonic()
+  totals = run(
+    Workers,
+    (input, piece, edit out) => add_up(
+      input,
+      piece,
+      edit out,
+      if piece.worker == 2 { 1h } else { 10ms },
+    ),
+    () => List.filled_by(5, input => sum(Workers, input)),
+  )
+
+  expect totals == List.filled_by(5, input => Total { values: [input * 1111, -4], missing: [2] })
+  expect Clock.monotonic() - start < 1s
+}
+
+test "callers who sum at once each get their own total, in any order of threads"
+    with Workers = four_workers(3) {
+  totals = simulate(
+    () => run(
+      Workers,
+      (input, piece, edit out) => add_up(input, piece, edit out, sim.one_of([0ms, 1ms, 50ms])),
+      () => tasks.map_index(3, caller => [
+        sum(Workers, caller).values,
+        sum(Workers, caller + 5).values,
+      ]),
+    )
+  )
+
+  for caller, pair in totals {
+    expect pair[0] == [caller * 1111, -4] and pair[1] == [(caller + 5) * 1111, -4]
+  }
+}
+
+test "a round that times out leaves nothing to the next" with Workers = four_workers(2) {
+  total = simulate(
+    () => run(
+      Workers,
+      (input, piece, edit out) => add_up(input, piece, edit out, 5ms),
+      () => {
+        _ = tasks.limit_waits(
+          1ms * Sim.below(15),
+          () => sum(Workers, 1).values,
+        ) catch :interrupted {
+          []
+        }
+
+        sum(Workers, 2)
+      },
+    )
+  )
+
+  expect total.values == [2222, -4]
+}
+
+test "a retry does without the worker that stalled the round" with Workers = four_workers(2) {
+  total = run(
+    Workers,
+    (input, piece, edit out) => add_up(
+      input,
+      piece,
+      edit out,
+      if input == 9 and piece.worker == 1 { 1h } else { 1s },
+    ),
+    () => {
+      for _ in 0..3 { _ = sum(Workers, 1) }
+      expect sum(Workers, 1).missing == []
+      expect tasks.limit_waits(5s, () => sum(Workers, 9)) fails :interrupted
+      sum(Workers, 9)
+    },
+  )
+
+  expect total == Total { values: [9999, -4], missing: [1] }
+}
+
+fn sum_once(input: Int) -> Total {
+  run(
+    Workers,
+    (given, piece, edit out) => {
+      if given < 0 { fail Broken {} }
+      add_up(given, piece, edit out, 1ms)
+    },
+    () => sum(Workers, input),
+  )
+}
+
+test "a worker's failure ends the run, and the pool can be run again"
+    with Workers = four_workers(2) {
+  expect sum_once(101) fails :out_of_bounds(3, 0, 101_000)
+  expect sum_once(-1) fails Broken {}
+  expect sum(Workers, 1) fails :not_running
+  expect sum_once(100).values == [111_100, -4]
+}
+
+test "a pool can't have more workers than there are threads" {
+  config = Config { partition_bounds: List.filled(256, 1), vector_size: 1, work_budget: 1 }
+  expect Pool<Int>.new(config) fails TooManyWorkers {}
+}
