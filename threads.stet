@@ -3,17 +3,22 @@
 //
 //     locked port Workers = threads.Pool<Model>
 //
-//     with Workers = threads.Pool<Model>.new(config) {
-//       threads.run(Workers, add_gradient, () => {
-//         var model = Model {}
-//         for _ in 0..100 { model.step(threads.sum(Workers, model).values) }
-//         model
-//       })
+//     fn fit() -> Model {
+//       var model = Model {}
+//       for _ in 0..100 { model.step(threads.sum(Workers, model).values) }
+//       model
+//     }
+//
+//     model = with Workers = threads.Pool<Model>.new(config) {
+//       threads.run(
+//         Workers,
+//         count => cores.each(count, thread => threads.serve(Workers, thread, add_gradient)),
+//         fit,
+//       )
 //     }
 
 pub module
 
-import cores
 import tasks
 import ./gradsum { BadConfig, BadPartialSum, Config, Coordinator, Quorum, Reply, Round, RoundId }
 
@@ -72,30 +77,54 @@ pub fn Pool.new(take config: Config) -> Pool<Input> fails BadConfig | TooManyWor
   }
 }
 
-// Starts the workers, calls `body`, and returns its result once they have all stopped. Only main's
-// own task can start threads, so call it from there.
+// Starts the workers, calls `body`, and returns its result once they have all stopped. Call it from
+// main's own task, and only once at a time for each pool.
+//
+// Only a program or a fully trusted package may start threads. So that's left to `start_threads`,
+// which should be `count => cores.each(count, thread => threads.serve(pool, thread, partial_sum))`.
+pub fn run<Input: Owned, Answer, E>(
+  pool: port Pool<Input>,
+  start_threads: fn(Int) fails E,
+  body: concurrent fn() -> Answer fails E,
+) -> Answer fails E uses tasks {
+  workers = pool.start()
+  (_, answer) = tasks.all(
+    () => start_threads(workers + 1),
+    () => {
+      finished = body()
+      pool.stop()
+      finished
+    },
+  ) catch failure {
+    pool.stop()
+    fail failure
+  }
+
+  answer
+}
+
+// Does one thread's share of every round, until the run ends.
 //
 // `partial_sum(input, piece, sum)` adds up one partition into `sum`, which starts as zeros. It has
 // to give the same answer on every thread. If it fails or breaks a bound, the whole run fails.
-pub fn run<Input: Owned, Answer: Copy + Owned, E: Copy>(
+pub fn serve<Input: Owned, E>(
   pool: port Pool<Input>,
+  thread: Int,
   partial_sum: concurrent fn(Input, Piece, edit [Int]) fails E,
-  body: concurrent fn() -> Answer fails E,
-) -> Answer fails BadPartialSum | E uses tasks, Clock {
-  with Outcome = Slot<Answer> {} {
-    cores.each(pool.start() + 1, thread => {
-      if thread == 0 {
-        Outcome<Answer>.put(body())
-        pool.stop()
-      } else {
-        work_until_stopped(pool, thread - 1, partial_sum)
-      }
-    }) catch failure {
-      pool.stop()
-      fail failure
-    }
+) fails BadPartialSum | E uses tasks {
+  // The first thread runs the body, which a slow worker there would hold up.
+  if thread == 0 { return }
 
-    Outcome<Answer>.remove() else panic("the body returned, since no thread failed")
+  // Stopping cancels any wait in `partial_sum`, so that a stuck worker doesn't hold up the run's
+  // end.
+  tasks.cancel_when(
+    () => work(pool, thread - 1, partial_sum),
+    () => {
+      _ = pool.signals().stopping.wait_until(forever, () => pool.is_stopped())
+    },
+  ) catch failure {
+    // After the stop every total is in, and a failure may be only the cancel's doing.
+    if not pool.is_stopped() { fail failure }
   }
 }
 
@@ -115,23 +144,6 @@ pub fn sum<Input: Owned>(pool: port Pool<Input>, take input: Input) -> Total fai
   }
 
   Total { values: quorum.total(), missing: quorum.missing() }
-}
-
-// Stopping cancels any wait in `partial_sum`, so that a stuck worker doesn't hold up the run's end.
-fn work_until_stopped<Input: Owned, E>(
-  pool: port Pool<Input>,
-  worker: Int,
-  partial_sum: concurrent fn(Input, Piece, edit [Int]) fails E,
-) fails BadPartialSum | E {
-  tasks.cancel_when(
-    () => work(pool, worker, partial_sum),
-    () => {
-      _ = pool.signals().stopping.wait_until(forever, () => pool.is_stopped())
-    },
-  ) catch failure {
-    // After the stop every total is in, and a failure may be only the cancel's doing.
-    if not pool.is_stopped() { fail failure }
-  }
 }
 
 fn work<Input: Owned, E>(
@@ -227,17 +239,4 @@ internal fn Pool.collect(edit self) -> Quorum? fails NoTotal uses tasks {
 internal fn Pool.give_up(edit self) uses tasks {
   if @state is not :stopped { @state = :idle }
   @signals.round_ended.wake_all()
-}
-
-// Carries the body's result out of `cores.each`, which returns nothing.
-port Outcome<Answer: Owned> {
-  put(take answer: Answer)
-  remove() -> Answer?
-}
-
-locked type Slot<Answer: Owned> { answer: Answer? = none }
-
-Slot<Answer> is Outcome<Answer> {
-  fn put(edit self, take answer: Answer) { @answer = answer }
-  fn remove(edit self) -> Answer? { @answer.take() }
 }

@@ -1,3 +1,4 @@
+import cores
 import sim
 
 locked port Workers = Pool<Int>
@@ -6,6 +7,13 @@ data Broken {}
 
 fn four_workers(work_budget: Int) -> Pool<Int> {
   Pool<Int>.new(Config { partition_bounds: List.filled(4, 100_000), vector_size: 2, work_budget })
+}
+
+fn on_threads<Answer, E: Copy>(
+  partial_sum: concurrent fn(Int, Piece, edit [Int]) fails E,
+  body: concurrent fn() -> Answer fails E,
+) -> Answer fails BadPartialSum | E {
+  run(Workers, count => cores.each(count, thread => serve(Workers, thread, partial_sum)), body)
 }
 
 // It adds to the buffer, so anything that was left there would show in the total.
@@ -17,8 +25,7 @@ fn add_up(input: Int, piece: Piece, edit out: [Int], delay: Duration) {
 
 test "rounds go on, and the run ends, while a worker is stuck" with Workers = four_workers(2) {
   start = Clock.monotonic()
-  totals = run(
-    Workers,
+  totals = on_threads(
     (input, piece, edit out) => add_up(
       input,
       piece,
@@ -35,8 +42,7 @@ test "rounds go on, and the run ends, while a worker is stuck" with Workers = fo
 test "callers who sum at once each get their own total, in any order of threads"
     with Workers = four_workers(3) {
   totals = simulate(
-    () => run(
-      Workers,
+    () => on_threads(
       (input, piece, edit out) => add_up(input, piece, edit out, sim.one_of([0ms, 1ms, 50ms])),
       () => tasks.map_index(3, caller => [
         sum(Workers, caller).values,
@@ -52,8 +58,7 @@ test "callers who sum at once each get their own total, in any order of threads"
 
 test "a round that times out leaves nothing to the next" with Workers = four_workers(2) {
   total = simulate(
-    () => run(
-      Workers,
+    () => on_threads(
       (input, piece, edit out) => add_up(input, piece, edit out, 5ms),
       () => {
         _ = tasks.limit_waits(
@@ -72,8 +77,7 @@ test "a round that times out leaves nothing to the next" with Workers = four_wor
 }
 
 test "a retry does without the worker that stalled the round" with Workers = four_workers(2) {
-  total = run(
-    Workers,
+  total = on_threads(
     (input, piece, edit out) => add_up(
       input,
       piece,
@@ -92,8 +96,7 @@ test "a retry does without the worker that stalled the round" with Workers = fou
 }
 
 fn sum_once(input: Int) -> Total {
-  run(
-    Workers,
+  on_threads(
     (given, piece, edit out) => {
       if given < 0 { fail Broken {} }
       add_up(given, piece, edit out, 1ms)
