@@ -35,6 +35,8 @@ type Group { terms: List<CutTerm>, offset: u64 }
 pub fn combine(terms: [Term], edit out: [Int]) fails BrokenBound {
   require terms.all(term => term.values.size == out.size)
 
+  if terms.is_empty() { out.fill(0) }
+
   var groups = List<Group>()
   for some_terms in terms.chunks(group_size) { groups.push(Group.of(some_terms)) }
 
@@ -42,9 +44,8 @@ pub fn combine(terms: [Term], edit out: [Int]) fails BrokenBound {
   out[..rows_end].parallel_chunks(items_per_thread, (start, edit part) => {
     for at in 0..part.size by tile_size {
       edit tile = part[at..min(at + tile_size, part.size)]
-      tile.fill(0)
-      for group in groups {
-        if not add_group(group, start + at, edit tile) { fail BrokenBound {} }
+      for index, group in groups {
+        if not add_group(group, start + at, edit tile, is_first: index == 0) { fail BrokenBound {} }
       }
     }
   })
@@ -89,17 +90,22 @@ fn limbs(weight: Residue) -> [u32; 3] {
 }
 
 // Adds the group's weighted values, from index `start` on, to the residues in `tile`. Returns
-// whether they were all within their bounds.
-simd fn add_group(group: Group, start: Size, edit tile: [Int]) -> Bool {
+// whether they were all within their bounds. The first group overwrites the tile, since clearing it
+// beforehand would wait for memory with nothing else to do.
+simd fn add_group(group: Group, start: Size, edit tile: [Int], is_first: Bool) -> Bool {
   require tile.size % lanes == 0
 
   var signs = [u64(0); lanes], at: Size = 0
   while at + lanes <= tile.size {
     // These are the sums for the three limbs.
     var low = [u64(0); lanes], middle = [u64(0); lanes], high = [u64(0); lanes]
-    for k in 0..lanes {
-      low[k] = u64.wrap(tile[at + k] +% max_magnitude) +% group.offset
+    if not is_first {
+      for k in 0..lanes { low[k] = u64.wrap(tile[at + k]) }
     }
+
+    for k in 0..lanes { low[k] = low[k] +% max_magnitude +% group.offset }
+    tile.prefetch(at + prefetch_distance)
+    tile.prefetch(at + prefetch_distance + lanes / 2)
 
     for term in group.terms {
       values = term.values[start + at..start + at + lanes]
