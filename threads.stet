@@ -162,11 +162,11 @@ fn work<Input: Owned, E>(
     while done == 0 or (done < partitions.size and pool.is_working_on(job.round.id)) {
       if done == buffers.size { buffers.push(List.filled(job.round.vector_size(), 0)) }
       buffers[done].fill(0)
-      partial_sum(
-        job.input.value,
-        Piece { partition: partitions[done], worker },
-        edit buffers[done],
-      )
+      piece = Piece { partition: partitions[done], worker }
+      partial_sum(job.input.value, piece, edit buffers[done])
+
+      // A function that's canceled may return with only part of its sum.
+      if tasks.is_canceled() { return }
       done += 1
     }
 

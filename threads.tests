@@ -117,3 +117,22 @@ test "a pool can't have more workers than there are threads" {
   config = Config { partition_bounds: List.filled(256, 1), vector_size: 1, work_budget: 1 }
   expect Pool<Int>.new(config) fails TooManyWorkers {}
 }
+
+// Worker 0's failure cancels the others, and worker 3 keeps the run from ending at once.
+fn give_up_quietly(piece: Piece) {
+  match piece.worker {
+    0 => {
+      _ = tasks.sleep(100ms)
+      fail Broken {}
+    }
+    3 => _ = tasks.uncanceled(2s, () => tasks.sleep(1s))
+    else => _ = tasks.sleep(1h)
+  }
+}
+
+test "a partial sum that a cancel cut short never enters a total" with Workers = four_workers(4) {
+  expect on_threads(
+    (_, piece, edit _out) => give_up_quietly(piece),
+    () => { expect sum(Workers, 1) fails :interrupted },
+  ) fails Broken {}
+}
