@@ -1,0 +1,10 @@
+#!/bin/sh
+# Runs the vector code and real threads at full size. The benchmark panics at a wrong total.
+set -e
+stet build bench/main.stet -o tmp/bench
+tmp/bench 4 1 5000003 3
+tmp/bench 20 9 200001 4
+tmp/bench 4 1 17 20000
+for overlap in 0 127 254; do
+  tmp/bench 255 $overlap 100 3
+done
