@@ -51,6 +51,7 @@ pub type Receipt =
   | duplicate         // Its worker had already replied to this round. It has been dropped.
 
 pub fn Coordinator.new(take config: Config) -> Coordinator fails BadConfig uses tasks {
+  claim succeeds == plan.is_workable(old config)
   claim if succeeds { result.plan.config == old config }
 
   checked = Plan.new(config)
@@ -130,6 +131,7 @@ pub fn Coordinator.record_progress(
   now: MonotonicTime,
 ) {
   require partitions_done > 0
+  claim identical(self, Coordinator { ..old self, delays: @delays })
 
   if id.run == @latest.run { @delays.record(id.number, worker, partitions_done, now) }
 }

@@ -43,14 +43,15 @@ pub type Plan { pub readonly config: Config }
   claim @config.partition_bounds.sum() < 1 << 60
   claim @config.min_overlap < min(@config.work_budget, @config.partition_bounds.size)
 
-pub fn Plan.new(take config: Config) -> Plan fails BadConfig {
-  spec declared = old config
+pub spec fn is_workable(config: Config) -> Bool {
+  config.partition_bounds.all(bound => bound >= 0)
+    and config.partition_bounds.sum() < 1 << 60
+    and config.min_overlap < min(config.work_budget, config.partition_bounds.size)
+}
 
-  claim succeeds
-    == (declared.partition_bounds.all(bound => bound >= 0)
-      and declared.partition_bounds.sum() < 1 << 60
-      and declared.min_overlap < min(declared.work_budget, declared.partition_bounds.size))
-  claim if succeeds { result.config == declared }
+pub fn Plan.new(take config: Config) -> Plan fails BadConfig {
+  claim succeeds == is_workable(old config)
+  claim if succeeds { result.config == old config }
 
   if config.partition_bounds.is_empty() { fail :no_partitions }
   if config.min_overlap >= config.partition_bounds.size { fail :too_few_workers }

@@ -30,13 +30,15 @@ pub fn Quorum.missing(self) -> List<Int> {
 
 // The sum of every partition's partial sum.
 pub fn Quorum.total(self) -> List<Int> {
-  var total = List.filled(@round.plan.config.vector_size, 0)
+  var total = List.filled(@round.vector_size(), 0)
   @write_total(edit total)
   total
 }
 
 // Like `total`, but overwrites a buffer of `vector_size` items that the caller already has.
 pub fn Quorum.write_total(self, edit total: [Int]) {
+  require total.size == @round.vector_size()
+
   missing = @missing()
   weights = @replies.map(reply => scheme.weight(reply.worker, missing))
 
