@@ -12,3 +12,18 @@
 4. No worker is given more work than my budget allows.
 5. A round doesn't wait for workers that it can do without.
 6. My vectors are combined in one pass, and aren't copied.
+
+## Other rules
+- The first round has as much overlap as the budget allows.
+- Later rounds have the overlap that would have got through the remembered rounds soonest, taking a
+  worker's delay to grow with its number of partitions. A tie goes to less overlap.
+- Workers that are silent for a whole round after the one they missed, or that stall a round, are
+  covered as far as the budget allows, until they're heard from.
+- A late reply's timing counts toward the choice of overlap, though its values are dropped.
+- Beginning a round gives up one that's still open.
+- A Pool's worker drops a round that's over after its current partition, and goes on to the newest.
+- If a partial sum fails, or a value that's encoded breaks its bound, the whole `threads.run` fails.
+  A failure that comes after the body has returned is ignored.
+- `threads.run` cancels its stragglers' waits when it ends, but waits for one that's computing to
+  finish its partition.
+- Calls of `threads.sum` from several tasks take turns.
