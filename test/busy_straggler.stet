@@ -44,7 +44,7 @@ fn main() {
   }
 
   for straggler in 0..workers {
-    with Workers = threads.Pool<Int>.new(config), Finish = Flag {} {
+    with Workers = threads.Pool<Int>.new(copy config), Finish = Flag {} {
       threads.run(
         Workers,
         count => cores.each(count, thread => serve(thread, straggler)),
