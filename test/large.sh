@@ -8,3 +8,10 @@ tmp/bench 4 1 17 20000
 for overlap in 0 127 254; do
   tmp/bench 255 $overlap 100 3
 done
+
+# A fit also panics at a wrong total.
+stet build bench/fit.stet -o tmp/fit
+for min_overlap in 0 2; do
+  tmp/fit 1000000 10 $min_overlap
+  tmp/fit 200 5000 $min_overlap
+done
