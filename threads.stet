@@ -29,12 +29,16 @@ pub const max_workers = 255
 pub unique port type Pool<Input: Owned> {
   coordinator: Coordinator,
   state: State<Input> = :stopped,
+  is_turn_wanted: Bool = false,
   signals: Signals,
 }
 
+// Waking a thread is a system call, and the thread's first act is to ask for the pool's lock. So
+// the two wakes that every round needs are sent after the lock is released.
 internal type Signals {
   job_posted: tasks.Notify,
   round_ended: tasks.Notify,
+  turn_ended: tasks.Notify,
   stopping: tasks.Notify,
 }
 
@@ -72,6 +76,7 @@ pub fn Pool.new(take config: Config) -> Pool<Input> fails BadConfig | TooManyWor
     signals: Signals {
       job_posted: tasks.Notify.new(),
       round_ended: tasks.Notify.new(),
+      turn_ended: tasks.Notify.new(),
       stopping: tasks.Notify.new(),
     },
   }
@@ -133,12 +138,13 @@ pub fn serve<Input: Owned, E>(
 pub fn sum<Input: Owned>(pool: port Pool<Input>, take input: Input) -> Total fails NoTotal
     uses tasks, Clock {
   shared_input = Frozen.of(input)
-  round_ended = pool.signals().round_ended
-  if not round_ended.wait_until(forever, () => pool.try_begin(shared_input)) {
+  signals = pool.signals()
+  if not signals.turn_ended.wait_until(forever, () => pool.try_begin(shared_input)) {
     fail NoTotal.interrupted
   }
 
-  :ok(quorum) = round_ended.wait_for_item(() => pool.collect()) else {
+  signals.job_posted.wake_all()
+  :ok(quorum) = signals.round_ended.wait_for_item(() => pool.collect()) else {
     pool.give_up()
     fail NoTotal.interrupted
   }
@@ -151,7 +157,7 @@ fn work<Input: Owned, E>(
   worker: Int,
   partial_sum: concurrent fn(Input, Piece, edit [Int]) fails E,
 ) fails BadPartialSum | E {
-  job_posted = pool.signals().job_posted
+  Signals { job_posted, round_ended, .. } = pool.signals()
   var buffers = List<List<Int>>(), last_number = 0
   while job_posted.wait_for_item(() => pool.job_after(last_number)) is :ok(job) {
     last_number = job.round.id.number
@@ -171,7 +177,8 @@ fn work<Input: Owned, E>(
     }
 
     if pool.is_working_on(job.round.id) {
-      pool.deliver(job.round.encode(worker, buffers[..done].map(buffer => buffer[..])))
+      reply = job.round.encode(worker, buffers[..done].map(buffer => buffer[..]))
+      if pool.deliver(reply) { round_ended.wake_all() }
     } else {
       pool.record_progress(job.round.id, worker, done)
     }
@@ -190,18 +197,20 @@ internal fn Pool.stop(edit self) uses tasks {
   @state = :stopped
   @signals.stopping.wake_all()
   @signals.round_ended.wake_all()
+  @signals.turn_ended.wake_all()
 }
 
 internal fn Pool.is_stopped(self) -> Bool { @state is :stopped }
 
 // Returns false if it's another caller's turn.
-internal fn Pool.try_begin(edit self, take input: Frozen<Input>) -> Bool fails NoTotal
-    uses tasks, Clock {
+internal fn Pool.try_begin(edit self, take input: Frozen<Input>) -> Bool fails NoTotal uses Clock {
   if @state is :stopped { fail :not_running }
-  if @state is not :idle { return false }
+  if @state is not :idle {
+    @is_turn_wanted = true
+    return false
+  }
 
   @state = :working(Job { round: @coordinator.begin_round(Clock.monotonic()), input })
-  @signals.job_posted.wake_all()
   true
 }
 
@@ -213,14 +222,17 @@ internal fn Pool.is_working_on(self, id: RoundId) -> Bool {
   @state is :working(job) and job.round.id == id
 }
 
-internal fn Pool.deliver(edit self, take reply: Reply) uses tasks, Clock {
+// Returns whether the reply ended its round.
+internal fn Pool.deliver(edit self, take reply: Reply) -> Bool uses Clock {
   receipt = @coordinator.receive(reply, Clock.monotonic())
 
   // If the round was given up, nobody is waiting for it.
   if @state is :working(_) and take receipt is :complete(quorum) {
     @state = :complete(quorum)
-    @signals.round_ended.wake_all()
+    return true
   }
+
+  false
 }
 
 internal fn Pool.record_progress(edit self, id: RoundId, worker: Int, done: Int) uses Clock {
@@ -232,11 +244,15 @@ internal fn Pool.collect(edit self) -> Quorum? fails NoTotal uses tasks {
   if @state is not :complete(_) { return none }
 
   :complete(quorum) = replace(edit @state, :idle) else panic("the round is complete")
-  @signals.round_ended.wake_all()
+  @end_turn()
   quorum
 }
 
 internal fn Pool.give_up(edit self) uses tasks {
   if @state is not :stopped { @state = :idle }
-  @signals.round_ended.wake_all()
+  @end_turn()
+}
+
+fn Pool.end_turn(edit self) uses tasks {
+  if replace(edit @is_turn_wanted, false) { @signals.turn_ended.wake_all() }
 }
