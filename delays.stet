@@ -4,16 +4,32 @@
 // With an overlap of s, each worker has s + 1 partitions, and the s slowest aren't waited for. So a
 // round takes s + 1 times the pace of the slowest worker that's left.
 
-// A pace is a worker's delay for each partition that it did, or none while the worker is silent.
-type Timing { number: Int, overlap: Size, start: MonotonicTime, paces: List<Duration?> }
+// A pace is a worker's delay for each partition that it did. These are the paces of the workers
+// that have been heard from, fastest first.
+type Timing { number: Int, overlap: Size, start: MonotonicTime, paces: List<Duration> }
 
-pub type Delays { workers: Size, capacity: Size, recent: Deque<Timing> = Deque() }
+pub type Delays {
+  capacity: Size,
+  recent: Deque<Timing> = Deque(),
+  // For each worker, the newest round that has its pace. All the earlier ones have it too.
+  last_heard: List<Int>,
+}
 
-pub fn Delays.new(workers: Size, capacity: Size) -> Delays { Delays { workers, capacity } }
+pub fn Delays.new(workers: Size, capacity: Size) -> Delays {
+  Delays { capacity, last_heard: List.filled(workers, 0) }
+}
 
+pub fn Delays.workers(self) -> Size { @last_heard.size }
+
+// Rounds are numbered from 1 up.
 pub fn Delays.begin_round(edit self, number: Int, overlap: Size, now: MonotonicTime) {
-  @recent.push_back(Timing { number, overlap, start: now, paces: List.filled(@workers, none) })
-  if @recent.size > @capacity { _ = @recent.pop_front() }
+  var paces = List<Duration>()
+  if @recent.size >= @capacity and take @recent.pop_front() is some(oldest) {
+    paces = take oldest.paces
+    paces.clear()
+  }
+
+  @recent.push_back(Timing { number, overlap, start: now, paces })
 }
 
 // Records that a worker has done this many partitions of a round. If it skipped earlier rounds to
@@ -21,47 +37,51 @@ pub fn Delays.begin_round(edit self, number: Int, overlap: Size, now: MonotonicT
 pub fn Delays.record(edit self, number: Int, worker: Int, partitions: Int, now: MonotonicTime) {
   require partitions > 0
 
-  for at in 0..@recent.size {
+  heard_before = @last_heard[worker]
+  for at in reverse 0..@recent.size {
     edit timing = @recent[at]
-    if timing.number <= number and timing.paces[worker] is none {
-      timing.paces[worker] = (now - timing.start) / partitions
-    }
+    if timing.number <= heard_before { break }
+    if timing.number > number { continue }
+
+    pace = (now - timing.start) / partitions
+    timing.paces.insert(timing.paces.partition_point(other => other <= pace), pace)
+    @last_heard[worker] = max(@last_heard[worker], timing.number)
   }
 }
 
 pub fn Delays.choose_overlap(self, lowest: Size, highest: Size) -> Size {
-  require lowest <= highest < @workers
+  require lowest <= highest < @workers()
   claim lowest <= result <= highest
 
-  rounds = @known_paces()
-
   // With nothing known, take the most cover. Otherwise cover the silent, who may never answer.
-  fewest_heard = rounds.map(paces => paces.size).min() else return highest
-  var best = (@workers - fewest_heard).clamp(lowest, highest)
+  rounds = @rounds_to_judge()
+  if rounds == 0 { return highest }
+
+  // Whoever is silent in one round is silent in the later ones too, so the last has the most.
+  var best = (@workers() - @recent[rounds - 1].paces.size).clamp(lowest, highest)
+  if best == highest { return best }
+
+  var best_time = @time_with(best, rounds)
   for overlap in best + 1..=highest {
-    if @time_with(overlap, rounds) < @time_with(best, rounds) { best = overlap }
+    time = @time_with(overlap, rounds)
+    if time < best_time { (best, best_time) = (overlap, time) }
   }
 
   best
 }
 
-// For each round that can be judged, the paces of the workers that were heard from, fastest first.
-fn Delays.known_paces(self) -> List<List<Duration>> {
-  var rounds = List<List<Duration>>()
-  for at, timing in @recent {
-    var paces = timing.paces.filter_map(pace => pace)
-
-    // The workers that the newest round did without may be only a moment behind.
-    if at == @recent.size - 1 and 0 < @workers - paces.size <= timing.overlap { continue }
-    paces.sort()
-    rounds.push(paces)
-  }
-
-  rounds
+// The newest round is left out if it only lacks workers that it did without, who may be just a
+// moment behind.
+fn Delays.rounds_to_judge(self) -> Size {
+  newest = @recent.last() else return 0
+  @recent.size - Int(0 < @workers() - newest.paces.size <= newest.overlap)
 }
 
-fn Delays.time_with(self, overlap: Int, rounds: [List<Duration>]) -> Duration {
+fn Delays.time_with(self, overlap: Int, rounds: Size) -> Duration {
   var time = 0s
-  for paces in rounds { time += paces[@workers - 1 - overlap] * (overlap + 1) }
+  for at in 0..rounds {
+    time += @recent[at].paces[@workers() - 1 - overlap] * (overlap + 1)
+  }
+
   time
 }

@@ -1,3 +1,5 @@
+import random
+
 // Adds a round in which the workers had these paces, in milliseconds.
 fn Delays.observe(edit self, overlap: Size, paces: [Int?]) {
   number = (@recent.last()?.number else 0) + 1
@@ -63,10 +65,10 @@ test "a slow round is remembered for as long as the history is" {
 test "a reply also dates the rounds that its worker skipped, and no later one" {
   var delays = Delays.new(1, 8)
   start = Clock.monotonic()
-  for number in 0..3 { delays.begin_round(number, 0, start + 10ms * number) }
-  delays.record(1, 0, 1, start + 25ms)
-  delays.record(1, 0, 1, start + 99ms)
-  expect delays.recent.map(timing => timing.paces[0]) == [25ms, 15ms, none]
+  for earlier in 0..3 { delays.begin_round(earlier + 1, 0, start + 10ms * earlier) }
+  delays.record(2, 0, 1, start + 25ms)
+  delays.record(2, 0, 1, start + 99ms)
+  expect delays.recent.map(timing => timing.paces) == [[25ms], [15ms], []]
 }
 
 test "any delays lead to a choice within the limits" (rounds: List<(u8, [Int?; 4])>) {
@@ -74,5 +76,71 @@ test "any delays lead to a choice within the limits" (rounds: List<(u8, [Int?; 4
   for (overlap, paces) in rounds {
     delays.observe(overlap % 4, paces)
     expect 1 <= delays.choose_overlap(1, 2) <= 2
+  }
+}
+
+// The plain version keeps each worker's pace in a place of its own, and sorts them for each choice.
+type PlainTiming { number: Int, overlap: Size, start: MonotonicTime, paces: List<Duration?> }
+type PlainDelays { workers: Size, capacity: Size, recent: Deque<PlainTiming> = Deque() }
+
+fn PlainDelays.begin_round(edit self, number: Int, overlap: Size, now: MonotonicTime) {
+  @recent.push_back(PlainTiming { number, overlap, start: now, paces: List.filled(@workers, none) })
+  if @recent.size > @capacity { _ = @recent.pop_front() }
+}
+
+fn PlainDelays.record(edit self, number: Int, worker: Int, partitions: Int, now: MonotonicTime) {
+  for at in 0..@recent.size {
+    edit timing = @recent[at]
+    if timing.number <= number and timing.paces[worker] is none {
+      timing.paces[worker] = (now - timing.start) / partitions
+    }
+  }
+}
+
+fn PlainDelays.choose_overlap(self, lowest: Size, highest: Size) -> Size {
+  var rounds = List<List<Duration>>()
+  for at, timing in @recent {
+    paces = timing.paces.filter_map(pace => pace).sorted()
+    if at == @recent.size - 1 and 0 < @workers - paces.size <= timing.overlap { continue }
+    rounds.push(paces)
+  }
+
+  fewest_heard = rounds.map(paces => paces.size).min() else return highest
+  var best = (@workers - fewest_heard).clamp(lowest, highest)
+  for overlap in best + 1..=highest {
+    if @time_with(overlap, rounds) < @time_with(best, rounds) { best = overlap }
+  }
+
+  best
+}
+
+fn PlainDelays.time_with(self, overlap: Int, rounds: [List<Duration>]) -> Duration {
+  rounds.sum(paces => paces[@workers - 1 - overlap] * (overlap + 1))
+}
+
+test "the choices are the plain version's" (seed: u32) {
+  var rng = random.new(seed)
+  workers = rng.below(6) + 1
+  capacity = rng.below(5) + 2
+  var fast = Delays.new(workers, capacity), plain = PlainDelays { workers, capacity }
+  start = Clock.monotonic()
+  for number in 1..=20 {
+    overlap = rng.below(workers)
+    fast.begin_round(number, overlap, start + 10ms * number)
+    plain.begin_round(number, overlap, start + 10ms * number)
+
+    // These may be repeated, late, for a round that's forgotten or for one that's yet to begin.
+    for _ in 0..rng.below(4 * workers) {
+      answered = number + 1 - rng.below(rng.below(9) + 1)
+      (worker, partitions) = (rng.below(workers), rng.below(3) + 1)
+      now = start + 10ms * number + 1ms * (1 << rng.below(8))
+      fast.record(answered, worker, partitions, now)
+      plain.record(answered, worker, partitions, now)
+    }
+
+    for highest in 0..workers {
+      lowest = rng.below(highest + 1)
+      expect fast.choose_overlap(lowest, highest) == plain.choose_overlap(lowest, highest)
+    }
   }
 }

@@ -74,7 +74,7 @@ pub fn Coordinator.begin_round(edit self, now: MonotonicTime) -> Round {
 
   @latest.number += 1
   overlap = @delays.choose_overlap(@plan.config.min_overlap, @plan.max_overlap())
-  @delays.begin_round(@latest.number, overlap, now)
+  if @plan.has_choice_of_overlap() { @delays.begin_round(@latest.number, overlap, now) }
 
   round = Round.new(@latest, overlap, @plan)
   @open = round

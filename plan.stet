@@ -68,3 +68,6 @@ pub fn Plan.new(take config: Config) -> Plan fails BadConfig {
 pub fn Plan.workers(self) -> Size { @config.partition_bounds.size }
 
 pub fn Plan.max_overlap(self) -> Size { min(@config.work_budget, @workers()) - 1 }
+
+// If there's no choice, there's no need to keep track of delays.
+pub fn Plan.has_choice_of_overlap(self) -> Bool { @config.min_overlap < @max_overlap() }

@@ -179,7 +179,7 @@ fn work<Input: Owned, E>(
     if pool.is_working_on(job.round.id) {
       reply = job.round.encode(worker, buffers[..done].map(buffer => buffer[..]))
       if pool.deliver(reply) { round_ended.wake_all() }
-    } else {
+    } else if job.round.plan.has_choice_of_overlap() {
       pool.record_progress(job.round.id, worker, done)
     }
   }
