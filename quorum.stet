@@ -1,7 +1,6 @@
 // Decodes a round's total from just enough of its replies.
 import ./coding/combine { Term }
 import ./coding/field
-import ./coding/scheme
 import ./round { Reply, Round }
 
 // Decoding needs nothing else, so it can be done outside whatever lock guards a Coordinator.
@@ -24,8 +23,12 @@ internal fn Quorum.new(take round: Round, take replies: List<Reply>) -> Quorum {
 
 // The workers that the round did without, in order.
 pub fn Quorum.missing(self) -> List<Int> {
-  present = Set.of(@replies.map(reply => reply.worker))
-  List.filled_by(@round.workers(), worker => worker).filter(worker => not present.has(worker))
+  var is_present = List.filled(@round.workers(), false)
+  for reply in @replies { is_present[reply.worker] = true }
+
+  var missing = List.filled_by(@round.workers(), worker => worker)
+  missing.retain(worker => not is_present[worker])
+  missing
 }
 
 // The sum of every partition's partial sum.
@@ -39,8 +42,8 @@ pub fn Quorum.total(self) -> List<Int> {
 pub fn Quorum.write_total(self, edit total: [Int]) {
   require total.size == @round.vector_size()
 
-  missing = @missing()
-  weights = @replies.map(reply => scheme.weight(reply.worker, missing))
+  by_worker = @round.scheme().weights(@missing())
+  weights = @replies.map(reply => by_worker[reply.worker])
 
   // This costs little beside the vectors, and a wrong weight would give a total that's just noise.
   if not @round.scheme().recovers_total(@replies.map(reply => reply.shares[..]), weights) {
@@ -49,6 +52,7 @@ pub fn Quorum.write_total(self, edit total: [Int]) {
 
   var terms = List<Term>()
   for at, reply in @replies {
+    if weights[at] == 0 { continue }
     terms.push(Term { values: reply.values, weight: weights[at], bound: field.max_magnitude })
   }
 

@@ -31,16 +31,18 @@ pub fn multiply_add(a: Int, b: Int, addend: Int) -> Residue {
   reduce(i128(a) * b + addend)
 }
 
-// By Fermat's little theorem, the inverse is the number to the power of prime - 2.
+// This is Euclid's algorithm, which takes only a few steps for the small numbers that are usual.
 pub fn inverse(number: Residue) -> Residue {
   require number != 0
   tested claim multiply(number, result) == 1
 
-  var power: Residue = 1
-  for bit in reverse 0..61 {
-    power = multiply(power, power)
-    if (((prime - 2) >> bit) & 1) == 1 { power = multiply(power, number) }
+  // In the field, each remainder is its factor times the number.
+  var remainder = prime, factor = 0, next_remainder: Int = number, next_factor = 1
+  while next_remainder.abs() > 1 {
+    quotient = remainder / next_remainder
+    (remainder, next_remainder) = (next_remainder, remainder - quotient * next_remainder)
+    (factor, next_factor) = (next_factor, factor - quotient * next_factor)
   }
 
-  power
+  multiply(next_factor, next_remainder)
 }

@@ -18,3 +18,9 @@ test "some inverses that are known" {
 test "a product agrees with long division" (a: Int, b: Int) {
   expect i128(multiply(a, b)).floor_mod(prime) == (i128(a) * b).floor_mod(prime)
 }
+
+test "a number times its inverse is 1" (number: Residue) {
+  if number != 0 {
+    expect (i128(number) * inverse(number)).floor_mod(prime) == 1
+  }
+}

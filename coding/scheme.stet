@@ -1,17 +1,20 @@
 // The gradient code: who holds which partitions, how a worker combines them, and how the replies
 // are weighted.
 //
-// Partitions go round a ring, and each is held by overlap + 1 workers. Worker w multiplies one by
+// Partitions go round a ring, and each is held by overlap + 1 workers in a row. The ring is cut
+// into as many blocks as can have that many workers, and a worker's *point* is its place in its
+// block. So a partition's holders all have different points. A worker at point x multiplies a
+// partition by
 //
-//     1 / product of (w - v) over its other holders v.
+//     P(x) = product of (x - m) over the points m at which nobody holds that partition.
 //
-// Those are the coefficients of a divided difference. So if each holder's reply is weighted by
-// q(w), for a polynomial q of degree `overlap`, the partition is counted as many times as q's
-// leading coefficient says. The decoder takes
+// P is 0 at those points, so the replies at any point x add up to P(x) times each partition. Every
+// partition's P has the same degree, and leads with 1. A divided difference over one more point
+// than that degree therefore counts each partition once. The missing workers spoil at most
+// `overlap` points, which leaves just that many.
 //
-//     q(w) = product of (w - m) over the missing workers m,
-//
-// which leads with 1, and gives a weight of 0 to just the replies that it doesn't have.
+// Few points make for small coefficients, and a total that needs only some of the replies. With 8
+// workers and an overlap of 2, coefficients are from -3 to 3, and a total reads 4 replies.
 import ./field { Residue }
 
 // There are as many partitions as workers, and any `overlap` of the workers may be missing.
@@ -34,21 +37,53 @@ pub fn Scheme.shares(self, worker: Int) -> List<Share> {
     .map(partition => Share { partition, coefficient: @coefficient(worker, partition) })
 }
 
-fn Scheme.coefficient(self, worker: Int, partition: Int) -> Residue {
-  var product: Residue = 1
-  for step in 0..=@overlap {
-    holder = (partition - step).floor_mod(@workers)
-    if holder != worker { product = field.multiply(product, worker - holder) }
-  }
+fn Scheme.blocks(self) -> Int { @workers / (@overlap + 1) }
 
-  field.inverse(product)
+fn Scheme.points(self) -> Int { @workers.ceil_div(@blocks()) }
+
+// The first blocks have a worker at every point, and the rest are one short.
+fn Scheme.point(self, worker: Int) -> Int {
+  points = @points()
+  in_full_blocks = (@workers - @blocks() * (points - 1)) * points
+  if worker < in_full_blocks { worker % points } else { (worker - in_full_blocks) % (points - 1) }
 }
 
-// The weight of a worker's reply, where `missing` lists exactly `overlap` other workers.
-pub fn weight(worker: Int, missing: [Int]) -> Residue {
+fn Scheme.coefficient(self, worker: Int, partition: Int) -> Residue {
+  // The holders' points go up to `last`. If they pass the end of a block, they begin at `first`.
+  last = @point(partition)
+  first = @point((partition - @overlap).floor_mod(@workers))
+  own = @point(worker)
+
   var product: Residue = 1
-  for other in missing { product = field.multiply(product, worker - other) }
+  for point in 0..@points() {
+    is_held = last - @overlap <= point <= last or first <= point < first + @overlap - last
+    if not is_held { product = field.multiply(product, own - point) }
+  }
+
   product
+}
+
+// Returns the weight of each worker's reply, which is 0 if the total doesn't need it. At most
+// `overlap` workers may be missing.
+pub fn Scheme.weights(self, missing: [Int]) -> List<Residue> {
+  var is_spoiled = List.filled(@points(), false)
+  for worker in missing { is_spoiled[@point(worker)] = true }
+
+  var chosen = List.filled_by(@points(), point => point)
+  chosen.retain(point => not is_spoiled[point])
+  chosen.truncate(@points() - @overlap)
+
+  var by_point = List<Residue>.filled(@points(), 0)
+  for point in chosen {
+    var product: Residue = 1
+    for other in chosen {
+      if other != point { product = field.multiply(product, point - other) }
+    }
+
+    by_point[point] = field.inverse(product)
+  }
+
+  List.filled_by(@workers, worker => by_point[@point(worker)])
 }
 
 // Whether replies with these shares, weighted so, add up to each partition exactly once.
