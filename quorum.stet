@@ -1,5 +1,5 @@
 // Decodes a round's total from just enough of its replies.
-import ./coding/combine { Term }
+import ./coding/combine { Factor, Term }
 import ./coding/field
 import ./round { Reply, Round }
 
@@ -42,6 +42,21 @@ pub fn Quorum.total(self) -> List<Int> {
 pub fn Quorum.write_total(self, edit total: [Int]) {
   require total.size == @round.vector_size()
 
+  decode(edit total, none, @replies, @factors())
+}
+
+// Like `total`, but makes it in place of one of the replies, and so needs no more memory.
+internal fn Quorum.into_total(take self) -> List<Int> {
+  var factors = @factors(), replies = take @replies
+  at = factors.find_where(factor => factor.weight != 0) else panic("some reply counts")
+  own = factors.swap_remove(at)
+  var total = replies.swap_remove(at).into_values()
+  decode(edit total, own, replies, factors)
+  total
+}
+
+// Solves for each reply's weight.
+fn Quorum.factors(self) -> List<Factor> {
   by_worker = @round.scheme().weights(@missing())
   weights = @replies.map(reply => by_worker[reply.worker])
 
@@ -50,11 +65,16 @@ pub fn Quorum.write_total(self, edit total: [Int]) {
     panic("the weights count each partition once")
   }
 
+  weights.map(weight => Factor { weight, bound: field.max_magnitude })
+}
+
+fn decode(edit total: [Int], own: Factor?, replies: [Reply], factors: [Factor]) {
   var terms = List<Term>()
-  for at, reply in @replies {
-    if weights[at] == 0 { continue }
-    terms.push(Term { values: reply.values, weight: weights[at], bound: field.max_magnitude })
+  for at, reply in replies {
+    if factors[at].weight != 0 {
+      terms.push(Term { values: reply.values, factor: factors[at] })
+    }
   }
 
-  combine.combine(terms, edit total) catch _ { panic("a reply holds only residues") }
+  combine.combine(edit total, own, terms) catch _ { panic("a reply holds only residues") }
 }

@@ -44,6 +44,7 @@ test "the total is the plain sum, for every set of up to 8 workers that may be m
     quorum = quorum_of(everyone.filter(worker => ((set >> worker) & 1) == 1), partial_sums)
     expect quorum.total() == plain_total(partial_sums)
     expect quorum.missing() == everyone.filter(worker => ((set >> worker) & 1) == 0)
+    expect quorum.into_total() == plain_total(partial_sums)
   }
 }
 
@@ -51,7 +52,9 @@ fn expect_exact_total(seed: u32, workers: Int, overlap: Int, size: Size) {
   var rng = random.new(seed), order = List.filled_by(workers, worker => worker)
   rng.shuffle(edit order)
   partial_sums = any_partial_sums(edit rng, workers, size)
-  expect quorum_of(order[overlap..], partial_sums).total() == plain_total(partial_sums)
+  quorum = quorum_of(order[overlap..], partial_sums)
+  expect quorum.total() == plain_total(partial_sums)
+  expect quorum.into_total() == plain_total(partial_sums)
 }
 
 test "the total is the plain sum, in any order of replies" (

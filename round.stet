@@ -1,6 +1,6 @@
 // A worker's side of a round: which partitions it has, and the reply that it makes from them.
 import tasks
-import ./coding/combine { Term }
+import ./coding/combine { Factor, Term }
 import ./coding/scheme { Scheme, Share }
 import ./plan { Plan }
 
@@ -23,6 +23,8 @@ pub unique type Reply {
   internal readonly shares: List<Share>,
   internal readonly values: List<Int>,
 }
+
+internal fn Reply.into_values(take self) -> List<Int> { take @values }
 
 pub type BadPartialSum =
   | wrong_size(partition: Int, size: Int)
@@ -67,24 +69,25 @@ pub fn Round.encode(self, worker: Int, partial_sums: [[Int]]) -> Reply fails Bad
   shares = @scheme().shares(worker)
   var terms = List<Term>()
   for at, values in partial_sums {
-    Share { partition, coefficient } = shares[at]
+    partition = shares[at].partition
     if values.size != @plan.config.vector_size { fail :wrong_size(partition, values.size) }
-    terms.push(Term {
-      values,
-      weight: coefficient,
-      bound: @plan.config.partition_bounds[partition],
-    })
+    terms.push(Term { values, factor: @factor(shares[at]) })
   }
 
   var values = List.filled(@plan.config.vector_size, 0)
-  combine.combine(terms, edit values) catch _ { fail find_broken_bound(shares, terms) }
+  combine.combine(edit values, none, terms) catch _ { fail find_broken_bound(shares, terms) }
   Reply { round: @id, worker, shares, values }
 }
 
-// Combining only notices that some value is out of bounds, so this goes back for the first one.
+fn Round.factor(self, share: Share) -> Factor {
+  Factor { weight: share.coefficient, bound: @plan.config.partition_bounds[share.partition] }
+}
+
+// Combining stops at any value that's out of bounds, so this goes back for the first one.
 fn find_broken_bound(shares: [Share], terms: [Term]) -> BadPartialSum {
   for at, term in terms {
-    if term.values.find_where(value => value < -term.bound or value > term.bound) is some(index) {
+    bound = term.factor.bound
+    if term.values.find_where(value => value < -bound or value > bound) is some(index) {
       return :out_of_bounds(shares[at].partition, index, term.values[index])
     }
   }

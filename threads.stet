@@ -149,7 +149,8 @@ pub fn sum<Input: Owned>(pool: port Pool<Input>, take input: Input) -> Total fai
     fail NoTotal.interrupted
   }
 
-  Total { values: quorum.total(), missing: quorum.missing() }
+  missing = quorum.missing()
+  Total { values: quorum.into_total(), missing }
 }
 
 fn work<Input: Owned, E>(

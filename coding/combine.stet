@@ -10,73 +10,93 @@ const items_per_thread = 32 * tile_size
 const prefetch_distance = 128
 
 // A processor can only read ahead in so many vectors at once. This also keeps a lane's sums of
-// products below 2^57, so that they needn't be reduced until the group is done.
+// products below 2^58, so that they needn't be reduced until the group is done.
 const group_size = 8
 
 const limb_bits = 21
 const low_61_bits: u64 = prime
 
+type Row = [u64; lanes]
+
 pub type Bound = Int where 0 <= it <= max_magnitude
 
-pub data Term { values: [Int], weight: Residue, bound: Bound }
+// A vector's weight, and the largest magnitude that its values may have.
+pub data Factor { weight: Residue, bound: Bound }
 
-// Some value's magnitude is above its term's bound.
-pub data BrokenBound {}
+pub data Term { values: [Int], factor: Factor }
+
+// A value's magnitude is above its bound. It's in a term, or else in the sum that's being added to.
+pub data BrokenBound { is_in_term: Bool, index: Int, value: Int }
 
 // Vector instructions multiply only 32 bits by 32. So a value is shifted up by its bound to make it
 // positive, and is cut in two halves. Each half has its own weight, which is cut in three limbs.
-type CutTerm { values: [Int], bound: u64, for_low: [u32; 3], for_high: [u32; 3] }
+type CutFactor { bound: u64, for_low: [u32; 3], for_high: [u32; 3] }
 
-// The offset cancels what the shifts by the bounds add to the sum.
-type Group { terms: List<CutTerm>, offset: u64 }
+// The factors of a sum and of a few terms. The offset cancels what the shifts by the bounds add.
+type Group { own: Factor?, cut_own: CutFactor?, cut_factors: List<CutFactor>, offset: u64 }
 
-// Sets each item of `out` to the weighted sum of the terms' values at its index. After a failure,
-// `out` holds nothing of use.
-pub fn combine(terms: [Term], edit out: [Int]) fails BrokenBound {
-  require terms.all(term => term.values.size == out.size)
+// Weights `sum` by its `own` factor, and adds the weighted terms to it. With no factor, what it
+// held doesn't count. After a failure, it holds nothing of use.
+pub fn combine(edit sum: [Int], own: Factor?, terms: [Term]) fails BrokenBound {
+  require terms.all(term => term.values.size == sum.size)
 
-  if terms.is_empty() { out.fill(0) }
+  var groups: List<Group> = [Group.of(own, terms.first_items(group_size))]
+  for at in group_size..terms.size by group_size {
+    so_far = Factor { weight: 1, bound: max_magnitude }
+    groups.push(Group.of(so_far, terms[at..].first_items(group_size)))
+  }
 
-  var groups = List<Group>()
-  for some_terms in terms.chunks(group_size) { groups.push(Group.of(some_terms)) }
-
-  rows_end = out.size - out.size % lanes
-  out[..rows_end].parallel_chunks(items_per_thread, (start, edit part) => {
+  sum.parallel_chunks(items_per_thread, (start, edit part) => {
     for at in 0..part.size by tile_size {
       edit tile = part[at..min(at + tile_size, part.size)]
       for index, group in groups {
-        if not add_group(group, start + at, edit tile, is_first: index == 0) { fail BrokenBound {} }
+        add_group(edit tile, group, terms.chunk_up_to(index, group_size), start + at)
       }
     }
   })
-
-  for at in rows_end..out.size { out[at] = combine_one(terms, at) }
 }
 
-fn combine_one(terms: [Term], at: Int) -> Residue fails BrokenBound {
-  var sum: Residue = 0
-  for term in terms {
-    value = term.values[at]
-    if value < -term.bound or value > term.bound { fail BrokenBound {} }
-    sum = field.multiply_add(term.weight, value, sum)
-  }
+// Adds the terms' values from index `start` on. The vector code stops short of a broken bound, so
+// that the rest can say which value it was.
+fn add_group(edit tile: [Int], group: Group, terms: [Term], start: Size) fails BrokenBound {
+  for at in add_rows(edit tile, group, terms, start)..tile.size {
+    var sum: Residue = 0
+    if group.own is some(factor) { sum = factor.add(tile[at], sum, false, start + at) }
+    for term in terms {
+      sum = term.factor.add(term.values[start + at], sum, true, start + at)
+    }
 
-  sum
+    tile[at] = sum
+  }
 }
 
-fn Group.of(terms: [Term]) -> Group {
-  var cut_terms = List<CutTerm>(), offset: Residue = 0
+fn Factor.add(self, value: Int, sum: Residue, is_in_term: Bool, index: Int) -> Residue
+    fails BrokenBound {
+  if value < -@bound or value > @bound { fail BrokenBound { is_in_term, index, value } }
+  field.multiply_add(@weight, value, sum)
+}
+
+fn Group.of(own: Factor?, terms: [Term]) -> Group {
+  var offset: Residue = 0
+  if own is some(factor) { offset = field.multiply(factor.weight, -factor.bound) }
   for term in terms {
-    offset = field.multiply_add(term.weight, -term.bound, offset)
-    cut_terms.push(CutTerm {
-      values: term.values,
-      bound: u64(term.bound),
-      for_low: limbs(term.weight),
-      for_high: limbs(field.multiply(term.weight, 1 << 32)),
-    })
+    offset = field.multiply_add(term.factor.weight, -term.factor.bound, offset)
   }
 
-  Group { terms: cut_terms, offset: unsigned(offset) }
+  Group {
+    own,
+    cut_own: own.map(factor => factor.cut()),
+    cut_factors: terms.map(term => term.factor.cut()),
+    offset: unsigned(offset),
+  }
+}
+
+fn Factor.cut(self) -> CutFactor {
+  CutFactor {
+    bound: u64(@bound),
+    for_low: limbs(@weight),
+    for_high: limbs(field.multiply(@weight, 1 << 32)),
+  }
 }
 
 fn unsigned(residue: Residue) -> u64 {
@@ -89,49 +109,62 @@ fn limbs(weight: Residue) -> [u32; 3] {
   [u32(bits & mask), u32((bits >> limb_bits) & mask), u32(bits >> (2 * limb_bits))]
 }
 
-// Adds the group's weighted values, from index `start` on, to the residues in `tile`. Returns
-// whether they were all within their bounds. The first group overwrites the tile, since clearing it
-// beforehand would wait for memory with nothing else to do.
-simd fn add_group(group: Group, start: Size, edit tile: [Int], is_first: Bool) -> Bool {
-  require tile.size % lanes == 0
+// Does whole rows until one breaks a bound, and returns the number of items that it did.
+simd fn add_rows(edit tile: [Int], group: Group, terms: [Term], start: Size) -> Size {
+  require terms.size == group.cut_factors.size
 
-  var signs = [u64(0); lanes], at: Size = 0
+  var at: Size = 0
   while at + lanes <= tile.size {
-    // These are the sums for the three limbs.
-    var low = [u64(0); lanes], middle = [u64(0); lanes], high = [u64(0); lanes]
-    if not is_first {
-      for k in 0..lanes { low[k] = u64.wrap(tile[at + k]) }
-    }
-
-    for k in 0..lanes { low[k] = low[k] +% max_magnitude +% group.offset }
-    tile.prefetch(at + prefetch_distance)
-    tile.prefetch(at + prefetch_distance + lanes / 2)
-
-    for term in group.terms {
+    var sums = [[u64(0); lanes]; 3], signs = [u64(0); lanes]
+    prefetch_row(tile, at)
+    if group.cut_own is some(factor) { factor.add_row(tile[at..at + lanes], edit sums, edit signs) }
+    for index, term in terms {
+      prefetch_row(term.values, start + at)
       values = term.values[start + at..start + at + lanes]
-      term.values.prefetch(start + at + prefetch_distance)
-      term.values.prefetch(start + at + prefetch_distance + lanes / 2)
-
-      var shifted = [u64(0); lanes]
-      for k in 0..lanes { shifted[k] = u64.wrap(values[k]) +% term.bound }
-
-      // A value that's out of bounds makes one of these wrap, which sets its top bit.
-      for k in 0..lanes { signs[k] |= shifted[k] | (2 *% term.bound -% shifted[k]) }
-
-      for k in 0..lanes { low[k] = low[k] +% term.limb_product(0, shifted[k]) }
-      for k in 0..lanes { middle[k] = middle[k] +% term.limb_product(1, shifted[k]) }
-      for k in 0..lanes { high[k] = high[k] +% term.limb_product(2, shifted[k]) }
+      group.cut_factors[index].add_row(values, edit sums, edit signs)
     }
 
-    for k in 0..lanes { low[k] = join_limbs(low[k], middle[k], high[k]) }
-    for k in 0..lanes { tile[at + k] = Int.wrap(low[k]) -% max_magnitude }
+    if has_top_bit(signs) { break }
+
+    var row = [u64(0); lanes]
+    for k in 0..lanes { row[k] = sums[0][k] +% max_magnitude +% group.offset }
+    for k in 0..lanes { row[k] = join_limbs(row[k], sums[1][k], sums[2][k]) }
+    for k in 0..lanes { tile[at + k] = Int.wrap(row[k]) -% max_magnitude }
     at += lanes
   }
 
-  signs.all(bits => (bits >> 63) == 0)
+  at
 }
 
-inline fn CutTerm.limb_product(self, limb: Int, value: u64) -> u64 {
+// Adds to the sums for the three limbs, and sets a top bit in `signs` if a value is out of bounds.
+inline fn CutFactor.add_row(self, values: [Int], edit sums: [Row; 3], edit signs: Row) {
+  require values.size == lanes
+
+  var shifted = [u64(0); lanes]
+  for k in 0..lanes { shifted[k] = u64.wrap(values[k]) +% @bound }
+
+  // A value that's out of bounds makes one of these wrap.
+  for k in 0..lanes { signs[k] |= shifted[k] | (2 *% @bound -% shifted[k]) }
+
+  for limb in 0..3 {
+    for k in 0..lanes {
+      sums[limb][k] = sums[limb][k] +% @limb_product(limb, shifted[k])
+    }
+  }
+}
+
+inline fn has_top_bit(row: Row) -> Bool {
+  var bits: u64 = 0
+  for k in 0..lanes { bits |= row[k] }
+  (bits >> 63) != 0
+}
+
+inline fn prefetch_row(values: [Int], at: Size) {
+  values.prefetch(at + prefetch_distance)
+  values.prefetch(at + prefetch_distance + lanes / 2)
+}
+
+inline fn CutFactor.limb_product(self, limb: Int, value: u64) -> u64 {
   (value & 0xffff_ffff) * u64(@for_low[limb]) +% (value >> 32) * u64(@for_high[limb])
 }
 

@@ -6,8 +6,8 @@ fn plain_combine(terms: [Term], size: Size) -> List<Int>? {
   for at in 0..size {
     var sum = i128(0)
     for term in terms {
-      if i128(term.values[at]).abs() > term.bound { return none }
-      sum = (sum + i128(term.weight) * term.values[at]).floor_mod(prime)
+      if i128(term.values[at]).abs() > term.factor.bound { return none }
+      sum = (sum + i128(term.factor.weight) * term.values[at]).floor_mod(prime)
     }
 
     out.push(Int(if sum > prime / 2 { sum - prime } else { sum }))
@@ -18,8 +18,26 @@ fn plain_combine(terms: [Term], size: Size) -> List<Int>? {
 
 fn fast_combine(terms: [Term], size: Size) -> List<Int>? {
   var out = List.filled(size, Int.max_value())  // What's there already mustn't count.
-  combine(terms, edit out) catch _ { return none }
+  combine(edit out, none, terms) catch _ { return none }
   out
+}
+
+// Adds the other terms to a copy of the first.
+fn combine_in_place(terms: [Term]) -> List<Int>? {
+  var sum = copy terms[0].values
+  combine(edit sum, terms[0].factor, terms[1..]) catch _ { return none }
+  sum
+}
+
+fn term_of(values: [Int], weight: Residue, bound: Bound) -> Term {
+  Term { values, factor: Factor { weight, bound } }
+}
+
+fn expect_plain_answer(terms: [Term], size: Size) {
+  answer = plain_combine(terms, size)
+  expect answer is not none
+  expect fast_combine(terms, size) == answer
+  if not terms.is_empty() { expect combine_in_place(terms) == answer }
 }
 
 // Favors the ends of the range, where carries go wrong.
@@ -37,10 +55,10 @@ fn expect_agreement(seed: u32, count: Size, size: Size) {
   bounds = List.filled_by(count, _ => any_within(edit rng, max_magnitude).abs())
   vectors = bounds.map(bound => List.filled_by(size, _ => any_within(edit rng, bound)))
   for at, values in vectors {
-    terms.push(Term { values, weight: any_within(edit rng, max_magnitude), bound: bounds[at] })
+    terms.push(term_of(values, any_within(edit rng, max_magnitude), bounds[at]))
   }
 
-  expect fast_combine(terms, size) is some(out) and out == plain_combine(terms, size)
+  expect_plain_answer(terms, size)
 }
 
 test "it agrees with the plain version" (seed: u32, count: u8, size: u8) {
@@ -48,7 +66,7 @@ test "it agrees with the plain version" (seed: u32, count: u8, size: u8) {
 }
 
 test "it agrees at the edges of rows, tiles and groups" {
-  expect_agreement(1, each(0, 1, 8, 9), each(lanes, tile_size) + each(-1, 0, 1))
+  expect_agreement(1, each(0, 1, 8, 9, 10), each(lanes, tile_size) + each(-1, 0, 1))
 }
 
 test "it agrees on a vector that's shared among threads" {
@@ -58,8 +76,8 @@ test "it agrees on a vector that's shared among threads" {
 test "the largest products don't overflow a lane" {
   values = List.filled(lanes, each(max_magnitude, -max_magnitude))
   weight = each(-1, max_magnitude, -max_magnitude)
-  terms = List.filled(300, Term { values, weight, bound: max_magnitude })
-  expect fast_combine(terms, lanes) is some(out) and out == plain_combine(terms, lanes)
+  terms = List.filled(300, term_of(values, weight, max_magnitude))
+  expect_plain_answer(terms, lanes)
 }
 
 test "a value that breaks its bound is found wherever it is" {
@@ -69,9 +87,10 @@ test "a value that breaks its bound is found wherever it is" {
   for bad in [bound + 1, -bound - 1, Int.max_value(), Int.min_value()] {
     for at in 0..size {
       values = List.filled_by(size, index => if index == at { bad } else { 0 })
-      var terms = List.filled(10, Term { values: zeros, weight: 1, bound: max_magnitude })
-      terms[at % 10] = Term { values, weight: 0, bound }
+      var terms = List.filled(10, term_of(zeros, 1, max_magnitude))
+      terms[at % 10] = term_of(values, 0, bound)
       expect fast_combine(terms, size) is none
+      expect combine_in_place(terms) is none
     }
   }
 }
