@@ -1,6 +1,7 @@
 // A worker's side of a round: which partitions it has, and the reply that it makes from them.
 import tasks
 import ./coding/combine { Factor, Term }
+import ./coding/field
 import ./coding/scheme { Scheme, Share }
 import ./plan { Plan }
 
@@ -93,4 +94,66 @@ fn find_broken_bound(shares: [Share], terms: [Term]) -> BadPartialSum {
   }
 
   panic("combine only fails if a value is out of bounds")
+}
+
+// Makes a worker's replies one partial sum at a time, so that it needs only two vectors whatever
+// the overlap. The first partial sum is computed where the reply will be, and each of the others is
+// computed in `spare` and then moved into it.
+internal unique type Encoder {
+  worker: Int,
+  shares: List<Share> = [],
+  // How many of the shares are in `values`.
+  done: Size = 0,
+  values: List<Int> = [],
+  // It's all zeros between partial sums, and empty until one needs it.
+  spare: List<Int> = [],
+}
+
+internal fn Encoder.new(worker: Int) -> Encoder { Encoder { worker } }
+
+internal fn Encoder.begin(edit self, round: Round) {
+  @shares = round.scheme().shares(@worker)
+  @done = 0
+  @values = List.filled(round.vector_size(), 0)
+  if round.overlap > 0 and @spare.is_empty() { @spare = List.filled(round.vector_size(), 0) }
+}
+
+internal fn Encoder.next_partition(self) -> Int? { @shares.get(@done)?.partition }
+
+// Where the next partial sum goes. It starts as zeros.
+internal fn Encoder.buffer(self) -> edit [Int] {
+  if @done == 0 { @values[..] } else { @spare[..] }
+}
+
+// Takes in the partial sum that's in the buffer. After a failure, the Encoder is of no more use.
+internal fn Encoder.accept(edit self, round: Round) fails BadPartialSum {
+  // The first partial sum gets its weight when the second is added, if there is one.
+  first = round.factor(@shares[0])
+  {
+    if @shares.size == 1 {
+      combine.combine(edit @values, first, [])
+    } else if @done > 0 {
+      own = if @done == 1 { first } else { Factor { weight: 1, bound: field.max_magnitude } }
+      combine.absorb(edit @values, own, edit @spare, round.factor(@shares[@done]))
+    }
+  } catch broken {
+    share = @shares[if broken.is_in_term { @done } else { 0 }]
+    fail :out_of_bounds(share.partition, broken.index, broken.value)
+  }
+
+  @done += 1
+}
+
+// Drops the reply, with a partial sum in the buffer. Returns how many partial sums were computed.
+internal fn Encoder.abandon(edit self) -> Int {
+  if @done > 0 { @spare.fill(0) }
+  @values = []
+  @done + 1
+}
+
+internal fn Encoder.finish(edit self, round: Round) -> Reply {
+  require @done == @shares.size
+
+  shares = replace(edit @shares, [])
+  Reply { round: round.id, worker: @worker, shares, values: replace(edit @values, []) }
 }

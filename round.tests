@@ -1,9 +1,12 @@
+import random
 import ./plan { Config }
 
-fn sample_round() -> Round {
-  config = Config { partition_bounds: [10, 20, 30], vector_size: 2, work_budget: 2 }
-  Round.new(RoundId { run: tasks.Notify.new(), number: 1 }, 1, Frozen.of(Plan.new(config)))
+fn round_of(partition_bounds: [Int], vector_size: Size, overlap: Size) -> Round {
+  config = Config { partition_bounds, vector_size, work_budget: overlap + 1 }
+  Round.new(RoundId { run: tasks.Notify.new(), number: 1 }, overlap, Frozen.of(Plan.new(config)))
 }
+
+fn sample_round(overlap: Size = 1) -> Round { round_of([10, 20, 30], 2, overlap) }
 
 test "each partial sum is held to its own partition's bound" {
   round = sample_round()
@@ -16,4 +19,59 @@ test "each partial sum is held to its own partition's bound" {
 test "a partial sum of the wrong size is refused" {
   expect sample_round().encode(0, [[1, 2], [3]]) fails :wrong_size(1, 1)
   expect sample_round().encode(0, [[1, 2, 3], [4, 5]]) fails :wrong_size(0, 3)
+}
+
+fn Encoder.encode(edit self, round: Round, partial_sums: [[Int]]) -> Reply {
+  @begin(round)
+  for at, values in partial_sums {
+    expect @next_partition() == round.partitions(@worker)[at]
+    expect @buffer().all(value => value == 0)
+    @buffer().copy_from(values)
+    @accept(round)
+  }
+
+  expect @next_partition() is none
+  @finish(round)
+}
+
+test "an Encoder's replies are those of encode, even after it abandons one" (seed: u32) {
+  var rng = random.new(seed)
+  workers = rng.below(12) + 1
+  (worker, size) = (rng.below(workers), rng.below(40))
+  bounds = List.filled_by(workers, _ => (field.max_magnitude / workers) >> (20 * rng.below(3)))
+  var encoder = Encoder.new(worker)
+  for _ in 0..3 {
+    round = round_of(bounds, size, rng.below(workers))
+    sums = round.partitions(worker)
+      .map(at => List.filled_by(size, _ => rng.below(2 * bounds[at] + 1) - bounds[at]))
+
+    done = rng.below(sums.size) + 1
+    encoder.begin(round)
+    for at in 0..done {
+      encoder.buffer().copy_from(sums[at])
+      if at < done - 1 { encoder.accept(round) }
+    }
+
+    expect encoder.abandon() == done
+
+    slices = sums.map(sum => sum[..])
+    expect encoder.encode(round, slices).values == round.encode(worker, slices).values
+  }
+}
+
+test "an Encoder holds each partial sum to its own partition's bound" {
+  var encoder = Encoder.new(2)
+  round = sample_round(each(0..3))
+  var sums = [[30, -30], [10, -10], [20, -20]]
+  expect encoder.encode(round, sums[..=round.overlap].map(sum => sum[..])) succeeds
+
+  at = each(0..=round.overlap)
+  sums[at][1] -= 1
+  (partition, value) = ((2 + at) % 3, sums[at][1])
+  _ = encoder.encode(round, sums[..=round.overlap].map(sum => sum[..])) catch bad {
+    expect bad == :out_of_bounds(partition, 1, value)
+    return
+  }
+
+  panic("the broken bound is refused")
 }

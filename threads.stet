@@ -21,6 +21,7 @@ pub module
 
 import tasks
 import ./gradsum { BadConfig, BadPartialSum, Config, Coordinator, Quorum, Reply, Round, RoundId }
+import ./round { Encoder }
 
 // The runtime has 256 threads, and one is the caller's.
 pub const max_workers = 255
@@ -159,29 +160,26 @@ fn work<Input: Owned, E>(
   partial_sum: concurrent fn(Input, Piece, edit [Int]) fails E,
 ) fails BadPartialSum | E {
   Signals { job_posted, round_ended, .. } = pool.signals()
-  var buffers = List<List<Int>>(), last_number = 0
+  var encoder = Encoder.new(worker), last_number = 0
   while job_posted.wait_for_item(() => pool.job_after(last_number)) is :ok(job) {
     last_number = job.round.id.number
-    partitions = job.round.partitions(worker)
-
-    // Once the round is over, the rest of its partitions would only make this worker late again.
-    var done = 0
-    while done == 0 or (done < partitions.size and pool.is_working_on(job.round.id)) {
-      if done == buffers.size { buffers.push(List.filled(job.round.vector_size(), 0)) }
-      buffers[done].fill(0)
-      piece = Piece { partition: partitions[done], worker }
-      partial_sum(job.input.value, piece, edit buffers[done])
+    encoder.begin(job.round)
+    while encoder.next_partition() is some(partition) {
+      partial_sum(job.input.value, Piece { partition, worker }, edit encoder.buffer())
 
       // A function that's canceled may return with only part of its sum.
       if tasks.is_canceled() { return }
-      done += 1
+
+      // Once the round is over, the rest of its partitions would only make this worker late again.
+      if not pool.is_working_on(job.round.id) { break }
+      encoder.accept(job.round)
     }
 
-    if pool.is_working_on(job.round.id) {
-      reply = job.round.encode(worker, buffers[..done].map(buffer => buffer[..]))
-      if pool.deliver(reply) { round_ended.wake_all() }
-    } else if job.round.plan.has_choice_of_overlap() {
-      pool.record_progress(job.round.id, worker, done)
+    if encoder.next_partition() is none {
+      if pool.deliver(encoder.finish(job.round)) { round_ended.wake_all() }
+    } else {
+      done = encoder.abandon()
+      if job.round.plan.has_choice_of_overlap() { pool.record_progress(job.round.id, worker, done) }
     }
   }
 }

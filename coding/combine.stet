@@ -2,6 +2,7 @@
 //
 // Each value is read once, where it lies, and is tested against its bound as it's multiplied. The
 // work goes a tile at a time, so that the output stays in the cache while every vector is added.
+import parallel
 import ./field { Residue, max_magnitude, prime }
 
 const lanes = 16
@@ -52,6 +53,26 @@ pub fn combine(edit sum: [Int], own: Factor?, terms: [Term]) fails BrokenBound {
       for index, group in groups {
         add_group(edit tile, group, terms.chunk_up_to(index, group_size), start + at)
       }
+    }
+  })
+}
+
+// Like `combine` with one term, which is left as zeros. Clearing it while it's in the cache saves a
+// trip to memory.
+pub fn absorb(edit sum: [Int], own: Factor, edit values: [Int], factor: Factor) fails BrokenBound {
+  require values.size == sum.size
+
+  group = Group.of(own, [Term { values, factor }])
+  parallel.each_index(sum.size.ceil_div(items_per_thread), number => {
+    edit sum_part = sum.chunk_up_to(number, items_per_thread)
+    edit part = values.chunk_up_to(number, items_per_thread)
+    for at in 0..part.size by tile_size {
+      end = min(at + tile_size, part.size)
+      add_group(edit sum_part[at..end], group, [Term { values: part, factor }], at) catch broken {
+        fail BrokenBound { ..broken, index: number * items_per_thread + broken.index }
+      }
+
+      part[at..end].fill(0)
     }
   })
 }

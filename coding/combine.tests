@@ -38,6 +38,11 @@ fn expect_plain_answer(terms: [Term], size: Size) {
   expect answer is not none
   expect fast_combine(terms, size) == answer
   if not terms.is_empty() { expect combine_in_place(terms) == answer }
+  if terms is [first, second] {
+    var sum = copy first.values, values = copy second.values
+    absorb(edit sum, first.factor, edit values, second.factor)
+    expect some(sum) == answer and values.all(value => value == 0)
+  }
 }
 
 // Favors the ends of the range, where carries go wrong.
@@ -66,7 +71,7 @@ test "it agrees with the plain version" (seed: u32, count: u8, size: u8) {
 }
 
 test "it agrees at the edges of rows, tiles and groups" {
-  expect_agreement(1, each(0, 1, 8, 9, 10), each(lanes, tile_size) + each(-1, 0, 1))
+  expect_agreement(1, each(0, 1, 2, 8, 9, 10), each(lanes, tile_size) + each(-1, 0, 1))
 }
 
 test "it agrees on a vector that's shared among threads" {
@@ -93,4 +98,20 @@ test "a value that breaks its bound is found wherever it is" {
       expect combine_in_place(terms) is none
     }
   }
+}
+
+test "absorbing says which value broke its bound" {
+  size = items_per_thread + 2 * lanes + 1
+  index = each(0, lanes + 3, tile_size + 1, items_per_thread + lanes, size - 1)
+  is_in_term = each(false, true)
+  factor = Factor { weight: each(-3, max_magnitude), bound: 10 }
+  var sum = List.filled(size, 10), values = List.filled(size, 10)
+  if is_in_term { values[index] = -11 } else { sum[index] = -11 }
+  broken = BrokenBound { is_in_term, index, value: -11 }
+  expect failure_of_absorb(edit sum, edit values, factor) == broken
+}
+
+fn failure_of_absorb(edit sum: [Int], edit values: [Int], factor: Factor) -> BrokenBound? {
+  absorb(edit sum, factor, edit values, factor) catch broken { return broken }
+  none
 }
