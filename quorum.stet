@@ -1,6 +1,5 @@
 // Decodes a round's total from just enough of its replies.
 import ./coding/combine { Factor, Term }
-import ./coding/field
 import ./round { Reply, Round }
 
 // Decoding needs nothing else, so it can be done outside whatever lock guards a Coordinator.
@@ -65,7 +64,7 @@ fn Quorum.factors(self) -> List<Factor> {
     panic("the weights count each partition once")
   }
 
-  weights.map(weight => Factor { weight, bound: field.max_magnitude })
+  List.filled_by(weights.size, at => Factor { weight: weights[at], bound: @replies[at].bound })
 }
 
 fn decode(edit total: [Int], own: Factor?, replies: [Reply], factors: [Factor]) {
@@ -76,5 +75,5 @@ fn decode(edit total: [Int], own: Factor?, replies: [Reply], factors: [Factor]) 
     }
   }
 
-  combine.combine(edit total, own, terms) catch _ { panic("a reply holds only residues") }
+  _ = combine.combine(edit total, own, terms) catch _ { panic("a reply is within its bound") }
 }

@@ -1,7 +1,6 @@
 // A worker's side of a round: which partitions it has, and the reply that it makes from them.
 import tasks
-import ./coding/combine { Factor, Term }
-import ./coding/field
+import ./coding/combine { Bound, Factor, Term }
 import ./coding/scheme { Scheme, Share }
 import ./plan { Plan }
 
@@ -23,6 +22,7 @@ pub unique type Reply {
   pub readonly worker: Int,
   internal readonly shares: List<Share>,
   internal readonly values: List<Int>,
+  internal readonly bound: Bound,
 }
 
 internal fn Reply.into_values(take self) -> List<Int> { take @values }
@@ -76,8 +76,11 @@ pub fn Round.encode(self, worker: Int, partial_sums: [[Int]]) -> Reply fails Bad
   }
 
   var values = List.filled(@plan.config.vector_size, 0)
-  combine.combine(edit values, none, terms) catch _ { fail find_broken_bound(shares, terms) }
-  Reply { round: @id, worker, shares, values }
+  bound = combine.combine(edit values, none, terms) catch _ {
+    fail find_broken_bound(shares, terms)
+  }
+
+  Reply { round: @id, worker, shares, values, bound }
 }
 
 fn Round.factor(self, share: Share) -> Factor {
@@ -105,6 +108,7 @@ internal unique type Encoder {
   // How many of the shares are in `values`.
   done: Size = 0,
   values: List<Int> = [],
+  bound: Bound = 0,
   // It's all zeros between partial sums, and empty until one needs it.
   spare: List<Int> = [],
 }
@@ -131,10 +135,10 @@ internal fn Encoder.accept(edit self, round: Round) fails BadPartialSum {
   first = round.factor(@shares[0])
   {
     if @shares.size == 1 {
-      combine.combine(edit @values, first, [])
+      @bound = combine.combine(edit @values, first, [])
     } else if @done > 0 {
-      own = if @done == 1 { first } else { Factor { weight: 1, bound: field.max_magnitude } }
-      combine.absorb(edit @values, own, edit @spare, round.factor(@shares[@done]))
+      own = if @done == 1 { first } else { Factor { weight: 1, bound: @bound } }
+      @bound = combine.absorb(edit @values, own, edit @spare, round.factor(@shares[@done]))
     }
   } catch broken {
     share = @shares[if broken.is_in_term { @done } else { 0 }]
@@ -155,5 +159,11 @@ internal fn Encoder.finish(edit self, round: Round) -> Reply {
   require @done == @shares.size
 
   shares = replace(edit @shares, [])
-  Reply { round: round.id, worker: @worker, shares, values: replace(edit @values, []) }
+  Reply {
+    round: round.id,
+    worker: @worker,
+    shares,
+    values: replace(edit @values, []),
+    bound: @bound,
+  }
 }

@@ -1,4 +1,5 @@
 import random
+import ./coding/field
 import ./plan { Config }
 
 fn round_of(partition_bounds: [Int], vector_size: Size, overlap: Size) -> Round {

@@ -2,6 +2,9 @@
 //
 // Each value is read once, where it lies, and is tested against its bound as it's multiplied. The
 // work goes a tile at a time, so that the output stays in the cache while every vector is added.
+//
+// Usually the weights are small, and the bounds show that the plain integer sum is its own residue.
+// That takes a fraction of the work of multiplying in the field.
 import parallel
 import ./field { Residue, max_magnitude, prime }
 
@@ -33,17 +36,21 @@ pub data BrokenBound { is_in_term: Bool, index: Int, value: Int }
 // positive, and is cut in two halves. Each half has its own weight, which is cut in three limbs.
 type CutFactor { bound: u64, for_low: [u32; 3], for_high: [u32; 3] }
 
-// The factors of a sum and of a few terms. The offset cancels what the shifts by the bounds add.
-type Group { own: Factor?, cut_own: CutFactor?, cut_factors: List<CutFactor>, offset: u64 }
+// The offset cancels what the shifts by the bounds add to the sum.
+type CutFactors { own: CutFactor?, terms: List<CutFactor>, offset: u64 }
+
+// How to add a few terms to a sum, and the bound of the result. The factors are only cut if the
+// plain sum could wrap the field.
+type Group { own: Factor?, bound: Bound, cut: CutFactors? }
 
 // Weights `sum` by its `own` factor, and adds the weighted terms to it. With no factor, what it
-// held doesn't count. After a failure, it holds nothing of use.
-pub fn combine(edit sum: [Int], own: Factor?, terms: [Term]) fails BrokenBound {
+// held doesn't count. Returns the bound of the result. After a failure, `sum` holds nothing of use.
+pub fn combine(edit sum: [Int], own: Factor?, terms: [Term]) -> Bound fails BrokenBound {
   require terms.all(term => term.values.size == sum.size)
 
   var groups: List<Group> = [Group.of(own, terms.first_items(group_size))]
   for at in group_size..terms.size by group_size {
-    so_far = Factor { weight: 1, bound: max_magnitude }
+    so_far = Factor { weight: 1, bound: groups[groups.size - 1].bound }
     groups.push(Group.of(so_far, terms[at..].first_items(group_size)))
   }
 
@@ -55,18 +62,27 @@ pub fn combine(edit sum: [Int], own: Factor?, terms: [Term]) fails BrokenBound {
       }
     }
   })
+
+  groups[groups.size - 1].bound
 }
 
 // Like `combine` with one term, which is left as zeros. Clearing it while it's in the cache saves a
 // trip to memory.
-pub fn absorb(edit sum: [Int], own: Factor, edit values: [Int], factor: Factor) fails BrokenBound {
+pub fn absorb(edit sum: [Int], own: Factor, edit values: [Int], factor: Factor) -> Bound
+    fails BrokenBound {
   require values.size == sum.size
 
   group = Group.of(own, [Term { values, factor }])
   parallel.each_index(sum.size.ceil_div(items_per_thread), number => {
     edit sum_part = sum.chunk_up_to(number, items_per_thread)
     edit part = values.chunk_up_to(number, items_per_thread)
-    for at in 0..part.size by tile_size {
+    done = if group.cut is none {
+      absorb_plain_rows(edit sum_part, own, edit part, factor)
+    } else {
+      0
+    }
+
+    for at in done..part.size by tile_size {
       end = min(at + tile_size, part.size)
       add_group(edit sum_part[at..end], group, [Term { values: part, factor }], at) catch broken {
         fail BrokenBound { ..broken, index: number * items_per_thread + broken.index }
@@ -75,12 +91,19 @@ pub fn absorb(edit sum: [Int], own: Factor, edit values: [Int], factor: Factor) 
       part[at..end].fill(0)
     }
   })
+
+  group.bound
 }
 
 // Adds the terms' values from index `start` on. The vector code stops short of a broken bound, so
 // that the rest can say which value it was.
 fn add_group(edit tile: [Int], group: Group, terms: [Term], start: Size) fails BrokenBound {
-  for at in add_rows(edit tile, group, terms, start)..tile.size {
+  done = match group.cut {
+    some(cut) => add_rows(edit tile, cut, terms, start)
+    none => add_plain_rows(edit tile, group.own, terms, start)
+  }
+
+  for at in done..tile.size {
     var sum: Residue = 0
     if group.own is some(factor) { sum = factor.add(tile[at], sum, false, start + at) }
     for term in terms {
@@ -98,19 +121,27 @@ fn Factor.add(self, value: Int, sum: Residue, is_in_term: Bool, index: Int) -> R
 }
 
 fn Group.of(own: Factor?, terms: [Term]) -> Group {
+  var reach = own?.reach() else 0
+  for term in terms { reach += term.factor.reach() }
+  if reach <= max_magnitude { return Group { own, bound: Int(reach), cut: none } }
+
   var offset: Residue = 0
   if own is some(factor) { offset = field.multiply(factor.weight, -factor.bound) }
   for term in terms {
     offset = field.multiply_add(term.factor.weight, -term.factor.bound, offset)
   }
 
-  Group {
-    own,
-    cut_own: own.map(factor => factor.cut()),
-    cut_factors: terms.map(term => term.factor.cut()),
+  cut = CutFactors {
+    own: own.map(factor => factor.cut()),
+    terms: terms.map(term => term.factor.cut()),
     offset: unsigned(offset),
   }
+
+  Group { own, bound: max_magnitude, cut }
 }
+
+// The largest magnitude of a weighted value.
+fn Factor.reach(self) -> i128 { i128(@weight.abs()) * @bound }
 
 fn Factor.cut(self) -> CutFactor {
   CutFactor {
@@ -131,24 +162,24 @@ fn limbs(weight: Residue) -> [u32; 3] {
 }
 
 // Does whole rows until one breaks a bound, and returns the number of items that it did.
-simd fn add_rows(edit tile: [Int], group: Group, terms: [Term], start: Size) -> Size {
-  require terms.size == group.cut_factors.size
+simd fn add_rows(edit tile: [Int], cut: CutFactors, terms: [Term], start: Size) -> Size {
+  require terms.size == cut.terms.size
 
   var at: Size = 0
   while at + lanes <= tile.size {
     var sums = [[u64(0); lanes]; 3], signs = [u64(0); lanes]
     prefetch_row(tile, at)
-    if group.cut_own is some(factor) { factor.add_row(tile[at..at + lanes], edit sums, edit signs) }
+    if cut.own is some(factor) { factor.add_row(tile[at..at + lanes], edit sums, edit signs) }
     for index, term in terms {
       prefetch_row(term.values, start + at)
       values = term.values[start + at..start + at + lanes]
-      group.cut_factors[index].add_row(values, edit sums, edit signs)
+      cut.terms[index].add_row(values, edit sums, edit signs)
     }
 
     if has_top_bit(signs) { break }
 
     var row = [u64(0); lanes]
-    for k in 0..lanes { row[k] = sums[0][k] +% max_magnitude +% group.offset }
+    for k in 0..lanes { row[k] = sums[0][k] +% max_magnitude +% cut.offset }
     for k in 0..lanes { row[k] = join_limbs(row[k], sums[1][k], sums[2][k]) }
     for k in 0..lanes { tile[at + k] = Int.wrap(row[k]) -% max_magnitude }
     at += lanes
@@ -172,6 +203,64 @@ inline fn CutFactor.add_row(self, values: [Int], edit sums: [Row; 3], edit signs
       sums[limb][k] = sums[limb][k] +% @limb_product(limb, shifted[k])
     }
   }
+}
+
+// Like `add_rows`, for a sum that can't wrap the field.
+simd fn add_plain_rows(edit tile: [Int], own: Factor?, terms: [Term], start: Size) -> Size {
+  var at: Size = 0
+  while at + lanes <= tile.size {
+    var row = [0; lanes], signs = [u64(0); lanes]
+    prefetch_row(tile, at)
+    if own is some(factor) { factor.add_row(tile[at..at + lanes], edit row, edit signs) }
+    for term in terms {
+      prefetch_row(term.values, start + at)
+      term.factor.add_row(term.values[start + at..start + at + lanes], edit row, edit signs)
+    }
+
+    if has_top_bit(signs) { break }
+    for k in 0..lanes { tile[at + k] = row[k] }
+    at += lanes
+  }
+
+  at
+}
+
+// Like `add_plain_rows` with one term, whose rows are cleared as they're done.
+simd fn absorb_plain_rows(
+  edit sum: [Int],
+  own: Factor,
+  edit values: [Int],
+  factor: Factor,
+) -> Size {
+  require values.size == sum.size
+
+  var at: Size = 0
+  while at + lanes <= sum.size {
+    var row = [0; lanes], signs = [u64(0); lanes]
+    prefetch_row(sum, at)
+    prefetch_row(values, at)
+    own.add_row(sum[at..at + lanes], edit row, edit signs)
+    factor.add_row(values[at..at + lanes], edit row, edit signs)
+
+    if has_top_bit(signs) { break }
+    for k in 0..lanes { sum[at + k] = row[k] }
+    for k in 0..lanes { values[at + k] = 0 }
+    at += lanes
+  }
+
+  at
+}
+
+// The sum only wraps if a value is out of bounds, and then the row isn't used.
+inline fn Factor.add_row(self, values: [Int], edit row: [Int; lanes], edit signs: Row) {
+  require values.size == lanes
+
+  bound = u64(@bound)
+  for k in 0..lanes {
+    signs[k] |= (bound +% u64.wrap(values[k])) | (bound -% u64.wrap(values[k]))
+  }
+
+  for k in 0..lanes { row[k] = row[k] +% @weight *% values[k] }
 }
 
 inline fn has_top_bit(row: Row) -> Bool {

@@ -18,14 +18,16 @@ fn plain_combine(terms: [Term], size: Size) -> List<Int>? {
 
 fn fast_combine(terms: [Term], size: Size) -> List<Int>? {
   var out = List.filled(size, Int.max_value())  // What's there already mustn't count.
-  combine(edit out, none, terms) catch _ { return none }
+  bound = combine(edit out, none, terms) catch _ { return none }
+  expect out.all(value => value.abs() <= bound)
   out
 }
 
 // Adds the other terms to a copy of the first.
 fn combine_in_place(terms: [Term]) -> List<Int>? {
   var sum = copy terms[0].values
-  combine(edit sum, terms[0].factor, terms[1..]) catch _ { return none }
+  bound = combine(edit sum, terms[0].factor, terms[1..]) catch _ { return none }
+  expect sum.all(value => value.abs() <= bound)
   sum
 }
 
@@ -40,7 +42,8 @@ fn expect_plain_answer(terms: [Term], size: Size) {
   if not terms.is_empty() { expect combine_in_place(terms) == answer }
   if terms is [first, second] {
     var sum = copy first.values, values = copy second.values
-    absorb(edit sum, first.factor, edit values, second.factor)
+    bound = absorb(edit sum, first.factor, edit values, second.factor)
+    expect sum.all(value => value.abs() <= bound)
     expect some(sum) == answer and values.all(value => value == 0)
   }
 }
@@ -55,27 +58,35 @@ fn any_within(edit rng: random.Rng, bound: Int) -> Int {
   }
 }
 
-fn expect_agreement(seed: u32, count: Size, size: Size) {
+// With a small `max_weight`, the bounds are such that the sum may or may not fit in the field.
+fn expect_agreement(seed: u32, count: Size, size: Size, max_weight: Bound) {
+  max_bound = if max_weight == max_magnitude { max_magnitude } else { max_magnitude / (count + 1) }
   var rng = random.new(seed), terms = List<Term>()
-  bounds = List.filled_by(count, _ => any_within(edit rng, max_magnitude).abs())
+  bounds = List.filled_by(count, _ => any_within(edit rng, max_bound).abs())
   vectors = bounds.map(bound => List.filled_by(size, _ => any_within(edit rng, bound)))
   for at, values in vectors {
-    terms.push(term_of(values, any_within(edit rng, max_magnitude), bounds[at]))
+    terms.push(term_of(values, any_within(edit rng, max_weight), bounds[at]))
   }
 
   expect_plain_answer(terms, size)
 }
 
 test "it agrees with the plain version" (seed: u32, count: u8, size: u8) {
-  expect_agreement(seed, count % 20, size)
+  expect_agreement(seed, count % 20, size, max_magnitude)
+  expect_agreement(seed, count % 20, size, 4)
 }
 
 test "it agrees at the edges of rows, tiles and groups" {
-  expect_agreement(1, each(0, 1, 2, 8, 9, 10), each(lanes, tile_size) + each(-1, 0, 1))
+  expect_agreement(
+    1,
+    each(0, 1, 2, 8, 9, 10),
+    each(lanes, tile_size) + each(-1, 0, 1),
+    each(1, max_magnitude),
+  )
 }
 
 test "it agrees on a vector that's shared among threads" {
-  expect_agreement(2, 2, items_per_thread + tile_size + lanes + 1)
+  expect_agreement(2, 2, items_per_thread + tile_size + lanes + 1, each(1, max_magnitude))
 }
 
 test "the largest products don't overflow a lane" {
@@ -85,14 +96,25 @@ test "the largest products don't overflow a lane" {
   expect_plain_answer(terms, lanes)
 }
 
+test "a sum that only just fits in the field, or only just doesn't, is right" {
+  sign = each(-1, 1)
+  bounds = [max_magnitude / 3 - 1, each(2, 3, 4)]
+  vectors = bounds.map(bound => List.filled(lanes, sign * bound))
+  expect_plain_answer(
+    [term_of(vectors[0], -3, bounds[0]), term_of(vectors[1], -1, bounds[1])],
+    lanes,
+  )
+}
+
 test "a value that breaks its bound is found wherever it is" {
   size = 2 * lanes + 1
   bound = each(0, 1000, max_magnitude)
+  others_bound = each(0, max_magnitude)
   zeros = List.filled(size, 0)
   for bad in [bound + 1, -bound - 1, Int.max_value(), Int.min_value()] {
     for at in 0..size {
       values = List.filled_by(size, index => if index == at { bad } else { 0 })
-      var terms = List.filled(10, term_of(zeros, 1, max_magnitude))
+      var terms = List.filled(10, term_of(zeros, 1, others_bound))
       terms[at % 10] = term_of(values, 0, bound)
       expect fast_combine(terms, size) is none
       expect combine_in_place(terms) is none
@@ -112,6 +134,6 @@ test "absorbing says which value broke its bound" {
 }
 
 fn failure_of_absorb(edit sum: [Int], edit values: [Int], factor: Factor) -> BrokenBound? {
-  absorb(edit sum, factor, edit values, factor) catch broken { return broken }
+  _ = absorb(edit sum, factor, edit values, factor) catch broken { return broken }
   none
 }
