@@ -44,13 +44,26 @@ pub fn Quorum.write_total(self, edit total: [Int]) {
   decode(edit total, none, @replies, @factors())
 }
 
-// Like `total`, but makes it in place of one of the replies, and so needs no more memory.
-internal fn Quorum.into_total(take self) -> List<Int> {
-  var factors = @factors(), replies = take @replies
-  at = factors.find_where(factor => factor.weight != 0) else panic("some reply counts")
-  own = factors.swap_remove(at)
-  var total = replies.swap_remove(at).into_values()
+// Like `total`, but makes it in place of one of the replies, and so needs no more memory. The
+// others are dropped as soon as they can be, and `on_dropped` is then told whose they were.
+internal fn Quorum.into_total(take self, on_dropped: fn([Int])) -> List<Int> {
+  var factors = @factors(), replies = take @replies, unused = List<Int>()
+  for at in reverse 0..replies.size {
+    if factors[at].weight == 0 {
+      _ = factors.swap_remove(at)
+      unused.push(replies.swap_remove(at).worker)
+    }
+  }
+
+  on_dropped(unused)
+
+  own = factors.swap_remove(0)
+  var total = replies.swap_remove(0).into_values()
   decode(edit total, own, replies, factors)
+
+  used = replies.map(reply => reply.worker)
+  replies.clear()
+  on_dropped(used)
   total
 }
 

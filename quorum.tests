@@ -44,7 +44,7 @@ test "the total is the plain sum, for every set of up to 8 workers that may be m
     quorum = quorum_of(everyone.filter(worker => ((set >> worker) & 1) == 1), partial_sums)
     expect quorum.total() == plain_total(partial_sums)
     expect quorum.missing() == everyone.filter(worker => ((set >> worker) & 1) == 0)
-    expect quorum.into_total() == plain_total(partial_sums)
+    expect quorum.into_total(_ => {}) == plain_total(partial_sums)
   }
 }
 
@@ -54,7 +54,7 @@ fn expect_exact_total(seed: u32, workers: Int, overlap: Int, size: Size) {
   partial_sums = any_partial_sums(edit rng, workers, size)
   quorum = quorum_of(order[overlap..], partial_sums)
   expect quorum.total() == plain_total(partial_sums)
-  expect quorum.into_total() == plain_total(partial_sums)
+  expect quorum.into_total(_ => {}) == plain_total(partial_sums)
 }
 
 test "the total is the plain sum, in any order of replies" (
@@ -75,4 +75,11 @@ test "a total overwrites what its buffer held" {
   var total = [7, 7]
   quorum_of([2, 0], [[1, -2], [30, -40], [500, 600]]).write_total(edit total)
   expect total == [531, 558]
+}
+
+test "a total in place drops the replies that it doesn't read first, and keeps one" {
+  var dropped = List<List<Int>>()
+  quorum = quorum_of([0, 1, 2, 4, 5, 7], List.filled(8, [1]))
+  expect quorum.into_total(workers => dropped.push(workers.sorted())) == [8]
+  expect dropped == [[2, 7], [1, 4, 5]]
 }

@@ -118,8 +118,13 @@ internal fn Encoder.new(worker: Int) -> Encoder { Encoder { worker } }
 internal fn Encoder.begin(edit self, round: Round) {
   @shares = round.scheme().shares(@worker)
   @done = 0
-  @values = List.filled(round.vector_size(), 0)
+  @prepare(round)
   if round.overlap > 0 and @spare.is_empty() { @spare = List.filled(round.vector_size(), 0) }
+}
+
+// Clears the memory for the next reply, if that hasn't been done. Call it only between replies.
+internal fn Encoder.prepare(edit self, round: Round) {
+  if @values.is_empty() { @values = List.filled(round.vector_size(), 0) }
 }
 
 internal fn Encoder.next_partition(self) -> Int? { @shares.get(@done)?.partition }

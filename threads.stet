@@ -26,17 +26,25 @@ import ./round { Encoder }
 // The runtime has 256 threads, and one is the caller's.
 pub const max_workers = 255
 
+// From this many items on, clearing a vector takes longer than waking a thread to do it.
+const long_vector_size = 1 << 17
+
 // What the threads share. An Input is what a round's partial sums are computed from.
 pub unique port type Pool<Input: Owned> {
   coordinator: Coordinator,
   state: State<Input> = :stopped,
   is_turn_wanted: Bool = false,
-  signals: Signals,
+  // For each worker, the last round whose long reply has been dropped.
+  dropped: List<Int>,
+  setup: Setup,
 }
 
+// What doesn't change, so that a thread need only ask for it once.
+//
 // Waking a thread is a system call, and the thread's first act is to ask for the pool's lock. So
 // the two wakes that every round needs are sent after the lock is released.
-internal type Signals {
+internal type Setup {
+  has_long_vectors: Bool,
   job_posted: tasks.Notify,
   round_ended: tasks.Notify,
   turn_ended: tasks.Notify,
@@ -46,6 +54,8 @@ internal type Signals {
 type State<Input: Owned> = stopped | idle | working(Job<Input>) | complete(Quorum)
 
 internal type Job<Input: Owned> { round: Round, input: Frozen<Input> }
+
+internal type Delivery = kept | ended_round | dropped
 
 // One partition, and the worker that's adding it up. The answer mustn't depend on the worker.
 pub data Piece { partition: Int, worker: Int }
@@ -72,9 +82,13 @@ NoTotal is Shown {
 pub fn Pool.new(take config: Config) -> Pool<Input> fails BadConfig | TooManyWorkers uses tasks {
   if config.partition_bounds.size > max_workers { fail TooManyWorkers {} }
 
+  has_long_vectors = config.vector_size >= long_vector_size
+  coordinator = Coordinator.new(config)
   Pool {
-    coordinator: Coordinator.new(config),
-    signals: Signals {
+    dropped: List.filled(coordinator.workers(), 0),
+    coordinator,
+    setup: Setup {
+      has_long_vectors,
       job_posted: tasks.Notify.new(),
       round_ended: tasks.Notify.new(),
       turn_ended: tasks.Notify.new(),
@@ -126,7 +140,7 @@ pub fn serve<Input: Owned, E>(
   tasks.cancel_when(
     () => work(pool, thread - 1, partial_sum),
     () => {
-      _ = pool.signals().stopping.wait_until(forever, () => pool.is_stopped())
+      _ = pool.setup().stopping.wait_until(forever, () => pool.is_stopped())
     },
   ) catch failure {
     // After the stop every total is in, and a failure may be only the cancel's doing.
@@ -139,19 +153,23 @@ pub fn serve<Input: Owned, E>(
 pub fn sum<Input: Owned>(pool: port Pool<Input>, take input: Input) -> Total fails NoTotal
     uses tasks, Clock {
   shared_input = Frozen.of(input)
-  signals = pool.signals()
-  if not signals.turn_ended.wait_until(forever, () => pool.try_begin(shared_input)) {
+  setup = pool.setup()
+  if not setup.turn_ended.wait_until(forever, () => pool.try_begin(shared_input)) {
     fail NoTotal.interrupted
   }
 
-  signals.job_posted.wake_all()
-  :ok(quorum) = signals.round_ended.wait_for_item(() => pool.collect()) else {
+  setup.job_posted.wake_all()
+  :ok(quorum) = setup.round_ended.wait_for_item(() => pool.collect()) else {
     pool.give_up()
     fail NoTotal.interrupted
   }
 
-  missing = quorum.missing()
-  Total { values: quorum.into_total(), missing }
+  (number, missing) = (quorum.round.id.number, quorum.missing())
+  values = quorum.into_total(workers => {
+    if setup.has_long_vectors { pool.mark_dropped(number, workers) }
+  })
+
+  Total { values, missing }
 }
 
 fn work<Input: Owned, E>(
@@ -159,7 +177,7 @@ fn work<Input: Owned, E>(
   worker: Int,
   partial_sum: concurrent fn(Input, Piece, edit [Int]) fails E,
 ) fails BadPartialSum | E {
-  Signals { job_posted, round_ended, .. } = pool.signals()
+  Setup { has_long_vectors, job_posted, round_ended, .. } = pool.setup()
   var encoder = Encoder.new(worker), last_number = 0
   while job_posted.wait_for_item(() => pool.job_after(last_number)) is :ok(job) {
     last_number = job.round.id.number
@@ -176,15 +194,24 @@ fn work<Input: Owned, E>(
     }
 
     if encoder.next_partition() is none {
-      if pool.deliver(encoder.finish(job.round)) { round_ended.wake_all() }
+      delivery = pool.deliver(encoder.finish(job.round))
+      if delivery is :ended_round { round_ended.wake_all() }
+
+      // A reply's memory can be used again once it's dropped. Clearing it then, while the caller
+      // decodes and uses the total, takes time that the workers would have spent idle.
+      if has_long_vectors and delivery is not :dropped {
+        if not job_posted.wait_until(forever, () => pool.is_past(last_number, worker)) { return }
+      }
     } else {
       done = encoder.abandon()
       if job.round.plan.has_choice_of_overlap() { pool.record_progress(job.round.id, worker, done) }
     }
+
+    if has_long_vectors { encoder.prepare(job.round) }
   }
 }
 
-internal fn Pool.signals(self) -> Signals { @signals }
+internal fn Pool.setup(self) -> Setup { @setup }
 
 // Returns the number of workers.
 internal fn Pool.start(edit self) -> Size {
@@ -194,9 +221,9 @@ internal fn Pool.start(edit self) -> Size {
 
 internal fn Pool.stop(edit self) uses tasks {
   @state = :stopped
-  @signals.stopping.wake_all()
-  @signals.round_ended.wake_all()
-  @signals.turn_ended.wake_all()
+  @setup.stopping.wake_all()
+  @setup.round_ended.wake_all()
+  @setup.turn_ended.wake_all()
 }
 
 internal fn Pool.is_stopped(self) -> Bool { @state is :stopped }
@@ -221,17 +248,27 @@ internal fn Pool.is_working_on(self, id: RoundId) -> Bool {
   @state is :working(job) and job.round.id == id
 }
 
-// Returns whether the reply ended its round.
-internal fn Pool.deliver(edit self, take reply: Reply) -> Bool uses Clock {
-  receipt = @coordinator.receive(reply, Clock.monotonic())
-
-  // If the round was given up, nobody is waiting for it.
-  if @state is :working(_) and take receipt is :complete(quorum) {
-    @state = :complete(quorum)
-    return true
+internal fn Pool.deliver(edit self, take reply: Reply) -> Delivery uses Clock {
+  match take @coordinator.receive(reply, Clock.monotonic()) {
+    :kept => :kept
+    :complete(quorum) => {
+      // If the round was given up, nobody is waiting for it.
+      if @state is not :working(_) { return :dropped }
+      @state = :complete(quorum)
+      :ended_round
+    }
+    :late | :duplicate => :dropped
   }
+}
 
-  false
+internal fn Pool.mark_dropped(edit self, number: Int, workers: [Int]) uses tasks {
+  for worker in workers { @dropped[worker] = max(@dropped[worker], number) }
+  @setup.job_posted.wake_all()
+}
+
+// Whether a worker's reply to this round has been dropped, or there's a newer round to work on.
+internal fn Pool.is_past(self, number: Int, worker: Int) -> Bool {
+  @dropped[worker] >= number or (@state is :working(job) and job.round.id.number > number)
 }
 
 internal fn Pool.record_progress(edit self, id: RoundId, worker: Int, done: Int) uses Clock {
@@ -253,5 +290,5 @@ internal fn Pool.give_up(edit self) uses tasks {
 }
 
 fn Pool.end_turn(edit self) uses tasks {
-  if replace(edit @is_turn_wanted, false) { @signals.turn_ended.wake_all() }
+  if replace(edit @is_turn_wanted, false) { @setup.turn_ended.wake_all() }
 }

@@ -5,8 +5,12 @@ locked port Workers = Pool<Int>
 
 data Broken {}
 
+// Each test runs twice, once with its short vectors handled as long ones are.
 fn four_workers(work_budget: Int) -> Pool<Int> {
-  Pool<Int>.new(Config { partition_bounds: List.filled(4, 100_000), vector_size: 2, work_budget })
+  config = Config { partition_bounds: List.filled(4, 100_000), vector_size: 2, work_budget }
+  var pool = Pool<Int>.new(config)
+  pool.setup.has_long_vectors = each(false, true)
+  pool
 }
 
 fn on_threads<Answer, E: Copy>(

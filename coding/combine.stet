@@ -11,7 +11,7 @@ import ./field { Residue, max_magnitude, prime }
 const lanes = 16
 const tile_size = 2048
 const items_per_thread = 32 * tile_size
-const prefetch_distance = 128
+const prefetch_distance = 256
 
 // A processor can only read ahead in so many vectors at once. This also keeps a lane's sums of
 // products below 2^58, so that they needn't be reduced until the group is done.
