@@ -79,6 +79,7 @@ pub fn Coordinator.begin_round(edit self, now: MonotonicTime) -> Round {
   round = Round.new(@latest, overlap, @plan)
   @open = round
   @replies.clear()
+  @replies.reserve(@workers() - overlap)
   round
 }
 
@@ -107,14 +108,13 @@ pub fn Coordinator.receive(edit self, take reply: Reply, now: MonotonicTime) -> 
 
   @record_progress(reply.round, reply.worker, reply.shares.size, now)
 
-  round = @open else return :late
-  if reply.round != round.id { return :late }
+  if not @is_open(reply.round) { return :late }
   if @replies.any(earlier => earlier.worker == reply.worker) { return :duplicate }
 
   @replies.push(reply)
-  if @replies.size < round.workers() - round.overlap { return :kept }
+  if @open is some(open) and @replies.size < open.workers() - open.overlap { return :kept }
 
-  @open = none
+  round = @open.take() else panic("the round is open")
   :complete(Quorum.new(round, replace(edit @replies, [])))
 }
 

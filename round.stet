@@ -129,6 +129,8 @@ internal fn Encoder.prepare(edit self, round: Round) {
 
 internal fn Encoder.next_partition(self) -> Int? { @shares.get(@done)?.partition }
 
+internal fn Encoder.is_on_last_partition(self) -> Bool { @done == @shares.size - 1 }
+
 // Where the next partial sum goes. It starts as zeros.
 internal fn Encoder.buffer(self) -> edit [Int] {
   if @done == 0 { @values[..] } else { @spare[..] }

@@ -177,9 +177,9 @@ fn work<Input: Owned, E>(
   worker: Int,
   partial_sum: concurrent fn(Input, Piece, edit [Int]) fails E,
 ) fails BadPartialSum | E {
-  Setup { has_long_vectors, job_posted, round_ended, .. } = pool.setup()
+  setup = pool.setup()
   var encoder = Encoder.new(worker), last_number = 0
-  while job_posted.wait_for_item(() => pool.job_after(last_number)) is :ok(job) {
+  while setup.job_posted.wait_for_item(() => pool.job_after(last_number)) is :ok(job) {
     last_number = job.round.id.number
     encoder.begin(job.round)
     while encoder.next_partition() is some(partition) {
@@ -189,25 +189,37 @@ fn work<Input: Owned, E>(
       if tasks.is_canceled() { return }
 
       // Once the round is over, the rest of its partitions would only make this worker late again.
-      if not pool.is_working_on(job.round.id) { break }
+      // But a short reply that's all but done costs less to finish than to ask about.
+      is_worth_asking = setup.has_long_vectors or not encoder.is_on_last_partition()
+      if is_worth_asking and not pool.is_working_on(job.round.id) { break }
       encoder.accept(job.round)
     }
 
     if encoder.next_partition() is none {
-      delivery = pool.deliver(encoder.finish(job.round))
-      if delivery is :ended_round { round_ended.wake_all() }
-
-      // A reply's memory can be used again once it's dropped. Clearing it then, while the caller
-      // decodes and uses the total, takes time that the workers would have spent idle.
-      if has_long_vectors and delivery is not :dropped {
-        if not job_posted.wait_until(forever, () => pool.is_past(last_number, worker)) { return }
-      }
+      hand_in(pool, setup, encoder.finish(job.round))
     } else {
       done = encoder.abandon()
       if job.round.plan.has_choice_of_overlap() { pool.record_progress(job.round.id, worker, done) }
     }
 
-    if has_long_vectors { encoder.prepare(job.round) }
+    // A reply's memory can be used again once it's dropped. Clearing it now, while the caller
+    // decodes and uses the total, takes time that this worker would have spent idle.
+    if setup.has_long_vectors and not tasks.is_canceled() { encoder.prepare(job.round) }
+  }
+}
+
+// Delivers a reply, and waits until there may be something more to do.
+fn hand_in<Input: Owned>(pool: port Pool<Input>, setup: Setup, take reply: Reply) {
+  (number, worker) = (reply.round.number, reply.worker)
+  delivery = pool.deliver(reply)
+  if delivery is :dropped { return }
+  if delivery is :ended_round { setup.round_ended.wake_all() }
+
+  if setup.has_long_vectors {
+    _ = setup.job_posted.wait_until(forever, () => pool.is_past(number, worker))
+  } else {
+    // The reply was in time, which shows that there's no newer job without asking again.
+    _ = setup.job_posted.wait()
   }
 }
 
