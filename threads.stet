@@ -29,11 +29,21 @@ pub const max_workers = 255
 // From this many items on, clearing a vector takes longer than waking a thread to do it.
 const long_vector_size = 1 << 17
 
+// A thread takes some 10 µs to wake. If rounds come faster than this, that's much of their time, so
+// the caller stays awake for the total, and the workers are woken ahead of the next round.
+const brisk_round = 100us
+
+// The caller looks this many times before it sleeps, about a microsecond apart.
+const max_looks = 20
+const clock_reads_per_look = 40
+
 // What the threads share. An Input is what a round's partial sums are computed from.
 pub unique port type Pool<Input: Owned> {
   coordinator: Coordinator,
   state: State<Input> = :stopped,
   is_turn_wanted: Bool = false,
+  last_start: MonotonicTime? = none,
+  is_brisk: Bool = false,
   // For each worker, the last round whose long reply has been dropped.
   dropped: List<Int>,
   setup: Setup,
@@ -55,7 +65,7 @@ type State<Input: Owned> = stopped | idle | working(Job<Input>) | complete(Quoru
 
 internal type Job<Input: Owned> { round: Round, input: Frozen<Input> }
 
-internal type Delivery = kept | ended_round | dropped
+internal type Delivery = kept | ended_round(is_brisk: Bool) | dropped
 
 // One partition, and the worker that's adding it up. The answer mustn't depend on the worker.
 pub data Piece { partition: Int, worker: Int }
@@ -159,6 +169,7 @@ pub fn sum<Input: Owned>(pool: port Pool<Input>, take input: Input) -> Total fai
   }
 
   setup.job_posted.wake_all()
+  stay_awake(pool)
   :ok(quorum) = setup.round_ended.wait_for_item(() => pool.collect()) else {
     pool.give_up()
     fail NoTotal.interrupted
@@ -170,6 +181,15 @@ pub fn sum<Input: Owned>(pool: port Pool<Input>, take input: Input) -> Total fai
   })
 
   Total { values, missing }
+}
+
+// Looking takes the lock that the workers need, so reading the clock passes the time between looks.
+// The reads are counted, since a simulated clock stands still.
+fn stay_awake<Input: Owned>(pool: port Pool<Input>) {
+  for _ in 0..max_looks {
+    if not pool.is_in_brisk_round() { return }
+    for _ in 0..clock_reads_per_look { _ = Clock.monotonic() }
+  }
 }
 
 fn work<Input: Owned, E>(
@@ -213,7 +233,12 @@ fn hand_in<Input: Owned>(pool: port Pool<Input>, setup: Setup, take reply: Reply
   (number, worker) = (reply.round.number, reply.worker)
   delivery = pool.deliver(reply)
   if delivery is :dropped { return }
-  if delivery is :ended_round { setup.round_ended.wake_all() }
+  if delivery is :ended_round(is_brisk) {
+    setup.round_ended.wake_all()
+
+    // By the time that the others wake, the next job will probably be there.
+    if is_brisk { setup.job_posted.wake_all() }
+  }
 
   if setup.has_long_vectors {
     _ = setup.job_posted.wait_until(forever, () => pool.is_past(number, worker))
@@ -248,9 +273,14 @@ internal fn Pool.try_begin(edit self, take input: Frozen<Input>) -> Bool fails N
     return false
   }
 
-  @state = :working(Job { round: @coordinator.begin_round(Clock.monotonic()), input })
+  now = Clock.monotonic()
+  @is_brisk = @last_start is some(start) and now - start < brisk_round
+  @last_start = now
+  @state = :working(Job { round: @coordinator.begin_round(now), input })
   true
 }
+
+internal fn Pool.is_in_brisk_round(self) -> Bool { @is_brisk and @state is :working(_) }
 
 internal fn Pool.job_after(self, number: Int) -> Job<Input>? {
   if @state is :working(job) and job.round.id.number > number { job } else { none }
@@ -267,7 +297,7 @@ internal fn Pool.deliver(edit self, take reply: Reply) -> Delivery uses Clock {
       // If the round was given up, nobody is waiting for it.
       if @state is not :working(_) { return :dropped }
       @state = :complete(quorum)
-      :ended_round
+      :ended_round(@is_brisk)
     }
     :late | :duplicate => :dropped
   }

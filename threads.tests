@@ -60,6 +60,18 @@ test "callers who sum at once each get their own total, in any order of threads"
   }
 }
 
+test "brisk rounds each get their own total, in any order of threads"
+    with Workers = four_workers(3) {
+  totals = simulate(
+    () => on_threads(
+      (input, piece, edit out) => { out[0] += input * 10.pow(piece.partition) },
+      () => tasks.map_index(2, caller => List.filled_by(3, at => sum(Workers, 3 * caller + at))),
+    )
+  )
+
+  for input, total in totals.flatten() { expect total.values == [input * 1111, 0] }
+}
+
 test "a round that times out leaves nothing to the next" with Workers = four_workers(2) {
   total = simulate(
     () => on_threads(
