@@ -136,7 +136,7 @@ internal fn Encoder.buffer(self) -> edit [Int] {
   if @done == 0 { @values[..] } else { @spare[..] }
 }
 
-// Takes in the partial sum that's in the buffer. After a failure, the Encoder is of no more use.
+// Takes in the partial sum that's in the buffer. After a failure, the reply has to be abandoned.
 internal fn Encoder.accept(edit self, round: Round) fails BadPartialSum {
   // The first partial sum gets its weight when the second is added, if there is one.
   first = round.factor(@shares[0])

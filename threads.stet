@@ -212,7 +212,11 @@ fn work<Input: Owned, E>(
       // But a short reply that's all but done costs less to finish than to ask about.
       is_worth_asking = setup.has_long_vectors or not encoder.is_on_last_partition()
       if is_worth_asking and not pool.is_working_on(job.round.id) { break }
-      encoder.accept(job.round)
+      encoder.accept(job.round) catch bad {
+        // What a straggler computes for a round that's over is of no account.
+        if pool.is_working_on(job.round.id) { fail bad }
+        break
+      }
     }
 
     if encoder.next_partition() is none {

@@ -152,3 +152,40 @@ test "a partial sum that a cancel cut short never enters a total" with Workers =
     () => { expect sum(Workers, 1) fails :interrupted },
   ) fails Broken {}
 }
+
+test "a straggler's broken bound is ignored if its round is over" with Workers = four_workers(2) {
+  slow_partition = each(2, 3)
+  totals = on_threads(
+    (input, piece, edit out) => {
+      is_straggling = input == 1 and piece == Piece { partition: slow_partition, worker: 2 }
+      add_up(input, piece, edit out, if is_straggling { 1s } else { 10ms })
+      if is_straggling { out[0] = Int.max_value() }
+    },
+    () => {
+      first = sum(Workers, 1)
+      _ = tasks.sleep(2s)
+      [first.values, sum(Workers, 2).values]
+    },
+  )
+
+  expect totals == [[1111, -4], [2222, -4]]
+}
+
+test "rounds are brisk only while they come quickly" with Workers = four_workers(2) {
+  sim.set_max_delay(0ms)
+  on_threads(
+    (_, _, edit _out) => {},
+    () => {
+      for pause in [0ms, 0ms, 1ms] {
+        if pause > 0ms { _ = tasks.sleep(pause) }
+        _ = sum(Workers, 0)
+      }
+    },
+  )
+
+  endings = Workers.deliver.calls.filter_map(call => {
+    if call.result is :ended_round(is_brisk) { is_brisk } else { none }
+  })
+
+  expect endings == [false, true, false]
+}
