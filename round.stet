@@ -116,6 +116,8 @@ internal unique type Encoder {
 internal fn Encoder.new(worker: Int) -> Encoder { Encoder { worker } }
 
 internal fn Encoder.begin(edit self, round: Round) {
+  claim @partitions_left() == round.overlap + 1 <= round.plan.config.work_budget
+
   @shares = round.scheme().shares(@worker)
   @done = 0
   @prepare(round)
@@ -127,9 +129,9 @@ internal fn Encoder.prepare(edit self, round: Round) {
   if @values.is_empty() { @values = List.filled(round.vector_size(), 0) }
 }
 
-internal fn Encoder.next_partition(self) -> Int? { @shares.get(@done)?.partition }
+internal fn Encoder.partitions_left(self) -> Int { @shares.size - @done }
 
-internal fn Encoder.is_on_last_partition(self) -> Bool { @done == @shares.size - 1 }
+internal fn Encoder.next_partition(self) -> Int { @shares[@done].partition }
 
 // Where the next partial sum goes. It starts as zeros.
 internal fn Encoder.buffer(self) -> edit [Int] {
@@ -163,7 +165,7 @@ internal fn Encoder.abandon(edit self) -> Int {
 }
 
 internal fn Encoder.finish(edit self, round: Round) -> Reply {
-  require @done == @shares.size
+  require @partitions_left() == 0
 
   shares = replace(edit @shares, [])
   Reply {

@@ -31,7 +31,7 @@ fn Encoder.encode(edit self, round: Round, partial_sums: [[Int]]) -> Reply {
     @accept(round)
   }
 
-  expect @next_partition() is none
+  expect @partitions_left() == 0
   @finish(round)
 }
 

@@ -202,15 +202,16 @@ fn work<Input: Owned, E>(
   while setup.job_posted.wait_for_item(() => pool.job_after(last_number)) is :ok(job) {
     last_number = job.round.id.number
     encoder.begin(job.round)
-    while encoder.next_partition() is some(partition) {
-      partial_sum(job.input.value, Piece { partition, worker }, edit encoder.buffer())
+    for left in reverse 0..encoder.partitions_left() {
+      piece = Piece { partition: encoder.next_partition(), worker }
+      partial_sum(job.input.value, piece, edit encoder.buffer())
 
       // A function that's canceled may return with only part of its sum.
       if tasks.is_canceled() { return }
 
       // Once the round is over, the rest of its partitions would only make this worker late again.
       // But a short reply that's all but done costs less to finish than to ask about.
-      is_worth_asking = setup.has_long_vectors or not encoder.is_on_last_partition()
+      is_worth_asking = setup.has_long_vectors or left > 0
       if is_worth_asking and not pool.is_working_on(job.round.id) { break }
       encoder.accept(job.round) catch bad {
         // What a straggler computes for a round that's over is of no account.
@@ -219,7 +220,7 @@ fn work<Input: Owned, E>(
       }
     }
 
-    if encoder.next_partition() is none {
+    if encoder.partitions_left() == 0 {
       hand_in(pool, setup, encoder.finish(job.round))
     } else {
       done = encoder.abandon()

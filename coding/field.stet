@@ -37,12 +37,14 @@ pub fn inverse(number: Residue) -> Residue {
   tested claim multiply(number, result) == 1
 
   // In the field, each remainder is its factor times the number.
-  var remainder = prime, factor = 0, next_remainder: Int = number, next_factor = 1
-  while next_remainder.abs() > 1 {
+  var remainder = prime, factor = 0, next_remainder = number.abs(), next_factor = number.sign()
+  while next_remainder > 1 {
+    decreases next_remainder
+
     quotient = remainder / next_remainder
-    (remainder, next_remainder) = (next_remainder, remainder - quotient * next_remainder)
+    (remainder, next_remainder) = (next_remainder, remainder % next_remainder)
     (factor, next_factor) = (next_factor, factor - quotient * next_factor)
   }
 
-  multiply(next_factor, next_remainder)
+  reduce(next_factor)
 }
