@@ -4,6 +4,9 @@
 - SPEC.md gives the work budget no unit. Here it's the most partitions that one worker may be given
   in one round.
 - SPEC.md doesn't say how many partitions there are. Here there's one for each worker.
+- SPEC.md says that long vectors are combined "in one pass". Here that's one pass over each partial
+  sum. A Pool's worker goes over its own reply again for each one that it adds, and in return needn't
+  keep them all.
 
 ## Rules that must always hold
 1. My total is exactly the plain integer sum, whichever permitted set of workers is missing.
@@ -23,7 +26,8 @@
 - Beginning a round gives up one that's still open.
 - A Pool's worker drops a round that's over after its current partition, and goes on to the newest.
 - If a partial sum fails, or a value that's encoded breaks its bound, the whole `threads.run` fails.
-  A failure that comes after the body has returned is ignored.
+  A failure that comes after the body has returned is ignored, and so is a bound that's broken in a
+  round that's over. If several values break their bounds, the failure may name any of them.
 - `threads.run` cancels its stragglers' waits when it ends, but waits for one that's computing to
   finish its partition.
 - Calls of `threads.sum` from several tasks take turns.

@@ -64,14 +64,32 @@ demo/main.stet fits a line while one worker slows down and recovers:
 
 ## Speed
 
-Encoding and decoding read each value once, where it lies, in vector code that also tests its bound.
-Idle cores share a long vector. Besides its reply, a Pool's worker keeps a buffer for each partition
-that it's given. The benchmark takes workers, overlap, vector size and rounds:
+Each partial sum is read once, where it lies, in vector code that also tests its bound. The code's
+coefficients are small, so that's often plain integer arithmetic, and a total reads only the replies
+that it needs. Idle cores share a long vector.
+
+A Pool's worker holds two vectors whatever the overlap, and folds each partial sum into its reply as
+soon as it's made. The total is made in one of the replies. If rounds come less than 100 µs apart,
+`threads.sum` keeps its thread busy for up to about 20 µs before it sleeps.
+
+One benchmark runs a whole fit with 8 workers, a budget of 3 and cheap partial sums. It takes the
+vector size, the rounds and the least overlap:
+
+    stet build bench/fit.stet -o tmp/fit && time tmp/fit 1000000 100 2
+
+These times are from four shared cores with AVX-512, and vary with the machine's other work. The
+first is mostly spent waiting for memory, and the second waking threads.
+
+| Vector size | Rounds | Time | Peak memory |
+|-:|-:|-:|-:|
+| 1,000,000 | 100 | 1.6 to 3 s | 132 MB |
+| 200 | 50,000 | about 2.5 s | 3.4 MB |
+
+The other times the parts. It takes workers, overlap, vector size and rounds:
 
     stet build bench/main.stet -o tmp/bench && tmp/bench 8 2 1000000 9
 
-These times are from four cores with AVX-512. A round of four threads on a short vector takes about
-20 µs.
+A round of four threads on a short vector takes about 15 µs.
 
 | Workers | Overlap | Vector size | Encode one reply | Decode | Plain sum, on one thread |
 |-:|-:|-:|-:|-:|-:|
@@ -100,10 +118,11 @@ These times are from four cores with AVX-512. A round of four threads on a short
 - The total equals the plain integer sum. That's tried for every permitted set of missing workers
   among up to 8, and for sampled sets among up to 300, with bounds that fill the field.
 - The vector code agrees with a plain version, and field inverses are right.
+- A Pool's worker makes the same reply as `Round.encode` does.
 - A reply from one coordinator doesn't enter another's round.
-- The overlap follows the delays.
+- The overlap follows the delays, and is the one that a plain version chooses.
 - The threads give each caller its own round's total, and don't wait for stragglers. That's tried in
   simulated orders, with timeouts and failures, and on real threads.
 - The conversions to and from fixed point.
 
-That vectors aren't copied is only measured, by the benchmark's peak memory.
+That vectors aren't copied is only measured, by the benchmarks' peak memory.
