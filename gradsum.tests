@@ -1,3 +1,5 @@
+import sim
+
 const workers = 4
 
 fn now() -> MonotonicTime { Clock.monotonic() }
@@ -117,4 +119,44 @@ test "a worker that reports its progress isn't taken for one that has stopped" {
   lab.record_progress(first.id, 3, 2, start + 21ms)
   expect not lab.is_open(first.id)
   expect lab.begin_round(start + 22ms).overlap == 0
+}
+
+// It's long enough that all the other allocations add up to less than one vector.
+const long_size = 1 << 15
+
+fn vectors_allocated<E>(work: fn() fails E) -> Int fails E {
+  sim.bytes_allocated(work) / (8 * long_size)
+}
+
+test "no vector is copied on its way from the partial sums to the total" {
+  // The large bounds take the code that multiplies in the field, and the small ones the plain code.
+  var lab = Coordinator.new(Config {
+    partition_bounds: List.filled(workers, each(1, max_total / workers)),
+    vector_size: long_size,
+    work_budget: each(1, 3),
+  })
+
+  opened = lab.begin_round(now())
+  ones = List.filled(long_size, 1)
+  partial_sums = List.filled(opened.overlap + 1, ones[..])
+  var last: Quorum? = none, total = List<Int>()
+  for worker in opened.overlap..workers {
+    expect vectors_allocated(() => {
+      receipt = lab.receive(opened.encode(worker, partial_sums), now())
+      if take receipt is :complete(enough) { last = enough }
+    }) == 1
+  }
+
+  expect vectors_allocated(() => { total = last?.total() else [] }) == 1
+  expect vectors_allocated(() => {
+    if last is some(enough) { enough.write_total(edit total) }
+  }) == 0
+
+  expect vectors_allocated(() => {
+    if last.take() is some(enough) {
+      total = enough.into_total(_ => {})
+    }
+  }) == 0
+
+  expect total == List.filled(long_size, workers)
 }

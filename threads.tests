@@ -189,3 +189,28 @@ test "rounds are brisk only while they come quickly" with Workers = four_workers
 
   expect endings == [false, true, false]
 }
+
+test "a worker makes one spare vector, and then one vector for each reply" {
+  // It's long enough that all the other allocations add up to less than one vector.
+  vector_size = 1 << 15
+  (overlap, rounds) = (each(0, 1, 3), 2)
+  config = Config {
+    partition_bounds: List.filled(4, each(100_000, gradsum.max_total / 4)),
+    vector_size,
+    work_budget: overlap + 1,
+    min_overlap: overlap,
+  }
+
+  with Workers = Pool<Int>.new(config) {
+    bytes = sim.bytes_allocated(
+      () => on_threads(
+        (input, piece, edit out) => add_up(input, piece, edit out, 1s),
+        () => {
+          for _ in 0..rounds { expect sum(Workers, 1).values[0] == 1111 }
+        },
+      )
+    )
+
+    expect bytes / (8 * vector_size) == 4 * (rounds + min(overlap, 1))
+  }
+}
