@@ -5,6 +5,8 @@
 //
 // Usually the weights are small, and the bounds show that the plain integer sum is its own residue.
 // That takes a fraction of the work of multiplying in the field.
+part proofs/combine
+
 import parallel
 import ./field { Residue, max_magnitude, prime }
 
@@ -19,6 +21,7 @@ const group_size = 8
 
 const limb_bits = 21
 const low_61_bits: u64 = prime
+const top_bit: u64 = 1 << 63
 
 type Row = [u64; lanes]
 
@@ -31,6 +34,21 @@ pub data Term { values: [Int], factor: Factor }
 
 // A value's magnitude is above its bound. It's in a term, or else in the sum that's being added to.
 pub data BrokenBound { is_in_term: Bool, index: Int, value: Int }
+
+pub spec fn Factor.allows(self, value: Int) -> Bool { -@bound <= value <= @bound }
+
+pub spec fn Term.item(self, at: Int) -> Int { @values.get(at) else 0 }
+
+// Whether the values at one index are all within their bounds. The sum's own value there is `held`.
+pub spec fn keeps_bounds(own: Factor?, held: Int, terms: [Term], at: Int) -> Bool {
+  (own is not some(factor) or factor.allows(held))
+    and every term in terms { term.factor.allows(term.item(at)) }
+}
+
+// The exact weighted sum of those values.
+pub spec fn weighted_sum(own: Factor?, held: Int, terms: [Term], at: Int) -> Int {
+  (own?.weight else 0) * held + terms.sum(term => term.factor.weight * term.item(at))
+}
 
 // Vector instructions multiply only 32 bits by 32. So a value is shifted up by its bound to make it
 // positive, and is cut in two halves. Each half has its own weight, which is cut in three limbs.
@@ -49,9 +67,11 @@ pub fn combine(edit sum: [Int], own: Factor?, terms: [Term]) -> Bound fails Brok
   require terms.all(term => term.values.size == sum.size)
 
   var groups: List<Group> = [Group.of(own, terms.first_items(group_size))]
-  for at in group_size..terms.size by group_size {
-    so_far = Factor { weight: 1, bound: groups[groups.size - 1].bound }
-    groups.push(Group.of(so_far, terms[at..].first_items(group_size)))
+  for index in 1..terms.size.ceil_div(group_size) {
+    invariant groups.size == index and are_groups_for(groups, own, terms)
+
+    so_far = Factor { weight: 1, bound: groups[index - 1].bound }
+    groups.push(Group.of(so_far, terms.chunk_up_to(index, group_size)))
   }
 
   sum.parallel_chunks(items_per_thread, (start, edit part) => {
@@ -98,6 +118,8 @@ pub fn absorb(edit sum: [Int], own: Factor, edit values: [Int], factor: Factor) 
 // Adds the terms' values from index `start` on. The vector code stops short of a broken bound, so
 // that the rest can say which value it was.
 fn add_group(edit tile: [Int], group: Group, terms: [Term], start: Size) fails BrokenBound {
+  proved require group.suits(terms)
+
   done = match group.cut {
     some(cut) => add_rows(edit tile, cut, terms, start)
     none => add_plain_rows(edit tile, group.own, terms, start)
@@ -120,9 +142,30 @@ fn Factor.add(self, value: Int, sum: Residue, is_in_term: Bool, index: Int) -> R
   field.multiply_add(@weight, value, sum)
 }
 
+// The largest magnitude that the exact weighted sum can have.
+spec fn reach_of(own: Factor?, terms: [Term]) -> Int {
+  claim result >= 0
+
+  (if own is some(factor) { factor.exact_reach() } else { 0 })
+    + terms.sum(term => term.factor.exact_reach())
+}
+
+// Plain integers are added exactly when their sum can't wrap the field.
+spec fn Group.suits(self, terms: [Term]) -> Bool {
+  (@cut is none) == (reach_of(@own, terms) <= max_magnitude)
+    and @bound == min(reach_of(@own, terms), max_magnitude)
+}
+
 fn Group.of(own: Factor?, terms: [Term]) -> Group {
+  claim result.own == own and result.suits(terms)
+
   var reach = own?.reach() else 0
-  for term in terms { reach += term.factor.reach() }
+  for index, term in terms {
+    invariant reach == reach_of(own, terms[..index])
+
+    reach += term.factor.reach()
+  }
+
   if reach <= max_magnitude { return Group { own, bound: Int(reach), cut: none } }
 
   var offset: Residue = 0
@@ -207,14 +250,36 @@ inline fn CutFactor.add_row(self, values: [Int], edit sums: [Row; 3], edit signs
 
 // Like `add_rows`, for a sum that can't wrap the field.
 simd fn add_plain_rows(edit tile: [Int], own: Factor?, terms: [Term], start: Size) -> Size {
+  proved require reach_of(own, terms) <= max_magnitude
+  claim result <= tile.size and every i in result..tile.size { tile[i] == old tile[i] }
+  claim every i in 0..result { is_plain_sum(tile[i], own, old tile[i], terms, start + i) }
+
   var at: Size = 0
   while at + lanes <= tile.size {
+    invariant at <= tile.size and every i in at..tile.size { tile[i] == old tile[i] }
+    invariant every i in 0..at { is_plain_sum(tile[i], own, old tile[i], terms, start + i) }
+
     var row = [0; lanes], signs = [u64(0); lanes]
     prefetch_row(tile, at)
     if own is some(factor) { factor.add_row(tile[at..at + lanes], edit row, edit signs) }
-    for term in terms {
+    for index, term in terms {
+      invariant every k in 0..lanes {
+        if signs[k] < top_bit {
+          is_plain_sum(row[k], own, tile[at + k], terms[..index], start + at + k)
+        }
+      }
+
+      spec (row_before, signs_before) = (row, signs)
       prefetch_row(term.values, start + at)
       term.factor.add_row(term.values[start + at..start + at + lanes], edit row, edit signs)
+      prove every k in 0..lanes {
+        if signs[k] < top_bit {
+          is_plain_sum(row[k], own, tile[at + k], terms[..index + 1], start + at + k)
+        }
+      } by {
+        one_more_term(own, tile[at + k], terms, index, start + at + k)
+        sum_is_within_reach(own, tile[at + k], terms[..index + 1], start + at + k)
+      }
     }
 
     if has_top_bit(signs) { break }
@@ -233,9 +298,22 @@ simd fn absorb_plain_rows(
   factor: Factor,
 ) -> Size {
   require values.size == sum.size
+  spec terms = [Term { values: old values, factor }]
+  proved require reach_of(own, terms) <= max_magnitude
+  claim result <= sum.size
+  claim every i in result..sum.size { sum[i] == old sum[i] and values[i] == old values[i] }
+  claim every i in 0..result {
+    is_plain_sum(sum[i], own, old sum[i], terms, i) and values[i] == 0
+  }
 
   var at: Size = 0
   while at + lanes <= sum.size {
+    invariant at <= sum.size
+    invariant every i in at..sum.size { sum[i] == old sum[i] and values[i] == old values[i] }
+    invariant every i in 0..at {
+      is_plain_sum(sum[i], own, old sum[i], terms, i) and values[i] == 0
+    }
+
     var row = [0; lanes], signs = [u64(0); lanes]
     prefetch_row(sum, at)
     prefetch_row(values, at)
@@ -243,6 +321,10 @@ simd fn absorb_plain_rows(
     factor.add_row(values[at..at + lanes], edit row, edit signs)
 
     if has_top_bit(signs) { break }
+    prove every k in 0..lanes { is_plain_sum(row[k], own, sum[at + k], terms, at + k) } by {
+      sum_is_within_reach(own, sum[at + k], terms, at + k)
+    }
+
     for k in 0..lanes { sum[at + k] = row[k] }
     for k in 0..lanes { values[at + k] = 0 }
     at += lanes
@@ -254,6 +336,11 @@ simd fn absorb_plain_rows(
 // The sum only wraps if a value is out of bounds, and then the row isn't used.
 inline fn Factor.add_row(self, values: [Int], edit row: [Int; lanes], edit signs: Row) {
   require values.size == lanes
+  claim every k in 0..lanes {
+    if signs[k] < top_bit { old signs[k] < top_bit and @allows(values[k]) }
+  }
+
+  claim every k in 0..lanes { (row[k] - old row[k] - @weight * values[k]) % (1 << 64) == 0 }
 
   bound = u64(@bound)
   for k in 0..lanes {
@@ -264,6 +351,8 @@ inline fn Factor.add_row(self, values: [Int], edit row: [Int; lanes], edit signs
 }
 
 inline fn has_top_bit(row: Row) -> Bool {
+  claim result or every k in 0..lanes { row[k] < top_bit }
+
   var bits: u64 = 0
   for k in 0..lanes { bits |= row[k] }
   (bits >> 63) != 0
