@@ -8,7 +8,7 @@
 part proofs/combine
 
 import parallel
-import ./field { Residue, max_magnitude, prime }
+import ./field { Residue, congruent, max_magnitude, prime }
 
 const lanes = 16
 const tile_size = 2048
@@ -52,7 +52,8 @@ pub spec fn weighted_sum(own: Factor?, held: Int, terms: [Term], at: Int) -> Int
 
 // Vector instructions multiply only 32 bits by 32. So a value is shifted up by its bound to make it
 // positive, and is cut in two halves. Each half has its own weight, which is cut in three limbs.
-type CutFactor { bound: u64, for_low: [u32; 3], for_high: [u32; 3] }
+type CutFactor { whole: Factor, for_low: [u32; 3], for_high: [u32; 3] }
+  claim are_limbs_of(@for_low, @whole.weight) and are_limbs_of(@for_high, @whole.weight * (1 << 32))
 
 // The offset cancels what the shifts by the bounds add to the sum.
 type CutFactors { own: CutFactor?, terms: List<CutFactor>, offset: u64 }
@@ -118,7 +119,7 @@ pub fn absorb(edit sum: [Int], own: Factor, edit values: [Int], factor: Factor) 
 // Adds the terms' values from index `start` on. The vector code stops short of a broken bound, so
 // that the rest can say which value it was.
 fn add_group(edit tile: [Int], group: Group, terms: [Term], start: Size) fails BrokenBound {
-  proved require group.suits(terms)
+  proved require group.suits(terms), terms.size <= group_size
 
   done = match group.cut {
     some(cut) => add_rows(edit tile, cut, terms, start)
@@ -154,6 +155,7 @@ spec fn reach_of(own: Factor?, terms: [Term]) -> Int {
 spec fn Group.suits(self, terms: [Term]) -> Bool {
   (@cut is none) == (reach_of(@own, terms) <= max_magnitude)
     and @bound == min(reach_of(@own, terms), max_magnitude)
+    and (@cut is not some(cut) or cut.are_cut_from(@own, terms))
 }
 
 fn Group.of(own: Factor?, terms: [Term]) -> Group {
@@ -170,7 +172,9 @@ fn Group.of(own: Factor?, terms: [Term]) -> Group {
 
   var offset: Residue = 0
   if own is some(factor) { offset = field.multiply(factor.weight, -factor.bound) }
-  for term in terms {
+  for index, term in terms {
+    invariant congruent(offset, -shift_of(own, terms[..index]))
+
     offset = field.multiply_add(term.factor.weight, -term.factor.bound, offset)
   }
 
@@ -187,8 +191,10 @@ fn Group.of(own: Factor?, terms: [Term]) -> Group {
 fn Factor.reach(self) -> i128 { i128(@weight.abs()) * @bound }
 
 fn Factor.cut(self) -> CutFactor {
+  claim result.whole == self
+
   CutFactor {
-    bound: u64(@bound),
+    whole: self,
     for_low: limbs(@weight),
     for_high: limbs(field.multiply(@weight, 1 << 32)),
   }
@@ -199,6 +205,8 @@ fn unsigned(residue: Residue) -> u64 {
 }
 
 fn limbs(weight: Residue) -> [u32; 3] {
+  claim are_limbs_of(result, weight)
+
   bits = unsigned(weight)
   mask: u64 = (1 << limb_bits) - 1
   [u32(bits & mask), u32((bits >> limb_bits) & mask), u32(bits >> (2 * limb_bits))]
@@ -207,16 +215,36 @@ fn limbs(weight: Residue) -> [u32; 3] {
 // Does whole rows until one breaks a bound, and returns the number of items that it did.
 simd fn add_rows(edit tile: [Int], cut: CutFactors, terms: [Term], start: Size) -> Size {
   require terms.size == cut.terms.size
+  spec own = cut.own?.whole
+  proved require cut.are_cut_from(own, terms), terms.size <= group_size
+  claim result <= tile.size and every i in result..tile.size { tile[i] == old tile[i] }
+  claim every i in 0..result { is_field_sum(tile[i], own, old tile[i], terms, start + i) }
 
   var at: Size = 0
   while at + lanes <= tile.size {
+    invariant at <= tile.size and every i in at..tile.size { tile[i] == old tile[i] }
+    invariant every i in 0..at { is_field_sum(tile[i], own, old tile[i], terms, start + i) }
+
     var sums = [[u64(0); lanes]; 3], signs = [u64(0); lanes]
     prefetch_row(tile, at)
     if cut.own is some(factor) { factor.add_row(tile[at..at + lanes], edit sums, edit signs) }
     for index, term in terms {
+      invariant every k in 0..lanes {
+        if signs[k] < top_bit {
+          lane_holds(sums, k, own, tile[at + k], terms[..index], start + at + k)
+        }
+      }
+
       prefetch_row(term.values, start + at)
       values = term.values[start + at..start + at + lanes]
       cut.terms[index].add_row(values, edit sums, edit signs)
+      prove every k in 0..lanes {
+        if signs[k] < top_bit {
+          lane_holds(sums, k, own, tile[at + k], terms[..index + 1], start + at + k)
+        }
+      } by {
+        one_more_term(own, tile[at + k], terms, index, start + at + k)
+      }
     }
 
     if has_top_bit(signs) { break }
@@ -224,6 +252,10 @@ simd fn add_rows(edit tile: [Int], cut: CutFactors, terms: [Term], start: Size) 
     var row = [u64(0); lanes]
     for k in 0..lanes { row[k] = sums[0][k] +% max_magnitude +% cut.offset }
     for k in 0..lanes { row[k] = join_limbs(row[k], sums[1][k], sums[2][k]) }
+    prove every k in 0..lanes {
+      is_field_sum(row[k] - max_magnitude, own, tile[at + k], terms, start + at + k)
+    }
+
     for k in 0..lanes { tile[at + k] = Int.wrap(row[k]) -% max_magnitude }
     at += lanes
   }
@@ -234,18 +266,40 @@ simd fn add_rows(edit tile: [Int], cut: CutFactors, terms: [Term], start: Size) 
 // Adds to the sums for the three limbs, and sets a top bit in `signs` if a value is out of bounds.
 inline fn CutFactor.add_row(self, values: [Int], edit sums: [Row; 3], edit signs: Row) {
   require values.size == lanes
-
-  var shifted = [u64(0); lanes]
-  for k in 0..lanes { shifted[k] = u64.wrap(values[k]) +% @bound }
-
-  // A value that's out of bounds makes one of these wrap.
-  for k in 0..lanes { signs[k] |= shifted[k] | (2 *% @bound -% shifted[k]) }
-
-  for limb in 0..3 {
-    for k in 0..lanes {
-      sums[limb][k] = sums[limb][k] +% @limb_product(limb, shifted[k])
+  claim every k in 0..lanes {
+    if signs[k] < top_bit {
+      old signs[k] < top_bit and @has_added(values[k], old sums, sums, k)
     }
   }
+
+  bound = u64(@whole.bound)
+  var shifted = [u64(0); lanes]
+  for k in 0..lanes { shifted[k] = u64.wrap(values[k]) +% bound }
+
+  // A value that's out of bounds makes one of these wrap.
+  for k in 0..lanes { signs[k] |= shifted[k] | (2 *% bound -% shifted[k]) }
+
+  @add_products(0, shifted, edit sums[0])
+  @add_products(1, shifted, edit sums[1])
+  @add_products(2, shifted, edit sums[2])
+
+  prove every k in 0..lanes {
+    if signs[k] < top_bit { @has_added(values[k], old sums, sums, k) }
+  } by {
+    prove @whole.allows(values[k]) and shifted[k] == values[k] + @whole.bound
+    prove every limb in 0..3 {
+      sums[limb][k] == old sums[limb][k] +% @limb_product(limb, shifted[k])
+    }
+
+    limb_products_add_up(self, values[k])
+  }
+}
+
+inline fn CutFactor.add_products(self, limb: Int, shifted: Row, edit sums: Row) {
+  require 0 <= limb < 3
+  claim every k in 0..lanes { sums[k] == old sums[k] +% @limb_product(limb, shifted[k]) }
+
+  for k in 0..lanes { sums[k] = sums[k] +% @limb_product(limb, shifted[k]) }
 }
 
 // Like `add_rows`, for a sum that can't wrap the field.
@@ -369,6 +423,10 @@ inline fn CutFactor.limb_product(self, limb: Int, value: u64) -> u64 {
 
 // Returns low + middle * 2^21 + high * 2^42 modulo the prime, from 0 up.
 inline fn join_limbs(low: u64, middle: u64, high: u64) -> u64 {
+  claim if low < 1 << 62 {
+    result < prime and congruent(result, joined(low, middle, high))
+  }
+
   sum = low +% shift_in_field(middle, limb_bits) +% shift_in_field(high, 2 * limb_bits)
   folded = (sum & low_61_bits) + (sum >> 61)
   (folded + ((folded + 1) >> 61)) & low_61_bits
@@ -376,5 +434,8 @@ inline fn join_limbs(low: u64, middle: u64, high: u64) -> u64 {
 
 // 2^61 is 1 in this field, so the bits that pass it come back in at the bottom.
 inline fn shift_in_field(number: u64, bits: Int) -> u64 {
+  proved require bits == limb_bits or bits == 2 * limb_bits
+  claim result < 1 << 62 and congruent(result, number * (1 << bits))
+
   ((number <<% bits) & low_61_bits) +% (number >> (61 - bits))
 }

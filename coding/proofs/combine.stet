@@ -11,6 +11,12 @@ spec fn is_plain_sum(sum: Int, own: Factor?, held: Int, terms: [Term], at: Int) 
   keeps_bounds(own, held, terms, at) and sum == weighted_sum(own, held, terms, at)
 }
 
+spec fn is_field_sum(sum: Int, own: Factor?, held: Int, terms: [Term], at: Int) -> Bool {
+  keeps_bounds(own, held, terms, at)
+    and -max_magnitude <= sum <= max_magnitude
+    and congruent(sum, weighted_sum(own, held, terms, at))
+}
+
 proof fn product_is_within_reach(factor: Factor, value: Int) {
   require factor.allows(value)
   claim -factor.exact_reach() <= factor.weight * value <= factor.exact_reach()
@@ -42,6 +48,7 @@ proof fn one_more_term(own: Factor?, held: Int, terms: [Term], index: Int, at: I
   claim keeps_bounds(own, held, after, at)
     == (keeps_bounds(own, held, before, at) and term.factor.allows(term.item(at)))
   claim reach_of(own, after) == reach_of(own, before) + term.factor.exact_reach()
+  claim shift_of(own, after) == shift_of(own, before) + term.factor.weight * term.factor.bound
   claim reach_of(own, after) <= reach_of(own, terms)
 }
 
@@ -61,4 +68,99 @@ spec fn are_groups_for(groups: [Group], own: Factor?, terms: [Term]) -> Bool {
         group.own is some(so_far) and so_far.weight == 1 and so_far.bound == groups[index - 1].bound
       }
   }
+}
+
+spec fn joined(low: Int, middle: Int, high: Int) -> Int {
+  low + middle * (1 << limb_bits) + high * (1 << (2 * limb_bits))
+}
+
+spec fn are_limbs_of(limbs: [u32; 3], weight: Int) -> Bool {
+  (every limb in 0..3 { limbs[limb] < 1 << limb_bits })
+    and congruent(joined(limbs[0], limbs[1], limbs[2]), weight)
+}
+
+// What shifting each value up by its bound adds to the weighted sum.
+spec fn shift_of(own: Factor?, terms: [Term]) -> Int {
+  (if own is some(factor) { factor.weight * factor.bound } else { 0 })
+    + terms.sum(term => term.factor.weight * term.factor.bound)
+}
+
+spec fn CutFactors.are_cut_from(self, own: Factor?, terms: [Term]) -> Bool {
+  @own?.whole == own
+    and @terms.size == terms.size
+    and (every index, term in terms { @terms[index].whole == term.factor })
+    and @offset < prime
+    and congruent(@offset, -shift_of(own, terms))
+}
+
+// The most that one value adds to a limb's sum.
+const max_limb_product = 1 << 54
+
+// Lane `k` of the limbs' sums has the weighted sum of the shifted values, and hasn't wrapped.
+spec fn lane_holds(
+  sums: [Row; 3],
+  k: Int,
+  own: Factor?,
+  held: Int,
+  terms: [Term],
+  at: Int,
+) -> Bool {
+  require 0 <= k < lanes
+
+  keeps_bounds(own, held, terms, at)
+    and (every limb in 0..3 { sums[limb][k] <= (terms.size + 1) * max_limb_product })
+    and congruent(
+      joined(sums[0][k], sums[1][k], sums[2][k]),
+      weighted_sum(own, held, terms, at) + shift_of(own, terms),
+    )
+}
+
+spec fn CutFactor.has_added(self, value: Int, before: [Row; 3], after: [Row; 3], k: Int) -> Bool {
+  require 0 <= k < lanes
+
+  if not @whole.allows(value) { return false }
+  if any limb in 0..3 { before[limb][k] >= top_bit } { return true }
+  (every limb in 0..3 { after[limb][k] <= before[limb][k] + max_limb_product })
+    and congruent(
+      joined(after[0][k], after[1][k], after[2][k])
+        - joined(before[0][k], before[1][k], before[2][k]),
+      @whole.weight * value + @whole.weight * @whole.bound,
+    )
+}
+
+proof fn limb_products_add_up(cut: CutFactor, value: Int) {
+  require cut.whole.allows(value)
+
+  spec shifted = u64(value + cut.whole.bound)
+  claim every limb in 0..3 { cut.limb_product(limb, shifted) <= max_limb_product }
+  claim congruent(
+    joined(
+      cut.limb_product(0, shifted),
+      cut.limb_product(1, shifted),
+      cut.limb_product(2, shifted),
+    ),
+    cut.whole.weight * value + cut.whole.weight * cut.whole.bound,
+  )
+
+  (low, high) = (shifted % (1 << 32), shifted / (1 << 32))
+  prove every limb in 0..3 {
+    cut.limb_product(limb, shifted) == low * cut.for_low[limb] + high * cut.for_high[limb]
+      and cut.limb_product(limb, shifted) <= max_limb_product
+  } by {
+    product_grows(low, cut.for_low[limb], 1 << 32, 1 << limb_bits)
+    product_grows(high, cut.for_high[limb], 1 << 32, 1 << limb_bits)
+  }
+
+  field.congruent_multiples(
+    joined(cut.for_low[0], cut.for_low[1], cut.for_low[2]),
+    cut.whole.weight,
+    low,
+  )
+  field.congruent_multiples(
+    joined(cut.for_high[0], cut.for_high[1], cut.for_high[2]),
+    cut.whole.weight * (1 << 32),
+    high,
+  )
+  prove cut.whole.weight * low + cut.whole.weight * (1 << 32) * high
+    == cut.whole.weight * value + cut.whole.weight * cut.whole.bound
 }
