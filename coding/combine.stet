@@ -50,6 +50,14 @@ pub spec fn weighted_sum(own: Factor?, held: Int, terms: [Term], at: Int) -> Int
   (own?.weight else 0) * held + terms.sum(term => term.factor.weight * term.item(at))
 }
 
+// Whether the values keep their bounds, and `sum` is their weighted sum in the field, within
+// `bound`.
+pub spec fn is_sum(sum: Int, bound: Int, own: Factor?, held: Int, terms: [Term], at: Int) -> Bool {
+  keeps_bounds(own, held, terms, at)
+    and -bound <= sum <= bound
+    and congruent(sum, weighted_sum(own, held, terms, at))
+}
+
 // Vector instructions multiply only 32 bits by 32. So a value is shifted up by its bound to make it
 // positive, and is cut in two halves. Each half has its own weight, which is cut in three limbs.
 type CutFactor { whole: Factor, for_low: [u32; 3], for_high: [u32; 3] }
@@ -66,6 +74,10 @@ type Group { own: Factor?, bound: Bound, cut: CutFactors? }
 // held doesn't count. Returns the bound of the result. After a failure, `sum` holds nothing of use.
 pub fn combine(edit sum: [Int], own: Factor?, terms: [Term]) -> Bound fails BrokenBound {
   require terms.all(term => term.values.size == sum.size)
+  claim succeeds == every at in 0..sum.size { keeps_bounds(own, old sum[at], terms, at) }
+  claim if succeeds {
+    every at in 0..sum.size { is_sum(sum[at], result, own, old sum[at], terms, at) }
+  }
 
   var groups: List<Group> = [Group.of(own, terms.first_items(group_size))]
   for index in 1..terms.size.ceil_div(group_size) {
@@ -75,16 +87,85 @@ pub fn combine(edit sum: [Int], own: Factor?, terms: [Term]) -> Bound fails Brok
     groups.push(Group.of(so_far, terms.chunk_up_to(index, group_size)))
   }
 
-  sum.parallel_chunks(items_per_thread, (start, edit part) => {
-    for at in 0..part.size by tile_size {
-      edit tile = part[at..min(at + tile_size, part.size)]
-      for index, group in groups {
-        add_group(edit tile, group, terms.chunk_up_to(index, group_size), start + at)
-      }
+  bound = groups[groups.size - 1].bound
+  var failures = no_failures(sum.size)
+  parallel.each_index(failures.size, number => {
+    spec start = min(number * items_per_thread, sum.size)
+
+    invariant every at in start..sum.size { sum[at] == old sum[at] }
+    invariant if failures.all(failure => failure is none) {
+      every at in 0..start { is_sum(sum[at], bound, own, old sum[at], terms, at) }
+    } else {
+      any at in 0..sum.size { not keeps_bounds(own, old sum[at], terms, at) }
+    }
+
+    edit part = sum.chunk_up_to(number, items_per_thread)
+    combine_part(edit part, groups, terms, number * items_per_thread) catch broken {
+      failures[number] = broken
     }
   })
 
-  groups[groups.size - 1].bound
+  fail_with_first(failures)
+  bound
+}
+
+// Has a place for each thread's failure. A proof can't follow a parallel loop whose passes fail.
+fn no_failures(items: Size) -> List<BrokenBound?> {
+  List.filled(items.ceil_div(items_per_thread), none)
+}
+
+fn fail_with_first(failures: [BrokenBound?]) fails BrokenBound {
+  claim succeeds == failures.all(failure => failure is none)
+
+  for failure in failures {
+    if failure is some(broken) { fail broken }
+  }
+}
+
+fn combine_part(edit part: [Int], groups: [Group], terms: [Term], start: Size) fails BrokenBound {
+  spec own = groups[0].own
+  spec bound = groups[groups.size - 1].bound
+  proved require groups.size == max(terms.size.ceil_div(group_size), 1),
+    are_groups_for(groups, own, terms)
+  claim succeeds == every i in 0..part.size { keeps_bounds(own, old part[i], terms, start + i) }
+  claim if succeeds {
+    every i in 0..part.size { is_sum(part[i], bound, own, old part[i], terms, start + i) }
+  }
+
+  for at in 0..part.size by tile_size {
+    invariant every i in at..part.size { part[i] == old part[i] }
+    invariant every i in 0..min(at, part.size) {
+      is_sum(part[i], bound, own, old part[i], terms, start + i)
+    }
+
+    combine_tile(edit part[at..min(at + tile_size, part.size)], groups, terms, start + at)
+  }
+}
+
+inline fn combine_tile(edit tile: [Int], groups: [Group], terms: [Term], start: Size)
+    fails BrokenBound {
+  spec own = groups[0].own
+  spec bound = groups[groups.size - 1].bound
+  proved require groups.size == max(terms.size.ceil_div(group_size), 1),
+    are_groups_for(groups, own, terms)
+  claim succeeds == every i in 0..tile.size { keeps_bounds(own, old tile[i], terms, start + i) }
+  claim if succeeds {
+    every i in 0..tile.size { is_sum(tile[i], bound, own, old tile[i], terms, start + i) }
+  }
+
+  for index, group in groups {
+    invariant every i in 0..tile.size {
+      has_groups(tile[i], groups, index, old tile[i], terms, start + i)
+    }
+
+    prove every i in 0..tile.size {
+      can_add_group(tile[i], groups, index, old tile[i], terms, start + i)
+    } by {
+      next_group(tile[i], groups, index, old tile[i], terms, start + i)
+    }
+
+    add_group(edit tile, group, terms.chunk_up_to(index, group_size), start)
+  }
 }
 
 // Like `combine` with one term, which is left as zeros. Clearing it while it's in the cache saves a
@@ -92,49 +173,123 @@ pub fn combine(edit sum: [Int], own: Factor?, terms: [Term]) -> Bound fails Brok
 pub fn absorb(edit sum: [Int], own: Factor, edit values: [Int], factor: Factor) -> Bound
     fails BrokenBound {
   require values.size == sum.size
+  spec terms = [Term { values: old values, factor }]
+  claim succeeds == every at in 0..sum.size { keeps_bounds(own, old sum[at], terms, at) }
+  claim if succeeds {
+    every at in 0..sum.size {
+      is_sum(sum[at], result, own, old sum[at], terms, at) and values[at] == 0
+    }
+  }
 
   group = Group.of(own, [Term { values, factor }])
-  parallel.each_index(sum.size.ceil_div(items_per_thread), number => {
-    edit sum_part = sum.chunk_up_to(number, items_per_thread)
-    edit part = values.chunk_up_to(number, items_per_thread)
-    done = if group.cut is none {
-      absorb_plain_rows(edit sum_part, own, edit part, factor)
-    } else {
-      0
+  var failures = no_failures(sum.size)
+  parallel.each_index(failures.size, number => {
+    spec start = min(number * items_per_thread, sum.size)
+
+    invariant every at in start..sum.size {
+      sum[at] == old sum[at] and values[at] == old values[at]
     }
 
-    for at in done..part.size by tile_size {
-      end = min(at + tile_size, part.size)
-      add_group(edit sum_part[at..end], group, [Term { values: part, factor }], at) catch broken {
-        fail BrokenBound { ..broken, index: number * items_per_thread + broken.index }
+    invariant if failures.all(failure => failure is none) {
+      every at in 0..start {
+        is_absorbed(sum[at], group, old sum[at], factor, old values[at]) and values[at] == 0
       }
+    } else {
+      any at in 0..sum.size {
+        not (own.allows(old sum[at]) and factor.allows(old values[at]))
+      }
+    }
 
-      part[at..end].fill(0)
+    edit sum_part = sum.chunk_up_to(number, items_per_thread)
+    edit part = values.chunk_up_to(number, items_per_thread)
+    absorb_part(edit sum_part, own, edit part, factor, group) catch broken {
+      failures[number] = BrokenBound { ..broken, index: number * items_per_thread + broken.index }
     }
   })
 
+  fail_with_first(failures)
   group.bound
+}
+
+fn absorb_part(edit sum: [Int], own: Factor, edit values: [Int], factor: Factor, group: Group)
+    fails BrokenBound {
+  require values.size == sum.size
+  proved require group.own == own, group.suits([Term { values: [], factor }])
+  claim succeeds
+    == every i in 0..sum.size { own.allows(old sum[i]) and factor.allows(old values[i]) }
+  claim if succeeds {
+    every i in 0..sum.size {
+      is_absorbed(sum[i], group, old sum[i], factor, old values[i]) and values[i] == 0
+    }
+  }
+
+  done = if group.cut is none { absorb_plain_rows(edit sum, own, edit values, factor) } else { 0 }
+  prove every i in 0..done {
+    is_absorbed(sum[i], group, old sum[i], factor, old values[i])
+  } by {
+    sum_is_within_reach(own, old sum[i], [Term { values: old values, factor }], i)
+  }
+
+  for at in done..sum.size by tile_size {
+    invariant every i in at..sum.size { sum[i] == old sum[i] and values[i] == old values[i] }
+    invariant every i in 0..min(at, sum.size) {
+      is_absorbed(sum[i], group, old sum[i], factor, old values[i]) and values[i] == 0
+    }
+
+    end = min(at + tile_size, sum.size)
+    add_group(edit sum[at..end], group, [Term { values, factor }], at)
+    values[at..end].fill(0)
+  }
 }
 
 // Adds the terms' values from index `start` on. The vector code stops short of a broken bound, so
 // that the rest can say which value it was.
 fn add_group(edit tile: [Int], group: Group, terms: [Term], start: Size) fails BrokenBound {
   proved require group.suits(terms), terms.size <= group_size
+  claim succeeds
+    == every i in 0..tile.size { keeps_bounds(group.own, old tile[i], terms, start + i) }
+  claim if succeeds {
+    every i in 0..tile.size {
+      is_sum(tile[i], group.bound, group.own, old tile[i], terms, start + i)
+    }
+  }
 
   done = match group.cut {
     some(cut) => add_rows(edit tile, cut, terms, start)
     none => add_plain_rows(edit tile, group.own, terms, start)
   }
 
+  prove every i in 0..done {
+    is_sum(tile[i], group.bound, group.own, old tile[i], terms, start + i)
+  } by {
+    sum_is_within_reach(group.own, old tile[i], terms, start + i)
+  }
+
   for at in done..tile.size {
-    var sum: Residue = 0
-    if group.own is some(factor) { sum = factor.add(tile[at], sum, false, start + at) }
-    for term in terms {
-      sum = term.factor.add(term.values[start + at], sum, true, start + at)
+    invariant every i in at..tile.size { tile[i] == old tile[i] }
+    invariant every i in 0..at {
+      is_sum(tile[i], group.bound, group.own, old tile[i], terms, start + i)
     }
 
-    tile[at] = sum
+    proof sum_is_within_reach(group.own, tile[at], terms, start + at)
+    tile[at] = add_item(group.own, tile[at], terms, start + at)
   }
+}
+
+inline fn add_item(own: Factor?, held: Int, terms: [Term], at: Size) -> Residue fails BrokenBound {
+  claim succeeds == keeps_bounds(own, held, terms, at)
+  claim if succeeds { congruent(result, weighted_sum(own, held, terms, at)) }
+
+  var sum: Residue = 0
+  if own is some(factor) { sum = factor.add(held, sum, false, at) }
+  for index, term in terms {
+    invariant is_sum(sum, max_magnitude, own, held, terms[..index], at)
+
+    proof one_more_term(own, held, terms, index, at)
+    sum = term.factor.add(term.values[at], sum, true, at)
+  }
+
+  sum
 }
 
 fn Factor.add(self, value: Int, sum: Residue, is_in_term: Bool, index: Int) -> Residue
@@ -218,12 +373,16 @@ simd fn add_rows(edit tile: [Int], cut: CutFactors, terms: [Term], start: Size) 
   spec own = cut.own?.whole
   proved require cut.are_cut_from(own, terms), terms.size <= group_size
   claim result <= tile.size and every i in result..tile.size { tile[i] == old tile[i] }
-  claim every i in 0..result { is_field_sum(tile[i], own, old tile[i], terms, start + i) }
+  claim every i in 0..result {
+    is_sum(tile[i], max_magnitude, own, old tile[i], terms, start + i)
+  }
 
   var at: Size = 0
   while at + lanes <= tile.size {
     invariant at <= tile.size and every i in at..tile.size { tile[i] == old tile[i] }
-    invariant every i in 0..at { is_field_sum(tile[i], own, old tile[i], terms, start + i) }
+    invariant every i in 0..at {
+      is_sum(tile[i], max_magnitude, own, old tile[i], terms, start + i)
+    }
 
     var sums = [[u64(0); lanes]; 3], signs = [u64(0); lanes]
     prefetch_row(tile, at)
@@ -253,7 +412,7 @@ simd fn add_rows(edit tile: [Int], cut: CutFactors, terms: [Term], start: Size) 
     for k in 0..lanes { row[k] = sums[0][k] +% max_magnitude +% cut.offset }
     for k in 0..lanes { row[k] = join_limbs(row[k], sums[1][k], sums[2][k]) }
     prove every k in 0..lanes {
-      is_field_sum(row[k] - max_magnitude, own, tile[at + k], terms, start + at + k)
+      is_sum(row[k] - max_magnitude, max_magnitude, own, tile[at + k], terms, start + at + k)
     }
 
     for k in 0..lanes { tile[at + k] = Int.wrap(row[k]) -% max_magnitude }

@@ -11,12 +11,6 @@ spec fn is_plain_sum(sum: Int, own: Factor?, held: Int, terms: [Term], at: Int) 
   keeps_bounds(own, held, terms, at) and sum == weighted_sum(own, held, terms, at)
 }
 
-spec fn is_field_sum(sum: Int, own: Factor?, held: Int, terms: [Term], at: Int) -> Bool {
-  keeps_bounds(own, held, terms, at)
-    and -max_magnitude <= sum <= max_magnitude
-    and congruent(sum, weighted_sum(own, held, terms, at))
-}
-
 proof fn product_is_within_reach(factor: Factor, value: Int) {
   require factor.allows(value)
   claim -factor.exact_reach() <= factor.weight * value <= factor.exact_reach()
@@ -68,6 +62,58 @@ spec fn are_groups_for(groups: [Group], own: Factor?, terms: [Term]) -> Bool {
         group.own is some(so_far) and so_far.weight == 1 and so_far.bound == groups[index - 1].bound
       }
   }
+}
+
+// Whether `sum` is what the first `count` groups make of `held`.
+spec fn has_groups(
+  sum: Int,
+  groups: [Group],
+  count: Int,
+  held: Int,
+  terms: [Term],
+  at: Int,
+) -> Bool {
+  require 0 <= count <= groups.size
+
+  if count == 0 { return sum == held }
+  done = terms[..min(count * group_size, terms.size)]
+  is_sum(sum, groups[count - 1].bound, groups[0].own, held, done, at)
+}
+
+spec fn can_add_group(
+  sum: Int,
+  groups: [Group],
+  index: Int,
+  held: Int,
+  terms: [Term],
+  at: Int,
+) -> Bool {
+  require 0 <= index < groups.size
+
+  (group, next) = (groups[index], terms_of_group(terms, index))
+  (keeps_bounds(group.own, sum, next, at) or not keeps_bounds(groups[0].own, held, terms, at))
+    and every new_sum: Int {
+      if is_sum(new_sum, group.bound, group.own, sum, next, at) {
+        has_groups(new_sum, groups, index + 1, held, terms, at)
+      }
+    }
+}
+
+proof fn next_group(sum: Int, groups: [Group], index: Int, held: Int, terms: [Term], at: Int) {
+  require 0 <= index < groups.size, are_groups_for(groups, groups[0].own, terms)
+  require has_groups(sum, groups, index, held, terms, at)
+  claim can_add_group(sum, groups, index, held, terms, at)
+
+  (done, next) = (terms[..min(index * group_size, terms.size)], terms_of_group(terms, index))
+  prove terms[..min((index + 1) * group_size, terms.size)] == done + next
+}
+
+spec fn is_absorbed(sum: Int, group: Group, held: Int, factor: Factor, value: Int) -> Bool {
+  group.own is some(own)
+    and own.allows(held)
+    and factor.allows(value)
+    and -group.bound <= sum <= group.bound
+    and congruent(sum, own.weight * held + factor.weight * value)
 }
 
 spec fn joined(low: Int, middle: Int, high: Int) -> Int {
