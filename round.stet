@@ -52,6 +52,11 @@ internal fn Round.new(id: RoundId, overlap: Size, take plan: Frozen<Plan>) -> Ro
 pub fn Round.partitions(self, worker: Int) -> List<Int> {
   require 0 <= worker < @workers()
   claim result.size == @overlap + 1 and result.size <= @plan.config.work_budget
+  claim result.all_distinct(partition => partition)
+  claim every partition in result { 0 <= partition < @workers() }
+  claim every partition in 0..@workers() {
+    result.has(partition) == @scheme().holds(worker, partition)
+  }
 
   @scheme().partitions(worker)
 }

@@ -15,6 +15,9 @@
 //
 // Few points make for small coefficients, and a total that needs only some of the replies. With 8
 // workers and an overlap of 2, coefficients are from -3 to 3, and a total reads 4 replies.
+
+part proofs/scheme
+
 import ./field { Residue }
 
 // There are as many partitions as workers, and any `overlap` of the workers may be missing.
@@ -23,10 +26,24 @@ pub data Scheme { workers: Size, overlap: Size } where overlap < workers
 // The multiple of one partition's partial sum that a reply contains.
 pub data Share { partition: Int, coefficient: Residue }
 
+// How far round the ring it is from a worker to a partition.
+pub spec fn Scheme.distance(self, worker: Int, partition: Int) -> Int {
+  if partition >= worker { partition - worker } else { partition - worker + @workers }
+}
+
+pub spec fn Scheme.holds(self, worker: Int, partition: Int) -> Bool {
+  @distance(worker, partition) <= @overlap
+}
+
 pub fn Scheme.partitions(self, worker: Int) -> List<Int> {
   require 0 <= worker < @workers
   claim result.size == @overlap + 1
   claim every partition in result { 0 <= partition < @workers }
+  claim every step, partition in result { @distance(worker, partition) == step }
+  claim result.all_distinct(partition => partition)
+  claim every partition in 0..@workers { result.has(partition) == @holds(worker, partition) } by {
+    if @holds(worker, partition) { prove result[@distance(worker, partition)] == partition }
+  }
 
   List.filled_by(@overlap + 1, step => (worker + step) % @workers)
 }
