@@ -108,7 +108,9 @@ fn find_broken_bound(shares: [Share], terms: [Term]) -> BadPartialSum {
 // the overlap. The first partial sum is computed where the reply will be, and each of the others is
 // computed in `spare` and then moved into it.
 internal unique type Encoder {
-  worker: Int,
+  internal readonly worker: Int,
+  // The round whose reply is being made.
+  internal readonly round: Round? = none,
   shares: List<Share> = [],
   // How many of the shares are in `values`.
   done: Size = 0,
@@ -118,20 +120,50 @@ internal unique type Encoder {
   spare: List<Int> = [],
 }
 
-internal fn Encoder.new(worker: Int) -> Encoder { Encoder { worker } }
-
-internal fn Encoder.begin(edit self, round: Round) {
-  claim @partitions_left() == round.overlap + 1 <= round.plan.config.work_budget
-
-  @shares = round.scheme().shares(@worker)
-  @done = 0
-  @prepare(round)
-  if round.overlap > 0 and @spare.is_empty() { @spare = List.filled(round.vector_size(), 0) }
+internal spec fn is_zeros(values: [Int]) -> Bool {
+  every value in values { value == 0 }
 }
 
-// Clears the memory for the next reply, if that hasn't been done. Call it only between replies.
+// It's between replies, and has kept nothing from the earlier ones.
+internal spec fn Encoder.is_idle(self) -> Bool {
+  @round is none and is_zeros(@values) and is_zeros(@spare)
+}
+
+// It's partway through its reply to this round, whatever its buffer holds.
+internal spec fn Encoder.is_making(self, round: Round) -> Bool {
+  identical(@round, some(round))
+    and @done <= @shares.size == round.overlap + 1
+    and @values.size == round.vector_size()
+    and (round.overlap == 0 or @spare.size == round.vector_size())
+    and ((@done > 0 and round.overlap > 0) or is_zeros(@spare))
+}
+
+internal fn Encoder.new(worker: Int) -> Encoder {
+  claim result.is_idle() and result.worker == worker
+
+  Encoder { worker }
+}
+
+internal fn Encoder.begin(edit self, round: Round) {
+  proved require @is_idle()
+  claim @partitions_left() == round.overlap + 1 <= round.plan.config.work_budget
+  claim @is_making(round) and is_zeros(@buffer()) and @worker == old @worker
+
+  @prepare(round)
+  @round = round
+  @shares = round.scheme().shares(@worker)
+  @done = 0
+  if round.overlap > 0 and @spare.size != round.vector_size() {
+    @spare = List.filled(round.vector_size(), 0)
+  }
+}
+
+// Clears the memory for the next reply, if that hasn't been done.
 internal fn Encoder.prepare(edit self, round: Round) {
-  if @values.is_empty() { @values = List.filled(round.vector_size(), 0) }
+  proved require @is_idle()
+  claim @is_idle() and @values.size == round.vector_size() and @worker == old @worker
+
+  if @values.size != round.vector_size() { @values = List.filled(round.vector_size(), 0) }
 }
 
 internal fn Encoder.partitions_left(self) -> Int { @shares.size - @done }
@@ -144,7 +176,14 @@ internal fn Encoder.buffer(self) -> edit [Int] {
 }
 
 // Takes in the partial sum that's in the buffer. After a failure, the reply has to be abandoned.
-internal fn Encoder.accept(edit self, round: Round) fails BadPartialSum {
+internal fn Encoder.accept(edit self) fails BadPartialSum {
+  proved require @round is some(begun) and @is_making(begun), @partitions_left() > 0
+  claim old @round is some(begun) and @is_making(begun) and @worker == old @worker
+  claim @partitions_left() == old @partitions_left() - if succeeds { 1 } else { 0 }
+  claim if succeeds { is_zeros(@buffer()) }
+
+  round = @round else panic("a reply has been begun")
+
   // The first partial sum gets its weight when the second is added, if there is one.
   first = round.factor(@shares[0])
   {
@@ -164,14 +203,22 @@ internal fn Encoder.accept(edit self, round: Round) fails BadPartialSum {
 
 // Drops the reply, with a partial sum in the buffer. Returns how many partial sums were computed.
 internal fn Encoder.abandon(edit self) -> Int {
+  proved require @round is some(begun) and @is_making(begun)
+  claim @is_idle() and @worker == old @worker
+
   if @done > 0 { @spare.fill(0) }
+  @round = none
   @values = []
   @done + 1
 }
 
-internal fn Encoder.finish(edit self, round: Round) -> Reply {
+internal fn Encoder.finish(edit self) -> Reply {
   require @partitions_left() == 0
+  proved require @round is some(begun) and @is_making(begun), is_zeros(@buffer())
+  claim old @round is some(begun) and result.round == begun.id and result.worker == old @worker
+  claim @is_idle() and @worker == old @worker
 
+  round = @round.take() else panic("a reply has been begun")
   shares = replace(edit @shares, [])
   Reply {
     round: round.id,

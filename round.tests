@@ -28,11 +28,11 @@ fn Encoder.encode(edit self, round: Round, partial_sums: [[Int]]) -> Reply {
     expect @next_partition() == round.partitions(@worker)[at]
     expect @buffer().all(value => value == 0)
     @buffer().copy_from(values)
-    @accept(round)
+    @accept()
   }
 
   expect @partitions_left() == 0
-  @finish(round)
+  @finish()
 }
 
 test "an Encoder's replies are those of encode, even after it abandons one" (seed: u32) {
@@ -50,7 +50,7 @@ test "an Encoder's replies are those of encode, even after it abandons one" (see
     encoder.begin(round)
     for at in 0..done {
       encoder.buffer().copy_from(sums[at])
-      if at < done - 1 { encoder.accept(round) }
+      if at < done - 1 { encoder.accept() }
     }
 
     expect encoder.abandon() == done

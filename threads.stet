@@ -21,7 +21,7 @@ pub module
 
 import tasks
 import ./gradsum { BadConfig, BadPartialSum, Config, Coordinator, Quorum, Reply, Round, RoundId }
-import ./round { Encoder }
+import ./round { Encoder, is_zeros }
 
 // The runtime has 256 threads, and one is the caller's.
 pub const max_workers = 255
@@ -66,6 +66,9 @@ type State<Input: Owned> = stopped | idle | working(Job<Input>) | complete(Quoru
 internal type Job<Input: Owned> { round: Round, input: Frozen<Input> }
 
 internal type Delivery = kept | ended_round(is_brisk: Bool) | dropped
+
+// How a worker's part in a round ended.
+type Outcome = replied(Reply) | abandoned(partitions_done: Int) | canceled
 
 // One partition, and the worker that's adding it up. The answer mustn't depend on the worker.
 pub data Piece { partition: Int, worker: Int }
@@ -200,37 +203,80 @@ fn work<Input: Owned, E>(
   setup = pool.setup()
   var encoder = Encoder.new(worker), last_number = 0
   while setup.job_posted.wait_for_item(() => pool.job_after(last_number)) is :ok(job) {
+    invariant encoder.is_idle() and encoder.worker == worker
+
     last_number = job.round.id.number
-    encoder.begin(job.round)
-    for left in reverse 0..encoder.partitions_left() {
-      piece = Piece { partition: encoder.next_partition(), worker }
-      partial_sum(job.input.value, piece, edit encoder.buffer())
-
-      // A function that's canceled may return with only part of its sum.
-      if tasks.is_canceled() { return }
-
-      // Once the round is over, the rest of its partitions would only make this worker late again.
-      // But a short reply that's all but done costs less to finish than to ask about.
-      is_worth_asking = setup.has_long_vectors or left > 0
-      if is_worth_asking and not pool.is_working_on(job.round.id) { break }
-      encoder.accept(job.round) catch bad {
-        // What a straggler computes for a round that's over is of no account.
-        if pool.is_working_on(job.round.id) { fail bad }
-        break
+    match take make_reply(pool, setup, job, edit encoder, partial_sum) {
+      :replied(reply) => hand_in(pool, setup, reply)
+      :abandoned(done) => if job.round.plan.has_choice_of_overlap() {
+        pool.record_progress(job.round.id, worker, done)
       }
-    }
-
-    if encoder.partitions_left() == 0 {
-      hand_in(pool, setup, encoder.finish(job.round))
-    } else {
-      done = encoder.abandon()
-      if job.round.plan.has_choice_of_overlap() { pool.record_progress(job.round.id, worker, done) }
+      :canceled => return
     }
 
     // A reply's memory can be used again once it's dropped. Clearing it now, while the caller
     // decodes and uses the total, takes time that this worker would have spent idle.
     if setup.has_long_vectors and not tasks.is_canceled() { encoder.prepare(job.round) }
   }
+}
+
+fn make_reply<Input: Owned, E>(
+  pool: port Pool<Input>,
+  setup: Setup,
+  job: Job<Input>,
+  edit encoder: Encoder,
+  partial_sum: concurrent fn(Input, Piece, edit [Int]) fails E,
+) -> Outcome fails BadPartialSum | E {
+  proved require encoder.is_idle()
+  claim if succeeds and result is not :canceled {
+    encoder.is_idle() and encoder.worker == old encoder.worker
+  }
+
+  claim if succeeds and result is :replied(reply) {
+    reply.round == job.round.id and reply.worker == old encoder.worker
+  }
+
+  claim compute.calls.size <= job.round.plan.config.work_budget except [partial_sum]
+
+  encoder.begin(job.round)
+  for left in reverse 0..encoder.partitions_left() {
+    invariant encoder.is_making(job.round) and is_zeros(encoder.buffer())
+    invariant encoder.partitions_left() == left and encoder.worker == old encoder.worker
+    invariant compute.calls.size + left == job.round.overlap + 1
+
+    piece = Piece { partition: encoder.next_partition(), worker: encoder.worker }
+    compute(job, piece, edit encoder.buffer(), partial_sum)
+
+    // A function that's canceled may return with only part of its sum.
+    if tasks.is_canceled() { return :canceled }
+
+    // Once the round is over, the rest of its partitions would only make this worker late again.
+    // But a short reply that's all but done costs less to finish than to ask about.
+    is_worth_asking = setup.has_long_vectors or left > 0
+    if is_worth_asking and not pool.is_working_on(job.round.id) {
+      return :abandoned(encoder.abandon())
+    }
+
+    encoder.accept() catch bad {
+      // What a straggler computes for a round that's over is of no account.
+      if pool.is_working_on(job.round.id) { fail bad }
+      return :abandoned(encoder.abandon())
+    }
+  }
+
+  :replied(encoder.finish())
+}
+
+// This is the only call of the caller's function. Nothing of an earlier sum is left in its buffer.
+fn compute<Input: Owned, E>(
+  job: Job<Input>,
+  piece: Piece,
+  edit sum: [Int],
+  partial_sum: concurrent fn(Input, Piece, edit [Int]) fails E,
+) fails E {
+  proved require sum.size == job.round.vector_size(), is_zeros(sum)
+
+  partial_sum(job.input.value, piece, edit sum)
 }
 
 // Delivers a reply, and waits until there may be something more to do.

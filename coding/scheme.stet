@@ -51,6 +51,9 @@ pub fn Scheme.partitions(self, worker: Int) -> List<Int> {
 // Returns a share for each of the worker's partitions, in the same order.
 pub fn Scheme.shares(self, worker: Int) -> List<Share> {
   claim result.size == @overlap + 1
+  claim every step, share in result {
+    0 <= share.partition < @workers and @distance(worker, share.partition) == step
+  }
 
   @partitions(worker)
     .map(partition => Share { partition, coefficient: @coefficient(worker, partition) })
