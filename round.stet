@@ -1,6 +1,10 @@
 // A worker's side of a round: which partitions it has, and the reply that it makes from them.
+
+part proofs/round
+
 import tasks
 import ./coding/combine { Bound, Factor, Term }
+import ./coding/field { congruent }
 import ./coding/scheme { Scheme, Share }
 import ./plan { Plan }
 
@@ -23,6 +27,29 @@ pub unique type Reply {
   internal readonly shares: List<Share>,
   internal readonly values: List<Int>,
   internal readonly bound: Bound,
+  // The partial sums that it was made from, one for each share.
+  internal readonly inputs: ProofOnly<List<List<Int>>>,
+}
+  claim is_combination(@values, @bound, @shares, @inputs)
+
+// Whether each value is within the bound, and is in the field what the shares make of the inputs.
+internal spec fn is_combination(
+  values: [Int],
+  bound: Int,
+  shares: [Share],
+  inputs: [List<Int>],
+) -> Bool {
+  inputs.size == shares.size and every at, value in values {
+    -bound <= value <= bound and congruent(value, coded_item(shares, inputs, at))
+  }
+}
+
+internal spec fn coded_item(shares: [Share], inputs: [List<Int>], at: Int) -> Int {
+  range_list(0, shares.size).sum(step => shares[step].coefficient * item(inputs, step, at))
+}
+
+internal spec fn item(vectors: [List<Int>], which: Int, at: Int) -> Int {
+  if 0 <= which < vectors.size { vectors[which].get(at) else 0 } else { 0 }
 }
 
 internal fn Reply.into_values(take self) -> List<Int> { take @values }
@@ -67,14 +94,33 @@ pub fn Round.vector_size(self) -> Size { @plan.config.vector_size }
 
 internal fn Round.scheme(self) -> Scheme { Scheme { workers: @workers(), overlap: @overlap } }
 
+// Whether these values have the size and the bound that were declared for a partition.
+pub spec fn Round.allows(self, partition: Int, values: [Int]) -> Bool {
+  bound = @plan.config.partition_bounds.get(partition) else return false
+  values.size == @vector_size() and every value in values { -bound <= value <= bound }
+}
+
 // Makes a worker's reply from the partial sums of `partitions(worker)`, given in that order.
 pub fn Round.encode(self, worker: Int, partial_sums: [[Int]]) -> Reply fails BadPartialSum {
   require 0 <= worker < @workers(), partial_sums.size == @overlap + 1
   claim if succeeds { result.round == @id and result.worker == worker }
+  claim succeeds
+    == every step, partition in @partitions(worker) { @allows(partition, partial_sums[step]) }
+  claim if succeeds {
+    result.inputs == partial_sums
+      and result.shares.map(share => share.partition) == @partitions(worker)
+  }
 
   shares = @scheme().shares(worker)
   var terms = List<Term>()
   for at, values in partial_sums {
+    invariant terms.size == at
+    invariant every step, term in terms {
+      term.values == partial_sums[step]
+        and term.values.size == @vector_size()
+        and term.factor == @factor(shares[step])
+    }
+
     partition = shares[at].partition
     if values.size != @plan.config.vector_size { fail :wrong_size(partition, values.size) }
     terms.push(Term { values, factor: @factor(shares[at]) })
@@ -85,7 +131,11 @@ pub fn Round.encode(self, worker: Int, partial_sums: [[Int]]) -> Reply fails Bad
     fail find_broken_bound(shares, terms)
   }
 
-  Reply { round: @id, worker, shares, values, bound }
+  prove every at, value in values { congruent(value, coded_item(shares, partial_sums, at)) } by {
+    terms_are_shares(terms, shares, partial_sums, at)
+  }
+
+  Reply { round: @id, worker, shares, values, bound, inputs: proof_only(partial_sums) }
 }
 
 fn Round.factor(self, share: Share) -> Factor {
@@ -118,6 +168,8 @@ internal unique type Encoder {
   bound: Bound = 0,
   // It's all zeros between partial sums, and empty until one needs it.
   spare: List<Int> = [],
+  // The partial sums that are done.
+  internal readonly inputs: ProofOnly<List<List<Int>>> = proof_only([]),
 }
 
 internal spec fn is_zeros(values: [Int]) -> Bool {
@@ -136,6 +188,19 @@ internal spec fn Encoder.is_making(self, round: Round) -> Bool {
     and @values.size == round.vector_size()
     and (round.overlap == 0 or @spare.size == round.vector_size())
     and ((@done > 0 and round.overlap > 0) or is_zeros(@spare))
+    and @shares == round.scheme().shares(@worker)
+    and @inputs.size == @done
+}
+
+// Its values are what it should have made of the partial sums that are done. The first of them gets
+// its weight, and has its bound tested, when the second is added.
+internal spec fn Encoder.has_inputs(self, round: Round) -> Bool {
+  require @is_making(round)
+
+  if @done == 0 { return true }
+  if @done == 1 and round.overlap > 0 { return @values == @inputs[0] }
+  is_combination(@values, @bound, @shares[..@done], @inputs)
+    and every step, input in @inputs { round.allows(@shares[step].partition, input) }
 }
 
 internal fn Encoder.new(worker: Int) -> Encoder {
@@ -147,12 +212,13 @@ internal fn Encoder.new(worker: Int) -> Encoder {
 internal fn Encoder.begin(edit self, round: Round) {
   proved require @is_idle()
   claim @partitions_left() == round.overlap + 1 <= round.plan.config.work_budget
-  claim @is_making(round) and is_zeros(@buffer()) and @worker == old @worker
+  claim @is_making(round) and is_zeros(@buffer()) and @worker == old @worker and @inputs.is_empty()
 
   @prepare(round)
   @round = round
   @shares = round.scheme().shares(@worker)
   @done = 0
+  @inputs = proof_only([])
   if round.overlap > 0 and @spare.size != round.vector_size() {
     @spare = List.filled(round.vector_size(), 0)
   }
@@ -177,12 +243,23 @@ internal fn Encoder.buffer(self) -> edit [Int] {
 
 // Takes in the partial sum that's in the buffer. After a failure, the reply has to be abandoned.
 internal fn Encoder.accept(edit self) fails BadPartialSum {
-  proved require @round is some(begun) and @is_making(begun), @partitions_left() > 0
+  proved require @round is some(begun) and @is_making(begun) and @has_inputs(begun)
+  proved require @partitions_left() > 0
   claim old @round is some(begun) and @is_making(begun) and @worker == old @worker
   claim @partitions_left() == old @partitions_left() - if succeeds { 1 } else { 0 }
-  claim if succeeds { is_zeros(@buffer()) }
+  claim if succeeds and @round is some(begun) {
+    is_zeros(@buffer()) and @has_inputs(begun) and @inputs == old @inputs + [(old self).buffer()]
+  }
+
+  // It only fails if the caller's bounds were broken.
+  claim if fails and @round is some(begun) {
+    any step, input in old @inputs + [(old self).buffer()] {
+      not begun.allows(@shares[step].partition, input)
+    }
+  }
 
   round = @round else panic("a reply has been begun")
+  spec input = @buffer()
 
   // The first partial sum gets its weight when the second is added, if there is one.
   first = round.factor(@shares[0])
@@ -198,6 +275,19 @@ internal fn Encoder.accept(edit self) fails BadPartialSum {
     fail :out_of_bounds(share.partition, broken.index, broken.value)
   }
 
+  prove if @done > 0 or @shares.size == 1 {
+    every at, value in @values {
+      congruent(value, coded_item(@shares[..@done + 1], @inputs + [input], at))
+    }
+  } by {
+    prove every at, value in @values {
+      congruent(value, coded_item(@shares[..@done + 1], @inputs + [input], at))
+    } by {
+      one_more_share(@shares, @inputs, input, at)
+    }
+  }
+
+  @inputs = proof_only(@inputs + [input])
   @done += 1
 }
 
@@ -214,8 +304,13 @@ internal fn Encoder.abandon(edit self) -> Int {
 
 internal fn Encoder.finish(edit self) -> Reply {
   require @partitions_left() == 0
-  proved require @round is some(begun) and @is_making(begun), is_zeros(@buffer())
+  proved require @round is some(begun) and @is_making(begun) and @has_inputs(begun)
+  proved require is_zeros(@buffer())
   claim old @round is some(begun) and result.round == begun.id and result.worker == old @worker
+  claim result.inputs == old @inputs
+  claim old @round is some(begun)
+    and result.shares == begun.scheme().shares(@worker)
+    and every step, input in result.inputs { begun.allows(result.shares[step].partition, input) }
   claim @is_idle() and @worker == old @worker
 
   round = @round.take() else panic("a reply has been begun")
@@ -226,5 +321,6 @@ internal fn Encoder.finish(edit self) -> Reply {
     shares,
     values: replace(edit @values, []),
     bound: @bound,
+    inputs: @inputs,
   }
 }

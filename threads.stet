@@ -240,7 +240,8 @@ fn make_reply<Input: Owned, E>(
 
   encoder.begin(job.round)
   for left in reverse 0..encoder.partitions_left() {
-    invariant encoder.is_making(job.round) and is_zeros(encoder.buffer())
+    invariant encoder.is_making(job.round) and encoder.has_inputs(job.round)
+    invariant is_zeros(encoder.buffer())
     invariant encoder.partitions_left() == left and encoder.worker == old encoder.worker
     invariant compute.calls.size + left == job.round.overlap + 1
 
