@@ -1,11 +1,18 @@
 // Decodes a round's total from just enough of its replies.
+
+part proofs/quorum
+
 import ./coding/combine { Factor, Term }
-import ./round { Reply, Round }
+import ./coding/field { congruent }
+import ./coding/scheme { Share, multiple_of, times_counted }
+import ./plan { Plan }
+import ./round { Reply, Round, coded_item }
 
 // Decoding needs nothing else, so it can be done outside whatever lock guards a Coordinator.
-pub unique type Quorum { pub readonly round: Round, replies: List<Reply> }
+pub unique type Quorum { pub readonly round: Round, internal readonly replies: List<Reply> }
   claim all_belong_to(@replies, @round)
   claim @replies.size == @round.workers() - @round.overlap
+  claim every reply in @replies { reply.values.size == @round.vector_size() }
 
 // Whether the replies were all made for this round, each by a different worker.
 internal spec fn all_belong_to(replies: [Reply], round: Round) -> Bool {
@@ -14,7 +21,29 @@ internal spec fn all_belong_to(replies: [Reply], round: Round) -> Bool {
   }
 }
 
+// Whether there's a partial sum for each partition, as it was declared, and every worker that
+// replied used those.
+pub spec fn Quorum.is_made_from(self, partial_sums: [List<Int>]) -> Bool {
+  partial_sums.size == @round.workers()
+    and (every partition, values in partial_sums { @round.allows(partition, values) })
+    and every reply in @replies { reply.is_made_from(partial_sums) }
+}
+
+pub spec fn is_plain_sum(total: [Int], partial_sums: [List<Int>]) -> Bool {
+  (every values in partial_sums { values.size == total.size })
+    and every at, value in total { value == partial_sums.sum(values => values[at]) }
+}
+
+// The main promise: whichever partial sums the replies were made from, this is their integer sum.
+pub spec fn Quorum.has_total(self, total: [Int]) -> Bool {
+  every partial_sums: List<List<Int>> {
+    if @is_made_from(partial_sums) { is_plain_sum(total, partial_sums) }
+  }
+}
+
 internal fn Quorum.new(take round: Round, take replies: List<Reply>) -> Quorum {
+  // Replies with one id were made for one round, so this can only fail by a bug of ours.
+  require every reply in replies { reply.values.size == round.vector_size() }
   proved require all_belong_to(replies, round), replies.size == round.workers() - round.overlap
 
   Quorum { round, replies }
@@ -32,6 +61,8 @@ pub fn Quorum.missing(self) -> List<Int> {
 
 // The sum of every partition's partial sum.
 pub fn Quorum.total(self) -> List<Int> {
+  claim @has_total(result)
+
   var total = List.filled(@round.vector_size(), 0)
   @write_total(edit total)
   total
@@ -40,16 +71,29 @@ pub fn Quorum.total(self) -> List<Int> {
 // Like `total`, but overwrites a buffer of `vector_size` items that the caller already has.
 pub fn Quorum.write_total(self, edit total: [Int]) {
   require total.size == @round.vector_size()
+  claim @has_total(total)
 
-  decode(edit total, none, @replies, @factors())
+  factors = @factors()
+  decode(edit total, none, @replies, factors)
+  proof decoding_is_exact(self, factors, total)
 }
 
 // Like `total`, but makes it in place of one of the replies, and so needs no more memory. The
 // others are dropped as soon as they can be, and `on_dropped` is then told whose they were.
 internal fn Quorum.into_total(take self, on_dropped: fn([Int])) -> List<Int> {
+  claim (old self).has_total(result)
+
   var factors = @factors(), replies = take @replies, unused = List<Int>()
+  spec (all_factors, all_replies, size) = (factors, replies, (old self).round.vector_size())
+  proof some_reply_is_needed(old self, factors)
   for at in reverse 0..replies.size {
+    invariant at <= replies.size == factors.size and any factor in factors { factor.weight != 0 }
+    invariant every i in 0..size {
+      weighted(replies, factors, i) == weighted(all_replies, all_factors, i)
+    }
+
     if factors[at].weight == 0 {
+      proof without_one(replies, factors, at, size)
       _ = factors.swap_remove(at)
       unused.push(replies.swap_remove(at).worker)
     }
@@ -57,9 +101,11 @@ internal fn Quorum.into_total(take self, on_dropped: fn([Int])) -> List<Int> {
 
   on_dropped(unused)
 
+  proof without_one(replies, factors, 0, size)
   own = factors.swap_remove(0)
   var total = replies.swap_remove(0).into_values()
   decode(edit total, own, replies, factors)
+  proof if total.size == size { decoding_is_exact(old self, all_factors, total) }
 
   used = replies.map(reply => reply.worker)
   replies.clear()
@@ -69,6 +115,8 @@ internal fn Quorum.into_total(take self, on_dropped: fn([Int])) -> List<Int> {
 
 // Solves for each reply's weight.
 fn Quorum.factors(self) -> List<Factor> {
+  claim @is_decoded_by(result)
+
   by_worker = @round.scheme().weights(@missing())
   weights = @replies.map(reply => by_worker[reply.worker])
 
@@ -77,12 +125,26 @@ fn Quorum.factors(self) -> List<Factor> {
     panic("the weights count each partition once")
   }
 
-  List.filled_by(weights.size, at => Factor { weight: weights[at], bound: @replies[at].bound })
+  factors =
+    List.filled_by(weights.size, at => Factor { weight: weights[at], bound: @replies[at].bound })
+  prove factors.map(factor => factor.weight) == weights
+  factors
 }
 
 fn decode(edit total: [Int], own: Factor?, replies: [Reply], factors: [Factor]) {
+  require replies.size == factors.size
+  claim every i, value in total {
+    -field.max_magnitude <= value <= field.max_magnitude
+      and congruent(value, (own?.weight else 0) * old total[i] + weighted(replies, factors, i))
+  }
+
   var terms = List<Term>()
   for at, reply in replies {
+    invariant every i in 0..total.size {
+      terms.sum(term => term.factor.weight * term.item(i))
+        == weighted(replies[..at], factors[..at], i)
+    }
+
     if factors[at].weight != 0 {
       terms.push(Term { values: reply.values, factor: factors[at] })
     }

@@ -52,6 +52,13 @@ internal spec fn item(vectors: [List<Int>], which: Int, at: Int) -> Int {
   if 0 <= which < vectors.size { vectors[which].get(at) else 0 } else { 0 }
 }
 
+// Whether each of its inputs was that partition's partial sum.
+pub spec fn Reply.is_made_from(self, partial_sums: [List<Int>]) -> Bool {
+  every step, share in @shares {
+    0 <= share.partition < partial_sums.size and @inputs[step] == partial_sums[share.partition]
+  }
+}
+
 internal fn Reply.into_values(take self) -> List<Int> { take @values }
 
 pub type BadPartialSum =

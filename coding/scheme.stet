@@ -18,7 +18,7 @@
 
 part proofs/scheme
 
-import ./field { Residue }
+import ./field { Residue, congruent }
 
 // There are as many partitions as workers, and any `overlap` of the workers may be missing.
 pub data Scheme { workers: Size, overlap: Size } where overlap < workers
@@ -108,13 +108,41 @@ pub fn Scheme.weights(self, missing: [Int]) -> List<Residue> {
   List.filled_by(@workers, worker => by_point[@point(worker)])
 }
 
+// The multiple of a partition that a reply with these shares contains.
+pub spec fn multiple_of(partition: Int, shares: [Share]) -> Int {
+  shares.sum(share => if share.partition == partition { share.coefficient } else { 0 })
+}
+
+pub spec fn times_counted(partition: Int, replies: [[Share]], weights: [Int]) -> Int {
+  require replies.size == weights.size
+
+  range_list(0, replies.size).sum(at => weights[at] * multiple_of(partition, replies[at]))
+}
+
+pub spec fn Scheme.counts_each_once(self, replies: [[Share]], weights: [Int]) -> Bool {
+  replies.size == weights.size
+    and every partition in 0..@workers { congruent(times_counted(partition, replies, weights), 1) }
+}
+
 // Whether replies with these shares, weighted so, add up to each partition exactly once.
 pub fn Scheme.recovers_total(self, replies: [[Share]], weights: [Residue]) -> Bool {
   require replies.size == weights.size
+  claim result == @counts_each_once(replies, weights)
 
-  var counts = List.filled(@workers, 0)
+  var counts = List<Residue>.filled(@workers, 0)
   for at, shares in replies {
-    for share in shares {
+    invariant counts.size == @workers
+    invariant every partition, count in counts {
+      congruent(count, times_counted(partition, replies[..at], weights[..at]))
+    }
+
+    spec before = counts
+    for step, share in shares {
+      invariant counts.size == @workers
+      invariant every partition, count in counts {
+        congruent(count, before[partition] + weights[at] * multiple_of(partition, shares[..step]))
+      }
+
       edit count = counts[share.partition]
       count = field.multiply_add(weights[at], share.coefficient, count)
     }

@@ -1,0 +1,243 @@
+// Why the weighted replies add up to the plain integer sum.
+part of quorum
+
+spec fn Quorum.is_decoded_by(self, factors: [Factor]) -> Bool {
+  @round.scheme()
+    .counts_each_once(@replies.map(reply => reply.shares[..]), factors.map(factor => factor.weight))
+}
+
+// The exact weighted sum of one item of each reply.
+spec fn weighted(replies: [Reply], factors: [Factor], at: Int) -> Int {
+  require replies.size == factors.size
+
+  range_list(0, replies.size)
+    .sum(index => factors[index].weight * (replies[index].values.get(at) else 0))
+}
+
+proof fn without_one(replies: [Reply], factors: [Factor], index: Int, size: Int) {
+  require 0 <= index < replies.size == factors.size
+  claim every at in 0..size {
+    weighted(replies.swap_removed(index), factors.swap_removed(index), at)
+      == weighted(replies, factors, at)
+        - factors[index].weight * (replies[index].values.get(at) else 0)
+  } by {
+    products = range_list(0, replies.size)
+      .map(each => factors[each].weight * (replies[each].values.get(at) else 0))
+    (fewer_replies, fewer_factors) = (replies.swap_removed(index), factors.swap_removed(index))
+    fewer = range_list(0, fewer_replies.size)
+      .map(each => fewer_factors[each].weight * (fewer_replies[each].values.get(at) else 0))
+    prove fewer == products.swap_removed(index)
+    sum_swapped_out(products, index, product => product)
+    prove weighted(replies, factors, at) == products.sum()
+    prove weighted(fewer_replies, fewer_factors, at) == fewer.sum()
+  }
+}
+
+proof fn some_reply_is_needed(quorum: Quorum, factors: [Factor]) {
+  require quorum.is_decoded_by(factors)
+  claim any factor in factors { factor.weight != 0 }
+
+  prove counts_of(quorum.replies, factors, 1)[0] != 0
+}
+
+proof fn decoding_is_exact(quorum: Quorum, factors: [Factor], total: [Int]) {
+  require quorum.is_decoded_by(factors), total.size == quorum.round.vector_size()
+  require every at, value in total {
+    -field.max_magnitude <= value <= field.max_magnitude
+      and congruent(value, weighted(quorum.replies, factors, at))
+  }
+
+  claim quorum.has_total(total)
+
+  prove every partial_sums: List<List<Int>> {
+    if quorum.is_made_from(partial_sums) { is_plain_sum(total, partial_sums) }
+  } by {
+    prove every at, value in total { value == partial_sums.sum(values => values[at]) } by {
+      column = column_of(partial_sums, at)
+      replies_count_partitions(quorum.replies, factors, partial_sums, at)
+      counted_once(counts_of(quorum.replies, factors, column.size), column)
+      totals_never_wrap(quorum.round.plan.value, column, value)
+    }
+  }
+}
+
+// One item of each partial sum.
+spec fn column_of(partial_sums: [List<Int>], at: Int) -> [Int] {
+  partial_sums.map(values => values.get(at) else 0)
+}
+
+spec fn dot(counts: [Int], column: [Int]) -> Int {
+  require counts.size == column.size
+
+  range_list(0, column.size).sum(partition => counts[partition] * column[partition])
+}
+
+spec fn multiples_of(shares: [Share], partitions: Int) -> [Int] {
+  range_list(0, partitions).map(partition => multiple_of(partition, shares))
+}
+
+spec fn counts_of(replies: [Reply], factors: [Factor], partitions: Int) -> [Int] {
+  require replies.size == factors.size
+
+  range_list(0, partitions).map(partition => {
+    times_counted(
+      partition,
+      replies.map(reply => reply.shares[..]),
+      factors.map(factor => factor.weight),
+    )
+  })
+}
+
+proof fn shares_count_partitions(
+  shares: [Share],
+  inputs: [List<Int>],
+  partial_sums: [List<Int>],
+  at: Int,
+) {
+  require inputs.size == shares.size
+  require every step, share in shares {
+    0 <= share.partition < partial_sums.size and inputs[step] == partial_sums[share.partition]
+  }
+
+  decreases shares.size
+  claim coded_item(shares, inputs, at)
+    == dot(multiples_of(shares, partial_sums.size), column_of(partial_sums, at))
+
+  if shares.last() is some(share) {
+    rest = shares[..shares.size - 1]
+    shares_count_partitions(rest, inputs[..rest.size], partial_sums, at)
+    one_count_grows(
+      multiples_of(rest, partial_sums.size),
+      multiples_of(shares, partial_sums.size),
+      column_of(partial_sums, at),
+      share.partition,
+      share.coefficient,
+    )
+  }
+}
+
+proof fn one_count_grows(before: [Int], after: [Int], column: [Int], which: Int, amount: Int) {
+  require 0 <= which < column.size, column.size == before.size == after.size
+  require every partition, count in after {
+    count == before[partition] + if partition == which { amount } else { 0 }
+  }
+
+  claim dot(after, column) == dot(before, column) + amount * column[which]
+
+  sum_differs_at(
+    range_list(0, column.size),
+    which,
+    partition => after[partition] * column[partition],
+    partition => before[partition] * column[partition],
+  )
+}
+
+proof fn replies_count_partitions(
+  replies: [Reply],
+  factors: [Factor],
+  partial_sums: [List<Int>],
+  at: Int,
+) {
+  require replies.size == factors.size
+  require every reply in replies {
+    reply.is_made_from(partial_sums) and 0 <= at < reply.values.size
+  }
+
+  decreases replies.size
+  claim congruent(
+    weighted(replies, factors, at),
+    dot(counts_of(replies, factors, partial_sums.size), column_of(partial_sums, at)),
+  )
+
+  if replies.last() is some(reply) {
+    (last, size) = (replies.size - 1, partial_sums.size)
+    replies_count_partitions(replies[..last], factors[..last], partial_sums, at)
+    shares_count_partitions(reply.shares, reply.inputs, partial_sums, at)
+    field.congruent_multiples(
+      reply.values[at],
+      coded_item(reply.shares, reply.inputs, at),
+      factors[last].weight,
+    )
+    one_more_reply(replies, factors, size)
+    counts_add(
+      counts_of(replies[..last], factors[..last], size),
+      factors[last].weight,
+      multiples_of(reply.shares, size),
+      counts_of(replies, factors, size),
+      column_of(partial_sums, at),
+    )
+  }
+}
+
+proof fn one_more_reply(replies: [Reply], factors: [Factor], partitions: Int) {
+  require 0 < replies.size == factors.size
+
+  spec last = replies.size - 1
+  claim every partition in 0..partitions {
+    counts_of(replies, factors, partitions)[partition]
+      == counts_of(replies[..last], factors[..last], partitions)[partition]
+        + factors[last].weight * multiples_of(replies[last].shares, partitions)[partition]
+  } by {
+    (shares, weights) =
+      (replies.map(reply => reply.shares[..]), factors.map(factor => factor.weight))
+    prove replies[..last].map(reply => reply.shares[..]) == shares[..last]
+    prove factors[..last].map(factor => factor.weight) == weights[..last]
+    prove times_counted(partition, shares, weights)
+      == times_counted(partition, shares[..last], weights[..last])
+        + weights[last] * multiple_of(partition, shares[last])
+  }
+}
+
+proof fn counts_add(before: [Int], weight: Int, more: [Int], after: [Int], column: [Int]) {
+  require before.size == more.size == after.size == column.size
+  require every partition, count in after { count == before[partition] + weight * more[partition] }
+  decreases column.size
+  claim dot(after, column) == dot(before, column) + weight * dot(more, column)
+
+  if column.size > 0 {
+    last = column.size - 1
+    counts_add(before[..last], weight, more[..last], after[..last], column[..last])
+    dot_of_last(before, column)
+    dot_of_last(more, column)
+    dot_of_last(after, column)
+    prove after[last] * column[last]
+      == before[last] * column[last] + weight * (more[last] * column[last])
+  }
+}
+
+proof fn dot_of_last(counts: [Int], column: [Int]) {
+  require 0 < counts.size == column.size
+
+  spec last = column.size - 1
+  claim dot(counts, column) == dot(counts[..last], column[..last]) + counts[last] * column[last]
+}
+
+proof fn counted_once(counts: [Int], column: [Int]) {
+  require counts.size == column.size, every count in counts { congruent(count, 1) }
+  decreases column.size
+  claim congruent(dot(counts, column), column.sum())
+
+  if column.size > 0 {
+    last = column.size - 1
+    counted_once(counts[..last], column[..last])
+    field.congruent_multiples(counts[last], 1, column[last])
+  }
+}
+
+// Under any plan that was accepted, a sum that's right in the field is right as an integer.
+pub proof fn totals_never_wrap(plan: Plan, values: [Int], decoded: field.Residue) {
+  require values.size == plan.workers()
+  require every at, bound in plan.config.partition_bounds { -bound <= values[at] <= bound }
+  require (values.sum() - decoded) % field.prime == 0
+
+  claim decoded == values.sum()
+
+  sum_is_within_bounds(values, plan.config.partition_bounds)
+}
+
+proof fn sum_is_within_bounds(values: [Int], bounds: [Int]) {
+  require values.size == bounds.size
+  require every at, bound in bounds { -bound <= values[at] <= bound }
+
+  claim -bounds.sum() <= values.sum() <= bounds.sum()
+}
