@@ -31,11 +31,11 @@ pub type Quorum = quorum.Quorum
 // Opens rounds one after another, and sorts the replies that come back. It's unique, since a copy
 // would hand out the same round ids as the original.
 pub unique type Coordinator {
-  plan: Frozen<Plan>,
+  internal readonly plan: Frozen<Plan>,
   delays: Delays,
-  latest: RoundId,
-  open: Round? = none,
-  replies: List<Reply> = [],
+  internal readonly latest: RoundId,
+  internal readonly open: Round? = none,
+  internal readonly replies: List<Reply> = [],
 }
   claim if @open is some(round) {
     round.id == @latest
@@ -98,9 +98,14 @@ pub fn Coordinator.receive(edit self, take reply: Reply, now: MonotonicTime) -> 
   // A round ends with the first reply that makes enough, and not before.
   claim if old @open is some(round) and is_current and not is_repeat {
     if old @replies.size + 1 + round.overlap == round.workers() {
-      result is :complete(quorum) and quorum.round.id == round.id and @open is none
+      result is :complete(quorum)
+        and identical(quorum.round, round)
+        and identical(quorum.replies, old @replies + [old reply])
+        and @open is none
     } else {
-      result is :kept and @replies.size == old @replies.size + 1 and identical(@open, old @open)
+      result is :kept
+        and identical(@replies, old @replies + [old reply])
+        and identical(@open, old @open)
     }
   }
 
