@@ -8,6 +8,21 @@ pub proof fn congruent_multiples(a: Int, b: Int, factor: Int) {
   prove a * factor - b * factor == (a - b) / prime * factor * prime
 }
 
+// A product is only zero in the field if one of its factors is.
+pub proof fn factor_cancels(factor: Int, number: Int) {
+  require 0 < max(factor, -factor) < prime, congruent(factor * number, 0)
+  decreases max(factor, -factor)
+  claim congruent(number, 0)
+
+  size = max(factor, -factor)
+  if size > 1 {
+    prime_has_no_factor(size, prime / size)
+    congruent_multiples(size * number, 0, prime / size)
+    prove prime % size * number == prime * number - size * number * (prime / size)
+    factor_cancels(prime % size, number)
+  }
+}
+
 // This is Lucas's test. The generator's powers don't repeat until they've been every number from 1
 // to `order`. So each of those has an inverse, which a factor of the modulus couldn't have.
 const generator = 37

@@ -1,0 +1,122 @@
+// Divided differences over the field, which are why the code's weights work. This file is only here
+// for its proofs.
+import ./field { congruent, prime }
+
+// The polynomial that leads with 1 and has these zeros.
+pub spec fn polynomial(zeros: [Int], x: Int) -> Int {
+  claim if zeros.has(x) { result == 0 }
+
+  last = zeros.last() else return 1
+  polynomial(zeros[..zeros.size - 1], x) * (x - last)
+}
+
+// The product of x's differences from the other points.
+pub spec fn gaps(points: [Int], x: Int) -> Int {
+  last = points.last() else return 1
+  if last == x {
+    gaps(points[..points.size - 1], x)
+  } else {
+    gaps(points[..points.size - 1], x) * (x - last)
+  }
+}
+
+// Whether the points differ, and each one's weight is the inverse of its gaps.
+pub spec fn are_weights(points: [Int], weights: [Int]) -> Bool {
+  weights.size < prime and points.all_distinct(x => x) and every x in points {
+    0 <= x < weights.size and congruent(gaps(points, x) * weights[x], 1)
+  }
+}
+
+pub spec fn difference(points: [Int], weights: [Int], zeros: [Int]) -> Int {
+  points.sum(x => (weights.get(x) else 0) * polynomial(zeros, x))
+}
+
+// Over n + 1 points, a polynomial's divided difference is its coefficient of x^n.
+pub proof fn difference_is_top_coefficient(points: [Int], weights: [Int], zeros: [Int]) {
+  require are_weights(points, weights), zeros.size < points.size
+  decreases points.size + zeros.size
+  claim congruent(
+    difference(points, weights, zeros),
+    if zeros.size + 1 == points.size { 1 } else { 0 },
+  )
+
+  if points.size == 1 {
+    prove gaps(points, points[0]) == 1
+  } else {
+    // Moving the last zero onto the first point takes away that point, and one degree.
+    (first, second, rest) = (points[0], points[1], zeros[..max(zeros.size - 1, 0)])
+    drop_point(points, weights, rest, 0)
+    difference_is_top_coefficient(points.without(0), shifted(weights, first), rest)
+    if zeros.last() is some(last) {
+      move_zero(points, weights, rest, last, first)
+      difference_is_top_coefficient(points, weights, rest)
+      field.congruent_multiples(difference(points, weights, rest), 0, first - last)
+      prove zeros == rest + [last]
+    } else {
+      // With no zero to move, put one on each of two points, and compare.
+      drop_point(points, weights, rest, 1)
+      difference_is_top_coefficient(points.without(1), shifted(weights, second), rest)
+      move_zero(points, weights, rest, second, first)
+      field.factor_cancels(first - second, difference(points, weights, rest))
+    }
+  }
+}
+
+proof fn move_zero(points: [Int], weights: [Int], zeros: [Int], from: Int, to: Int) {
+  decreases points.size
+  claim difference(points, weights, zeros + [from])
+    == difference(points, weights, zeros + [to]) + (to - from) * difference(points, weights, zeros)
+
+  if points.last() is some(x) {
+    move_zero(points[..points.size - 1], weights, zeros, from, to)
+    (weight, value) = (weights.get(x) else 0, polynomial(zeros, x))
+    prove polynomial(zeros + [from], x) == value * (x - from)
+    prove polynomial(zeros + [to], x) == value * (x - to)
+    prove weight * polynomial(zeros + [from], x)
+      == weight * polynomial(zeros + [to], x) + (to - from) * (weight * value)
+  }
+}
+
+// The weights for the other points, once this one is dropped.
+spec fn shifted(weights: [Int], dropped: Int) -> [Int] {
+  range_list(0, weights.size).map(x => weights[x] * (x - dropped))
+}
+
+proof fn drop_point(points: [Int], weights: [Int], zeros: [Int], at: Int) {
+  require are_weights(points, weights), 0 <= at < points.size
+
+  spec fewer = points.without(at)
+  spec new_weights = shifted(weights, points[at])
+  claim are_weights(fewer, new_weights)
+  claim difference(fewer, new_weights, zeros) == difference(points, weights, zeros + [points[at]])
+
+  prove every x in fewer {
+    0 <= x < weights.size and congruent(gaps(fewer, x) * new_weights[x], 1)
+  } by {
+    gaps_without(points, at, x)
+    prove gaps(fewer, x) * new_weights[x] == gaps(points, x) * weights[x]
+  }
+
+  prove every x in fewer {
+    (new_weights.get(x) else 0) * polynomial(zeros, x)
+      == (weights.get(x) else 0) * polynomial(zeros + [points[at]], x)
+  } by {
+    prove polynomial(zeros + [points[at]], x) == polynomial(zeros, x) * (x - points[at])
+  }
+
+  sum_without(points, at, x => (weights.get(x) else 0) * polynomial(zeros + [points[at]], x))
+}
+
+proof fn gaps_without(points: [Int], at: Int, x: Int) {
+  require 0 <= at < points.size, x != points[at]
+  decreases points.size
+  claim gaps(points, x) == gaps(points.without(at), x) * (x - points[at])
+
+  before = points[..points.size - 1]
+  if at < before.size {
+    gaps_without(before, at, x)
+    prove points.without(at)[..before.size - 1] == before.without(at)
+  } else {
+    prove points.without(at) == before
+  }
+}
