@@ -24,12 +24,14 @@ pub type Round {
 pub unique type Reply {
   pub readonly round: RoundId,
   pub readonly worker: Int,
+  internal readonly scheme: Scheme,
   internal readonly shares: List<Share>,
   internal readonly values: List<Int>,
   internal readonly bound: Bound,
   // The partial sums that it was made from, one for each share.
   internal readonly inputs: ProofOnly<List<List<Int>>>,
 }
+  claim @scheme.are_shares_of(@worker, @shares)
   claim is_combination(@values, @bound, @shares, @inputs)
 
 // Whether each value is within the bound, and is in the field what the shares make of the inputs.
@@ -111,6 +113,10 @@ pub spec fn Round.allows(self, partition: Int, values: [Int]) -> Bool {
 pub fn Round.encode(self, worker: Int, partial_sums: [[Int]]) -> Reply fails BadPartialSum {
   require 0 <= worker < @workers(), partial_sums.size == @overlap + 1
   claim if succeeds { result.round == @id and result.worker == worker }
+  claim if succeeds {
+    result.scheme == @scheme() and result.values.size == @vector_size()
+  }
+
   claim succeeds
     == every step, partition in @partitions(worker) { @allows(partition, partial_sums[step]) }
   claim if succeeds {
@@ -142,7 +148,15 @@ pub fn Round.encode(self, worker: Int, partial_sums: [[Int]]) -> Reply fails Bad
     terms_are_shares(terms, shares, partial_sums, at)
   }
 
-  Reply { round: @id, worker, shares, values, bound, inputs: proof_only(partial_sums) }
+  Reply {
+    round: @id,
+    worker,
+    scheme: @scheme(),
+    shares,
+    values,
+    bound,
+    inputs: proof_only(partial_sums),
+  }
 }
 
 fn Round.factor(self, share: Share) -> Factor {
@@ -195,7 +209,7 @@ internal spec fn Encoder.is_making(self, round: Round) -> Bool {
     and @values.size == round.vector_size()
     and (round.overlap == 0 or @spare.size == round.vector_size())
     and ((@done > 0 and round.overlap > 0) or is_zeros(@spare))
-    and @shares == round.scheme().shares(@worker)
+    and round.scheme().are_shares_of(@worker, @shares)
     and @inputs.size == @done
 }
 
@@ -316,7 +330,8 @@ internal fn Encoder.finish(edit self) -> Reply {
   claim old @round is some(begun) and result.round == begun.id and result.worker == old @worker
   claim result.inputs == old @inputs
   claim old @round is some(begun)
-    and result.shares == begun.scheme().shares(@worker)
+    and result.scheme == begun.scheme()
+    and result.values.size == begun.vector_size()
     and every step, input in result.inputs { begun.allows(result.shares[step].partition, input) }
   claim @is_idle() and @worker == old @worker
 
@@ -325,6 +340,7 @@ internal fn Encoder.finish(edit self) -> Reply {
   Reply {
     round: round.id,
     worker: @worker,
+    scheme: round.scheme(),
     shares,
     values: replace(edit @values, []),
     bound: @bound,

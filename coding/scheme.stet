@@ -18,6 +18,7 @@
 
 part proofs/scheme
 
+import ./differences { are_weights, gaps, polynomial }
 import ./field { Residue, congruent }
 
 // There are as many partitions as workers, and any `overlap` of the workers may be missing.
@@ -35,6 +36,19 @@ pub spec fn Scheme.holds(self, worker: Int, partition: Int) -> Bool {
   @distance(worker, partition) <= @overlap
 }
 
+// The multiple of a partition that a worker's reply should contain: P at the worker's point.
+pub spec fn Scheme.multiple_for(self, worker: Int, partition: Int) -> Int {
+  if @holds(worker, partition) { polynomial(@zeros_of(partition), @point_of(worker)) } else { 0 }
+}
+
+pub spec fn Scheme.are_shares_of(self, worker: Int, shares: [Share]) -> Bool {
+  0 <= worker < @workers and shares.size == @overlap + 1 and every step, share in shares {
+    0 <= share.partition < @workers
+      and @distance(worker, share.partition) == step
+      and congruent(share.coefficient, @multiple_for(worker, share.partition))
+  }
+}
+
 pub fn Scheme.partitions(self, worker: Int) -> List<Int> {
   require 0 <= worker < @workers
   claim result.size == @overlap + 1
@@ -50,10 +64,7 @@ pub fn Scheme.partitions(self, worker: Int) -> List<Int> {
 
 // Returns a share for each of the worker's partitions, in the same order.
 pub fn Scheme.shares(self, worker: Int) -> List<Share> {
-  claim result.size == @overlap + 1
-  claim every step, share in result {
-    0 <= share.partition < @workers and @distance(worker, share.partition) == step
-  }
+  claim result.size == @overlap + 1 and @are_shares_of(worker, result)
 
   @partitions(worker)
     .map(partition => Share { partition, coefficient: @coefficient(worker, partition) })
@@ -61,16 +72,29 @@ pub fn Scheme.shares(self, worker: Int) -> List<Share> {
 
 fn Scheme.blocks(self) -> Int { @workers / (@overlap + 1) }
 
-fn Scheme.points(self) -> Int { @workers.ceil_div(@blocks()) }
+fn Scheme.points(self) -> Int {
+  claim result == @point_count()
+
+  proof blocks_fill_the_ring(self)
+  @workers.ceil_div(@blocks())
+}
 
 // The first blocks have a worker at every point, and the rest are one short.
 fn Scheme.point(self, worker: Int) -> Int {
+  require 0 <= worker < @workers
+  claim result == @point_of(worker) and 0 <= result < @point_count()
+
+  proof blocks_fill_the_ring(self)
+  proof points_count_up(self, worker)
   points = @points()
   in_full_blocks = (@workers - @blocks() * (points - 1)) * points
   if worker < in_full_blocks { worker % points } else { (worker - in_full_blocks) % (points - 1) }
 }
 
 fn Scheme.coefficient(self, worker: Int, partition: Int) -> Residue {
+  require 0 <= worker < @workers, 0 <= partition < @workers
+  claim congruent(result, polynomial(@zeros_of(partition), @point_of(worker)))
+
   // The holders' points go up to `last`. If they pass the end of a block, they begin at `first`.
   last = @point(partition)
   first = @point((partition - @overlap).floor_mod(@workers))
@@ -78,7 +102,14 @@ fn Scheme.coefficient(self, worker: Int, partition: Int) -> Residue {
 
   var product: Residue = 1
   for point in 0..@points() {
+    spec zeros = @zeros_below(partition, point)
+
+    invariant congruent(product, polynomial(zeros, own))
+
     is_held = last - @overlap <= point <= last or first <= point < first + @overlap - last
+    prove is_held == @is_held(partition, point)
+    prove @zeros_below(partition, point + 1) == if is_held { zeros } else { zeros + [point] }
+    proof field.congruent_multiples(product, polynomial(zeros, own), own - point)
     if not is_held { product = field.multiply(product, own - point) }
   }
 

@@ -13,3 +13,190 @@ pub proof fn each_partition_has_enough_holders(scheme: Scheme, partition: Int) {
         + max(end - (partition - scheme.overlap + scheme.workers), 0)
   }
 }
+
+spec fn Scheme.block_count(self) -> Int {
+  opaque
+
+  claim result >= 1
+
+  @workers / (@overlap + 1)
+}
+
+spec fn Scheme.point_count(self) -> Int {
+  opaque
+
+  (@workers + @block_count() - 1) / @block_count()
+}
+
+spec fn Scheme.in_full_blocks(self) -> Int {
+  opaque
+
+  (@workers - @block_count() * (@point_count() - 1)) * @point_count()
+}
+
+spec fn Scheme.point_of(self, worker: Int) -> Int {
+  opaque
+
+  if worker < @in_full_blocks() {
+    worker % max(@point_count(), 1)
+  } else {
+    (worker - @in_full_blocks()) % max(@point_count() - 1, 1)
+  }
+}
+
+// Every block has more workers than the overlap, and the last one ends where the ring does.
+proof fn blocks_fill_the_ring(scheme: Scheme) {
+  spec points = scheme.point_count()
+  spec full = scheme.in_full_blocks()
+  claim scheme.overlap < points <= full <= scheme.workers and full % points == 0
+  claim if full < scheme.workers {
+    scheme.overlap < points - 1 and (scheme.workers - full) % (points - 1) == 0
+  }
+
+  claim (points - 1) * scheme.block_count() < scheme.workers <= points * scheme.block_count()
+
+  unfold scheme.block_count()
+  unfold scheme.point_count()
+  unfold scheme.in_full_blocks()
+  blocks = scheme.block_count()
+  full_blocks = scheme.workers - blocks * (points - 1)
+  prove blocks * (scheme.overlap + 1) <= scheme.workers
+  prove 1 <= full_blocks <= blocks
+  prove scheme.overlap < points
+  prove scheme.workers - full == (blocks - full_blocks) * (points - 1)
+  mul_nonnegative(blocks - full_blocks, points - 1)
+  mul_monotonic(1, full_blocks, points)
+  division_is_unique(full, points, full_blocks, 0)
+  if full < scheme.workers {
+    prove scheme.overlap < points - 1
+    division_is_unique(scheme.workers - full, points - 1, blocks - full_blocks, 0)
+  }
+}
+
+// The worker that's this many places back round the ring.
+spec fn Scheme.back(self, worker: Int, steps: Int) -> Int {
+  if steps <= worker { worker - steps } else { worker - steps + @workers }
+}
+
+proof fn points_count_up(scheme: Scheme, worker: Int) {
+  require 0 <= worker < scheme.workers
+
+  spec point = scheme.point_of(worker)
+  spec previous = scheme.point_of(scheme.back(worker, 1))
+  claim 0 <= point < scheme.point_count()
+  claim if point > 0 { worker > 0 and previous == point - 1 } else { previous >= scheme.overlap }
+
+  blocks_fill_the_ring(scheme)
+  unfold scheme.point_of(worker)
+  unfold scheme.point_of(scheme.back(worker, 1))
+  (points, full) = (scheme.point_count(), scheme.in_full_blocks())
+  end = if worker == 0 { scheme.workers } else { worker }
+  if end <= full { remainder_before(end, points) } else { remainder_before(end - full, points - 1) }
+}
+
+proof fn remainder_before(number: Int, divisor: Int) {
+  require number > 0, divisor > 0
+  claim (number - 1) % divisor
+    == if number % divisor == 0 { divisor - 1 } else { number % divisor - 1 }
+
+  if number % divisor == 0 {
+    division_is_unique(number - 1, divisor, number / divisor - 1, divisor - 1)
+  } else {
+    division_is_unique(number - 1, divisor, number / divisor, number % divisor - 1)
+  }
+}
+
+proof fn back_within_block(scheme: Scheme, worker: Int, steps: Int) {
+  require 0 <= worker < scheme.workers, 0 <= steps <= scheme.point_of(worker)
+  decreases steps
+  claim steps <= worker and scheme.point_of(worker - steps) == scheme.point_of(worker) - steps
+
+  if steps > 0 {
+    points_count_up(scheme, worker)
+    back_within_block(scheme, worker - 1, steps - 1)
+  }
+}
+
+spec fn Scheme.is_held(self, partition: Int, point: Int) -> Bool {
+  (first, last) = (@point_of(@back(partition, @overlap)), @point_of(partition))
+  last - @overlap <= point <= last or first <= point < first + @overlap - last
+}
+
+spec fn Scheme.zeros_below(self, partition: Int, end: Int) -> [Int] {
+  range_list(0, end).filter(point => not @is_held(partition, point))
+}
+
+spec fn Scheme.zeros_of(self, partition: Int) -> [Int] { @zeros_below(partition, @point_count()) }
+
+// Going back from a partition, its holders' points count down to 0, and then down to `first`.
+proof fn point_of_holder(scheme: Scheme, partition: Int, steps: Int) {
+  require 0 <= partition < scheme.workers, 0 <= steps <= scheme.overlap
+
+  spec first = scheme.point_of(scheme.back(partition, scheme.overlap))
+  spec last = scheme.point_of(partition)
+  spec point = scheme.point_of(scheme.back(partition, steps))
+  claim 0 <= point < scheme.point_count()
+  claim if steps <= last {
+    point == last - steps
+  } else {
+    point == first + scheme.overlap - steps and first > last
+  }
+
+  points_count_up(scheme, partition)
+  points_count_up(scheme, scheme.back(partition, steps))
+  back_within_block(scheme, partition, min(steps, last))
+  if steps > last {
+    block_end = scheme.back(partition - last, 1)
+    points_count_up(scheme, partition - last)
+    back_within_block(scheme, block_end, steps - last - 1)
+    back_within_block(scheme, block_end, scheme.overlap - last - 1)
+  }
+}
+
+spec fn Scheme.holders(self, partition: Int) -> [Int] {
+  range_list(0, @overlap + 1).map(steps => @back(partition, steps))
+}
+
+spec fn Scheme.held_points(self, partition: Int) -> [Int] {
+  @holders(partition).map(worker => @point_of(worker))
+}
+
+pub proof fn holders_have_different_points(scheme: Scheme, partition: Int) {
+  require 0 <= partition < scheme.workers
+
+  spec held = scheme.held_points(partition)
+  claim held.all_distinct(point => point)
+  claim every point in held {
+    0 <= point < scheme.point_count() and scheme.is_held(partition, point)
+  }
+
+  claim every point in 0..scheme.point_count() {
+    if scheme.is_held(partition, point) { held.has(point) }
+  }
+
+  (first, last) =
+    (scheme.point_of(scheme.back(partition, scheme.overlap)), scheme.point_of(partition))
+  points_count_up(scheme, partition)
+  prove every steps, point in held {
+    0 <= point < scheme.point_count()
+      and if steps <= last {
+        point == last - steps
+      } else {
+        point == first + scheme.overlap - steps and first > last
+      }
+  } by {
+    point_of_holder(scheme, partition, steps)
+  }
+
+  prove every point in 0..scheme.point_count() {
+    if scheme.is_held(partition, point) { held.has(point) }
+  } by {
+    prove held[
+      if last - scheme.overlap <= point <= last {
+        last - point
+      } else {
+        first + scheme.overlap - point
+      }
+    ] == point
+  }
+}
