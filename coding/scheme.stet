@@ -116,27 +116,86 @@ fn Scheme.coefficient(self, worker: Int, partition: Int) -> Residue {
   product
 }
 
+// How many times the workers' replies, weighted so, count a partition.
+pub spec fn Scheme.count_of(self, partition: Int, weights: [Int]) -> Int {
+  range_list(0, weights.size).sum(worker => weights[worker] * @multiple_for(worker, partition))
+}
+
+pub spec fn Scheme.is_decoded_by(self, weights: [Int]) -> Bool {
+  weights.size == @workers
+    and every partition in 0..@workers { congruent(@count_of(partition, weights), 1) }
+}
+
 // Returns the weight of each worker's reply, which is 0 if the total doesn't need it. At most
 // `overlap` workers may be missing.
 pub fn Scheme.weights(self, missing: [Int]) -> List<Residue> {
+  require every worker in missing { 0 <= worker < @workers }
+  claim result.size == @workers and every worker in missing { result[worker] == 0 }
+  claim if missing.size <= @overlap { @is_decoded_by(result) }
+
   var is_spoiled = List.filled(@points(), false)
-  for worker in missing { is_spoiled[@point(worker)] = true }
+  for at, worker in missing {
+    invariant is_spoiled.size == @point_count() and is_spoiled.count(spoiled => spoiled) <= at
+    invariant every earlier in missing[..at] { is_spoiled[@point_of(earlier)] }
 
-  var chosen = List.filled_by(@points(), point => point)
-  chosen.retain(point => not is_spoiled[point])
-  chosen.truncate(@points() - @overlap)
-
-  var by_point = List<Residue>.filled(@points(), 0)
-  for point in chosen {
-    var product: Residue = 1
-    for other in chosen {
-      if other != point { product = field.multiply(product, point - other) }
-    }
-
-    by_point[point] = field.inverse(product)
+    is_spoiled[@point(worker)] = true
   }
 
-  List.filled_by(@workers, worker => by_point[@point(worker)])
+  var chosen = List.filled_by(@points(), point => point)
+  prove chosen == range_list(0, is_spoiled.size)
+  chosen.retain(point => not is_spoiled[point])
+  proof unspoiled_points(is_spoiled)
+  proof blocks_fill_the_ring(self)
+  chosen.truncate(@points() - @overlap)
+
+  by_point = weights_at(chosen, @points())
+  weights = List.filled_by(@workers, worker => by_point[@point(worker)])
+  prove if missing.size <= @overlap { @is_decoded_by(weights) } by {
+    prove every partition in 0..@workers { congruent(@count_of(partition, weights), 1) } by {
+      difference_counts_once(self, partition, chosen, by_point, weights)
+    }
+  }
+
+  weights
+}
+
+// The weights of a divided difference over the chosen points, and 0 for the others.
+fn weights_at(chosen: [Int], points: Size) -> List<Residue> {
+  proved require chosen.all_distinct(point => point), every point in chosen { 0 <= point < points }
+  claim result.size == points and are_weights(chosen, result)
+  claim every point, weight in result { weight == 0 or chosen.has(point) }
+
+  var weights = List<Residue>.filled(points, 0)
+  for at, point in chosen {
+    invariant weights.size == points
+    invariant every done in chosen[..at] { congruent(gaps(chosen, done) * weights[done], 1) }
+    invariant every other, weight in weights { weight == 0 or chosen.has(other) }
+
+    product = product_of_gaps(chosen, point)
+    weights[point] = field.inverse(product)
+    proof field.congruent_multiples(product, gaps(chosen, point), weights[point])
+  }
+
+  weights
+}
+
+fn product_of_gaps(chosen: [Int], point: Size) -> Residue {
+  proved require every other in chosen { 0 <= other <= Size.largest() }
+  claim result != 0 and congruent(result, gaps(chosen, point))
+
+  var product: Residue = 1
+  for at, other in chosen {
+    invariant product != 0 and congruent(product, gaps(chosen[..at], point))
+
+    proof field.congruent_multiples(product, gaps(chosen[..at], point), point - other)
+    prove if other != point { not congruent(product * (point - other), 0) } by {
+      if congruent(product * (point - other), 0) { field.factor_cancels(product, point - other) }
+    }
+
+    if other != point { product = field.multiply(product, point - other) }
+  }
+
+  product
 }
 
 // The multiple of a partition that a reply with these shares contains.

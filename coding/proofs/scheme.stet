@@ -200,3 +200,83 @@ pub proof fn holders_have_different_points(scheme: Scheme, partition: Int) {
     ] == point
   }
 }
+
+proof fn unspoiled_points(is_spoiled: [Bool]) {
+  spec unspoiled = range_list(0, is_spoiled.size).filter(point => not is_spoiled[point])
+
+  decreases is_spoiled.size
+
+  claim unspoiled.size == is_spoiled.size - is_spoiled.count(spoiled => spoiled)
+  claim unspoiled.all_distinct(point => point)
+
+  if is_spoiled.size > 0 { unspoiled_points(is_spoiled[..is_spoiled.size - 1]) }
+}
+
+// A table adds up to the sum of some of its items, if the others are all 0.
+proof fn sum_of_some(table: [Int], indexes: [Int]) {
+  require indexes.all_distinct(at => at), every at in indexes { 0 <= at < table.size }
+  require every at, value in table { value == 0 or indexes.has(at) }
+  decreases indexes.size
+  claim indexes.sum(at => table[at]) == table.sum()
+
+  if indexes.last() is some(last) {
+    sum_of_some(table.with_item_at(last, 0), indexes[..indexes.size - 1])
+  }
+}
+
+proof fn degree_of_polynomial(scheme: Scheme, partition: Int) {
+  require 0 <= partition < scheme.workers
+  claim scheme.zeros_of(partition).size == scheme.point_count() - scheme.overlap - 1
+
+  holders_have_different_points(scheme, partition)
+  points = range_list(0, scheme.point_count())
+  ones = points.map(point => if scheme.is_held(partition, point) { 1 } else { 0 })
+  sum_of_some(ones, scheme.held_points(partition))
+  prove ones.sum() == scheme.overlap + 1
+  prove ones.sum() == points.count(point => scheme.is_held(partition, point))
+}
+
+// A partition's count is a sum over its holders, and so over their points, and so over all points.
+// That's the divided difference of its polynomial.
+proof fn difference_counts_once(
+  scheme: Scheme,
+  partition: Int,
+  chosen: [Int],
+  by_point: [Int],
+  weights: [Int],
+) {
+  require 0 <= partition < scheme.workers,
+    weights.size == scheme.workers,
+    by_point.size == scheme.point_count()
+  require chosen.size == scheme.point_count() - scheme.overlap, are_weights(chosen, by_point)
+  require every point, weight in by_point { weight == 0 or chosen.has(point) }
+  require every worker, weight in weights { by_point.get(scheme.point_of(worker)) == weight }
+  claim congruent(scheme.count_of(partition, weights), 1)
+
+  (zeros, holders, held) =
+    (scheme.zeros_of(partition), scheme.holders(partition), scheme.held_points(partition))
+  of_workers = range_list(0, weights.size)
+    .map(worker => weights[worker] * scheme.multiple_for(worker, partition))
+  of_points = range_list(0, by_point.size).map(point => by_point[point] * polynomial(zeros, point))
+  holders_have_different_points(scheme, partition)
+
+  prove every worker, value in of_workers { value == 0 or holders.has(worker) } by {
+    if scheme.holds(worker, partition) {
+      prove holders[scheme.distance(worker, partition)] == worker
+    }
+  }
+
+  prove every point, value in of_points { value == 0 or held.has(point) } by {
+    if not scheme.is_held(partition, point) { prove zeros.has(point) }
+  }
+
+  sum_of_some(of_workers, holders)
+  sum_of_some(of_points, held)
+  sum_of_some(of_points, chosen)
+  prove holders.map(worker => of_workers[worker]) == held.map(point => of_points[point])
+  prove scheme.count_of(partition, weights) == of_workers.sum()
+  prove of_workers.sum() == of_points.sum()
+  prove of_points.sum() == differences.difference(chosen, by_point, zeros)
+  degree_of_polynomial(scheme, partition)
+  differences.difference_is_top_coefficient(chosen, by_point, zeros)
+}
