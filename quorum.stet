@@ -4,7 +4,7 @@ part proofs/quorum
 
 import ./coding/combine { Factor, Term }
 import ./coding/field { congruent }
-import ./coding/scheme { Share, multiple_of, times_counted }
+import ./coding/scheme { Scheme, Share, multiple_of, times_counted }
 import ./plan { Plan }
 import ./round { Reply, Round, coded_item }
 
@@ -12,7 +12,11 @@ import ./round { Reply, Round, coded_item }
 pub unique type Quorum { pub readonly round: Round, internal readonly replies: List<Reply> }
   claim all_belong_to(@replies, @round)
   claim @replies.size == @round.workers() - @round.overlap
-  claim every reply in @replies { reply.values.size == @round.vector_size() }
+  claim every reply in @replies { fits(reply, @round) }
+
+fn fits(reply: Reply, round: Round) -> Bool {
+  reply.scheme == round.scheme() and reply.values.size == round.vector_size()
+}
 
 // Whether the replies were all made for this round, each by a different worker.
 internal spec fn all_belong_to(replies: [Reply], round: Round) -> Bool {
@@ -43,7 +47,7 @@ pub spec fn Quorum.has_total(self, total: [Int]) -> Bool {
 
 internal fn Quorum.new(take round: Round, take replies: List<Reply>) -> Quorum {
   // Replies with one id were made for one round, so this can only fail by a bug of ours.
-  require every reply in replies { reply.values.size == round.vector_size() }
+  require every reply in replies { fits(reply, round) }
   proved require all_belong_to(replies, round), replies.size == round.workers() - round.overlap
 
   Quorum { round, replies }
@@ -51,17 +55,32 @@ internal fn Quorum.new(take round: Round, take replies: List<Reply>) -> Quorum {
 
 // The workers that the round did without, in order.
 pub fn Quorum.missing(self) -> List<Int> {
+  claim result.size == @round.overlap and every worker in result { 0 <= worker < @round.workers() }
+  claim every worker in 0..@round.workers() {
+    result.has(worker) != any reply in @replies { reply.worker == worker }
+  }
+
   var is_present = List.filled(@round.workers(), false)
-  for reply in @replies { is_present[reply.worker] = true }
+  for at, reply in @replies {
+    invariant is_present.size == @round.workers() and is_present.count(present => present) == at
+    invariant every worker, present in is_present {
+      present == any earlier in @replies[..at] { earlier.worker == worker }
+    }
+
+    is_present[reply.worker] = true
+  }
 
   var missing = List.filled_by(@round.workers(), worker => worker)
+  prove missing == range_list(0, is_present.size)
   missing.retain(worker => not is_present[worker])
+  proof scheme.unmarked_indexes(is_present)
   missing
 }
 
 // The sum of every partition's partial sum.
 pub fn Quorum.total(self) -> List<Int> {
   claim @has_total(result)
+  claim never panics
 
   var total = List.filled(@round.vector_size(), 0)
   @write_total(edit total)
@@ -72,6 +91,7 @@ pub fn Quorum.total(self) -> List<Int> {
 pub fn Quorum.write_total(self, edit total: [Int]) {
   require total.size == @round.vector_size()
   claim @has_total(total)
+  claim never panics
 
   factors = @factors()
   decode(edit total, none, @replies, factors)
@@ -88,6 +108,10 @@ internal fn Quorum.into_total(take self, on_dropped: fn([Int])) -> List<Int> {
   proof some_reply_is_needed(old self, factors)
   for at in reverse 0..replies.size {
     invariant at <= replies.size == factors.size and any factor in factors { factor.weight != 0 }
+    invariant every index, reply in replies {
+      reply.values.size == size and factors[index].bound == reply.bound
+    }
+
     invariant every i in 0..size {
       weighted(replies, factors, i) == weighted(all_replies, all_factors, i)
     }
@@ -105,7 +129,7 @@ internal fn Quorum.into_total(take self, on_dropped: fn([Int])) -> List<Int> {
   own = factors.swap_remove(0)
   var total = replies.swap_remove(0).into_values()
   decode(edit total, own, replies, factors)
-  proof if total.size == size { decoding_is_exact(old self, all_factors, total) }
+  proof decoding_is_exact(old self, all_factors, total)
 
   used = replies.map(reply => reply.worker)
   replies.clear()
@@ -116,9 +140,13 @@ internal fn Quorum.into_total(take self, on_dropped: fn([Int])) -> List<Int> {
 // Solves for each reply's weight.
 fn Quorum.factors(self) -> List<Factor> {
   claim @is_decoded_by(result)
+  claim result.size == @replies.size
+    and every at, factor in result { factor.bound == @replies[at].bound }
+  claim never panics
 
   by_worker = @round.scheme().weights(@missing())
   weights = @replies.map(reply => by_worker[reply.worker])
+  proof weights_pass_the_check(self, by_worker)
 
   // This costs little beside the vectors, and a wrong weight would give a total that's just noise.
   if not @round.scheme().recovers_total(@replies.map(reply => reply.shares[..]), weights) {
@@ -133,6 +161,12 @@ fn Quorum.factors(self) -> List<Factor> {
 
 fn decode(edit total: [Int], own: Factor?, replies: [Reply], factors: [Factor]) {
   require replies.size == factors.size
+  proved require every at, reply in replies {
+    reply.values.size == total.size and factors[at].bound == reply.bound
+  }
+
+  proved require own is not some(factor) or every value in total { factor.allows(value) }
+  claim never panics
   claim every i, value in total {
     -field.max_magnitude <= value <= field.max_magnitude
       and congruent(value, (own?.weight else 0) * old total[i] + weighted(replies, factors, i))
@@ -140,6 +174,11 @@ fn decode(edit total: [Int], own: Factor?, replies: [Reply], factors: [Factor]) 
 
   var terms = List<Term>()
   for at, reply in replies {
+    invariant every term in terms {
+      term.values.size == total.size and every value in term.values { term.factor.allows(value) }
+    }
+
+    invariant terms.size <= at
     invariant every i in 0..total.size {
       terms.sum(term => term.factor.weight * term.item(i))
         == weighted(replies[..at], factors[..at], i)

@@ -112,6 +112,7 @@ pub spec fn Round.allows(self, partition: Int, values: [Int]) -> Bool {
 // Makes a worker's reply from the partial sums of `partitions(worker)`, given in that order.
 pub fn Round.encode(self, worker: Int, partial_sums: [[Int]]) -> Reply fails BadPartialSum {
   require 0 <= worker < @workers(), partial_sums.size == @overlap + 1
+  claim never panics
   claim if succeeds { result.round == @id and result.worker == worker }
   claim if succeeds {
     result.scheme == @scheme() and result.values.size == @vector_size()

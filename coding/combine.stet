@@ -74,6 +74,7 @@ type Group { own: Factor?, bound: Bound, cut: CutFactors? }
 // held doesn't count. Returns the bound of the result. After a failure, `sum` holds nothing of use.
 pub fn combine(edit sum: [Int], own: Factor?, terms: [Term]) -> Bound fails BrokenBound {
   require terms.all(term => term.values.size == sum.size)
+  claim never panics
   claim succeeds == every at in 0..sum.size { keeps_bounds(own, old sum[at], terms, at) }
   claim if succeeds {
     every at in 0..sum.size { is_sum(sum[at], result, own, old sum[at], terms, at) }
@@ -125,6 +126,7 @@ fn fail_with_first(failures: [BrokenBound?]) fails BrokenBound {
 fn combine_part(edit part: [Int], groups: [Group], terms: [Term], start: Size) fails BrokenBound {
   spec own = groups[0].own
   spec bound = groups[groups.size - 1].bound
+  proved require have_items(terms, start + part.size)
   proved require groups.size == max(terms.size.ceil_div(group_size), 1),
     are_groups_for(groups, own, terms)
   claim succeeds == every i in 0..part.size { keeps_bounds(own, old part[i], terms, start + i) }
@@ -146,6 +148,7 @@ inline fn combine_tile(edit tile: [Int], groups: [Group], terms: [Term], start: 
     fails BrokenBound {
   spec own = groups[0].own
   spec bound = groups[groups.size - 1].bound
+  proved require have_items(terms, start + tile.size)
   proved require groups.size == max(terms.size.ceil_div(group_size), 1),
     are_groups_for(groups, own, terms)
   claim succeeds == every i in 0..tile.size { keeps_bounds(own, old tile[i], terms, start + i) }
@@ -174,6 +177,7 @@ pub fn absorb(edit sum: [Int], own: Factor, edit values: [Int], factor: Factor) 
     fails BrokenBound {
   require values.size == sum.size
   spec terms = [Term { values: old values, factor }]
+  claim never panics
   claim succeeds == every at in 0..sum.size { keeps_bounds(own, old sum[at], terms, at) }
   claim if succeeds {
     every at in 0..sum.size {
@@ -217,6 +221,7 @@ fn absorb_part(edit sum: [Int], own: Factor, edit values: [Int], factor: Factor,
   proved require group.own == own, group.suits([Term { values: [], factor }])
   claim succeeds
     == every i in 0..sum.size { own.allows(old sum[i]) and factor.allows(old values[i]) }
+  claim if fails broken { 0 <= broken.index < sum.size }
   claim if succeeds {
     every i in 0..sum.size {
       is_absorbed(sum[i], group, old sum[i], factor, old values[i]) and values[i] == 0
@@ -245,9 +250,11 @@ fn absorb_part(edit sum: [Int], own: Factor, edit values: [Int], factor: Factor,
 // Adds the terms' values from index `start` on. The vector code stops short of a broken bound, so
 // that the rest can say which value it was.
 fn add_group(edit tile: [Int], group: Group, terms: [Term], start: Size) fails BrokenBound {
+  proved require have_items(terms, start + tile.size)
   proved require group.suits(terms), terms.size <= group_size
   claim succeeds
     == every i in 0..tile.size { keeps_bounds(group.own, old tile[i], terms, start + i) }
+  claim if fails broken { start <= broken.index < start + tile.size }
   claim if succeeds {
     every i in 0..tile.size {
       is_sum(tile[i], group.bound, group.own, old tile[i], terms, start + i)
@@ -277,7 +284,9 @@ fn add_group(edit tile: [Int], group: Group, terms: [Term], start: Size) fails B
 }
 
 inline fn add_item(own: Factor?, held: Int, terms: [Term], at: Size) -> Residue fails BrokenBound {
+  proved require have_items(terms, at + 1)
   claim succeeds == keeps_bounds(own, held, terms, at)
+  claim if fails broken { broken.index == at }
   claim if succeeds { congruent(result, weighted_sum(own, held, terms, at)) }
 
   var sum: Residue = 0
@@ -314,11 +323,13 @@ spec fn Group.suits(self, terms: [Term]) -> Bool {
 }
 
 fn Group.of(own: Factor?, terms: [Term]) -> Group {
+  proved require terms.size <= group_size
   claim result.own == own and result.suits(terms)
+  claim never panics
 
   var reach = own?.reach() else 0
   for index, term in terms {
-    invariant reach == reach_of(own, terms[..index])
+    invariant reach == reach_of(own, terms[..index]) and reach <= (index + 1) * (1 << 120)
 
     reach += term.factor.reach()
   }
@@ -371,6 +382,7 @@ fn limbs(weight: Residue) -> [u32; 3] {
 simd fn add_rows(edit tile: [Int], cut: CutFactors, terms: [Term], start: Size) -> Size {
   require terms.size == cut.terms.size
   spec own = cut.own?.whole
+  proved require have_items(terms, start + tile.size)
   proved require cut.are_cut_from(own, terms), terms.size <= group_size
   claim result <= tile.size and every i in result..tile.size { tile[i] == old tile[i] }
   claim every i in 0..result {
@@ -463,6 +475,7 @@ inline fn CutFactor.add_products(self, limb: Int, shifted: Row, edit sums: Row) 
 
 // Like `add_rows`, for a sum that can't wrap the field.
 simd fn add_plain_rows(edit tile: [Int], own: Factor?, terms: [Term], start: Size) -> Size {
+  proved require have_items(terms, start + tile.size)
   proved require reach_of(own, terms) <= max_magnitude
   claim result <= tile.size and every i in result..tile.size { tile[i] == old tile[i] }
   claim every i in 0..result { is_plain_sum(tile[i], own, old tile[i], terms, start + i) }

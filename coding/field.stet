@@ -40,6 +40,7 @@ pub fn multiply_add(a: Int, b: Int, addend: Int) -> Residue {
 pub fn inverse(number: Residue) -> Residue {
   require number != 0
   claim congruent(number * result, 1)
+  claim never panics
 
   var remainder = prime, factor = 0, next_remainder = number.abs(), next_factor = number.sign()
   spec var sign = number.sign()
@@ -49,13 +50,15 @@ pub fn inverse(number: Residue) -> Residue {
     invariant congruent(remainder, factor * number)
     invariant congruent(next_remainder, next_factor * number)
     invariant remainder * next_factor - next_remainder * factor == sign * prime
-    invariant sign == 1 or sign == -1
+    invariant (sign == 1 and factor <= 0 < next_factor)
+      or (sign == -1 and next_factor < 0 <= factor)
 
     quotient = remainder / next_remainder
     proof congruent_multiples(next_remainder, next_factor * number, quotient)
 
     // If nothing remained, `next_remainder` would divide the prime.
     proof prime_has_no_factor(next_remainder, sign * (quotient * next_factor - factor))
+    prove 0 < sign * quotient * next_factor and sign * (quotient * next_factor - factor) <= prime
     spec sign = -sign
     (remainder, next_remainder) = (next_remainder, remainder % next_remainder)
     (factor, next_factor) = (next_factor, factor - quotient * next_factor)

@@ -132,6 +132,7 @@ pub fn Scheme.weights(self, missing: [Int]) -> List<Residue> {
   require every worker in missing { 0 <= worker < @workers }
   claim result.size == @workers and every worker in missing { result[worker] == 0 }
   claim if missing.size <= @overlap { @is_decoded_by(result) }
+  claim never panics
 
   var is_spoiled = List.filled(@points(), false)
   for at, worker in missing {
@@ -144,7 +145,7 @@ pub fn Scheme.weights(self, missing: [Int]) -> List<Residue> {
   var chosen = List.filled_by(@points(), point => point)
   prove chosen == range_list(0, is_spoiled.size)
   chosen.retain(point => not is_spoiled[point])
-  proof unspoiled_points(is_spoiled)
+  proof unmarked_indexes(is_spoiled)
   proof blocks_fill_the_ring(self)
   chosen.truncate(@points() - @overlap)
 

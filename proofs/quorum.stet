@@ -6,6 +6,45 @@ spec fn Quorum.is_decoded_by(self, factors: [Factor]) -> Bool {
     .counts_each_once(@replies.map(reply => reply.shares[..]), factors.map(factor => factor.weight))
 }
 
+// The weights that count each partition once over all the workers do so over those who replied.
+proof fn weights_pass_the_check(quorum: Quorum, by_worker: [Int]) {
+  spec code = quorum.round.scheme()
+  spec shares = quorum.replies.map(reply => reply.shares[..])
+  spec weights = quorum.replies.map(reply => by_worker[reply.worker])
+
+  require code.is_decoded_by(by_worker)
+  require every worker, weight in by_worker {
+    weight == 0 or any reply in quorum.replies { reply.worker == worker }
+  }
+
+  claim code.counts_each_once(shares, weights)
+
+  senders = quorum.replies.map(reply => reply.worker)
+  prove every partition in 0..code.workers {
+    congruent(times_counted(partition, shares, weights), 1)
+  } by {
+    counts = range_list(0, by_worker.size)
+      .map(worker => by_worker[worker] * code.multiple_for(worker, partition))
+    scheme.sum_of_some(counts, senders)
+    prove counts.sum() == code.count_of(partition, by_worker)
+    prove every end in 0..senders.size + 1 {
+      congruent(
+        times_counted(partition, shares[..end], weights[..end]),
+        senders[..end].sum(worker => counts[worker]),
+      )
+    } by {
+      if end > 0 {
+        scheme.shares_have_multiple(code, senders[end - 1], shares[end - 1], partition)
+        field.congruent_multiples(
+          multiple_of(partition, shares[end - 1]),
+          code.multiple_for(senders[end - 1], partition),
+          weights[end - 1],
+        )
+      }
+    }
+  }
+}
+
 // The exact weighted sum of one item of each reply.
 spec fn weighted(replies: [Reply], factors: [Factor], at: Int) -> Int {
   require replies.size == factors.size

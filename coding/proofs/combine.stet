@@ -2,9 +2,13 @@
 part of combine
 
 spec fn Factor.exact_reach(self) -> Int {
-  claim result >= 0
+  claim 0 <= result <= 1 << 120
 
   max(@weight, -@weight) * @bound
+}
+
+spec fn have_items(terms: [Term], end: Int) -> Bool {
+  every term in terms { end <= term.values.size }
 }
 
 spec fn is_plain_sum(sum: Int, own: Factor?, held: Int, terms: [Term], at: Int) -> Bool {

@@ -201,19 +201,29 @@ pub proof fn holders_have_different_points(scheme: Scheme, partition: Int) {
   }
 }
 
-proof fn unspoiled_points(is_spoiled: [Bool]) {
-  spec unspoiled = range_list(0, is_spoiled.size).filter(point => not is_spoiled[point])
+pub proof fn unmarked_indexes(marks: [Bool]) {
+  spec unmarked = range_list(0, marks.size).filter(at => not marks[at])
 
-  decreases is_spoiled.size
+  decreases marks.size
 
-  claim unspoiled.size == is_spoiled.size - is_spoiled.count(spoiled => spoiled)
-  claim unspoiled.all_distinct(point => point)
+  claim unmarked.size == marks.size - marks.count(mark => mark)
+  claim unmarked.all_distinct(at => at)
 
-  if is_spoiled.size > 0 { unspoiled_points(is_spoiled[..is_spoiled.size - 1]) }
+  if marks.size > 0 { unmarked_indexes(marks[..marks.size - 1]) }
+}
+
+pub proof fn shares_have_multiple(scheme: Scheme, worker: Int, shares: [Share], partition: Int) {
+  require scheme.are_shares_of(worker, shares), 0 <= partition < scheme.workers
+  claim congruent(multiple_of(partition, shares), scheme.multiple_for(worker, partition))
+
+  step = scheme.distance(worker, partition)
+  prove every end in 0..shares.size + 1 {
+    multiple_of(partition, shares[..end]) == if step < end { shares[step].coefficient } else { 0 }
+  }
 }
 
 // A table adds up to the sum of some of its items, if the others are all 0.
-proof fn sum_of_some(table: [Int], indexes: [Int]) {
+pub proof fn sum_of_some(table: [Int], indexes: [Int]) {
   require indexes.all_distinct(at => at), every at in indexes { 0 <= at < table.size }
   require every at, value in table { value == 0 or indexes.has(at) }
   decreases indexes.size
