@@ -183,7 +183,7 @@ internal unique type Encoder {
   internal readonly worker: Int,
   // The round whose reply is being made.
   internal readonly round: Round? = none,
-  shares: List<Share> = [],
+  internal readonly shares: List<Share> = [],
   // How many of the shares are in `values`.
   done: Size = 0,
   values: List<Int> = [],
@@ -329,7 +329,7 @@ internal fn Encoder.finish(edit self) -> Reply {
   proved require @round is some(begun) and @is_making(begun) and @has_inputs(begun)
   proved require is_zeros(@buffer())
   claim old @round is some(begun) and result.round == begun.id and result.worker == old @worker
-  claim result.inputs == old @inputs
+  claim result.inputs == old @inputs and result.shares == old @shares
   claim old @round is some(begun)
     and result.scheme == begun.scheme()
     and result.values.size == begun.vector_size()

@@ -48,6 +48,8 @@ pub unique port type Pool<Input: Owned> {
   dropped: List<Int>,
   setup: Setup,
 }
+  // The job is the coordinator's open round, so only replies to that job can complete it.
+  claim if @state is :working(job) { identical(@coordinator.open, some(job.round)) }
 
 // What doesn't change, so that a thread need only ask for it once.
 //
@@ -236,17 +238,37 @@ fn make_reply<Input: Owned, E>(
     reply.round == job.round.id and reply.worker == old encoder.worker
   }
 
+  // The reply is made from what the caller's function gave for each partition, on this job's input.
+  claim before compute<Input>(given, piece, _, _) {
+    identical(given, job) and piece.worker == old encoder.worker
+  } except [partial_sum]
+
+  claim if succeeds and result is :replied(reply) {
+    every step, share in reply.shares {
+      any compute(_, piece, _, _) returned sum {
+        piece.partition == share.partition and sum == reply.inputs[step]
+      }
+    }
+  } except [partial_sum]
+
   claim compute.calls.size <= job.round.plan.config.work_budget except [partial_sum]
 
   encoder.begin(job.round)
+  spec shares = encoder.shares
   for left in reverse 0..encoder.partitions_left() {
     invariant encoder.is_making(job.round) and encoder.has_inputs(job.round)
     invariant is_zeros(encoder.buffer())
     invariant encoder.partitions_left() == left and encoder.worker == old encoder.worker
     invariant compute.calls.size + left == job.round.overlap + 1
+    invariant encoder.shares == shares and encoder.inputs.size == compute.calls.size
+    invariant every step, input in encoder.inputs {
+      any compute(_, piece, _, _) returned sum {
+        piece.partition == shares[step].partition and sum == input
+      }
+    }
 
     piece = Piece { partition: encoder.next_partition(), worker: encoder.worker }
-    compute(job, piece, edit encoder.buffer(), partial_sum)
+    _ = compute(job, piece, edit encoder.buffer(), partial_sum)
 
     // A function that's canceled may return with only part of its sum.
     if tasks.is_canceled() { return :canceled }
@@ -274,10 +296,12 @@ fn compute<Input: Owned, E>(
   piece: Piece,
   edit sum: [Int],
   partial_sum: concurrent fn(Input, Piece, edit [Int]) fails E,
-) fails E {
+) -> ProofOnly<List<Int>> fails E {
   proved require sum.size == job.round.vector_size(), is_zeros(sum)
+  claim if succeeds { result == sum }
 
   partial_sum(job.input.value, piece, edit sum)
+  proof_only(sum)
 }
 
 // Delivers a reply, and waits until there may be something more to do.
@@ -343,6 +367,16 @@ internal fn Pool.is_working_on(self, id: RoundId) -> Bool {
 }
 
 internal fn Pool.deliver(edit self, take reply: Reply) -> Delivery uses Clock {
+  // A reply either changes nothing that a caller sees, or completes the job that it was made for.
+  claim if result is :ended_round(_) {
+    old @state is :working(job)
+      and job.round.id == old reply.round
+      and @state is :complete(quorum)
+      and identical(quorum.round, job.round)
+  } else {
+    identical(@state, old @state)
+  }
+
   match take @coordinator.receive(reply, Clock.monotonic()) {
     :kept => :kept
     :complete(quorum) => {
