@@ -31,3 +31,5 @@
 - `threads.run` cancels its stragglers' waits when it ends, but waits for one that's computing to
   finish its partition.
 - Calls of `threads.sum` from several tasks take turns.
+- A `threads.sum` whose run ends before it has its total fails with `:not_running`, even if the pool
+  has been run again since.

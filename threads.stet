@@ -169,20 +169,19 @@ pub fn sum<Input: Owned>(pool: port Pool<Input>, take input: Input) -> Total fai
     uses tasks, Clock {
   shared_input = Frozen.of(input)
   setup = pool.setup()
-  if not setup.turn_ended.wait_until(forever, () => pool.try_begin(shared_input)) {
-    fail NoTotal.interrupted
-  }
+  :ok(id) =
+    setup.turn_ended.wait_for_item(() => pool.try_begin(shared_input)) else fail NoTotal.interrupted
 
   setup.job_posted.wake_all()
   stay_awake(pool)
-  :ok(quorum) = setup.round_ended.wait_for_item(() => pool.collect()) else {
-    pool.give_up()
+  :ok(quorum) = setup.round_ended.wait_for_item(() => pool.collect(id)) else {
+    pool.give_up(id)
     fail NoTotal.interrupted
   }
 
-  (number, missing) = (quorum.round.id.number, quorum.missing())
+  missing = quorum.missing()
   values = quorum.into_total(workers => {
-    if setup.has_long_vectors { pool.mark_dropped(number, workers) }
+    if setup.has_long_vectors { pool.mark_dropped(id.number, workers) }
   })
 
   Total { values, missing }
@@ -341,19 +340,28 @@ internal fn Pool.stop(edit self) uses tasks {
 
 internal fn Pool.is_stopped(self) -> Bool { @state is :stopped }
 
-// Returns false if it's another caller's turn.
-internal fn Pool.try_begin(edit self, take input: Frozen<Input>) -> Bool fails NoTotal uses Clock {
+// Returns none if it's another caller's turn.
+internal fn Pool.try_begin(edit self, take input: Frozen<Input>) -> RoundId? fails NoTotal
+    uses Clock {
+  claim if succeeds and result is some(id) {
+    @state is :working(job) and job.round.id == id and identical(job.input, old input)
+  } else {
+    identical(@state, old @state)
+  }
+
   if @state is :stopped { fail :not_running }
   if @state is not :idle {
     @is_turn_wanted = true
-    return false
+    return none
   }
 
   now = Clock.monotonic()
   @is_brisk = @last_start is some(start) and now - start < brisk_round
   @last_start = now
-  @state = :working(Job { round: @coordinator.begin_round(now), input })
-  true
+  round = @coordinator.begin_round(now)
+  id = round.id
+  @state = :working(Job { round, input })
+  id
 }
 
 internal fn Pool.is_in_brisk_round(self) -> Bool { @is_brisk and @state is :working(_) }
@@ -403,8 +411,20 @@ internal fn Pool.record_progress(edit self, id: RoundId, worker: Int, done: Int)
   @coordinator.record_progress(id, worker, done, Clock.monotonic())
 }
 
-internal fn Pool.collect(edit self) -> Quorum? fails NoTotal uses tasks {
-  if @state is :stopped { fail :not_running }
+// A caller may wake so late that its run has stopped and another has started. The pool's round is
+// then someone else's.
+fn Pool.is_turn_of(self, id: RoundId) -> Bool {
+  @is_working_on(id) or (@state is :complete(quorum) and quorum.round.id == id)
+}
+
+internal fn Pool.collect(edit self, id: RoundId) -> Quorum? fails NoTotal uses tasks {
+  claim if succeeds and result is some(quorum) {
+    quorum.round.id == id
+  } else {
+    identical(@state, old @state)
+  }
+
+  if not @is_turn_of(id) { fail :not_running }
   if @state is not :complete(_) { return none }
 
   :complete(quorum) = replace(edit @state, :idle) else panic("the round is complete")
@@ -412,8 +432,11 @@ internal fn Pool.collect(edit self) -> Quorum? fails NoTotal uses tasks {
   quorum
 }
 
-internal fn Pool.give_up(edit self) uses tasks {
-  if @state is not :stopped { @state = :idle }
+internal fn Pool.give_up(edit self, id: RoundId) uses tasks {
+  claim (old self).is_turn_of(id) or identical(@state, old @state)
+
+  if not @is_turn_of(id) { return }
+  @state = :idle
   @end_turn()
 }
 

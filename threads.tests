@@ -214,3 +214,44 @@ test "a worker makes one spare vector, and then one vector for each reply" {
     expect bytes / (8 * vector_size) == 4 * (rounds + min(overlap, 1))
   }
 }
+
+test "a sum that outlasts its run doesn't get a total of the next run"
+    with Workers = four_workers(2) {
+  (inside, outside) = simulate(
+    () => tasks.all(
+      () => {
+        on_threads(
+          (input, piece, edit out) => add_up(input, piece, edit out, 1h),
+          () => { _ = tasks.sleep(1m) },
+        )
+        on_threads(
+          (input, piece, edit out) => { out[0] += input * 10.pow(piece.partition) },
+          () => sum(Workers, 2).values,
+        )
+      },
+      () => {
+        _ = tasks.sleep(30s)
+        sum(Workers, 1) fails :not_running
+      },
+    )
+  )
+
+  expect inside == [2222, 0] and outside
+}
+
+test "a round that's left from an earlier run can't take or give up the next run's round" {
+  var pool = four_workers(4)
+  _ = pool.start()
+  earlier = pool.try_begin(Frozen.of(1)) else panic("the pool is idle")
+  pool.stop()
+  _ = pool.start()
+  expect pool.collect(earlier) fails :not_running
+
+  current = pool.try_begin(Frozen.of(2)) else panic("the pool is idle")
+  job = pool.job_after(0) else panic("a round has begun")
+  pool.give_up(earlier)
+  expect pool.deliver(job.round.encode(0, List.filled(4, [1, 2][..]))) is :ended_round(_)
+  expect pool.collect(earlier) fails :not_running
+  pool.give_up(earlier)
+  expect pool.collect(current)?.total() == [4, 8]
+}
