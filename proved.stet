@@ -55,6 +55,7 @@ pub fn whole_round(
     }
 
     if coordinator.receive(reply, now) is :complete(enough) {
+      // No stray is among its replies.
       prove enough.is_made_from(partial_sums)
       return (round.overlap, enough.total())
     }

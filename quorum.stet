@@ -178,7 +178,6 @@ fn decode(edit total: [Int], own: Factor?, replies: [Reply], factors: [Factor]) 
       term.values.size == total.size and every value in term.values { term.factor.allows(value) }
     }
 
-    invariant terms.size <= at
     invariant every i in 0..total.size {
       terms.sum(term => term.factor.weight * term.item(i))
         == weighted(replies[..at], factors[..at], i)

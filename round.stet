@@ -297,11 +297,7 @@ internal fn Encoder.accept(edit self) fails BadPartialSum {
     fail :out_of_bounds(share.partition, broken.index, broken.value)
   }
 
-  prove if @done > 0 or @shares.size == 1 {
-    every at, value in @values {
-      congruent(value, coded_item(@shares[..@done + 1], @inputs + [input], at))
-    }
-  } by {
+  proof if @done > 0 or @shares.size == 1 {
     prove every at, value in @values {
       congruent(value, coded_item(@shares[..@done + 1], @inputs + [input], at))
     } by {

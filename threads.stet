@@ -204,8 +204,6 @@ fn work<Input: Owned, E>(
   setup = pool.setup()
   var encoder = Encoder.new(worker), last_number = 0
   while setup.job_posted.wait_for_item(() => pool.job_after(last_number)) is :ok(job) {
-    invariant encoder.is_idle() and encoder.worker == worker
-
     last_number = job.round.id.number
     match take make_reply(pool, setup, job, edit encoder, partial_sum) {
       :replied(reply) => hand_in(pool, setup, reply)
@@ -255,11 +253,12 @@ fn make_reply<Input: Owned, E>(
   encoder.begin(job.round)
   spec shares = encoder.shares
   for left in reverse 0..encoder.partitions_left() {
-    invariant encoder.is_making(job.round) and encoder.has_inputs(job.round)
-    invariant is_zeros(encoder.buffer())
+    // Each partial sum starts from zeros, with the earlier ones already in the reply.
+    invariant encoder.is_making(job.round)
+      and encoder.has_inputs(job.round)
+      and is_zeros(encoder.buffer())
     invariant encoder.partitions_left() == left and encoder.worker == old encoder.worker
     invariant compute.calls.size + left == job.round.overlap + 1
-    invariant encoder.shares == shares and encoder.inputs.size == compute.calls.size
     invariant every step, input in encoder.inputs {
       any compute(_, piece, _, _) returned sum {
         piece.partition == shares[step].partition and sum == input

@@ -93,7 +93,6 @@ pub fn combine(edit sum: [Int], own: Factor?, terms: [Term]) -> Bound fails Brok
   parallel.each_index(failures.size, number => {
     spec start = min(number * items_per_thread, sum.size)
 
-    invariant every at in start..sum.size { sum[at] == old sum[at] }
     invariant if failures.all(failure => failure is none) {
       every at in 0..start { is_sum(sum[at], bound, own, old sum[at], terms, at) }
     } else {
@@ -135,11 +134,6 @@ fn combine_part(edit part: [Int], groups: [Group], terms: [Term], start: Size) f
   }
 
   for at in 0..part.size by tile_size {
-    invariant every i in at..part.size { part[i] == old part[i] }
-    invariant every i in 0..min(at, part.size) {
-      is_sum(part[i], bound, own, old part[i], terms, start + i)
-    }
-
     combine_tile(edit part[at..min(at + tile_size, part.size)], groups, terms, start + at)
   }
 }
@@ -159,12 +153,6 @@ inline fn combine_tile(edit tile: [Int], groups: [Group], terms: [Term], start: 
   for index, group in groups {
     invariant every i in 0..tile.size {
       has_groups(tile[i], groups, index, old tile[i], terms, start + i)
-    }
-
-    prove every i in 0..tile.size {
-      can_add_group(tile[i], groups, index, old tile[i], terms, start + i)
-    } by {
-      next_group(tile[i], groups, index, old tile[i], terms, start + i)
     }
 
     add_group(edit tile, group, terms.chunk_up_to(index, group_size), start)
@@ -189,10 +177,6 @@ pub fn absorb(edit sum: [Int], own: Factor, edit values: [Int], factor: Factor) 
   var failures = no_failures(sum.size)
   parallel.each_index(failures.size, number => {
     spec start = min(number * items_per_thread, sum.size)
-
-    invariant every at in start..sum.size {
-      sum[at] == old sum[at] and values[at] == old values[at]
-    }
 
     invariant if failures.all(failure => failure is none) {
       every at in 0..start {
@@ -231,8 +215,6 @@ fn absorb_part(edit sum: [Int], own: Factor, edit values: [Int], factor: Factor,
   done = if group.cut is none { absorb_plain_rows(edit sum, own, edit values, factor) } else { 0 }
   prove every i in 0..done {
     is_absorbed(sum[i], group, old sum[i], factor, old values[i])
-  } by {
-    sum_is_within_reach(own, old sum[i], [Term { values: old values, factor }], i)
   }
 
   for at in done..sum.size by tile_size {
@@ -294,7 +276,6 @@ inline fn add_item(own: Factor?, held: Int, terms: [Term], at: Size) -> Residue 
   for index, term in terms {
     invariant is_sum(sum, max_magnitude, own, held, terms[..index], at)
 
-    proof one_more_term(own, held, terms, index, at)
     sum = term.factor.add(term.values[at], sum, true, at)
   }
 
@@ -423,9 +404,6 @@ simd fn add_rows(edit tile: [Int], cut: CutFactors, terms: [Term], start: Size) 
     var row = [u64(0); lanes]
     for k in 0..lanes { row[k] = sums[0][k] +% max_magnitude +% cut.offset }
     for k in 0..lanes { row[k] = join_limbs(row[k], sums[1][k], sums[2][k]) }
-    prove every k in 0..lanes {
-      is_sum(row[k] - max_magnitude, max_magnitude, own, tile[at + k], terms, start + at + k)
-    }
 
     for k in 0..lanes { tile[at + k] = Int.wrap(row[k]) -% max_magnitude }
     at += lanes
@@ -482,9 +460,6 @@ simd fn add_plain_rows(edit tile: [Int], own: Factor?, terms: [Term], start: Siz
 
   var at: Size = 0
   while at + lanes <= tile.size {
-    invariant at <= tile.size and every i in at..tile.size { tile[i] == old tile[i] }
-    invariant every i in 0..at { is_plain_sum(tile[i], own, old tile[i], terms, start + i) }
-
     var row = [0; lanes], signs = [u64(0); lanes]
     prefetch_row(tile, at)
     if own is some(factor) { factor.add_row(tile[at..at + lanes], edit row, edit signs) }
@@ -534,11 +509,7 @@ simd fn absorb_plain_rows(
 
   var at: Size = 0
   while at + lanes <= sum.size {
-    invariant at <= sum.size
     invariant every i in at..sum.size { sum[i] == old sum[i] and values[i] == old values[i] }
-    invariant every i in 0..at {
-      is_plain_sum(sum[i], own, old sum[i], terms, i) and values[i] == 0
-    }
 
     var row = [0; lanes], signs = [u64(0); lanes]
     prefetch_row(sum, at)

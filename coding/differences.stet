@@ -72,8 +72,6 @@ proof fn move_zero(points: [Int], weights: [Int], zeros: [Int], from: Int, to: I
     (weight, value) = (weights.get(x) else 0, polynomial(zeros, x))
     prove polynomial(zeros + [from], x) == value * (x - from)
     prove polynomial(zeros + [to], x) == value * (x - to)
-    prove weight * polynomial(zeros + [from], x)
-      == weight * polynomial(zeros + [to], x) + (to - from) * (weight * value)
   }
 }
 
@@ -100,8 +98,6 @@ proof fn drop_point(points: [Int], weights: [Int], zeros: [Int], at: Int) {
   prove every x in fewer {
     (new_weights.get(x) else 0) * polynomial(zeros, x)
       == (weights.get(x) else 0) * polynomial(zeros + [points[at]], x)
-  } by {
-    prove polynomial(zeros + [points[at]], x) == polynomial(zeros, x) * (x - points[at])
   }
 
   sum_without(points, at, x => (weights.get(x) else 0) * polynomial(zeros + [points[at]], x))
@@ -113,10 +109,5 @@ proof fn gaps_without(points: [Int], at: Int, x: Int) {
   claim gaps(points, x) == gaps(points.without(at), x) * (x - points[at])
 
   before = points[..points.size - 1]
-  if at < before.size {
-    gaps_without(before, at, x)
-    prove points.without(at)[..before.size - 1] == before.without(at)
-  } else {
-    prove points.without(at) == before
-  }
+  if at < before.size { gaps_without(before, at, x) }
 }

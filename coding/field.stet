@@ -47,14 +47,17 @@ pub fn inverse(number: Residue) -> Residue {
   while next_remainder > 1 {
     decreases next_remainder
     invariant 0 < next_remainder < remainder <= prime
+
+    // In the field, each remainder is its factor times the number.
     invariant congruent(remainder, factor * number)
     invariant congruent(next_remainder, next_factor * number)
+
+    // The factors alternate in sign, and this keeps them below the prime.
     invariant remainder * next_factor - next_remainder * factor == sign * prime
     invariant (sign == 1 and factor <= 0 < next_factor)
       or (sign == -1 and next_factor < 0 <= factor)
 
     quotient = remainder / next_remainder
-    proof congruent_multiples(next_remainder, next_factor * number, quotient)
 
     // If nothing remained, `next_remainder` would divide the prime.
     proof prime_has_no_factor(next_remainder, sign * (quotient * next_factor - factor))

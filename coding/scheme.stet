@@ -55,9 +55,7 @@ pub fn Scheme.partitions(self, worker: Int) -> List<Int> {
   claim every partition in result { 0 <= partition < @workers }
   claim every step, partition in result { @distance(worker, partition) == step }
   claim result.all_distinct(partition => partition)
-  claim every partition in 0..@workers { result.has(partition) == @holds(worker, partition) } by {
-    if @holds(worker, partition) { prove result[@distance(worker, partition)] == partition }
-  }
+  claim every partition in 0..@workers { result.has(partition) == @holds(worker, partition) }
 
   List.filled_by(@overlap + 1, step => (worker + step) % @workers)
 }
@@ -85,7 +83,6 @@ fn Scheme.point(self, worker: Int) -> Int {
   claim result == @point_of(worker) and 0 <= result < @point_count()
 
   proof blocks_fill_the_ring(self)
-  proof points_count_up(self, worker)
   points = @points()
   in_full_blocks = (@workers - @blocks() * (points - 1)) * points
   if worker < in_full_blocks { worker % points } else { (worker - in_full_blocks) % (points - 1) }
@@ -108,7 +105,6 @@ fn Scheme.coefficient(self, worker: Int, partition: Int) -> Residue {
 
     is_held = last - @overlap <= point <= last or first <= point < first + @overlap - last
     prove is_held == @is_held(partition, point)
-    prove @zeros_below(partition, point + 1) == if is_held { zeros } else { zeros + [point] }
     proof field.congruent_multiples(product, polynomial(zeros, own), own - point)
     if not is_held { product = field.multiply(product, own - point) }
   }
@@ -168,13 +164,10 @@ fn weights_at(chosen: [Int], points: Size) -> List<Residue> {
 
   var weights = List<Residue>.filled(points, 0)
   for at, point in chosen {
-    invariant weights.size == points
     invariant every done in chosen[..at] { congruent(gaps(chosen, done) * weights[done], 1) }
-    invariant every other, weight in weights { weight == 0 or chosen.has(other) }
 
     product = product_of_gaps(chosen, point)
     weights[point] = field.inverse(product)
-    proof field.congruent_multiples(product, gaps(chosen, point), weights[point])
   }
 
   weights
@@ -185,10 +178,7 @@ fn product_of_gaps(chosen: [Int], point: Size) -> Residue {
   claim result != 0 and congruent(result, gaps(chosen, point))
 
   var product: Residue = 1
-  for at, other in chosen {
-    invariant product != 0 and congruent(product, gaps(chosen[..at], point))
-
-    proof field.congruent_multiples(product, gaps(chosen[..at], point), point - other)
+  for other in chosen {
     prove if other != point { not congruent(product * (point - other), 0) } by {
       if congruent(product * (point - other), 0) { field.factor_cancels(product, point - other) }
     }

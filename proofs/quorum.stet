@@ -67,7 +67,6 @@ proof fn without_one(replies: [Reply], factors: [Factor], index: Int, size: Int)
       .map(each => fewer_factors[each].weight * (fewer_replies[each].values.get(at) else 0))
     prove fewer == products.swap_removed(index)
     sum_swapped_out(products, index, product => product)
-    prove weighted(replies, factors, at) == products.sum()
     prove weighted(fewer_replies, fewer_factors, at) == fewer.sum()
   }
 }
@@ -216,14 +215,6 @@ proof fn one_more_reply(replies: [Reply], factors: [Factor], partitions: Int) {
     counts_of(replies, factors, partitions)[partition]
       == counts_of(replies[..last], factors[..last], partitions)[partition]
         + factors[last].weight * multiples_of(replies[last].shares, partitions)[partition]
-  } by {
-    (shares, weights) =
-      (replies.map(reply => reply.shares[..]), factors.map(factor => factor.weight))
-    prove replies[..last].map(reply => reply.shares[..]) == shares[..last]
-    prove factors[..last].map(factor => factor.weight) == weights[..last]
-    prove times_counted(partition, shares, weights)
-      == times_counted(partition, shares[..last], weights[..last])
-        + weights[last] * multiple_of(partition, shares[last])
   }
 }
 
@@ -237,10 +228,6 @@ proof fn counts_add(before: [Int], weight: Int, more: [Int], after: [Int], colum
     last = column.size - 1
     counts_add(before[..last], weight, more[..last], after[..last], column[..last])
     dot_of_last(before, column)
-    dot_of_last(more, column)
-    dot_of_last(after, column)
-    prove after[last] * column[last]
-      == before[last] * column[last] + weight * (more[last] * column[last])
   }
 }
 

@@ -13,7 +13,6 @@ proof fn terms_are_shares(terms: [Term], shares: [Share], inputs: [List<Int>], a
   if terms.size > 0 {
     last = terms.size - 1
     terms_are_shares(terms[..last], shares[..last], inputs[..last], at)
-    one_more_share(shares, inputs[..last], inputs[last], at)
   }
 }
 

@@ -28,11 +28,8 @@ proof fn sum_is_within_reach(own: Factor?, held: Int, terms: [Term], at: Int) {
 
   if keeps_bounds(own, held, terms, at) {
     if terms.last() is some(last) {
-      one_more_term(own, held, terms, terms.size - 1, at)
       sum_is_within_reach(own, held, terms[..terms.size - 1], at)
       product_is_within_reach(last.factor, last.item(at))
-    } else {
-      if own is some(factor) { product_is_within_reach(factor, held) }
     }
   }
 }
@@ -82,34 +79,6 @@ spec fn has_groups(
   if count == 0 { return sum == held }
   done = terms[..min(count * group_size, terms.size)]
   is_sum(sum, groups[count - 1].bound, groups[0].own, held, done, at)
-}
-
-spec fn can_add_group(
-  sum: Int,
-  groups: [Group],
-  index: Int,
-  held: Int,
-  terms: [Term],
-  at: Int,
-) -> Bool {
-  require 0 <= index < groups.size
-
-  (group, next) = (groups[index], terms_of_group(terms, index))
-  (keeps_bounds(group.own, sum, next, at) or not keeps_bounds(groups[0].own, held, terms, at))
-    and every new_sum: Int {
-      if is_sum(new_sum, group.bound, group.own, sum, next, at) {
-        has_groups(new_sum, groups, index + 1, held, terms, at)
-      }
-    }
-}
-
-proof fn next_group(sum: Int, groups: [Group], index: Int, held: Int, terms: [Term], at: Int) {
-  require 0 <= index < groups.size, are_groups_for(groups, groups[0].own, terms)
-  require has_groups(sum, groups, index, held, terms, at)
-  claim can_add_group(sum, groups, index, held, terms, at)
-
-  (done, next) = (terms[..min(index * group_size, terms.size)], terms_of_group(terms, index))
-  prove terms[..min((index + 1) * group_size, terms.size)] == done + next
 }
 
 spec fn is_absorbed(sum: Int, group: Group, held: Int, factor: Factor, value: Int) -> Bool {
@@ -200,17 +169,4 @@ proof fn limb_products_add_up(cut: CutFactor, value: Int) {
     product_grows(low, cut.for_low[limb], 1 << 32, 1 << limb_bits)
     product_grows(high, cut.for_high[limb], 1 << 32, 1 << limb_bits)
   }
-
-  field.congruent_multiples(
-    joined(cut.for_low[0], cut.for_low[1], cut.for_low[2]),
-    cut.whole.weight,
-    low,
-  )
-  field.congruent_multiples(
-    joined(cut.for_high[0], cut.for_high[1], cut.for_high[2]),
-    cut.whole.weight * (1 << 32),
-    high,
-  )
-  prove cut.whole.weight * low + cut.whole.weight * (1 << 32) * high
-    == cut.whole.weight * value + cut.whole.weight * cut.whole.bound
 }

@@ -4,8 +4,6 @@ part of field
 pub proof fn congruent_multiples(a: Int, b: Int, factor: Int) {
   require congruent(a, b)
   claim congruent(a * factor, b * factor)
-
-  prove a * factor - b * factor == (a - b) / prime * factor * prime
 }
 
 // A product is only zero in the field if one of its factors is.
@@ -17,8 +15,6 @@ pub proof fn factor_cancels(factor: Int, number: Int) {
   size = max(factor, -factor)
   if size > 1 {
     prime_has_no_factor(size, prime / size)
-    congruent_multiples(size * number, 0, prime / size)
-    prove prime % size * number == prime * number - size * number * (prime / size)
     factor_cancels(prime % size, number)
   }
 }
@@ -58,9 +54,7 @@ proof fn power_has_inverse(exponent: Int, other: Int) {
   inverse = generator.power(order - exponent)
   generator_passes(1)
   power_of_sum(generator, exponent, order - exponent)
-  congruent_multiples(generator_to(exponent), generator.power(exponent), inverse)
   prove congruent(generator_to(exponent) * inverse, 1)
-  congruent_multiples(generator_to(exponent) * inverse, 1, other)
   prove if generator_to(exponent) * other == prime { congruent(0, other) }
 }
 
@@ -94,8 +88,6 @@ proof fn no_earlier_power_is_one(exponent: Int) {
       divisor_has_small_factor(times, exponent)
       prove every factor in 2..=largest_factor_of_order { times % factor != 0 } by {
         if times % factor == 0 {
-          prove order == factor * (exponent * (times / factor))
-          division_is_unique(order, factor, exponent * (times / factor), 0)
           generator_passes(factor)
           repeats(exponent, times / factor, 0)
         }
@@ -112,7 +104,6 @@ proof fn repeats(period: Int, times: Int, rest: Int) {
   if times > 0 {
     repeats(period, times - 1, rest)
     power_of_sum(generator, period, period * (times - 1) + rest)
-    congruent_multiples(generator.power(period), 1, generator.power(period * (times - 1) + rest))
   }
 }
 
@@ -126,17 +117,19 @@ proof fn divisor_has_small_factor(divisor: Int, other: Int) {
   claim not lacks_small_factor(divisor)
 
   if lacks_small_factor(divisor) {
-    division_is_unique(order, divisor, other, 0)
     cancel(divisor, 450 * 1001 * 1271 * 61 * 151 * 331, 1321)
     cancel(divisor, 450 * 1001 * 1271 * 61 * 151, 331)
     cancel(divisor, 450 * 1001 * 1271 * 61, 151)
     cancel(divisor, 450 * 1001 * 1271, 61)
     cancel(divisor, 450 * 1001, 1271)
     cancel(divisor, 450, 1001)
+
+    // That leaves the divisor dividing 1.
     cancel(divisor, 1, 450)
   }
 }
 
+// A small factor makes no difference to whether such a divisor divides a number.
 proof fn cancel(divisor: Int, number: Int, factor: Int) {
   require divisor > 0, number > 0, 1 <= factor <= largest_factor_of_order
   require lacks_small_factor(divisor), number * factor % divisor == 0
@@ -145,9 +138,6 @@ proof fn cancel(divisor: Int, number: Int, factor: Int) {
 
   if factor > 1 {
     rest = divisor % factor
-    quotient = number - divisor / factor * (number * factor / divisor)
-    prove number * rest == quotient * divisor
-    division_is_unique(number * rest, divisor, quotient, 0)
     cancel(divisor, number, rest)
   }
 }

@@ -54,23 +54,6 @@ proof fn blocks_fill_the_ring(scheme: Scheme) {
   }
 
   claim (points - 1) * scheme.block_count() < scheme.workers <= points * scheme.block_count()
-
-  unfold scheme.block_count()
-  unfold scheme.point_count()
-  unfold scheme.in_full_blocks()
-  blocks = scheme.block_count()
-  full_blocks = scheme.workers - blocks * (points - 1)
-  prove blocks * (scheme.overlap + 1) <= scheme.workers
-  prove 1 <= full_blocks <= blocks
-  prove scheme.overlap < points
-  prove scheme.workers - full == (blocks - full_blocks) * (points - 1)
-  mul_nonnegative(blocks - full_blocks, points - 1)
-  mul_monotonic(1, full_blocks, points)
-  division_is_unique(full, points, full_blocks, 0)
-  if full < scheme.workers {
-    prove scheme.overlap < points - 1
-    division_is_unique(scheme.workers - full, points - 1, blocks - full_blocks, 0)
-  }
 }
 
 // The worker that's this many places back round the ring.
@@ -87,8 +70,6 @@ proof fn points_count_up(scheme: Scheme, worker: Int) {
   claim if point > 0 { worker > 0 and previous == point - 1 } else { previous >= scheme.overlap }
 
   blocks_fill_the_ring(scheme)
-  unfold scheme.point_of(worker)
-  unfold scheme.point_of(scheme.back(worker, 1))
   (points, full) = (scheme.point_count(), scheme.in_full_blocks())
   end = if worker == 0 { scheme.workers } else { worker }
   if end <= full { remainder_before(end, points) } else { remainder_before(end - full, points - 1) }
@@ -98,12 +79,6 @@ proof fn remainder_before(number: Int, divisor: Int) {
   require number > 0, divisor > 0
   claim (number - 1) % divisor
     == if number % divisor == 0 { divisor - 1 } else { number % divisor - 1 }
-
-  if number % divisor == 0 {
-    division_is_unique(number - 1, divisor, number / divisor - 1, divisor - 1)
-  } else {
-    division_is_unique(number - 1, divisor, number / divisor, number % divisor - 1)
-  }
 }
 
 proof fn back_within_block(scheme: Scheme, worker: Int, steps: Int) {
@@ -111,10 +86,7 @@ proof fn back_within_block(scheme: Scheme, worker: Int, steps: Int) {
   decreases steps
   claim steps <= worker and scheme.point_of(worker - steps) == scheme.point_of(worker) - steps
 
-  if steps > 0 {
-    points_count_up(scheme, worker)
-    back_within_block(scheme, worker - 1, steps - 1)
-  }
+  if steps > 0 { back_within_block(scheme, worker - 1, steps - 1) }
 }
 
 spec fn Scheme.is_held(self, partition: Int, point: Int) -> Bool {
@@ -142,8 +114,6 @@ proof fn point_of_holder(scheme: Scheme, partition: Int, steps: Int) {
     point == first + scheme.overlap - steps and first > last
   }
 
-  points_count_up(scheme, partition)
-  points_count_up(scheme, scheme.back(partition, steps))
   back_within_block(scheme, partition, min(steps, last))
   if steps > last {
     block_end = scheme.back(partition - last, 1)
@@ -176,7 +146,6 @@ pub proof fn holders_have_different_points(scheme: Scheme, partition: Int) {
 
   (first, last) =
     (scheme.point_of(scheme.back(partition, scheme.overlap)), scheme.point_of(partition))
-  points_count_up(scheme, partition)
   prove every steps, point in held {
     0 <= point < scheme.point_count()
       and if steps <= last {
@@ -243,7 +212,6 @@ proof fn degree_of_polynomial(scheme: Scheme, partition: Int) {
   ones = points.map(point => if scheme.is_held(partition, point) { 1 } else { 0 })
   sum_of_some(ones, scheme.held_points(partition))
   prove ones.sum() == scheme.overlap + 1
-  prove ones.sum() == points.count(point => scheme.is_held(partition, point))
 }
 
 // A partition's count is a sum over its holders, and so over their points, and so over all points.
@@ -276,15 +244,10 @@ proof fn difference_counts_once(
     }
   }
 
-  prove every point, value in of_points { value == 0 or held.has(point) } by {
-    if not scheme.is_held(partition, point) { prove zeros.has(point) }
-  }
-
   sum_of_some(of_workers, holders)
   sum_of_some(of_points, held)
   sum_of_some(of_points, chosen)
   prove holders.map(worker => of_workers[worker]) == held.map(point => of_points[point])
-  prove scheme.count_of(partition, weights) == of_workers.sum()
   prove of_workers.sum() == of_points.sum()
   prove of_points.sum() == differences.difference(chosen, by_point, zeros)
   degree_of_polynomial(scheme, partition)
