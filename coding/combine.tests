@@ -137,3 +137,31 @@ fn failure_of_absorb(edit sum: [Int], edit values: [Int], factor: Factor) -> Bro
   _ = absorb(edit sum, factor, edit values, factor) catch broken { return broken }
   none
 }
+
+// The claims allow the vector code to leave any row to the slow code.
+test "the vector code does every whole row that keeps its bounds" {
+  size = 3 * lanes + 5
+  values = List.filled_by(size, at => if at % 2 == 0 { 1000 } else { -1000 })
+  factor = Factor { weight: -3, bound: 1000 }
+  terms = [Term { values, factor }]
+  var sum = copy values, spare = copy values
+  expect absorb_plain_rows(edit sum, factor, edit spare, factor) == 3 * lanes
+
+  sum = copy values
+  expect add_plain_rows(edit sum, factor, terms, 0) == 3 * lanes
+
+  sum = copy values
+  cut = Group.of(Factor { weight: max_magnitude, bound: 1000 }, terms).cut
+    else panic("it could wrap")
+  expect add_rows(edit sum, cut, terms, 0) == 3 * lanes
+}
+
+test "of the bounds that are broken in several threads' parts, the first is reported" {
+  var values = List.filled(2 * items_per_thread + 1, 0), sum = copy values
+  (values[items_per_thread + 1], values[2 * items_per_thread]) = (2, 3)
+  expect combine(edit sum, none, [term_of(values, 1, 1)]) fails BrokenBound {
+    is_in_term: true,
+    index: items_per_thread + 1,
+    value: 2,
+  }
+}
