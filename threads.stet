@@ -432,7 +432,9 @@ internal fn Pool.collect(edit self, id: RoundId) -> Quorum? fails NoTotal uses t
 }
 
 internal fn Pool.give_up(edit self, id: RoundId) uses tasks {
-  claim (old self).is_turn_of(id) or identical(@state, old @state)
+  claim identical(@state, old @state)
+    or (old @state is :working(job) and job.round.id == id)
+    or (old @state is :complete(quorum) and quorum.round.id == id)
 
   if not @is_turn_of(id) { return }
   @state = :idle
