@@ -98,31 +98,70 @@ A round of four threads on a short vector takes about 15 µs.
 
 ## What's proved
 
-- A Config is accepted exactly when its bounds aren't negative and add up to less than 2^60, and its
-  `min_overlap` is less than both the budget and the number of workers. For values within such
-  bounds, a sum that's right in the field is the plain integer sum.
-- No round gives a worker more partitions than the work budget, or has less than `min_overlap`.
+**The total is the plain integer sum,** for any number of workers, any overlap and any vector size.
+`whole_round` in proved.stet says so of a Coordinator's real calls. If the partial sums keep their
+bounds, and are the same on every worker, then a total comes whichever permitted set of workers is
+missing, and it's exact. Replies may come in any order, with repeats and earlier rounds' replies
+among them. That rests on these:
+
+- A worker's partitions differ, and each partition has overlap + 1 holders.
+- A reply is its worker's coded combination of its partial sums, and is within the bound that it
+  carries. The vector code is covered, and adds plain integers only when nothing can wrap.
+- The decoding weights exist for every permitted set of missing workers, and count each partition
+  once. The field's arithmetic is exact, its inverses are right, and its modulus is prime.
+- Each way of decoding a Quorum gives that sum, including the one that a Pool does in place.
+  `Round.encode`, `Quorum.total` and `Quorum.write_total` don't panic if their `require`s are met.
+
+**Late replies stay out.**
+
 - The replies that a total is decoded from all carry its round's id, and come from different
   workers. A coordinator never uses an id twice. A late or repeated reply leaves the open round as
   it was.
 - A coordinator ends a round at the first reply that makes enough, and not before.
-- Reducing and multiplying single numbers in the field is exact.
+
+**Bounds and budgets are kept.**
+
+- A Config is accepted exactly when its bounds aren't negative and add up to less than 2^60, and its
+  `min_overlap` is less than both the budget and the number of workers.
+- `Round.encode` refuses a worker's partial sums exactly when one has the wrong size or breaks its
+  bound. A Pool's worker never makes a reply from such a one.
+- No round gives a worker more partitions than the work budget, or has less than `min_overlap`. A
+  Pool's worker calls your function no more often than the budget allows for one reply.
+
+**In a Pool, each step is proved, but not how the threads put them together.**
+
+- Your function always gets a buffer of zeros, of the right size.
+- A worker's reply carries the round that it began, and is made from what your function gave for
+  that round's input.
+- A reply can only complete the job that it was made for. Collecting or giving up a round by its id
+  never touches another round.
+
+Those are proved for an Input of Int, which the code only passes along. All the proofs take it that
+memory doesn't run out, and that a parallel loop gives a plain loop's result.
 
 ## What's checked on every call
 
 - Each value that's encoded is within its partition's bound. If not, the failure says which.
-- The decoding weights count every partition exactly once.
+- A Quorum's replies have its round's number of workers, overlap and vector size. Only a bug could
+  break that, and the proof that decoding doesn't panic relies on this check.
+- The decoding weights count every partition exactly once, which is proved too.
+
+Nothing checks that your function gives the same answer on every worker.
 
 ## What's only tested
 
-- The total equals the plain integer sum. That's tried for every permitted set of missing workers
-  among up to 8, and for sampled sets among up to 300, with bounds that fill the field.
-- The vector code agrees with a plain version, and field inverses are right.
-- A Pool's worker makes the same reply as `Round.encode` does.
-- A reply from one coordinator doesn't enter another's round.
+- `threads.sum` gives each caller its own round's total, doesn't wait for stragglers and doesn't
+  hang. That's tried in simulated orders, with timeouts, failures and a pool that's run again, and
+  on real threads.
+- Two coordinators never have the same round id.
+- A failure names the right partition, item and value.
 - The overlap follows the delays, and is the one that a plain version chooses.
-- The threads give each caller its own round's total, and don't wait for stragglers. That's tried in
-  simulated orders, with timeouts and failures, and on real threads.
+- `begin_round`, `receive` and a Pool's code don't panic. What's proved of them is about the calls
+  that return.
+- No vector is copied, and a Pool's worker holds at most two. Tests count the bytes that each step
+  allocates, and test/peak_memory.stet measures a fit on real threads.
+- The vector code does the work, and doesn't leave it to the slow code.
 - The conversions to and from fixed point.
 
-That vectors aren't copied is only measured, by the benchmarks' peak memory.
+Nothing checks that a partial sum is read only once. A second pass would show only in the
+benchmarks.
