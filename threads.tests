@@ -255,3 +255,23 @@ test "a round that's left from an earlier run can't take or give up the next run
   pool.give_up(earlier)
   expect pool.collect(current)?.total() == [4, 8]
 }
+
+test "a caller who sums in a loop doesn't keep another from its turn"
+    with Workers = four_workers(2) {
+  (loop_ended, other_ended) = on_threads(
+    (input, piece, edit out) => add_up(input, piece, edit out, 1s),
+    () => tasks.all(
+      () => {
+        for _ in 0..10 { _ = sum(Workers, 1) }
+        Clock.monotonic()
+      },
+      () => {
+        _ = tasks.sleep(500ms)
+        expect sum(Workers, 2).values == [2222, -4]
+        Clock.monotonic()
+      },
+    ),
+  )
+
+  expect other_ended < loop_ended
+}
