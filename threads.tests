@@ -275,3 +275,29 @@ test "a caller who sums in a loop doesn't keep another from its turn"
 
   expect other_ended < loop_ended
 }
+
+// The sum is stopped without warning, as it would be by a limit on its memory or time.
+fn sum_until_stopped(delay: Duration) {
+  tasks.isolated(() => {
+    _ = tasks.all(
+      () => sum(Workers, 1),
+      () => {
+        if tasks.sleep(delay) is :woke { panic("the test stops this caller") }
+      },
+    )
+  }) catch tasks.StopReport(_) {}
+}
+
+test "a caller who's stopped in its round leaves the pool to the others"
+    with Workers = four_workers(2) {
+  sim.allow_panics(1)
+  total = on_threads(
+    (input, piece, edit out) => add_up(input, piece, edit out, 1s),
+    () => {
+      sum_until_stopped(500ms)
+      tasks.limit_waits(1m, () => sum(Workers, 2))
+    },
+  )
+
+  expect total.values == [2222, -4]
+}
