@@ -301,3 +301,42 @@ test "a caller who's stopped in its round leaves the pool to the others"
 
   expect total.values == [2222, -4]
 }
+
+type Pause = Int where 0 <= it <= 40
+type Visit = waits | times_out(Pause) | is_stopped(Pause) | rests(Pause)
+
+// Returns when each sum that waited for its total was called, and when it returned.
+fn make_visits(caller: Int, visits: [Visit]) -> List<(MonotonicTime, MonotonicTime)> {
+  var times = List<(MonotonicTime, MonotonicTime)>()
+  for visit in visits {
+    match visit {
+      :waits => {
+        asked = Clock.monotonic()
+        expect sum(Workers, caller).values == [caller * 1111, -4]
+        times.push((asked, Clock.monotonic()))
+      }
+      :times_out(ms) => {
+        _ = tasks.limit_waits(1ms * ms, () => sum(Workers, 9)) catch :interrupted { continue }
+      }
+      :is_stopped(ms) => sum_until_stopped(1ms * ms)
+      :rests(ms) => _ = tasks.sleep(1ms * ms)
+    }
+  }
+
+  times
+}
+
+test "callers who wait get their totals in the order they asked, however the others' sums end" (
+  callers: [[Visit; 4]; 3],
+) with Workers = four_workers(2) {
+  sim.set_max_delay(0ms)
+  sim.allow_panics(12)
+  times = on_threads(
+    (input, piece, edit out) => add_up(input, piece, edit out, 10ms),
+    () => tasks.map_index(callers.size, caller => make_visits(caller, callers[caller])).flatten(),
+  )
+
+  for (asked, answered) in times {
+    expect times.all(other => other.0 <= asked or other.1 > answered)
+  }
+}
