@@ -30,6 +30,8 @@
   round that's over. If several values break their bounds, the failure may name any of them.
 - `threads.run` cancels its stragglers' waits when it ends, but waits for one that's computing to
   finish its partition.
-- Calls of `threads.sum` from several tasks take turns.
+- Calls of `threads.sum` from several tasks take turns, in the order that they were made. Under
+  overload, one that's close to its deadline may be passed over. A turn ends however its call does,
+  even if a panic or a limit stops it.
 - A `threads.sum` whose run ends before it has its total fails with `:not_running`, even if the pool
   has been run again since.

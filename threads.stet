@@ -19,6 +19,7 @@
 
 pub module
 
+import semaphore
 import tasks
 import ./gradsum { BadConfig, BadPartialSum, Config, Coordinator, Quorum, Reply, Round, RoundId }
 import ./round { Encoder, is_zeros }
@@ -41,7 +42,8 @@ const clock_reads_per_look = 40
 pub unique port type Pool<Input: Owned> {
   coordinator: Coordinator,
   state: State<Input> = :stopped,
-  is_turn_wanted: Bool = false,
+  // A caller holds the one permit from the start of its round until it has its quorum.
+  turns: semaphore.Semaphore,
   last_start: MonotonicTime? = none,
   is_brisk: Bool = false,
   // For each worker, the last round whose long reply has been dropped.
@@ -59,7 +61,6 @@ internal type Setup {
   has_long_vectors: Bool,
   job_posted: tasks.Notify,
   round_ended: tasks.Notify,
-  turn_ended: tasks.Notify,
   stopping: tasks.Notify,
 }
 
@@ -102,11 +103,11 @@ pub fn Pool.new(take config: Config) -> Pool<Input> fails BadConfig | TooManyWor
   Pool {
     dropped: List.filled(coordinator.workers(), 0),
     coordinator,
+    turns: semaphore.Semaphore.new(1),
     setup: Setup {
       has_long_vectors,
       job_posted: tasks.Notify.new(),
       round_ended: tasks.Notify.new(),
-      turn_ended: tasks.Notify.new(),
       stopping: tasks.Notify.new(),
     },
   }
@@ -169,9 +170,24 @@ pub fn sum<Input: Owned>(pool: port Pool<Input>, take input: Input) -> Total fai
     uses tasks, Clock {
   shared_input = Frozen.of(input)
   setup = pool.setup()
-  :ok(id) =
-    setup.turn_ended.wait_for_item(() => pool.try_begin(shared_input)) else fail NoTotal.interrupted
+  quorum = semaphore.with_permit_from(
+    request => pool.handle_turn(request),
+    () => run_round(pool, setup, shared_input),
+  ) catch tasks.CancelReason(_) {
+    fail NoTotal.interrupted
+  }
 
+  (number, missing) = (quorum.round.id.number, quorum.missing())
+  values = quorum.into_total(workers => {
+    if setup.has_long_vectors { pool.mark_dropped(number, workers) }
+  })
+
+  Total { values, missing }
+}
+
+fn run_round<Input: Owned>(pool: port Pool<Input>, setup: Setup, input: Frozen<Input>) -> Quorum
+    fails NoTotal {
+  id = pool.begin(input)
   setup.job_posted.wake_all()
   stay_awake(pool)
   :ok(quorum) = setup.round_ended.wait_for_item(() => pool.collect(id)) else {
@@ -179,12 +195,7 @@ pub fn sum<Input: Owned>(pool: port Pool<Input>, take input: Input) -> Total fai
     fail NoTotal.interrupted
   }
 
-  missing = quorum.missing()
-  values = quorum.into_total(workers => {
-    if setup.has_long_vectors { pool.mark_dropped(id.number, workers) }
-  })
-
-  Total { values, missing }
+  quorum
 }
 
 // Looking takes the lock that the workers need, so reading the clock passes the time between looks.
@@ -334,25 +345,24 @@ internal fn Pool.stop(edit self) uses tasks {
   @state = :stopped
   @setup.stopping.wake_all()
   @setup.round_ended.wake_all()
-  @setup.turn_ended.wake_all()
 }
 
 internal fn Pool.is_stopped(self) -> Bool { @state is :stopped }
 
-// Returns none if it's another caller's turn.
-internal fn Pool.try_begin(edit self, take input: Frozen<Input>) -> RoundId? fails NoTotal
-    uses Clock {
-  claim if succeeds and result is some(id) {
-    @state is :working(job) and job.round.id == id and identical(job.input, old input)
+internal fn Pool.handle_turn(edit self, request: semaphore.Request) -> semaphore.Response
+    uses tasks {
+  @turns.handle(request)
+}
+
+// It's the caller's turn, so a round that's still here was left by one that was stopped.
+internal fn Pool.begin(edit self, take input: Frozen<Input>) -> RoundId fails NoTotal uses Clock {
+  claim if succeeds {
+    @state is :working(job) and job.round.id == result and identical(job.input, old input)
   } else {
     identical(@state, old @state)
   }
 
   if @state is :stopped { fail :not_running }
-  if @state is not :idle {
-    @is_turn_wanted = true
-    return none
-  }
 
   now = Clock.monotonic()
   @is_brisk = @last_start is some(start) and now - start < brisk_round
@@ -416,7 +426,7 @@ fn Pool.is_turn_of(self, id: RoundId) -> Bool {
   @is_working_on(id) or (@state is :complete(quorum) and quorum.round.id == id)
 }
 
-internal fn Pool.collect(edit self, id: RoundId) -> Quorum? fails NoTotal uses tasks {
+internal fn Pool.collect(edit self, id: RoundId) -> Quorum? fails NoTotal {
   claim if succeeds and result is some(quorum) {
     quorum.round.id == id
   } else {
@@ -427,20 +437,13 @@ internal fn Pool.collect(edit self, id: RoundId) -> Quorum? fails NoTotal uses t
   if @state is not :complete(_) { return none }
 
   :complete(quorum) = replace(edit @state, :idle) else panic("the round is complete")
-  @end_turn()
   quorum
 }
 
-internal fn Pool.give_up(edit self, id: RoundId) uses tasks {
+internal fn Pool.give_up(edit self, id: RoundId) {
   claim identical(@state, old @state)
     or (old @state is :working(job) and job.round.id == id)
     or (old @state is :complete(quorum) and quorum.round.id == id)
 
-  if not @is_turn_of(id) { return }
-  @state = :idle
-  @end_turn()
-}
-
-fn Pool.end_turn(edit self) uses tasks {
-  if replace(edit @is_turn_wanted, false) { @setup.turn_ended.wake_all() }
+  if @is_turn_of(id) { @state = :idle }
 }

@@ -242,12 +242,12 @@ test "a sum that outlasts its run doesn't get a total of the next run"
 test "a round that's left from an earlier run can't take or give up the next run's round" {
   var pool = four_workers(4)
   _ = pool.start()
-  earlier = pool.try_begin(Frozen.of(1)) else panic("the pool is idle")
+  earlier = pool.begin(Frozen.of(1))
   pool.stop()
   _ = pool.start()
   expect pool.collect(earlier) fails :not_running
 
-  current = pool.try_begin(Frozen.of(2)) else panic("the pool is idle")
+  current = pool.begin(Frozen.of(2))
   job = pool.job_after(0) else panic("a round has begun")
   pool.give_up(earlier)
   expect pool.deliver(job.round.encode(0, List.filled(4, [1, 2][..]))) is :ended_round(_)
