@@ -340,3 +340,17 @@ test "callers who wait get their totals in the order they asked, however the oth
     expect times.all(other => other.0 <= asked or other.1 > answered)
   }
 }
+
+test "a body that tries again after each timeout ends when a bound is broken"
+    with Workers = four_workers(2) {
+  expect on_threads(
+    (input, piece, edit out) => add_up(input, piece, edit out, 1ms),
+    () => {
+      for _ in 0..100 {
+        _ = tasks.limit_waits(5s, () => sum(Workers, 101)) catch :interrupted { continue }
+      }
+
+      panic("a run that has failed isn't worth another try")
+    },
+  ) fails :out_of_bounds(3, 0, 101_000)
+}
