@@ -215,8 +215,9 @@ test "a worker makes one spare vector, and then one vector for each reply" {
   }
 }
 
-test "a sum that outlasts its run doesn't get a total of the next run"
+test "sums that outlast their run don't get a total of the next, in their turn or waiting for it"
     with Workers = four_workers(2) {
+  callers = each(1, 6)
   (inside, outside) = simulate(
     () => tasks.all(
       () => {
@@ -231,12 +232,12 @@ test "a sum that outlasts its run doesn't get a total of the next run"
       },
       () => {
         _ = tasks.sleep(30s)
-        sum(Workers, 1) fails :not_running
+        tasks.map_index(callers, _ => sum(Workers, 1) fails :not_running)
       },
     )
   )
 
-  expect inside == [2222, 0] and outside
+  expect inside == [2222, 0] and outside == List.filled(callers, true)
 }
 
 test "a round that's left from an earlier run can't take or give up the next run's round" {
