@@ -355,3 +355,64 @@ test "a body that tries again after each timeout ends when a bound is broken"
     },
   ) fails :out_of_bounds(3, 0, 101_000)
 }
+
+type Ending = body_returns | body_fails | worker_fails | bound_breaks
+
+// Tries again after each timeout, as README.md suggests, and returns whether it was told that the
+// run is over. The run gives no totals, so anything else is wrong.
+fn is_told_of_end(limit: Duration) -> Bool {
+  for _ in 0..100 {
+    _ = tasks.limit_waits(limit, () => sum(Workers, 1)) catch no_total {
+      if no_total is :not_running { return true }
+      continue
+    }
+
+    return false
+  }
+
+  false
+}
+
+// The run ends after 10 s. Where a worker ends it, the body is still summing.
+fn run_to_end(ending: Ending, limit: Duration) {
+  end = Clock.monotonic() + 10s
+  on_threads(
+    (_, piece, edit out) => {
+      is_culprit = piece.worker == 0 and ending is :worker_fails | :bound_breaks
+      _ = tasks.sleep(if is_culprit { end - Clock.monotonic() } else { 1h })
+      if ending is :worker_fails { fail Broken {} }
+      out[0] = Int.max_value()
+    },
+    () => match ending {
+      :body_returns => _ = tasks.sleep(10s)
+      :body_fails => if tasks.sleep(10s) is :woke { fail Broken {} }
+      :worker_fails | :bound_breaks => { expect is_told_of_end(limit) }
+    },
+  )
+}
+
+test "however a run ends, every sum that's left is told so, and the run gives the first failure"
+    with Workers = four_workers(1) {
+  (ending, limit, callers) = (each(Ending.all), each(3s, 1h), each(0, 3))
+  (_, told) = simulate(
+    () => tasks.all(
+      () => {
+        match ending {
+          :body_returns => run_to_end(ending, limit)
+          :body_fails | :worker_fails => { expect run_to_end(ending, limit) fails Broken {} }
+          :bound_breaks => {
+            expect run_to_end(ending, limit) fails :out_of_bounds(0, 0, _)
+          }
+        }
+
+        expect sum_once(2).values == [2222, -4]
+      },
+      () => {
+        _ = tasks.sleep(5s)
+        tasks.map_index(callers, _ => is_told_of_end(1h))
+      },
+    )
+  )
+
+  expect told == List.filled(callers, true)
+}
