@@ -33,5 +33,5 @@
 - Calls of `threads.sum` from several tasks take turns, in the order that they were made. Under
   overload, one that's close to its deadline may be passed over. A turn ends however its call does,
   even if a panic or a limit stops it.
-- A `threads.sum` whose run ends before it has its total fails with `:not_running`, even if the pool
-  has been run again since.
+- A `threads.sum` whose run ends before it has its total fails with `:not_running`, whether
+  the run returned or failed, and even if the call was still in line or the pool has been run again.

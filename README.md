@@ -53,8 +53,9 @@ fn main() {
   that isn't detected. Seed any sampling by the round and the partition, never by the worker.
   `fixed.from_float` and `fixed.to_float`, in lab/gradsum/fixed, convert floats.
 - **If a worker might hang,** set `min_overlap`, since the overlap falls to 0 while all are prompt.
-  Or call `threads.sum` inside `tasks.limit_waits`, and try again when it fails. The next round does
-  without the silent workers, as far as the budget allows.
+  Or call `threads.sum` inside `tasks.limit_waits`, and try again if it fails with `:interrupted`,
+  unless a deadline or a cancel of your own has made `tasks.is_canceled()` true. The next round does
+  without the silent workers, as far as the budget allows. `:not_running` means that the run is over.
 - **To run the workers yourself,** use `gradsum.Coordinator`, which starts nothing and never waits.
   The top of gradsum.stet lists its four steps. It has no limit on workers, where a Pool has 255.
 

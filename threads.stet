@@ -53,11 +53,13 @@ pub unique port type Pool<Input: Owned> {
   // The job is the coordinator's open round, so only replies to that job can complete it.
   claim if @state is :working(job) { identical(@coordinator.open, some(job.round)) }
 
-// What doesn't change, so that a thread need only ask for it once.
+// What doesn't change during a run, so that a thread need only ask for it once.
 //
 // Waking a thread is a system call, and the thread's first act is to ask for the pool's lock. So
 // the two wakes that every round needs are sent after the lock is released.
 internal type Setup {
+  // A caller may wait or wake so late that its run has stopped and another has started.
+  run_number: Int = 0,
   has_long_vectors: Bool,
   job_posted: tasks.Notify,
   round_ended: tasks.Notify,
@@ -80,7 +82,10 @@ pub data Piece { partition: Int, worker: Int }
 pub data Total { values: List<Int>, missing: List<Int> }
 
 pub data TooManyWorkers {}
-pub type NoTotal = interrupted | not_running
+
+pub type NoTotal =
+  | interrupted  // The call timed out or was canceled, and its run goes on.
+  | not_running  // Its run is over, or there was none, so it's no use trying again.
 
 TooManyWorkers is Shown {
   fn text(self) -> Text { "a pool has threads for at most {max_workers} workers" }
@@ -90,7 +95,7 @@ NoTotal is Shown {
   fn text(self) -> Text {
     match self {
       :interrupted => "the round was canceled or timed out before enough workers had replied"
-      :not_running => "threads.sum was called outside threads.run"
+      :not_running => "threads.sum was called outside threads.run, or outlasted it"
     }
   }
 }
@@ -125,7 +130,11 @@ pub fn run<Input: Owned, Answer, E>(
 ) -> Answer fails E uses tasks {
   workers = pool.start()
   (_, answer) = tasks.all(
-    () => start_threads(workers + 1),
+    () => start_threads(workers + 1) catch failure {
+      // This failure cancels the body, whose sums mustn't take that for a timeout.
+      pool.stop()
+      fail failure
+    },
     () => {
       finished = body()
       pool.stop()
@@ -173,8 +182,9 @@ pub fn sum<Input: Owned>(pool: port Pool<Input>, take input: Input) -> Total fai
   quorum = semaphore.with_permit_from(
     request => pool.handle_turn(request),
     () => run_round(pool, setup, shared_input),
-  ) catch tasks.CancelReason(_) {
-    fail NoTotal.interrupted
+  ) catch _ {
+    // A run that fails cancels its body, so only the pool can say which this was.
+    fail if pool.is_in_run(setup.run_number) { NoTotal.interrupted } else { NoTotal.not_running }
   }
 
   (number, missing) = (quorum.round.id.number, quorum.missing())
@@ -187,7 +197,7 @@ pub fn sum<Input: Owned>(pool: port Pool<Input>, take input: Input) -> Total fai
 
 fn run_round<Input: Owned>(pool: port Pool<Input>, setup: Setup, input: Frozen<Input>) -> Quorum
     fails NoTotal {
-  id = pool.begin(input)
+  id = pool.begin(setup.run_number, input)
   setup.job_posted.wake_all()
   stay_awake(pool)
   :ok(quorum) = setup.round_ended.wait_for_item(() => pool.collect(id)) else {
@@ -337,6 +347,7 @@ internal fn Pool.setup(self) -> Setup { @setup }
 
 // Returns the number of workers.
 internal fn Pool.start(edit self) -> Size {
+  @setup.run_number += 1
   @state = :idle
   @coordinator.workers()
 }
@@ -349,20 +360,26 @@ internal fn Pool.stop(edit self) uses tasks {
 
 internal fn Pool.is_stopped(self) -> Bool { @state is :stopped }
 
+internal fn Pool.is_in_run(self, run_number: Int) -> Bool {
+  @state is not :stopped and @setup.run_number == run_number
+}
+
 internal fn Pool.handle_turn(edit self, request: semaphore.Request) -> semaphore.Response
     uses tasks {
   @turns.handle(request)
 }
 
 // It's the caller's turn, so a round that's still here was left by one that was stopped.
-internal fn Pool.begin(edit self, take input: Frozen<Input>) -> RoundId fails NoTotal uses Clock {
+internal fn Pool.begin(edit self, run_number: Int, take input: Frozen<Input>) -> RoundId
+    fails NoTotal uses Clock {
+  claim succeeds == (old @state is not :stopped and old @setup.run_number == run_number)
   claim if succeeds {
     @state is :working(job) and job.round.id == result and identical(job.input, old input)
   } else {
     identical(@state, old @state)
   }
 
-  if @state is :stopped { fail :not_running }
+  if not @is_in_run(run_number) { fail :not_running }
 
   now = Clock.monotonic()
   @is_brisk = @last_start is some(start) and now - start < brisk_round
@@ -420,8 +437,7 @@ internal fn Pool.record_progress(edit self, id: RoundId, worker: Int, done: Int)
   @coordinator.record_progress(id, worker, done, Clock.monotonic())
 }
 
-// A caller may wake so late that its run has stopped and another has started. The pool's round is
-// then someone else's.
+// It isn't once the round's run has stopped.
 fn Pool.is_turn_of(self, id: RoundId) -> Bool {
   @is_working_on(id) or (@state is :complete(quorum) and quorum.round.id == id)
 }

@@ -149,7 +149,7 @@ fn give_up_quietly(piece: Piece) {
 test "a partial sum that a cancel cut short never enters a total" with Workers = four_workers(4) {
   expect on_threads(
     (_, piece, edit _out) => give_up_quietly(piece),
-    () => { expect sum(Workers, 1) fails :interrupted },
+    () => { expect sum(Workers, 1) fails :not_running },
   ) fails Broken {}
 }
 
@@ -243,12 +243,12 @@ test "sums that outlast their run don't get a total of the next, in their turn o
 test "a round that's left from an earlier run can't take or give up the next run's round" {
   var pool = four_workers(4)
   _ = pool.start()
-  earlier = pool.begin(Frozen.of(1))
+  earlier = pool.begin(1, Frozen.of(1))
   pool.stop()
   _ = pool.start()
   expect pool.collect(earlier) fails :not_running
 
-  current = pool.begin(Frozen.of(2))
+  current = pool.begin(2, Frozen.of(2))
   job = pool.job_after(0) else panic("a round has begun")
   pool.give_up(earlier)
   expect pool.deliver(job.round.encode(0, List.filled(4, [1, 2][..]))) is :ended_round(_)
