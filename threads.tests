@@ -416,3 +416,27 @@ test "however a run ends, every sum that's left is told so, and the run gives th
 
   expect told == List.filled(callers, true)
 }
+
+// Runs rounds one straight after another, and returns the overlap of each. `pace` says how long a
+// worker takes for a partition in a round.
+fn overlaps_with(
+  work_budget: Int,
+  rounds: Size,
+  pace: concurrent fn(Int, Int) -> Duration,
+) -> List<Int> {
+  sim.set_max_delay(0ms)
+  partition_bounds = List.filled(4, 100_000)
+  config = Config { partition_bounds, vector_size: 2, work_budget, history: 8 }
+  with Workers = Pool<Int>.new(config) {
+    on_threads(
+      (round, piece, edit out) => add_up(1, piece, edit out, pace(round, piece.worker)),
+      () => List.filled_by(rounds, round => sum(Workers, round).missing.size),
+    )
+  }
+}
+
+test "overlap isn't kept for a worker that it would be quicker to wait for" {
+  // With no overlap a round takes 17 ms, and with one it takes 20.
+  overlaps = overlaps_with(2, 40, (_, worker) => if worker == 3 { 17ms } else { 10ms })
+  expect overlaps[30..] == List.filled(10, 0)
+}
