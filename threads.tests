@@ -440,3 +440,19 @@ test "overlap isn't kept for a worker that it would be quicker to wait for" {
   overlaps = overlaps_with(2, 40, (_, worker) => if worker == 3 { 17ms } else { 10ms })
   expect overlaps[30..] == List.filled(10, 0)
 }
+
+type Pace = Int where 10 <= it <= 45
+
+test "whatever the workers' paces were, steady ones lead to the quickest overlap" (
+  earlier: [Pace; 4],
+  steady: [Pace; 4],
+) {
+  work_budget = each(2..=4)
+  overlaps = overlaps_with(work_budget, 30, (round, worker) => {
+    1ms * if round < 5 { earlier[worker] } else { steady[worker] }
+  })
+
+  // A round lasts until all but `overlap` of the workers have done `overlap + 1` partitions.
+  times = List.filled_by(work_budget, overlap => (overlap + 1) * steady.sorted()[3 - overlap])
+  for overlap in overlaps[25..] { expect times[overlap] == times.min() }
+}
