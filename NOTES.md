@@ -23,6 +23,8 @@
 - Workers that are silent for a whole round after the one they missed, or that stall a round, are
   covered as far as the budget allows, until they're heard from.
 - A late reply's timing counts toward the choice of overlap, though its values are dropped.
+- In a Pool, a worker's delay leaves out the time that an earlier round kept it from this one. A round
+  that it never began counts as waiting for it until it's next heard from.
 - Beginning a round gives up one that's still open.
 - A Pool's worker drops a round that's over after its current partition, and goes on to the newest.
 - If a partial sum fails, or a value that's encoded breaks its bound, the whole `threads.run` fails.

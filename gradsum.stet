@@ -84,7 +84,8 @@ pub fn Coordinator.begin_round(edit self, now: MonotonicTime) -> Round {
 }
 
 // Takes a reply that arrived at `now`. Pass late ones too, since they show how slow their workers
-// are.
+// are. If an earlier round kept the worker from starting this one, take that time off `now`, here
+// and in `record_progress`, or the overlap may stay higher than it need be.
 pub fn Coordinator.receive(edit self, take reply: Reply, now: MonotonicTime) -> Receipt {
   spec is_current = old @open is not none and old reply.round == old @latest
   spec is_repeat = (old @replies).any(earlier => earlier.worker == old reply.worker)

@@ -68,7 +68,7 @@ internal type Setup {
 
 type State<Input: Owned> = stopped | idle | working(Job<Input>) | complete(Quorum)
 
-internal type Job<Input: Owned> { round: Round, input: Frozen<Input> }
+internal type Job<Input: Owned> { round: Round, input: Frozen<Input>, start: MonotonicTime }
 
 internal type Delivery = kept | ended_round(is_brisk: Bool) | dropped
 
@@ -156,7 +156,7 @@ pub fn serve<Input: Owned, E>(
   pool: port Pool<Input>,
   thread: Int,
   partial_sum: concurrent fn(Input, Piece, edit [Int]) fails E,
-) fails BadPartialSum | E uses tasks {
+) fails BadPartialSum | E uses tasks, Clock {
   // The first thread runs the body, which a slow worker there would hold up.
   if thread == 0 { return }
 
@@ -223,13 +223,19 @@ fn work<Input: Owned, E>(
   partial_sum: concurrent fn(Input, Piece, edit [Int]) fails E,
 ) fails BadPartialSum | E {
   setup = pool.setup()
-  var encoder = Encoder.new(worker), last_number = 0
+  var encoder = Encoder.new(worker), last_number = 0, free_since = Clock.monotonic()
   while setup.job_posted.wait_for_item(() => pool.job_after(last_number)) is :ok(job) {
     last_number = job.round.id.number
-    match take make_reply(pool, setup, job, edit encoder, partial_sum) {
-      :replied(reply) => hand_in(pool, setup, reply)
+
+    // This is how long an earlier round kept the worker from this one. It isn't counted as delay,
+    // since with less overlap that round would have waited, and this one would have started level.
+    backlog = max(free_since - job.start, 0s)
+    outcome = make_reply(pool, setup, job, edit encoder, partial_sum)
+    free_since = Clock.monotonic()
+    match take outcome {
+      :replied(reply) => hand_in(pool, setup, reply, backlog)
       :abandoned(done) => if job.round.plan.has_choice_of_overlap() {
-        pool.record_progress(job.round.id, worker, done)
+        pool.record_progress(job.round.id, worker, done, backlog)
       }
       :canceled => return
     }
@@ -324,9 +330,14 @@ fn compute<Input: Owned, E>(
 }
 
 // Delivers a reply, and waits until there may be something more to do.
-fn hand_in<Input: Owned>(pool: port Pool<Input>, setup: Setup, take reply: Reply) {
+fn hand_in<Input: Owned>(
+  pool: port Pool<Input>,
+  setup: Setup,
+  take reply: Reply,
+  backlog: Duration,
+) {
   (number, worker) = (reply.round.number, reply.worker)
-  delivery = pool.deliver(reply)
+  delivery = pool.deliver(reply, backlog)
   if delivery is :dropped { return }
   if delivery is :ended_round(is_brisk) {
     setup.round_ended.wake_all()
@@ -386,7 +397,7 @@ internal fn Pool.begin(edit self, run_number: Int, take input: Frozen<Input>) ->
   @last_start = now
   round = @coordinator.begin_round(now)
   id = round.id
-  @state = :working(Job { round, input })
+  @state = :working(Job { round, input, start: now })
   id
 }
 
@@ -400,7 +411,7 @@ internal fn Pool.is_working_on(self, id: RoundId) -> Bool {
   @state is :working(job) and job.round.id == id
 }
 
-internal fn Pool.deliver(edit self, take reply: Reply) -> Delivery uses Clock {
+internal fn Pool.deliver(edit self, take reply: Reply, backlog: Duration) -> Delivery uses Clock {
   // A reply either changes nothing that a caller sees, or completes the job that it was made for.
   claim if result is :ended_round(_) {
     old @state is :working(job)
@@ -411,7 +422,7 @@ internal fn Pool.deliver(edit self, take reply: Reply) -> Delivery uses Clock {
     identical(@state, old @state)
   }
 
-  match take @coordinator.receive(reply, Clock.monotonic()) {
+  match take @coordinator.receive(reply, Clock.monotonic() - backlog) {
     :kept => :kept
     :complete(quorum) => {
       // If the round was given up, nobody is waiting for it.
@@ -433,8 +444,9 @@ internal fn Pool.is_past(self, number: Int, worker: Int) -> Bool {
   @dropped[worker] >= number or (@state is :working(job) and job.round.id.number > number)
 }
 
-internal fn Pool.record_progress(edit self, id: RoundId, worker: Int, done: Int) uses Clock {
-  @coordinator.record_progress(id, worker, done, Clock.monotonic())
+internal fn Pool.record_progress(edit self, id: RoundId, worker: Int, done: Int, backlog: Duration)
+    uses Clock {
+  @coordinator.record_progress(id, worker, done, Clock.monotonic() - backlog)
 }
 
 // It isn't once the round's run has stopped.

@@ -251,7 +251,7 @@ test "a round that's left from an earlier run can't take or give up the next run
   current = pool.begin(2, Frozen.of(2))
   job = pool.job_after(0) else panic("a round has begun")
   pool.give_up(earlier)
-  expect pool.deliver(job.round.encode(0, List.filled(4, [1, 2][..]))) is :ended_round(_)
+  expect pool.deliver(job.round.encode(0, List.filled(4, [1, 2][..])), 0s) is :ended_round(_)
   expect pool.collect(earlier) fails :not_running
   pool.give_up(earlier)
   expect pool.collect(current)?.total() == [4, 8]
