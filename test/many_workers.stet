@@ -1,0 +1,30 @@
+// A Coordinator has no limit on workers, so a round's time has to grow only with their number.
+import gradsum
+
+const workers = 300_000
+
+// Such a round takes well under a second, and minutes if each reply looks at all the others.
+const time_limit = 20s
+
+fn play_round(edit lab: gradsum.Coordinator, order: [Int]) {
+  start = Clock.monotonic()
+  round = lab.begin_round(start)
+  partial_sums = List.filled(round.overlap + 1, [1][..])
+  var totals = List<List<Int>>()
+  for worker in order {
+    now = Clock.monotonic()
+    if now - start > time_limit { panic("a reply takes no longer for there being many") }
+    if lab.receive(round.encode(worker, partial_sums), now) is :complete(enough) {
+      totals.push(enough.total())
+    }
+  }
+
+  if totals != [[workers]] { panic("the round has one total, which is the plain sum") }
+}
+
+fn main() {
+  partition_bounds = List.filled(workers, 1)
+  var lab =
+    gradsum.Coordinator.new(gradsum.Config { partition_bounds, vector_size: 1, work_budget: 3 })
+  play_round(edit lab, List.filled_by(workers, worker => worker))
+}
