@@ -1,5 +1,6 @@
 // A Coordinator has no limit on workers, so a round's time has to grow only with their number.
 import gradsum
+import random
 
 const workers = 300_000
 
@@ -26,5 +27,14 @@ fn main() {
   partition_bounds = List.filled(workers, 1)
   var lab =
     gradsum.Coordinator.new(gradsum.Config { partition_bounds, vector_size: 1, work_budget: 3 })
-  play_round(edit lab, List.filled_by(workers, worker => worker))
+
+  // The first rounds have overlap, and the later ones a history of delays to choose from.
+  var rng = random.new(1), everyone = List.filled_by(workers, worker => worker)
+  play_round(edit lab, everyone)
+  play_round(edit lab, everyone.reversed())
+  for repeats in [0, workers] {
+    var order = everyone + List.filled_by(repeats, _ => rng.below(workers))
+    rng.shuffle(edit order)
+    play_round(edit lab, order)
+  }
 }
