@@ -36,11 +36,16 @@ pub unique type Coordinator {
   internal readonly latest: RoundId,
   internal readonly open: Round? = none,
   internal readonly replies: List<Reply> = [],
+  // For each worker, whether it has replied to the open round.
+  has_replied: List<Bool>,
 }
   claim if @open is some(round) {
     round.id == @latest
       and all_belong_to(@replies, round)
       and @replies.size < round.workers() - round.overlap
+      and every worker, is_in in @has_replied {
+        is_in == any reply in @replies { reply.worker == worker }
+      }
   }
 
 // What became of a reply.
@@ -57,6 +62,7 @@ pub fn Coordinator.new(take config: Config) -> Coordinator fails BadConfig uses 
   checked = Plan.new(config)
   Coordinator {
     delays: Delays.new(checked.workers(), checked.config.history),
+    has_replied: List.filled(checked.workers(), false),
     plan: Frozen.of(checked),
     latest: RoundId { run: tasks.Notify.new(), number: 0 },
   }
@@ -78,6 +84,7 @@ pub fn Coordinator.begin_round(edit self, now: MonotonicTime) -> Round {
 
   round = Round.new(@latest, overlap, @plan)
   @open = round
+  @has_replied.fill(false)
   @replies.clear()
   @replies.reserve(@workers() - overlap)
   round
@@ -115,8 +122,9 @@ pub fn Coordinator.receive(edit self, take reply: Reply, now: MonotonicTime) -> 
   @record_progress(reply.round, reply.worker, reply.shares.size, now)
 
   if not @is_open(reply.round) { return :late }
-  if @replies.any(earlier => earlier.worker == reply.worker) { return :duplicate }
+  if @has_replied[reply.worker] { return :duplicate }
 
+  @has_replied[reply.worker] = true
   @replies.push(reply)
   if @open is some(open) and @replies.size < open.workers() - open.overlap { return :kept }
 
