@@ -5,8 +5,16 @@
   in one round.
 - SPEC.md doesn't say how many partitions there are. Here there's one for each worker.
 - SPEC.md says that long vectors are combined "in one pass". Here that's one pass over each partial
-  sum. A Pool's worker goes over its own reply again for each one that it adds, and in return needn't
-  keep them all.
+  sum. A Pool's worker goes over its own reply again for each one that it adds, and in return
+  needn't keep them all.
+- SPEC.md doesn't say what happens if two workers get different partial sums for one partition. Here
+  it isn't detected, and a difference of 1 can turn a total of 40 into about -2^60. Should a total
+  that's beyond the declared bounds be refused? That would catch many such totals, but not all. It
+  would cost a test of each item, and decoding could then fail.
+- SPEC.md doesn't say how long to wait if more workers hang than the overlap covers. Here a round
+  waits until its caller's deadline, and by default the overlap falls to 0 while all are prompt.
+  Should `min_overlap` be 1 by default? One hung worker would then never stall a round, for twice
+  the work.
 
 ## Rules that must always hold
 1. My total is exactly the plain integer sum, whichever permitted set of workers is missing.
@@ -23,8 +31,8 @@
 - Workers that are silent for a whole round after the one they missed, or that stall a round, are
   covered as far as the budget allows, until they're heard from.
 - A late reply's timing counts toward the choice of overlap, though its values are dropped.
-- In a Pool, a worker's delay leaves out the time that an earlier round kept it from this one. A round
-  that it never began counts as waiting for it until it's next heard from.
+- In a Pool, a worker's delay leaves out the time that an earlier round kept it from this one. A
+  round that it never began counts as waiting for it until it's next heard from.
 - Beginning a round gives up one that's still open.
 - A Pool's worker drops a round that's over after its current partition, and goes on to the newest.
 - If a partial sum fails, or a value that's encoded breaks its bound, the whole `threads.run` fails.

@@ -55,7 +55,7 @@ fn main() {
 - **If a worker might hang,** set `min_overlap`, since the overlap falls to 0 while all are prompt.
   Or call `threads.sum` inside `tasks.limit_waits`, and try again if it fails with `:interrupted`,
   unless a deadline or a cancel of your own has made `tasks.is_canceled()` true. The next round does
-  without the silent workers, as far as the budget allows. `:not_running` means that the run is over.
+  without the silent workers, as far as the budget allows. After `:not_running`, don't try again.
 - **To run the workers yourself,** use `gradsum.Coordinator`, which starts nothing and never waits.
   The top of gradsum.stet lists its four steps. It has no limit on workers, where a Pool has 255.
 
@@ -137,8 +137,10 @@ among them. That rests on these:
 - A reply can only complete the job that it was made for. Collecting or giving up a round by its id
   never touches another round.
 
-Those are proved for an Input of Int, which the code only passes along. All the proofs take it that
-memory doesn't run out, and that a parallel loop gives a plain loop's result.
+Those are proved for an Input of Int, which the code only passes along. A claim can't name your
+function, so what's said of it here, and of the budget above, is proved of the helper that calls it,
+`compute` in threads.stet. All the proofs take it that memory doesn't run out, and that a parallel
+loop gives a plain loop's result.
 
 ## What's checked on every call
 
@@ -154,9 +156,15 @@ Nothing checks that your function gives the same answer on every worker.
 - `threads.sum` gives each caller its own round's total, doesn't wait for stragglers and doesn't
   hang. That's tried in simulated orders, with timeouts, failures and a pool that's run again, and
   on real threads.
+- Callers get their turns in order, even if one is stopped in its round. However a run ends, the
+  sums that are left fail with `:not_running`.
+- `compute` calls your function once, with the round's input and the right partition, and nothing
+  else calls it.
 - Two coordinators never have the same round id.
 - A failure names the right partition, item and value.
-- The overlap follows the delays, and is the one that a plain version chooses.
+- The overlap follows the delays, and is the one that a plain version chooses. If a Pool's workers
+  keep steady paces, it settles on the quickest.
+- A Coordinator's round takes time in step with its workers, up to 300,000 of them.
 - `begin_round`, `receive` and a Pool's code don't panic. What's proved of them is about the calls
   that return.
 - No vector is copied, and a Pool's worker holds at most two. Tests count the bytes that each step

@@ -449,7 +449,7 @@ internal fn Pool.record_progress(edit self, id: RoundId, worker: Int, done: Int,
   @coordinator.record_progress(id, worker, done, Clock.monotonic() - backlog)
 }
 
-// It isn't once the round's run has stopped.
+// Whether the pool still has this round, which it doesn't once the round's run has stopped.
 fn Pool.is_turn_of(self, id: RoundId) -> Bool {
   @is_working_on(id) or (@state is :complete(quorum) and quorum.round.id == id)
 }
