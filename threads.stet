@@ -223,13 +223,13 @@ fn work<Input: Owned, E>(
   partial_sum: concurrent fn(Input, Piece, edit [Int]) fails E,
 ) fails BadPartialSum | E {
   setup = pool.setup()
-  var encoder = Encoder.new(worker), last_number = 0, free_since = Clock.monotonic()
+  var encoder = Encoder.new(worker), last_number = 0, free_since: MonotonicTime? = none
   while setup.job_posted.wait_for_item(() => pool.job_after(last_number)) is :ok(job) {
     last_number = job.round.id.number
 
     // This is how long an earlier round kept the worker from this one. It isn't counted as delay,
     // since with less overlap that round would have waited, and this one would have started level.
-    backlog = max(free_since - job.start, 0s)
+    backlog = max((free_since else job.start) - job.start, 0s)
     outcome = make_reply(pool, setup, job, edit encoder, partial_sum)
     free_since = Clock.monotonic()
     match take outcome {
