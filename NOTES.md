@@ -1,20 +1,7 @@
 # Notes
 
 ## Open questions
-- SPEC.md gives the work budget no unit. Here it's the most partitions that one worker may be given
-  in one round.
-- SPEC.md doesn't say how many partitions there are. Here there's one for each worker.
-- SPEC.md says that long vectors are combined "in one pass". Here that's one pass over each partial
-  sum. A Pool's worker goes over its own reply again for each one that it adds, and in return
-  needn't keep them all.
-- SPEC.md doesn't say what happens if two workers get different partial sums for one partition. Here
-  it isn't detected, and a difference of 1 can turn a total of 40 into about -2^60. Should a total
-  that's beyond the declared bounds be refused? That would catch many such totals, but not all. It
-  would cost a test of each item, and decoding could then fail.
-- SPEC.md doesn't say how long to wait if more workers hang than the overlap covers. Here a round
-  waits until its caller's deadline, and by default the overlap falls to 0 while all are prompt.
-  Should `min_overlap` be 1 by default? One hung worker would then never stall a round, for twice
-  the work.
+There are none.
 
 ## Rules that must always hold
 1. My total is exactly the plain integer sum, whichever permitted set of workers is missing.
@@ -23,6 +10,15 @@
 4. No worker is given more work than my budget allows.
 5. A round doesn't wait for workers that it can do without.
 6. My vectors are combined in one pass, and aren't copied.
+
+## Settled by the owner
+- The work budget is the most partitions that one worker may be given in a round.
+- There is one partition for each worker.
+- "One pass" means one pass over each partial sum. It may stay checked by the benchmarks alone,
+  while README.md says so.
+- `min_overlap` is 0 by default, since prompt workers shouldn't do twice the work unasked.
+- A total isn't tested against the declared bounds. That would catch too few of the totals that are
+  spoiled by workers who disagree on a partial sum (143 of 327 in a trial). README.md warns of them.
 
 ## Other rules
 - The first round has as much overlap as the budget allows.
