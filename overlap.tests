@@ -1,0 +1,123 @@
+// Plays whole runs on a simulated clock, and judges the overlaps by how long the runs take.
+import cores
+import sim
+import tasks
+import ./gradsum { Config }
+import ./threads
+
+locked port Workers = threads.Pool<Int>
+
+// From round `every` to round `until`, a stall comes every so many rounds. The workers take them in
+// turn, and stall in their first partition.
+data Stalls { length: Duration, every: Int, until: Int = 300 }
+
+data Trial {
+  paces: List<Duration> = List.filled(8, 2ms),
+  stalls: Stalls? = none,
+  rounds: Size = 300,
+  work_budget: Int = 4,
+  min_overlap: Size = 0,
+  history: gradsum.History = 32,
+}
+
+data Run { overlaps: List<Int>, time: Duration }
+
+fn Trial.config(self) -> Config {
+  Config {
+    partition_bounds: List.filled(@paces.size, 1_000_000),
+    vector_size: 1,
+    work_budget: @work_budget,
+    min_overlap: @min_overlap,
+    history: @history,
+  }
+}
+
+// Rounds count from 1.
+fn Trial.time_for(self, round: Int, piece: threads.Piece) -> Duration {
+  pace = @paces[piece.worker]
+  stalls = @stalls else return pace
+  is_due = round <= stalls.until and round % stalls.every == 0
+  is_its_turn = round / stalls.every % @paces.size == piece.worker
+  if is_due and is_its_turn and piece.partition == piece.worker {
+    pace + stalls.length
+  } else {
+    pace
+  }
+}
+
+fn partial_sum(round: Int, partition: Int) -> Int { round << partition }
+
+fn Trial.plain_sum(self, round: Int) -> Int { round * ((1 << @paces.size) - 1) }
+
+fn Trial.on_pool(self) -> Run {
+  sim.set_max_delay(0ms)
+  with Workers = threads.Pool<Int>.new(@config()) {
+    threads.run(
+      Workers,
+      count => cores.each(
+        count,
+        thread => threads.serve(Workers, thread, (round, piece, edit sum) => {
+          _ = tasks.sleep(@time_for(round, piece))
+          sum[0] += partial_sum(round, piece.partition)
+        }),
+      ),
+      () => {
+        start = Clock.monotonic()
+        var overlaps = List<Int>()
+        for round in 1..=@rounds {
+          total = threads.sum(Workers, round)
+          expect total.values == [@plain_sum(round)]
+          overlaps.push(total.missing.size)
+        }
+
+        Run { overlaps, time: Clock.monotonic() - start }
+      },
+    )
+  }
+}
+
+// How long the run takes at each overlap that its budget allows.
+fn Trial.held_times(self) -> List<Duration> {
+  List.filled_by(@work_budget, overlap => {
+    Trial { ..self, min_overlap: overlap, work_budget: overlap + 1 }.on_pool().time
+  })
+}
+
+fn is_close_to_best(time: Duration, held_times: [Duration]) -> Bool {
+  held_times.all(held => time <= held * 6 / 5)
+}
+
+fn Run.mostly_has(self, overlap: Int) -> Bool {
+  2 * @overlaps.count(chosen => chosen == overlap) > @overlaps.size
+}
+
+const long_stalls = Stalls { length: 200ms, every: 8 }
+
+test "long stalls raise the overlap as far as the budget allows" {
+  trial = Trial { stalls: long_stalls }
+  run = trial.on_pool()
+  expect run.mostly_has(3)
+  expect is_close_to_best(run.time, trial.held_times())
+}
+
+test "shorter stalls raise the overlap only as far as it pays" {
+  trial = Trial { stalls: Stalls { length: 40ms, every: 3 } }
+  run = trial.on_pool()
+  expect run.mostly_has(2)
+  expect is_close_to_best(run.time, trial.held_times())
+}
+
+test "a stall in every other round is covered" {
+  trial = Trial { stalls: Stalls { length: 40ms, every: 2 } }
+  expect is_close_to_best(trial.on_pool().time, trial.held_times())
+}
+
+test "the overlap falls again when the stalls stop" {
+  run = Trial { stalls: long_stalls, rounds: 400 }.on_pool()
+  expect run.overlaps[380..] == List.filled(20, 0)
+}
+
+test "stalls don't raise the overlap past the budget" {
+  run = Trial { stalls: long_stalls, work_budget: 2 }.on_pool()
+  expect run.mostly_has(1) and run.overlaps.max() == 1
+}
