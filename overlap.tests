@@ -7,9 +7,10 @@ import ./threads
 
 locked port Workers = threads.Pool<Int>
 
-// From round `every` to round `until`, a stall comes every so many rounds. The workers take them in
-// turn, and stall in their first partition.
-data Stalls { length: Duration, every: Int, until: Int = 300 }
+// Up to round `until`, a burst of stalls begins every so many rounds, with one stall to a round.
+// The workers take them in turn, and stall in their first partition. Each stall of a burst is 5 ms
+// shorter than the last, so that they end at about the same time.
+data Stalls { length: Duration, every: Int, burst: Int = 1, until: Int = 300 }
 
 data Trial {
   paces: List<Duration> = List.filled(8, 2ms),
@@ -36,13 +37,11 @@ fn Trial.config(self) -> Config {
 fn Trial.time_for(self, round: Int, piece: threads.Piece) -> Duration {
   pace = @paces[piece.worker]
   stalls = @stalls else return pace
-  is_due = round <= stalls.until and round % stalls.every == 0
-  is_its_turn = round / stalls.every % @paces.size == piece.worker
-  if is_due and is_its_turn and piece.partition == piece.worker {
-    pace + stalls.length
-  } else {
-    pace
-  }
+  (bursts, place) = (round / stalls.every, round % stalls.every)
+  is_due = bursts > 0 and place < stalls.burst and round <= stalls.until
+  is_its_turn = (bursts * stalls.burst + place) % @paces.size == piece.worker
+  is_stalled = is_due and is_its_turn and piece.partition == piece.worker
+  if is_stalled { pace + stalls.length - 5ms * place } else { pace }
 }
 
 fn partial_sum(round: Int, partition: Int) -> Int { round << partition }
@@ -120,4 +119,21 @@ test "the overlap falls again when the stalls stop" {
 test "stalls don't raise the overlap past the budget" {
   run = Trial { stalls: long_stalls, work_budget: 2 }.on_pool()
   expect run.mostly_has(1) and run.overlaps.max() == 1
+}
+
+type Tens = Int where 1 <= it <= 20
+type Period = Int where 1 <= it <= 8
+type Burst = Int where 1 <= it <= 3
+
+// The history holds at least four bursts. Where two overlaps are nearly as good, going back and
+// forth costs a little more than either, so this allows 25%.
+test "whatever stalls keep coming, a run is nearly as quick as at its best overlap" (
+  tens_of_ms: Tens,
+  every: Period,
+  burst: Burst,
+) {
+  stalls = Stalls { length: 10ms * tens_of_ms, every, burst }
+  trial = Trial { stalls, work_budget: each(3, 4) }
+  time = trial.on_pool().time
+  for held in trial.held_times() { expect time <= held * 5 / 4 }
 }
