@@ -10,6 +10,9 @@ There are none.
 4. No worker is given more work than my budget allows.
 5. A round doesn't wait for workers that it can do without.
 6. My vectors are combined in one pass, and aren't copied.
+7. When stalls keep holding my rounds up, the overlap rises to cover them, if that's quicker and my
+   budget allows it.
+8. My workers aren't kept on extra work when it would be quicker to wait.
 
 ## Settled by the owner
 - The work budget is the most partitions that one worker may be given in a round.
@@ -26,9 +29,10 @@ There are none.
   worker's delay to grow with its number of partitions. A tie goes to less overlap.
 - Workers that are silent for a whole round after the one they missed, or that stall a round, are
   covered as far as the budget allows, until they're heard from.
+- A worker's delay leaves out the time that an earlier round kept it from this one, up to the time
+  that it then takes for one partition. The rest is a stall, and counts.
 - A late reply's timing counts toward the choice of overlap, though its values are dropped.
-- In a Pool, a worker's delay leaves out the time that an earlier round kept it from this one. A
-  round that it never began counts as waiting for it until it's next heard from.
+- A round that a worker never began counts as waiting for it until it's next heard from.
 - Beginning a round gives up one that's still open.
 - A Pool's worker drops a round that's over after its current partition, and goes on to the newest.
 - If a partial sum fails, or a value that's encoded breaks its bound, the whole `threads.run` fails.

@@ -32,9 +32,17 @@ pub fn Delays.begin_round(edit self, number: Int, overlap: Size, now: MonotonicT
   @recent.push_back(Timing { number, overlap, start: now, paces })
 }
 
-// Records that a worker has done this many partitions of a round. If it skipped earlier rounds to
-// get there, they too would have had to wait for it until now.
-pub fn Delays.record(edit self, number: Int, worker: Int, partitions: Int, now: MonotonicTime) {
+// Records that a worker has done this many partitions of a round, which an earlier round kept it
+// from starting for `backlog`. If it skipped earlier rounds to get there, they too would have had
+// to wait for it until now.
+pub fn Delays.record(
+  edit self,
+  number: Int,
+  worker: Int,
+  partitions: Int,
+  now: MonotonicTime,
+  backlog: Duration = 0s,
+) {
   require partitions > 0
 
   heard_before = @last_heard[worker]
@@ -43,7 +51,13 @@ pub fn Delays.record(edit self, number: Int, worker: Int, partitions: Int, now: 
     if timing.number <= heard_before { break }
     if timing.number > number { continue }
 
-    pace = (now - timing.start) / partitions
+    // A worker that's steadily slow starts up to one partition late, and only because of the
+    // overlap: with less, the earlier round would have waited for it. So that much of a backlog
+    // isn't counted. Any more is a stall, which holds this round up if it can't do without the
+    // worker.
+    delay = now - timing.start
+    own_pace = (delay - backlog) / partitions
+    pace = (delay - min(backlog, own_pace)) / partitions
     timing.paces.insert(timing.paces.partition_point(other => other <= pace), pace)
     @last_heard[worker] = max(@last_heard[worker], timing.number)
   }

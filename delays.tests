@@ -71,6 +71,19 @@ test "a reply also dates the rounds that its worker skipped, and no later one" {
   expect delays.recent.map(timing => timing.paces) == [[25ms], [15ms], []]
 }
 
+// The pace that's remembered for a worker that did two partitions of 10 ms after this backlog.
+fn pace_after(backlog: Duration) -> Duration {
+  var delays = Delays.new(1, 8)
+  start = Clock.monotonic()
+  delays.begin_round(1, 1, start)
+  delays.record(1, 0, 2, start + backlog + 20ms, backlog)
+  delays.recent[0].paces[0]
+}
+
+test "only one partition's worth of a backlog is left out" {
+  expect [0ms, 7ms, 10ms, 12ms, 110ms].map(pace_after) == [10ms, 10ms, 10ms, 11ms, 60ms]
+}
+
 test "any delays lead to a choice within the limits" (rounds: List<(u8, [Int?; 4])>) {
   var delays = Delays.new(4, 3)
   for (overlap, paces) in rounds {
@@ -88,11 +101,20 @@ fn PlainDelays.begin_round(edit self, number: Int, overlap: Size, now: Monotonic
   if @recent.size > @capacity { _ = @recent.pop_front() }
 }
 
-fn PlainDelays.record(edit self, number: Int, worker: Int, partitions: Int, now: MonotonicTime) {
+fn PlainDelays.record(
+  edit self,
+  number: Int,
+  worker: Int,
+  partitions: Int,
+  now: MonotonicTime,
+  backlog: Duration,
+) {
   for at in 0..@recent.size {
     edit timing = @recent[at]
     if timing.number <= number and timing.paces[worker] is none {
-      timing.paces[worker] = (now - timing.start) / partitions
+      working = now - timing.start - backlog
+      stalled = max(backlog - working / partitions, 0s)
+      timing.paces[worker] = (working + stalled) / partitions
     }
   }
 }
@@ -134,8 +156,9 @@ test "the choices are the plain version's" (seed: u32) {
       answered = number + 1 - rng.below(rng.below(9) + 1)
       (worker, partitions) = (rng.below(workers), rng.below(3) + 1)
       now = start + 10ms * number + 1ms * (1 << rng.below(8))
-      fast.record(answered, worker, partitions, now)
-      plain.record(answered, worker, partitions, now)
+      backlog = 1ms * rng.below(2) * rng.below(40)
+      fast.record(answered, worker, partitions, now, backlog)
+      plain.record(answered, worker, partitions, now, backlog)
     }
 
     for highest in 0..workers {

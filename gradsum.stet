@@ -91,9 +91,15 @@ pub fn Coordinator.begin_round(edit self, now: MonotonicTime) -> Round {
 }
 
 // Takes a reply that arrived at `now`. Pass late ones too, since they show how slow their workers
-// are. If an earlier round kept the worker from starting this one, take that time off `now`, here
-// and in `record_progress`, or the overlap may stay higher than it need be.
-pub fn Coordinator.receive(edit self, take reply: Reply, now: MonotonicTime) -> Receipt {
+// are. `backlog` is how long an earlier round kept the worker from starting this one. Without it,
+// the overlap may stay higher than it need be. Don't take it off `now`, which would hide stalls.
+pub fn Coordinator.receive(
+  edit self,
+  take reply: Reply,
+  now: MonotonicTime,
+  backlog: Duration = 0s,
+) -> Receipt {
+  require backlog >= 0s
   spec is_current = old @open is not none and old reply.round == old @latest
   spec is_repeat = (old @replies).any(earlier => earlier.worker == old reply.worker)
 
@@ -119,7 +125,7 @@ pub fn Coordinator.receive(edit self, take reply: Reply, now: MonotonicTime) -> 
 
   claim @latest == old @latest and identical(@plan, old @plan)
 
-  @record_progress(reply.round, reply.worker, reply.shares.size, now)
+  @record_progress(reply.round, reply.worker, reply.shares.size, now, backlog)
 
   if not @is_open(reply.round) { return :late }
   if @has_replied[reply.worker] { return :duplicate }
@@ -136,16 +142,19 @@ pub fn Coordinator.receive(edit self, take reply: Reply, now: MonotonicTime) -> 
 pub fn Coordinator.is_open(self, id: RoundId) -> Bool { @open is not none and id == @latest }
 
 // Records how far a worker got. A worker that drops a round because it's over should report this in
-// place of a reply, or it will be taken for one that has stopped.
+// place of a reply, or it will be taken for one that has stopped. The times are as in `receive`.
 pub fn Coordinator.record_progress(
   edit self,
   id: RoundId,
   worker: Int,
   partitions_done: Int,
   now: MonotonicTime,
+  backlog: Duration = 0s,
 ) {
-  require partitions_done > 0
+  require partitions_done > 0, backlog >= 0s
   claim identical(self, Coordinator { ..old self, delays: @delays })
 
-  if id.run == @latest.run { @delays.record(id.number, worker, partitions_done, now) }
+  if id.run == @latest.run {
+    @delays.record(id.number, worker, partitions_done, now, backlog)
+  }
 }

@@ -227,8 +227,7 @@ fn work<Input: Owned, E>(
   while setup.job_posted.wait_for_item(() => pool.job_after(last_number)) is :ok(job) {
     last_number = job.round.id.number
 
-    // This is how long an earlier round kept the worker from this one. It isn't counted as delay,
-    // since with less overlap that round would have waited, and this one would have started level.
+    // This is how long an earlier round kept the worker from this one.
     backlog = max((free_since else job.start) - job.start, 0s)
     outcome = make_reply(pool, setup, job, edit encoder, partial_sum)
     free_since = Clock.monotonic()
@@ -422,7 +421,7 @@ internal fn Pool.deliver(edit self, take reply: Reply, backlog: Duration) -> Del
     identical(@state, old @state)
   }
 
-  match take @coordinator.receive(reply, Clock.monotonic() - backlog) {
+  match take @coordinator.receive(reply, Clock.monotonic(), backlog) {
     :kept => :kept
     :complete(quorum) => {
       // If the round was given up, nobody is waiting for it.
@@ -446,7 +445,7 @@ internal fn Pool.is_past(self, number: Int, worker: Int) -> Bool {
 
 internal fn Pool.record_progress(edit self, id: RoundId, worker: Int, done: Int, backlog: Duration)
     uses Clock {
-  @coordinator.record_progress(id, worker, done, Clock.monotonic() - backlog)
+  @coordinator.record_progress(id, worker, done, Clock.monotonic(), backlog)
 }
 
 // Whether the pool still has this round, which it doesn't once the round's run has stopped.

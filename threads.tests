@@ -441,6 +441,15 @@ test "overlap isn't kept for a worker that it would be quicker to wait for" {
   expect overlaps[30..] == List.filled(10, 0)
 }
 
+test "the wait for a backlog, just after the overlap has fallen, doesn't raise it again" {
+  // With no overlap a round takes 42 ms, and with one it takes 44.
+  overlaps = overlaps_with(2, 30, (round, worker) => {
+    1ms * if round < 5 { [10, 10, 10, 17][worker] } else { [22, 10, 10, 42][worker] }
+  })
+
+  expect overlaps[20..] == List.filled(10, 0)
+}
+
 type Pace = Int where 10 <= it <= 45
 
 test "whatever the workers' paces were, steady ones lead to the quickest overlap" (
