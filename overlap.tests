@@ -10,11 +10,15 @@ locked port Workers = threads.Pool<Int>
 // Up to round `until`, a burst of stalls begins every so many rounds, with one stall to a round.
 // The workers take them in turn, and stall in their first partition. Each stall of a burst is 5 ms
 // shorter than the last, so that they end at about the same time.
-data Stalls { length: Duration, every: Int, burst: Int = 1, until: Int = 300 }
+data Stalls { length: Duration, every: Int, burst: Int = 1, until: Int = Int.max_value() }
+
+const heavy_stalls = Stalls { length: 200ms, every: 3 }
 
 data Trial {
   paces: List<Duration> = List.filled(8, 2ms),
   stalls: Stalls? = none,
+  // For this many rounds at the start, the stalls are heavy ones instead.
+  heavy_rounds: Size = 0,
   rounds: Size = 300,
   work_budget: Int = 4,
   min_overlap: Size = 0,
@@ -36,7 +40,7 @@ fn Trial.config(self) -> Config {
 // Rounds count from 1.
 fn Trial.time_for(self, round: Int, piece: threads.Piece) -> Duration {
   pace = @paces[piece.worker]
-  stalls = @stalls else return pace
+  stalls = if round <= @heavy_rounds { heavy_stalls } else { @stalls else return pace }
   (bursts, place) = (round / stalls.every, round % stalls.every)
   is_due = bursts > 0 and place < stalls.burst and round <= stalls.until
   is_its_turn = (bursts * stalls.burst + place) % @paces.size == piece.worker
@@ -90,7 +94,7 @@ fn Run.mostly_has(self, overlap: Int) -> Bool {
   2 * @overlaps.count(chosen => chosen == overlap) > @overlaps.size
 }
 
-const long_stalls = Stalls { length: 200ms, every: 8 }
+const long_stalls = Stalls { length: 200ms, every: 8, until: 300 }
 
 test "long stalls raise the overlap as far as the budget allows" {
   trial = Trial { stalls: long_stalls }
@@ -119,6 +123,13 @@ test "the overlap falls again when the stalls stop" {
 test "stalls don't raise the overlap past the budget" {
   run = Trial { stalls: long_stalls, work_budget: 2 }.on_pool()
   expect run.mostly_has(1) and run.overlaps.max() == 1
+}
+
+test "overlap isn't kept for stalls that it would be quicker to wait for" {
+  // With no overlap 50 rounds and a stall take 145 ms, and with one they take 200.
+  stalls = Stalls { length: 45ms, every: 50 }
+  run = Trial { stalls, heavy_rounds: 6, history: 128, rounds: 600 }.on_pool()
+  expect run.overlaps[500..] == List.filled(100, 0)
 }
 
 type Tens = Int where 1 <= it <= 20
