@@ -148,3 +148,20 @@ test "whatever stalls keep coming, a run is nearly as quick as at its best overl
   time = trial.on_pool().time
   for held in trial.held_times() { expect time <= held * 5 / 4 }
 }
+
+type LongPeriod = Int where 10 <= it <= 100
+type Tenths = Int where 1 <= it <= 9
+type Periods = Int where 1 <= it <= 3
+
+// Without overlap a period takes less than 3 ms for each round, and with any it takes at least 4.
+test "whatever came before, stalls that are clearly quicker to wait for are waited for" (
+  every: LongPeriod,
+  tenths: Tenths,
+  remembered: Periods,
+) {
+  stalls = Stalls { length: 100us * every * tenths, every }
+  history = every * remembered
+  settled = 150 + history
+  run = Trial { stalls, heavy_rounds: each(6, 30), history, rounds: settled + every }.on_pool()
+  expect run.overlaps[settled..] == List.filled(every, 0)
+}
