@@ -32,7 +32,8 @@ There are none.
 - A worker's delay leaves out the time that an earlier round kept it from this one, up to the time
   that it then takes for one partition. The rest is a stall, and counts.
 - A late reply's timing counts toward the choice of overlap, though its values are dropped.
-- A round that a worker never began counts as waiting for it until it's next heard from.
+- A round that a worker never began counts as waiting for it until it's next heard from. But its
+  pace there is at most the time until the next round began, plus the pace that it came back with.
 - Beginning a round gives up one that's still open.
 - A Pool's worker drops a round that's over after its current partition, and goes on to the newest.
 - If a partial sum fails, or a value that's encoded breaks its bound, the whole `threads.run` fails.

@@ -33,8 +33,7 @@ pub fn Delays.begin_round(edit self, number: Int, overlap: Size, now: MonotonicT
 }
 
 // Records that a worker has done this many partitions of a round, which an earlier round kept it
-// from starting for `backlog`. If it skipped earlier rounds to get there, they too would have had
-// to wait for it until now.
+// from starting for `backlog`. That also dates any rounds that it skipped to get there.
 pub fn Delays.record(
   edit self,
   number: Int,
@@ -46,18 +45,25 @@ pub fn Delays.record(
   require partitions > 0
 
   heard_before = @last_heard[worker]
+  var own_pace = 0s, next_start: MonotonicTime? = none
   for at in reverse 0..@recent.size {
     edit timing = @recent[at]
     if timing.number <= heard_before { break }
     if timing.number > number { continue }
 
-    // A worker that's steadily slow starts up to one partition late, and only because of the
-    // overlap: with less, the earlier round would have waited for it. So that much of a backlog
-    // isn't counted. Any more is a stall, which holds this round up if it can't do without the
-    // worker.
     delay = now - timing.start
-    own_pace = (delay - backlog) / partitions
-    pace = (delay - min(backlog, own_pace)) / partitions
+    pace = if next_start is some(next) {
+      // One wait would have ended the stall, so a skipped round counts only its own stretch of it.
+      min(delay / partitions, own_pace + (next - timing.start))
+    } else {
+      // A worker that's steadily slow starts up to one partition late, and only because of the
+      // overlap: with less, the earlier round would have waited for it. So that much of a backlog
+      // isn't counted. Any more is a stall, which may have held this round up.
+      own_pace = (delay - backlog) / partitions
+      (delay - min(backlog, own_pace)) / partitions
+    }
+
+    next_start = timing.start
     timing.paces.insert(timing.paces.partition_point(other => other <= pace), pace)
     @last_heard[worker] = max(@last_heard[worker], timing.number)
   }

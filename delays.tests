@@ -71,6 +71,14 @@ test "a reply also dates the rounds that its worker skipped, and no later one" {
   expect delays.recent.map(timing => timing.paces) == [[25ms], [15ms], []]
 }
 
+test "each round that a worker skipped counts only its own stretch of the stall" {
+  var delays = Delays.new(1, 8)
+  start = Clock.monotonic()
+  for earlier in 0..4 { delays.begin_round(earlier + 1, 0, start + 10ms * earlier) }
+  delays.record(4, 0, 1, start + 34ms, backlog: 2ms)
+  expect delays.recent.map(timing => timing.paces) == [[12ms], [12ms], [12ms], [2ms]]
+}
+
 // The pace that's remembered for a worker that did two partitions of 10 ms after this backlog.
 fn pace_after(backlog: Duration) -> Duration {
   var delays = Delays.new(1, 8)
@@ -109,12 +117,15 @@ fn PlainDelays.record(
   now: MonotonicTime,
   backlog: Duration,
 ) {
-  for at in 0..@recent.size {
-    edit timing = @recent[at]
-    if timing.number <= number and timing.paces[worker] is none {
-      working = now - timing.start - backlog
-      stalled = max(backlog - working / partitions, 0s)
-      timing.paces[worker] = (working + stalled) / partitions
+  starts = @recent.filter(timing => timing.number <= number).map(timing => timing.start)
+  working = now - (starts.last() else return) - backlog
+  stalled = max(backlog - working / partitions, 0s)
+  for at, start in starts {
+    if @recent[at].paces[worker] is not none { continue }
+    @recent[at].paces[worker] = if starts.get(at + 1) is some(next) {
+      min((now - start) / partitions, working / partitions + (next - start))
+    } else {
+      (working + stalled) / partitions
     }
   }
 }
