@@ -58,10 +58,40 @@ fn main() {
   without the silent workers, as far as the budget allows. After `:not_running`, don't try again.
 - **To run the workers yourself,** use `gradsum.Coordinator`, which starts nothing and never waits.
   The top of gradsum.stet lists its four steps. It has no limit on workers, where a Pool has 255.
+  "How the overlap is chosen" says what to report to it.
 
 demo/main.stet fits a line while one worker slows down and recovers:
 
     stet build demo/main.stet -o tmp/demo && tmp/demo
+
+## How the overlap is chosen
+
+Each round has the overlap that would have got through the last `history` rounds soonest. That's an
+estimate, from each worker's delay for a partition, and it takes these for granted:
+
+- **The next rounds will be like the remembered ones.** A stall isn't foreseen, and the overlap falls
+  once the rounds that were held up are forgotten. If they come about `history` rounds apart or more,
+  or two overlaps are nearly as good, it can go back and forth, and be slower than either. Then set
+  a longer `history`, or `min_overlap`.
+- **A worker's delay grows with its number of partitions,** but more work doesn't bring more stalls.
+- **A worker drops a round that's over after its current partition,** and goes on to the newest. Its
+  *backlog* is how long an earlier round kept it from starting this one. Up to one partition's time
+  of that is put down to the overlap and left out, so a worker that's steadily a little slow is
+  waited for. The rest is a stall, and counts.
+- **It's better to cover a stall than to risk it.** One that's covered counts in its own round, and
+  again across the rounds that its worker skips. So once the overlap is up, it may stay up for
+  stalls that it would be a little quicker to wait for.
+
+A Pool does its own timing. To get choices as good from a Coordinator, have your workers drop rounds
+in the same way, and report every round that a worker starts, even if it's over:
+
+- Call `receive(reply, now, backlog)` for a reply, or
+  `record_progress(round.id, worker, partitions_done, now, backlog)` for a round that was dropped.
+- `now` is when the report arrived, by the clock that you give `begin_round`. Take nothing off it, or
+  stalls will be hidden.
+- `backlog` is the time from when the round reached the worker until the worker was free of the
+  earlier one, and 0 if it was free already. Give all of it, whether the cause was a stall or steady
+  slowness. If you leave it out, a worker that's a little slow can keep the overlap up.
 
 ## Speed
 
@@ -164,6 +194,9 @@ Nothing checks that your function gives the same answer on every worker.
 - A failure names the right partition, item and value.
 - The overlap follows the delays, and is the one that a plain version chooses. If a Pool's workers
   keep steady paces, it settles on the quickest.
+- With stalls of 10 to 200 ms every 1 to 8 rounds, on 8 workers whose partitions take 2 ms, a
+  simulated run takes at most 25% longer than at its best overlap, on a Pool or a Coordinator. The
+  overlap falls to 0 when stalls stop, or are clearly quicker to wait for.
 - A Coordinator's round takes time in step with its workers, up to 300,000 of them.
 - `begin_round`, `receive` and a Pool's code don't panic. What's proved of them is about the calls
   that return.

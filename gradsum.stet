@@ -5,6 +5,8 @@
 // 2. A worker computes a partial sum for each of `Round.partitions`, and calls `Round.encode`.
 // 3. `Coordinator.receive` takes the replies, and returns a Quorum once it has enough.
 // 4. `Quorum.total` is the sum over all the partitions.
+//
+// README.md says which times to report, so that the overlap is chosen well.
 
 pub module
 

@@ -79,6 +79,57 @@ fn Trial.on_pool(self) -> Run {
   }
 }
 
+// A worker's part in a round, whose current partition is done at `due`.
+type Task { round: gradsum.Round, done: Int, due: MonotonicTime, backlog: Duration }
+
+fn Trial.task(
+  self,
+  worker: Int,
+  round: gradsum.Round,
+  done: Int,
+  now: MonotonicTime,
+  backlog: Duration,
+) -> Task {
+  piece = threads.Piece { partition: round.partitions(worker)[done], worker }
+  Task { round, done, due: now + @time_for(round.id.number, piece), backlog }
+}
+
+// Plays the workers by hand, and reports their times as README.md says.
+fn Trial.on_coordinator(self) -> Run {
+  start = Clock.monotonic()
+  var lab = gradsum.Coordinator.new(@config()), now = start, overlaps = List<Int>()
+  var busy = Map<Int, Task>()
+  for number in 1..=@rounds {
+    (round, began) = (lab.begin_round(now), now)
+    overlaps.push(round.overlap)
+    for worker in 0..@paces.size {
+      if not busy.has(worker) { busy[worker] = @task(worker, round, 0, now, 0s) }
+    }
+
+    while lab.is_open(round.id) {
+      worker = busy.keys().min_by(key => busy[key].due) else panic("a worker is busy")
+      task = busy.swap_remove(worker) else panic("that worker is busy")
+      now = task.due
+      (id, done) = (task.round.id, task.done + 1)
+      if done > task.round.overlap {
+        sums = task.round.partitions(worker).map(partition => [partial_sum(id.number, partition)])
+        reply = task.round.encode(worker, sums.map(sum => sum[..]))
+        if lab.receive(reply, now, task.backlog) is :complete(enough) {
+          expect enough.total() == [@plain_sum(number)]
+        }
+      } else if lab.is_open(id) {
+        busy[worker] = @task(worker, task.round, done, now, task.backlog)
+      } else {
+        lab.record_progress(id, worker, done, now, task.backlog)
+      }
+
+      if id != round.id { busy[worker] = @task(worker, round, 0, now, now - began) }
+    }
+  }
+
+  Run { overlaps, time: now - start }
+}
+
 // How long the run takes at each overlap that its budget allows.
 fn Trial.held_times(self) -> List<Duration> {
   List.filled_by(@work_budget, overlap => {
@@ -98,9 +149,10 @@ const long_stalls = Stalls { length: 200ms, every: 8, until: 300 }
 
 test "long stalls raise the overlap as far as the budget allows" {
   trial = Trial { stalls: long_stalls }
-  run = trial.on_pool()
-  expect run.mostly_has(3)
-  expect is_close_to_best(run.time, trial.held_times())
+  for run in [trial.on_pool(), trial.on_coordinator()] {
+    expect run.mostly_has(3)
+    expect is_close_to_best(run.time, trial.held_times())
+  }
 }
 
 test "shorter stalls raise the overlap only as far as it pays" {
@@ -125,6 +177,11 @@ test "stalls don't raise the overlap past the budget" {
   expect run.mostly_has(1) and run.overlaps.max() == 1
 }
 
+test "a Coordinator that's told of backlogs waits for a worker that's only a little slow" {
+  trial = Trial { paces: [10ms, 10ms, 10ms, 17ms], rounds: 40, work_budget: 2, history: 8 }
+  expect trial.on_coordinator().overlaps[30..] == List.filled(10, 0)
+}
+
 test "overlap isn't kept for stalls that it would be quicker to wait for" {
   // With no overlap 50 rounds and a stall take 145 ms, and with one they take 200.
   stalls = Stalls { length: 45ms, every: 50 }
@@ -135,6 +192,7 @@ test "overlap isn't kept for stalls that it would be quicker to wait for" {
 type Tens = Int where 1 <= it <= 20
 type Period = Int where 1 <= it <= 8
 type Burst = Int where 1 <= it <= 3
+type Budget = Int where 3 <= it <= 4
 
 // The history holds at least four bursts. Where two overlaps are nearly as good, going back and
 // forth costs a little more than either, so this allows 25%.
@@ -142,10 +200,11 @@ test "whatever stalls keep coming, a run is nearly as quick as at its best overl
   tens_of_ms: Tens,
   every: Period,
   burst: Burst,
+  work_budget: Budget,
 ) {
   stalls = Stalls { length: 10ms * tens_of_ms, every, burst }
-  trial = Trial { stalls, work_budget: each(3, 4) }
-  time = trial.on_pool().time
+  trial = Trial { stalls, work_budget }
+  time = max(trial.on_pool().time, trial.on_coordinator().time)
   for held in trial.held_times() { expect time <= held * 5 / 4 }
 }
 
