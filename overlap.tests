@@ -1,5 +1,6 @@
 // Plays whole runs on a simulated clock, and judges the overlaps by how long the runs take.
 import cores
+import random
 import sim
 import tasks
 import ./gradsum { Config }
@@ -19,6 +20,8 @@ data Trial {
   stalls: Stalls? = none,
   // For this many rounds at the start, the stalls are heavy ones instead.
   heavy_rounds: Size = 0,
+  // With a seed, each worker stalls at random instead, in one round of `stalls.every`.
+  seed: Int? = none,
   rounds: Size = 300,
   work_budget: Int = 4,
   min_overlap: Size = 0,
@@ -41,11 +44,16 @@ fn Trial.config(self) -> Config {
 fn Trial.time_for(self, round: Int, piece: threads.Piece) -> Duration {
   pace = @paces[piece.worker]
   stalls = if round <= @heavy_rounds { heavy_stalls } else { @stalls else return pace }
+  if piece.partition != piece.worker { return pace }
+  if @seed is some(seed) {
+    var rng = random.new((seed * @rounds + round) * @paces.size + piece.worker)
+    return if rng.below(stalls.every) == 0 { pace + stalls.length } else { pace }
+  }
+
   (bursts, place) = (round / stalls.every, round % stalls.every)
   is_due = bursts > 0 and place < stalls.burst and round <= stalls.until
   is_its_turn = (bursts * stalls.burst + place) % @paces.size == piece.worker
-  is_stalled = is_due and is_its_turn and piece.partition == piece.worker
-  if is_stalled { pace + stalls.length - 5ms * place } else { pace }
+  if is_due and is_its_turn { pace + stalls.length - 5ms * place } else { pace }
 }
 
 fn partial_sum(round: Int, partition: Int) -> Int { round << partition }
@@ -165,6 +173,18 @@ test "shorter stalls raise the overlap only as far as it pays" {
 test "a stall in every other round is covered" {
   trial = Trial { stalls: Stalls { length: 40ms, every: 2 } }
   expect is_close_to_best(trial.on_pool().time, trial.held_times())
+}
+
+// One run can be unlucky, so this adds up several.
+test "stalls that come at random are covered" {
+  var time = 0s, held_times = List.filled(4, 0s)
+  for seed in 0..10 {
+    trial = Trial { stalls: Stalls { length: 200ms, every: 100 }, seed }
+    time += trial.on_pool().time
+    for overlap, held in trial.held_times() { held_times[overlap] += held }
+  }
+
+  expect is_close_to_best(time, held_times)
 }
 
 test "the overlap falls again when the stalls stop" {
