@@ -29,8 +29,6 @@ There are none.
   worker's delay to grow with its number of partitions. A tie goes to less overlap.
 - Workers that are silent for a whole round after the one they missed, or that stall a round, are
   covered as far as the budget allows, until they're heard from.
-- A worker's delay leaves out the time that an earlier round kept it from this one, up to the time
-  that it then takes for one partition. The rest is a stall, and counts.
 - A late reply's timing counts toward the choice of overlap, though its values are dropped.
 - A round that a worker never began counts as waiting for it until it's next heard from. But its
   pace there is at most the time until the next round began, plus the pace that it came back with.

@@ -69,10 +69,10 @@ demo/main.stet fits a line while one worker slows down and recovers:
 Each round has the overlap that would have got through the last `history` rounds soonest. That's an
 estimate, from each worker's delay for a partition, and it takes these for granted:
 
-- **The next rounds will be like the remembered ones.** A stall isn't foreseen, and the overlap falls
-  once the rounds that were held up are forgotten. If they come about `history` rounds apart or more,
-  or two overlaps are nearly as good, it can go back and forth, and be slower than either. Then set
-  a longer `history`, or `min_overlap`.
+- **The next rounds will be like the remembered ones.** A stall isn't foreseen, and the overlap
+  falls once the rounds that were held up are forgotten. If they come about `history` rounds apart
+  or more, or two overlaps are nearly as good, it can go back and forth, and be slower than either.
+  Then set a longer `history`, or `min_overlap`.
 - **A worker's delay grows with its number of partitions,** but more work doesn't bring more stalls.
 - **A worker drops a round that's over after its current partition,** and goes on to the newest. Its
   *backlog* is how long an earlier round kept it from starting this one. Up to one partition's time
@@ -87,11 +87,12 @@ in the same way, and report every round that a worker starts, even if it's over:
 
 - Call `receive(reply, now, backlog)` for a reply, or
   `record_progress(round.id, worker, partitions_done, now, backlog)` for a round that was dropped.
-- `now` is when the report arrived, by the clock that you give `begin_round`. Take nothing off it, or
-  stalls will be hidden.
+- `now` is when the report arrived, by the clock that you give `begin_round`. Take nothing off it,
+  or stalls will be hidden.
 - `backlog` is the time from when the round reached the worker until the worker was free of the
-  earlier one, and 0 if it was free already. Give all of it, whether the cause was a stall or steady
-  slowness. If you leave it out, a worker that's a little slow can keep the overlap up.
+  earlier one, and 0 if it was free already. A negative one panics. Give all of it, whether the
+  cause was a stall or steady slowness. If you leave it out, a worker that's a little slow can keep
+  the overlap up.
 
 ## Speed
 
@@ -198,8 +199,8 @@ Nothing checks that your function gives the same answer on every worker.
   simulated run takes at most 25% longer than at its best overlap, on a Pool or a Coordinator. The
   overlap falls to 0 when stalls stop, or are clearly quicker to wait for.
 - A Coordinator's round takes time in step with its workers, up to 300,000 of them.
-- `begin_round`, `receive` and a Pool's code don't panic. What's proved of them is about the calls
-  that return.
+- `begin_round`, `receive` and a Pool's code don't panic, if their `require`s are met. What's proved
+  of them is about the calls that return.
 - No vector is copied, and a Pool's worker holds at most two. Tests count the bytes that each step
   allocates, and test/peak_memory.stet measures a fit on real threads.
 - The vector code does the work, and doesn't leave it to the slow code.
