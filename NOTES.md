@@ -1,7 +1,12 @@
 # Notes
 
 ## Open questions
-There are none.
+- Is it soon enough that a Pool's worker finds a broken bound in its *first* partial sum only when it
+  has computed its second? That's when the first is read. Testing it sooner would take a second
+  pass, against rule 6, so such a worker does one more partition before it faults.
+- May the two settings add a case to `Receipt` and to `NoTotal`? A lost round has to be told somehow,
+  so each has `:lost`. With both off it never comes, unless you report faults yourself. But a `match`
+  that lists every case needs an arm for it before it builds again.
 
 ## Rules that must always hold
 1. My total is exactly the plain integer sum, whichever permitted set of workers is missing.
@@ -9,10 +14,16 @@ There are none.
 3. If my declared bounds could wrap the field, I'm refused, and so is a value that breaks its bound.
 4. No worker is given more work than my budget allows.
 5. A round doesn't wait for workers that it can do without.
-6. My vectors are combined in one pass, and aren't copied.
+6. My vectors are combined in one pass, and aren't copied, whatever the settings.
 7. When stalls keep holding my rounds up, the overlap rises to cover them, if that's quicker and my
    budget allows it.
 8. My workers aren't kept on extra work when it would be quicker to wait.
+9. With `survive_faults` and `compare_holders` on, a worker that goes wrong costs me at most that
+   round. I get the plain sum of one worker's answer for each partition, or I'm told why not, and my
+   run goes on.
+10. With both off, my programs behave as they did before there were such settings, and are as fast.
+11. Workers that agree are never refused, and holders that differ in one item are always caught if
+    both are among a round's replies.
 
 ## Settled by the owner
 - The work budget is the most partitions that one worker may be given in a round.
@@ -21,7 +32,7 @@ There are none.
   while README.md says so.
 - `min_overlap` is 0 by default, since prompt workers shouldn't do twice the work unasked.
 - A total isn't tested against the declared bounds. That would catch too few of the totals that are
-  spoiled by workers who disagree on a partial sum (143 of 327 in a trial). README.md warns of them.
+  spoiled by workers who disagree on a partial sum (143 of 327 in a trial). `compare_holders` is for those.
 
 ## Other rules
 - The first round has as much overlap as the budget allows.
@@ -29,14 +40,21 @@ There are none.
   worker's delay to grow with its number of partitions. A tie goes to less overlap.
 - Workers that are silent for a whole round after the one they missed, or that stall a round, are
   covered as far as the budget allows, until they're heard from.
+- A worker that faulted, even late, is covered in the same way, until it's heard from in a later
+  round than the fault's. A fault that's a duplicate doesn't count.
+- Workers that hadn't answered when a round was lost to faults didn't stall it.
 - A late reply's timing counts toward the choice of overlap, though its values are dropped.
 - A round that a worker never began counts as waiting for it until it's next heard from. But its
   pace there is at most the time until the next round began, plus the pace that it came back with.
 - Beginning a round gives up one that's still open.
 - A Pool's worker drops a round that's over after its current partition, and goes on to the newest.
-- If a partial sum fails, or a value that's encoded breaks its bound, the whole `threads.run` fails.
-  A failure that comes after the body has returned is ignored, and so is a bound that's broken in a
-  round that's over. If several values break their bounds, the failure may name any of them.
+- Without `survive_faults`, if a partial sum fails, or a value that's encoded breaks its bound, the
+  whole `threads.run` fails. A failure that comes after the body has returned is ignored, and so is
+  a bound that's broken in a round that's over.
+- With `survive_faults`, a bound that's broken in a round that's over is a late fault. A failure that
+  comes after the run has canceled its workers isn't a fault.
+- If a worker goes wrong in several ways in a round, its failure or fault may name any of them.
+- A round that's lost to a dispute doesn't list its faults.
 - `threads.run` cancels its stragglers' waits when it ends, but waits for one that's computing to
   finish its partition.
 - Calls of `threads.sum` from several tasks take turns, in the order that they were made. Under
