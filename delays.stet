@@ -6,17 +6,25 @@
 
 // A pace is a worker's delay for each partition that it did. These are the paces of the workers
 // that have been heard from, fastest first.
-type Timing { number: Int, overlap: Size, start: MonotonicTime, paces: List<Duration> }
+type Timing {
+  number: Int,
+  overlap: Size,
+  start: MonotonicTime,
+  paces: List<Duration>,
+  is_lost: Bool = false,
+}
 
 pub type Delays {
   capacity: Size,
   recent: Deque<Timing> = Deque(),
   // For each worker, the newest round that has its pace. All the earlier ones have it too.
   last_heard: List<Int>,
+  // For each worker, the newest round that it faulted in, or 0.
+  last_fault: List<Int>,
 }
 
 pub fn Delays.new(workers: Size, capacity: Size) -> Delays {
-  Delays { capacity, last_heard: List.filled(workers, 0) }
+  Delays { capacity, last_heard: List.filled(workers, 0), last_fault: List.filled(workers, 0) }
 }
 
 pub fn Delays.workers(self) -> Size { @last_heard.size }
@@ -44,6 +52,9 @@ pub fn Delays.record(
 ) {
   require partitions > 0
 
+  // Only a later round than its fault's can show that a worker is well again.
+  if number <= @last_fault[worker] { return }
+
   heard_before = @last_heard[worker]
   var own_pace = 0s, next_start: MonotonicTime? = none
   for at in reverse 0..@recent.size {
@@ -69,16 +80,26 @@ pub fn Delays.record(
   }
 }
 
+// A fault has no pace, however quick it was. Its round is dated like one that the worker skipped.
+pub fn Delays.record_fault(edit self, number: Int, worker: Int) {
+  @last_fault[worker] = max(@last_fault[worker], number)
+}
+
+// Records that faults ended the newest round, without waiting for the other workers.
+pub fn Delays.record_loss(edit self) {
+  if edit @recent.last() is some(newest) { newest.is_lost = true }
+}
+
 pub fn Delays.choose_overlap(self, lowest: Size, highest: Size) -> Size {
   require lowest <= highest < @workers()
   claim lowest <= result <= highest
 
-  // With nothing known, take the most cover. Otherwise cover the silent, who may never answer.
+  // With nothing known, take the most cover. Otherwise cover those who may never answer.
   rounds = @rounds_to_judge()
   if rounds == 0 { return highest }
 
   // Whoever is silent in one round is silent in the later ones too, so the last has the most.
-  var best = (@workers() - @recent[rounds - 1].paces.size).clamp(lowest, highest)
+  var best = @silent_or_faulty(@recent[rounds - 1]).clamp(lowest, highest)
   if best == highest { return best }
 
   var best_time = @time_with(best, rounds)
@@ -90,11 +111,21 @@ pub fn Delays.choose_overlap(self, lowest: Size, highest: Size) -> Size {
   best
 }
 
-// The newest round is left out if it only lacks workers that it did without, who may be just a
+// Counts the workers that a round has no pace for, and those that have faulted since they gave one.
+fn Delays.silent_or_faulty(self, timing: Timing) -> Int {
+  var count = @workers() - timing.paces.size
+  for worker, heard in @last_heard {
+    if timing.number <= heard <= @last_fault[worker] { count += 1 }
+  }
+
+  count
+}
+
+// The newest round is left out if it only lacks workers that it didn't wait for, who may be just a
 // moment behind.
 fn Delays.rounds_to_judge(self) -> Size {
   newest = @recent.last() else return 0
-  @recent.size - Int(0 < @workers() - newest.paces.size <= newest.overlap)
+  @recent.size - Int(newest.is_lost or 0 < @workers() - newest.paces.size <= newest.overlap)
 }
 
 fn Delays.time_with(self, overlap: Int, rounds: Size) -> Duration {

@@ -51,6 +51,39 @@ test "a round that stalled raises the overlap at once" {
   expect delays.choose_overlap(0, 3) == 1
 }
 
+test "a worker that faulted is covered at once, and until it's heard from in a later round" {
+  var delays = Delays.new(4, 8)
+  delays.observe(1, [10, 10, 10, 10])
+  delays.observe(1, [10, none, 10, 10])
+  delays.record_fault(2, 1)
+  expect delays.choose_overlap(0, 3) == 1
+  expect delays.choose_overlap(0, 0) == 0
+
+  delays.record(2, 1, 2, Clock.monotonic() + 20ms)
+  expect delays.choose_overlap(0, 3) == 1
+
+  delays.observe(1, [10, 10, 10, 10])
+  expect delays.choose_overlap(0, 3) == 0
+}
+
+test "silent workers and faulty ones are covered together, and one that's both counts once" {
+  var delays = Delays.new(4, 8)
+  for _ in 0..2 { delays.observe(3, [none, 10, 10, 10]) }
+  delays.record_fault(2, 0)
+  expect delays.choose_overlap(0, 3) == 1
+  delays.record_fault(2, 3)
+  expect delays.choose_overlap(0, 3) == 2
+}
+
+test "workers that a lost round didn't wait for aren't taken to have stalled it" {
+  var delays = Delays.new(4, 8)
+  delays.observe(0, [10, 10, 10, 10])
+  delays.observe(0, [none, none, none, none])
+  delays.record_fault(2, 3)
+  delays.record_loss()
+  expect delays.choose_overlap(0, 3) == 1
+}
+
 test "a slow round is remembered for as long as the history is" {
   var delays = Delays.new(4, 3)
   delays.observe(0, [10, 900, 10, 10])
@@ -102,7 +135,15 @@ test "any delays lead to a choice within the limits" (rounds: List<(u8, [Int?; 4
 
 // The plain version keeps each worker's pace in a place of its own, and sorts them for each choice.
 type PlainTiming { number: Int, overlap: Size, start: MonotonicTime, paces: List<Duration?> }
-type PlainDelays { workers: Size, capacity: Size, recent: Deque<PlainTiming> = Deque() }
+
+type PlainDelays {
+  workers: Size,
+  capacity: Size,
+  recent: Deque<PlainTiming> = Deque(),
+  // Each has a round's number and a worker.
+  faults: List<(Int, Int)> = [],
+  lost_rounds: List<Int> = [],
+}
 
 fn PlainDelays.begin_round(edit self, number: Int, overlap: Size, now: MonotonicTime) {
   @recent.push_back(PlainTiming { number, overlap, start: now, paces: List.filled(@workers, none) })
@@ -117,6 +158,8 @@ fn PlainDelays.record(
   now: MonotonicTime,
   backlog: Duration,
 ) {
+  if @faults.any(((round, who)) => who == worker and round >= number) { return }
+
   starts = @recent.filter(timing => timing.number <= number).map(timing => timing.start)
   working = now - (starts.last() else return) - backlog
   stalled = max(backlog - working / partitions, 0s)
@@ -131,15 +174,25 @@ fn PlainDelays.record(
 }
 
 fn PlainDelays.choose_overlap(self, lowest: Size, highest: Size) -> Size {
-  var rounds = List<List<Duration>>()
+  var rounds = List<List<Duration>>(), covered = Set<Int>()
   for at, timing in @recent {
     paces = timing.paces.filter_map(pace => pace).sorted()
-    if at == @recent.size - 1 and 0 < @workers - paces.size <= timing.overlap { continue }
+    is_fresh = @lost_rounds.has(timing.number) or 0 < @workers - paces.size <= timing.overlap
+    if at == @recent.size - 1 and is_fresh { continue }
     rounds.push(paces)
+    for worker, pace in timing.paces {
+      if pace is none { _ = covered.add(worker) }
+    }
   }
 
-  fewest_heard = rounds.map(paces => paces.size).min() else return highest
-  var best = (@workers - fewest_heard).clamp(lowest, highest)
+  for (round, worker) in @faults {
+    is_well = @recent.any(timing => timing.number > round and timing.paces[worker] is not none)
+    if not is_well { _ = covered.add(worker) }
+  }
+
+  if rounds.is_empty() { return highest }
+
+  var best = covered.size.clamp(lowest, highest)
   for overlap in best + 1..=highest {
     if @time_with(overlap, rounds) < @time_with(best, rounds) { best = overlap }
   }
@@ -155,6 +208,7 @@ test "the choices are the plain version's" (seed: u32) {
   var rng = random.new(seed)
   workers = rng.below(6) + 1
   capacity = rng.below(5) + 2
+  has_faults = each(false, true)
   var fast = Delays.new(workers, capacity), plain = PlainDelays { workers, capacity }
   start = Clock.monotonic()
   for number in 1..=20 {
@@ -166,10 +220,21 @@ test "the choices are the plain version's" (seed: u32) {
     for _ in 0..rng.below(4 * workers) {
       answered = number + 1 - rng.below(rng.below(9) + 1)
       (worker, partitions) = (rng.below(workers), rng.below(3) + 1)
+      if has_faults and rng.below(10) == 0 {
+        fast.record_fault(answered, worker)
+        plain.faults.push((answered, worker))
+        continue
+      }
+
       now = start + 10ms * number + 1ms * (1 << rng.below(8))
       backlog = 1ms * rng.below(2) * rng.below(40)
       fast.record(answered, worker, partitions, now, backlog)
       plain.record(answered, worker, partitions, now, backlog)
+    }
+
+    if has_faults and rng.below(4) == 0 {
+      fast.record_loss()
+      plain.lost_rounds.push(number)
     }
 
     for highest in 0..workers {
