@@ -6,6 +6,7 @@
 // 3. `Coordinator.receive` takes the replies, and returns a Quorum once it has enough.
 // 4. `Quorum.total` is the sum over all the partitions.
 //
+// A worker that can't reply is reported by `Coordinator.report_fault`.
 // README.md says which times to report, so that the overlap is chosen well.
 
 pub module
@@ -13,8 +14,9 @@ pub module
 import tasks
 import ./coding/field
 import ./delays { Delays }
+import ./loss { are_in_worker_order }
 import ./plan { Plan }
-import ./quorum { all_belong_to }
+import ./quorum { all_belong_to, are_among_missing }
 import ./round
 
 pub type History = plan.History
@@ -29,6 +31,9 @@ pub type RoundId = round.RoundId
 pub type Reply = round.Reply
 pub type BadPartialSum = round.BadPartialSum
 pub type Quorum = quorum.Quorum
+pub type Fault = loss.Fault
+pub type FaultReason = loss.FaultReason
+pub type Loss = loss.Loss
 
 // Opens rounds one after another, and sorts the replies that come back. It's unique, since a copy
 // would hand out the same round ids as the original.
@@ -38,24 +43,32 @@ pub unique type Coordinator {
   internal readonly latest: RoundId,
   internal readonly open: Round? = none,
   internal readonly replies: List<Reply> = [],
-  // For each worker, whether it has replied to the open round.
-  has_replied: List<Bool>,
+  internal readonly faults: List<Fault> = [],
+  // For each worker, whether it has replied to the open round or faulted in it.
+  has_answered: List<Bool>,
 }
   claim if @open is some(round) {
     round.id == @latest
       and all_belong_to(@replies, round)
       and @replies.size < round.workers() - round.overlap
-      and every worker, is_in in @has_replied {
-        is_in == any reply in @replies { reply.worker == worker }
-      }
+      and @faults.size <= round.overlap
+      and are_in_worker_order(@faults)
+      and are_among_missing(@faults, @replies)
+      and every worker, is_in in @has_answered { is_in == is_among(worker, @replies, @faults) }
   }
 
-// What became of a reply.
+internal spec fn is_among(worker: Int, replies: [Reply], faults: [Fault]) -> Bool {
+  (any reply in replies { reply.worker == worker })
+    or any fault in faults { fault.worker == worker }
+}
+
+// What became of a reply or a fault.
 pub type Receipt =
-  | kept              // The round needs more.
+  | kept  // The round needs more.
   | complete(Quorum)  // It was the last that the round needed, and the round is now over.
-  | late              // Its round is over, or is another coordinator's. It has been dropped.
-  | duplicate         // Its worker had already replied to this round. It has been dropped.
+  | lost(Loss)  // The round is now over, and has no total.
+  | late  // Its round is over, or is another coordinator's. It has been dropped.
+  | duplicate  // Its worker had already replied or faulted in this round. It has been dropped.
 
 pub fn Coordinator.new(take config: Config) -> Coordinator fails BadConfig uses tasks {
   claim succeeds == plan.is_workable(old config)
@@ -64,7 +77,7 @@ pub fn Coordinator.new(take config: Config) -> Coordinator fails BadConfig uses 
   checked = Plan.new(config)
   Coordinator {
     delays: Delays.new(checked.workers(), checked.config.history),
-    has_replied: List.filled(checked.workers(), false),
+    has_answered: List.filled(checked.workers(), false),
     plan: Frozen.of(checked),
     latest: RoundId { run: tasks.Notify.new(), number: 0 },
   }
@@ -78,7 +91,7 @@ pub fn Coordinator.begin_round(edit self, now: MonotonicTime) -> Round {
   claim @plan.config.min_overlap <= result.overlap < @plan.config.work_budget
   claim identical(result.plan, old @plan) and identical(@plan, old @plan)
   claim result.id.run == old @latest.run and result.id.number == old @latest.number + 1
-  claim identical(@open, some(result)) and @replies.is_empty()
+  claim identical(@open, some(result)) and @replies.is_empty() and @faults.is_empty()
 
   @latest.number += 1
   overlap = @delays.choose_overlap(@plan.config.min_overlap, @plan.max_overlap())
@@ -86,7 +99,8 @@ pub fn Coordinator.begin_round(edit self, now: MonotonicTime) -> Round {
 
   round = Round.new(@latest, overlap, @plan)
   @open = round
-  @has_replied.fill(false)
+  @has_answered.fill(false)
+  @faults.clear()
   @replies.clear()
   @replies.reserve(@workers() - overlap)
   round
@@ -103,12 +117,12 @@ pub fn Coordinator.receive(
 ) -> Receipt {
   require backlog >= 0s
   spec is_current = old @open is not none and old reply.round == old @latest
-  spec is_repeat = (old @replies).any(earlier => earlier.worker == old reply.worker)
+  spec is_repeat = is_among(old reply.worker, old @replies, old @faults)
 
   claim (result is :late) == not is_current
   claim (result is :duplicate) == (is_current and is_repeat)
   claim if result is :late | :duplicate {
-    identical(@replies, old @replies) and identical(@open, old @open)
+    identical(@replies, old @replies) and identical(@open, old @open) and @faults == old @faults
   }
 
   // A round ends with the first reply that makes enough, and not before.
@@ -117,11 +131,13 @@ pub fn Coordinator.receive(
       result is :complete(quorum)
         and identical(quorum.round, round)
         and identical(quorum.replies, old @replies + [old reply])
+        and quorum.faults == old @faults
         and @open is none
     } else {
       result is :kept
         and identical(@replies, old @replies + [old reply])
         and identical(@open, old @open)
+        and @faults == old @faults
     }
   }
 
@@ -130,14 +146,57 @@ pub fn Coordinator.receive(
   @record_progress(reply.round, reply.worker, reply.shares.size, now, backlog)
 
   if not @is_open(reply.round) { return :late }
-  if @has_replied[reply.worker] { return :duplicate }
+  if @has_answered[reply.worker] { return :duplicate }
 
-  @has_replied[reply.worker] = true
+  @has_answered[reply.worker] = true
   @replies.push(reply)
   if @open is some(open) and @replies.size < open.workers() - open.overlap { return :kept }
 
   round = @open.take() else panic("the round is open")
-  :complete(Quorum.new(round, replace(edit @replies, [])))
+  :complete(Quorum.new(round, replace(edit @replies, []), replace(edit @faults, [])))
+}
+
+// Takes a worker's fault in place of its reply. Pass late ones too, so that later rounds cover
+// their workers.
+pub fn Coordinator.report_fault(edit self, id: RoundId, take fault: Fault) -> Receipt {
+  spec is_current = old @open is not none and id == old @latest
+  spec is_repeat = is_among(old fault.worker, old @replies, old @faults)
+
+  claim (result is :late) == not is_current
+  claim (result is :duplicate) == (is_current and is_repeat)
+  claim if result is :late | :duplicate {
+    identical(@replies, old @replies) and identical(@open, old @open) and @faults == old @faults
+  }
+
+  // A round is lost with the first fault that's more than its overlap, and not before.
+  claim if old @open is some(round) and is_current and not is_repeat {
+    if old @faults.size == round.overlap {
+      result is :lost(:faults(faults))
+        and is_permutation(faults, old @faults + [old fault])
+        and are_in_worker_order(faults)
+        and @open is none
+    } else {
+      result is :kept
+        and is_permutation(@faults, old @faults + [old fault])
+        and identical(@replies, old @replies)
+        and identical(@open, old @open)
+    }
+  }
+
+  claim @latest == old @latest and identical(@plan, old @plan)
+
+  if @is_open(id) and @has_answered[fault.worker] { return :duplicate }
+  if id.run == @latest.run { @delays.record_fault(id.number, fault.worker) }
+  if not @is_open(id) { return :late }
+
+  @has_answered[fault.worker] = true
+  @faults.insert(@faults.partition_point(other => other.worker < fault.worker), fault)
+  if @open is some(open) and @faults.size <= open.overlap { return :kept }
+
+  @open = none
+  @replies.clear()
+  @delays.record_loss()
+  :lost(:faults(replace(edit @faults, [])))
 }
 
 // Whether a reply to this round could still be used.

@@ -47,37 +47,89 @@ test "a reply from an earlier fit doesn't enter the round with the same number" 
   expect lab.receive(left_over, now()) is :late
 }
 
-type Worker = Int where 0 <= it < workers
-type Step = begin | reply(Worker) | stale_reply(Worker, u8)
+fn fault_of(worker: Int, text: Str = "disk error") -> Fault {
+  Fault { worker, partition: worker, reason: :failed(text) }
+}
 
-test "the coordinator agrees with a list of who has replied" (budget: u8, steps: List<Step>) {
+test "a worker's first word stands, and more faults than the overlap lose the round" {
+  var lab = new_coordinator(2, min_overlap: 1)
+  opened = lab.begin_round(now())
+  expect lab.report_fault(opened.id, fault_of(3)) is :kept
+  expect lab.report_fault(opened.id, fault_of(3, "another")) is :duplicate
+  expect lab.receive(reply_to(opened, 3), now()) is :duplicate
+  expect lab.receive(reply_to(opened, 1), now()) is :kept
+  expect lab.report_fault(opened.id, fault_of(1)) is :duplicate
+  expect lab.report_fault(opened.id, fault_of(0)) is :lost(why)
+    and why == :faults([fault_of(0), fault_of(3)])
+  expect lab.receive(reply_to(opened, 2), now()) is :late
+}
+
+test "a fault from an earlier fit loses no round, and isn't covered" {
+  var earlier = new_coordinator(1), lab = new_coordinator(2)
+  _ = play_round(edit lab, 10ms)
+  expect lab.report_fault(earlier.begin_round(now()).id, fault_of(0)) is :late
+  expect play_round(edit lab, 10ms) == 0
+}
+
+type Worker = Int where 0 <= it < workers
+
+type Step =
+  | begin
+  | reply(Worker)
+  | stale_reply(Worker, u8)
+  | fault(Worker)
+  | stale_fault(Worker, u8)
+
+test "the coordinator agrees with a list of who has replied or faulted" (
+  budget: u8,
+  steps: List<Step>,
+) {
   work_budget = Int(budget) % 5 + 1
-  var lab = new_coordinator(work_budget), heard = Set<Int>()
+  var lab = new_coordinator(work_budget), heard = Set<Int>(), faulted = List<Int>()
   var rounds: List<Round> = [lab.begin_round(now())]
   for step in steps {
     (worker, number) = match step {
       :begin => {
         rounds.push(lab.begin_round(now()))
         heard.clear()
+        faulted.clear()
         continue
       }
-      :reply(who) => (who, rounds.size)
-      :stale_reply(who, pick) => (who, Int(pick) % rounds.size + 1)
+      :reply(who) | :fault(who) => (who, rounds.size)
+      :stale_reply(who, pick) | :stale_fault(who, pick) => (who, Int(pick) % rounds.size + 1)
     }
 
     answered = rounds[number - 1]
     expect answered.partitions(worker).size <= work_budget
 
     needed = workers - answered.overlap
-    receipt = lab.receive(reply_to(answered, worker), now())
-    if number < rounds.size or heard.size == needed {
+    is_fault = step is :fault(_) | :stale_fault(_, _)
+    receipt = if is_fault {
+      lab.report_fault(answered.id, fault_of(worker))
+    } else {
+      lab.receive(reply_to(answered, worker), now())
+    }
+
+    is_over = heard.size - faulted.size == needed or faulted.size > answered.overlap
+    if number < rounds.size or is_over {
       expect receipt is :late
-    } else if not heard.add(worker) {
+      continue
+    }
+
+    if not heard.add(worker) {
       expect receipt is :duplicate
-    } else if heard.size < needed {
+      continue
+    }
+
+    if is_fault { faulted.push(worker) }
+    faults = faulted.sorted().map(who => fault_of(who))
+    if faulted.size > answered.overlap {
+      expect receipt is :lost(why) and why == :faults(faults)
+    } else if heard.size - faulted.size < needed {
       expect receipt is :kept
     } else {
       expect is_total_of(receipt, number)
+      expect receipt is :complete(enough) and enough.faults == faults
     }
   }
 }
@@ -119,6 +171,27 @@ test "a worker that reports its progress isn't taken for one that has stopped" {
   lab.record_progress(first.id, 3, 2, start + 21ms)
   expect not lab.is_open(first.id)
   expect lab.begin_round(start + 22ms).overlap == 0
+}
+
+test "a worker that faults, even late, is covered, but not for a fault that's a duplicate" {
+  var lab = new_coordinator(3)
+  _ = play_round(edit lab, 10ms)
+  start = now()
+  opened = lab.begin_round(start)
+  expect opened.overlap == 0
+
+  moment = each("first", "duplicate", "late")
+  if moment == "first" { expect lab.report_fault(opened.id, fault_of(0)) is :lost(_) }
+  for worker in 0..workers {
+    _ = lab.receive(reply_to(opened, worker), start + 10ms)
+    if moment == "duplicate" and worker == 0 {
+      expect lab.report_fault(opened.id, fault_of(0)) is :duplicate
+    }
+  }
+
+  if moment == "late" { expect lab.report_fault(opened.id, fault_of(0)) is :late }
+  expect play_round(edit lab, 10ms) == Int(moment != "duplicate")
+  expect play_round(edit lab, 10ms) == 0
 }
 
 // It's long enough that all the other allocations add up to less than one vector.

@@ -5,14 +5,21 @@ part proofs/quorum
 import ./coding/combine { Factor, Term }
 import ./coding/field { congruent }
 import ./coding/scheme { Scheme, Share, multiple_of, times_counted }
+import ./loss { Fault, are_in_worker_order }
 import ./plan { Plan }
 import ./round { Reply, Round, coded_item }
 
 // Decoding needs nothing else, so it can be done outside whatever lock guards a Coordinator.
-pub unique type Quorum { pub readonly round: Round, internal readonly replies: List<Reply> }
+pub unique type Quorum {
+  pub readonly round: Round,
+  internal readonly replies: List<Reply>,
+  // The faults that were reported before the round ended.
+  pub readonly faults: List<Fault>,
+}
   claim all_belong_to(@replies, @round)
   claim @replies.size == @round.workers() - @round.overlap
   claim every reply in @replies { fits(reply, @round) }
+  claim are_in_worker_order(@faults) and are_among_missing(@faults, @replies)
 
 fn fits(reply: Reply, round: Round) -> Bool {
   reply.scheme == round.scheme() and reply.values.size == round.vector_size()
@@ -22,6 +29,12 @@ fn fits(reply: Reply, round: Round) -> Bool {
 internal spec fn all_belong_to(replies: [Reply], round: Round) -> Bool {
   every at, reply in replies {
     reply.round == round.id and every earlier in 0..at { replies[earlier].worker != reply.worker }
+  }
+}
+
+internal spec fn are_among_missing(faults: [Fault], replies: [Reply]) -> Bool {
+  every fault in faults {
+    every reply in replies { reply.worker != fault.worker }
   }
 }
 
@@ -45,12 +58,17 @@ pub spec fn Quorum.has_total(self, total: [Int]) -> Bool {
   }
 }
 
-internal fn Quorum.new(take round: Round, take replies: List<Reply>) -> Quorum {
+internal fn Quorum.new(
+  take round: Round,
+  take replies: List<Reply>,
+  take faults: List<Fault> = [],
+) -> Quorum {
   // Replies with one id were made for one round, so this can only fail by a bug of ours.
   require every reply in replies { fits(reply, round) }
   proved require all_belong_to(replies, round), replies.size == round.workers() - round.overlap
+  proved require are_in_worker_order(faults), are_among_missing(faults, replies)
 
-  Quorum { round, replies }
+  Quorum { round, replies, faults }
 }
 
 // The workers that the round did without, in order.

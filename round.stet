@@ -6,6 +6,7 @@ import tasks
 import ./coding/combine { Bound, Factor, Term }
 import ./coding/field { congruent }
 import ./coding/scheme { Scheme, Share }
+import ./loss { Fault }
 import ./plan { Plan }
 
 // Nothing waits on `run`. It's a key that no other coordinator has, so that a reply that's left
@@ -74,6 +75,20 @@ BadPartialSum is Shown {
         "partition {partition} has {size} items, which isn't vector_size"
       :out_of_bounds(partition, index, value) =>
         "item {index} of partition {partition} is {value}, which is beyond its declared bound"
+    }
+  }
+}
+
+// The fault to report for a worker whose partial sum this was.
+pub fn BadPartialSum.as_fault(self, worker: Int) -> Fault {
+  claim result.worker == worker
+
+  match self {
+    :wrong_size(partition, _) => Fault { worker, partition, reason: :failed("{self}") }
+    :out_of_bounds(partition, index, value) => Fault {
+      worker,
+      partition,
+      reason: :out_of_bounds(index, value),
     }
   }
 }

@@ -22,6 +22,13 @@ test "a partial sum of the wrong size is refused" {
   expect sample_round().encode(0, [[1, 2, 3], [4, 5]]) fails :wrong_size(0, 3)
 }
 
+test "a refused partial sum can be reported as a fault" {
+  expect BadPartialSum.out_of_bounds(0, 1, -11).as_fault(2)
+    == Fault { worker: 2, partition: 0, reason: :out_of_bounds(1, -11) }
+  expect "{BadPartialSum.wrong_size(1, 3).as_fault(0)}"
+    == "worker 0, partition 1: partition 1 has 3 items, which isn't vector_size"
+}
+
 fn Encoder.encode(edit self, round: Round, partial_sums: [[Int]]) -> Reply {
   @begin(round)
   for at, values in partial_sums {

@@ -429,6 +429,7 @@ internal fn Pool.deliver(edit self, take reply: Reply, backlog: Duration) -> Del
       @state = :complete(quorum)
       :ended_round(@is_brisk)
     }
+    :lost(_) => panic("a pool reports no faults")
     :late | :duplicate => :dropped
   }
 }
