@@ -16,6 +16,8 @@ pub data Config {
   // How many rounds' delays the overlap is chosen from. The newest is often too fresh to judge, so
   // it takes at least two.
   history: History = 32,
+  // Whether a Pool's run goes on when a worker's function fails, or its partial sum breaks a bound.
+  survive_faults: Bool = false,
 }
 
 pub type BadConfig =

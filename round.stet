@@ -157,7 +157,7 @@ pub fn Round.encode(self, worker: Int, partial_sums: [[Int]]) -> Reply fails Bad
 
   var values = List.filled(@plan.config.vector_size, 0)
   bound = combine.combine(edit values, none, terms) catch _ {
-    fail find_broken_bound(shares, terms)
+    fail @find_broken_bound(shares, terms)
   }
 
   prove every at, value in values { congruent(value, coded_item(shares, partial_sums, at)) } by {
@@ -180,15 +180,18 @@ fn Round.factor(self, share: Share) -> Factor {
 }
 
 // Combining stops at any value that's out of bounds, so this goes back for the first one.
-fn find_broken_bound(shares: [Share], terms: [Term]) -> BadPartialSum {
+fn Round.find_broken_bound(self, shares: [Share], terms: [Term]) -> BadPartialSum {
   for at, term in terms {
-    bound = term.factor.bound
-    if term.values.find_where(value => value < -bound or value > bound) is some(index) {
-      return :out_of_bounds(shares[at].partition, index, term.values[index])
-    }
+    if @broken_bound(shares[at].partition, term.values) is some(bad) { return bad }
   }
 
   panic("combine only fails if a value is out of bounds")
+}
+
+fn Round.broken_bound(self, partition: Int, values: [Int]) -> BadPartialSum? {
+  bound = @plan.config.partition_bounds[partition]
+  index = try values.find_where(value => value < -bound or value > bound)
+  :out_of_bounds(partition, index, values[index])
 }
 
 // Makes a worker's replies one partial sum at a time, so that it needs only two vectors whatever
@@ -322,6 +325,13 @@ internal fn Encoder.accept(edit self) fails BadPartialSum {
 
   @inputs = proof_only(@inputs + [input])
   @done += 1
+}
+
+// Tests the partial sums that haven't been read yet, for a reply that's about to be abandoned.
+internal fn Encoder.untested_broken_bound(self) -> BadPartialSum? {
+  round = @round else panic("a reply has been begun")
+  if @done == 1 and round.broken_bound(@shares[0].partition, @values) is some(bad) { return bad }
+  round.broken_bound(@next_partition(), @buffer())
 }
 
 // Drops the reply, with a partial sum in the buffer. Returns how many partial sums were computed.

@@ -22,6 +22,7 @@ pub module
 import semaphore
 import tasks
 import ./gradsum { BadConfig, BadPartialSum, Config, Coordinator, Quorum, Reply, Round, RoundId }
+import ./gradsum { Fault, Loss, Receipt }
 import ./round { Encoder, is_zeros }
 
 // The runtime has 256 threads, and one is the caller's.
@@ -66,26 +67,33 @@ internal type Setup {
   stopping: tasks.Notify,
 }
 
-type State<Input: Owned> = stopped | idle | working(Job<Input>) | complete(Quorum)
+type State<Input: Owned> =
+  | stopped
+  | idle
+  | working(Job<Input>)
+  | complete(Quorum)
+  | lost(RoundId, Loss)
 
 internal type Job<Input: Owned> { round: Round, input: Frozen<Input>, start: MonotonicTime }
 
 internal type Delivery = kept | ended_round(is_brisk: Bool) | dropped
 
 // How a worker's part in a round ended.
-type Outcome = replied(Reply) | abandoned(partitions_done: Int) | canceled
+type Outcome = replied(Reply) | faulted(Fault) | abandoned(partitions_done: Int) | canceled
 
 // One partition, and the worker that's adding it up. The answer mustn't depend on the worker.
 pub data Piece { partition: Int, worker: Int }
 
 // A round's total, and the workers that it did without. There are as many of those as its overlap.
-pub data Total { values: List<Int>, missing: List<Int> }
+// The faults are those that came before the round ended, in worker order.
+pub data Total { values: List<Int>, missing: List<Int>, faults: List<Fault> = [] }
 
 pub data TooManyWorkers {}
 
 pub type NoTotal =
   | interrupted  // The call timed out or was canceled, and its run goes on.
   | not_running  // Its run is over, or there was none, so it's no use trying again.
+  | lost(Loss)   // Workers went wrong in its round, and its run goes on.
 
 TooManyWorkers is Shown {
   fn text(self) -> Text { "a pool has threads for at most {max_workers} workers" }
@@ -96,6 +104,7 @@ NoTotal is Shown {
     match self {
       :interrupted => "the round was canceled or timed out before enough workers had replied"
       :not_running => "threads.sum was called outside threads.run, or outlasted it"
+      :lost(why) => "{why}"
     }
   }
 }
@@ -152,18 +161,43 @@ pub fn run<Input: Owned, Answer, E>(
 //
 // `partial_sum(input, piece, sum)` adds up one partition into `sum`, which starts as zeros. It has
 // to give the same answer on every thread. If it fails or breaks a bound, the whole run fails.
+// With `survive_faults` that's only a fault, and `serve_with_reasons` gives the failure's text.
 pub fn serve<Input: Owned, E>(
   pool: port Pool<Input>,
   thread: Int,
   partial_sum: concurrent fn(Input, Piece, edit [Int]) fails E,
 ) fails BadPartialSum | E uses tasks, Clock {
+  serve_until_stopped(
+    pool,
+    thread,
+    partial_sum,
+    _ => "it failed, and threads.serve_with_reasons would say why",
+  )
+}
+
+// Like `serve`, but a fault's reason has the text of the failure. Only a failure that's Shown has a
+// text, and `serve` can't ask for that without refusing programs whose failures aren't.
+pub fn serve_with_reasons<Input: Owned, E: Shown>(
+  pool: port Pool<Input>,
+  thread: Int,
+  partial_sum: concurrent fn(Input, Piece, edit [Int]) fails E,
+) fails BadPartialSum | E uses tasks, Clock {
+  serve_until_stopped(pool, thread, partial_sum, failure => "{failure}")
+}
+
+fn serve_until_stopped<Input: Owned, E>(
+  pool: port Pool<Input>,
+  thread: Int,
+  partial_sum: concurrent fn(Input, Piece, edit [Int]) fails E,
+  describe: pure fn(E) -> Text,
+) fails BadPartialSum | E {
   // The first thread runs the body, which a slow worker there would hold up.
   if thread == 0 { return }
 
   // Stopping cancels any wait in `partial_sum`, so that a stuck worker doesn't hold up the run's
   // end.
   tasks.cancel_when(
-    () => work(pool, thread - 1, partial_sum),
+    () => work(pool, thread - 1, partial_sum, describe),
     () => {
       _ = pool.setup().stopping.wait_until(forever, () => pool.is_stopped())
     },
@@ -173,8 +207,8 @@ pub fn serve<Input: Owned, E>(
   }
 }
 
-// Runs one round, and returns as soon as enough workers have replied. Calls from several tasks take
-// turns. For a time limit, call it inside `tasks.limit_waits`.
+// Runs one round, and returns as soon as enough workers have replied, or fails as soon as it's
+// lost. Calls from several tasks take turns. For a time limit, call it inside `tasks.limit_waits`.
 pub fn sum<Input: Owned>(pool: port Pool<Input>, take input: Input) -> Total fails NoTotal
     uses tasks, Clock {
   shared_input = Frozen.of(input)
@@ -182,17 +216,19 @@ pub fn sum<Input: Owned>(pool: port Pool<Input>, take input: Input) -> Total fai
   quorum = semaphore.with_permit_from(
     request => pool.handle_turn(request),
     () => run_round(pool, setup, shared_input),
-  ) catch _ {
+  ) catch failure {
+    if failure is NoTotal.lost(why) { fail :lost(why) }
+
     // A run that fails cancels its body, so only the pool can say which this was.
     fail if pool.is_in_run(setup.run_number) { NoTotal.interrupted } else { NoTotal.not_running }
   }
 
-  (number, missing) = (quorum.round.id.number, quorum.missing())
+  (number, missing, faults) = (quorum.round.id.number, quorum.missing(), copy quorum.faults)
   values = quorum.into_total(workers => {
     if setup.has_long_vectors { pool.mark_dropped(number, workers) }
   })
 
-  Total { values, missing }
+  Total { values, missing, faults }
 }
 
 fn run_round<Input: Owned>(pool: port Pool<Input>, setup: Setup, input: Frozen<Input>) -> Quorum
@@ -221,6 +257,7 @@ fn work<Input: Owned, E>(
   pool: port Pool<Input>,
   worker: Int,
   partial_sum: concurrent fn(Input, Piece, edit [Int]) fails E,
+  describe: pure fn(E) -> Text,
 ) fails BadPartialSum | E {
   setup = pool.setup()
   var encoder = Encoder.new(worker), last_number = 0, free_since: MonotonicTime? = none
@@ -229,10 +266,11 @@ fn work<Input: Owned, E>(
 
     // This is how long an earlier round kept the worker from this one.
     backlog = max((free_since else job.start) - job.start, 0s)
-    outcome = make_reply(pool, setup, job, edit encoder, partial_sum)
+    outcome = make_reply(pool, setup, job, edit encoder, partial_sum, describe)
     free_since = Clock.monotonic()
     match take outcome {
       :replied(reply) => hand_in(pool, setup, reply, backlog)
+      :faulted(fault) => announce(setup, pool.report_fault(job.round.id, fault))
       :abandoned(done) => if job.round.plan.has_choice_of_overlap() {
         pool.record_progress(job.round.id, worker, done, backlog)
       }
@@ -251,6 +289,7 @@ fn make_reply<Input: Owned, E>(
   job: Job<Input>,
   edit encoder: Encoder,
   partial_sum: concurrent fn(Input, Piece, edit [Int]) fails E,
+  describe: pure fn(E) -> Text,
 ) -> Outcome fails BadPartialSum | E {
   proved require encoder.is_idle()
   claim if succeeds and result is not :canceled {
@@ -276,6 +315,7 @@ fn make_reply<Input: Owned, E>(
 
   claim compute.calls.size <= job.round.plan.config.work_budget except [partial_sum]
 
+  survives = job.round.plan.config.survive_faults
   encoder.begin(job.round)
   spec shares = encoder.shares
   for left in reverse 0..encoder.partitions_left() {
@@ -292,7 +332,17 @@ fn make_reply<Input: Owned, E>(
     }
 
     piece = Piece { partition: encoder.next_partition(), worker: encoder.worker }
-    _ = compute(job, piece, edit encoder.buffer(), partial_sum)
+    _ = compute(job, piece, edit encoder.buffer(), partial_sum) catch failure {
+      if not survives { fail failure }
+      if tasks.is_canceled() { return :canceled }
+      _ = encoder.abandon()
+      reason = describe(failure)
+      return :faulted(Fault {
+        worker: piece.worker,
+        partition: piece.partition,
+        reason: :failed(reason),
+      })
+    }
 
     // A function that's canceled may return with only part of its sum.
     if tasks.is_canceled() { return :canceled }
@@ -301,10 +351,21 @@ fn make_reply<Input: Owned, E>(
     // But a short reply that's all but done costs less to finish than to ask about.
     is_worth_asking = setup.has_long_vectors or left > 0
     if is_worth_asking and not pool.is_working_on(job.round.id) {
+      // A worker that's both late and wrong mustn't pass for one that's well.
+      if survives and encoder.untested_broken_bound() is some(bad) {
+        _ = encoder.abandon()
+        return :faulted(bad.as_fault(piece.worker))
+      }
+
       return :abandoned(encoder.abandon())
     }
 
     encoder.accept() catch bad {
+      if survives {
+        _ = encoder.abandon()
+        return :faulted(bad.as_fault(piece.worker))
+      }
+
       // What a straggler computes for a round that's over is of no account.
       if pool.is_working_on(job.round.id) { fail bad }
       return :abandoned(encoder.abandon())
@@ -338,12 +399,7 @@ fn hand_in<Input: Owned>(
   (number, worker) = (reply.round.number, reply.worker)
   delivery = pool.deliver(reply, backlog)
   if delivery is :dropped { return }
-  if delivery is :ended_round(is_brisk) {
-    setup.round_ended.wake_all()
-
-    // By the time that the others wake, the next job will probably be there.
-    if is_brisk { setup.job_posted.wake_all() }
-  }
+  announce(setup, delivery)
 
   if setup.has_long_vectors {
     _ = setup.job_posted.wait_until(forever, () => pool.is_past(number, worker))
@@ -351,6 +407,15 @@ fn hand_in<Input: Owned>(
     // The reply was in time, which shows that there's no newer job without asking again.
     _ = setup.job_posted.wait()
   }
+}
+
+// Wakes the caller if its round has ended.
+fn announce(setup: Setup, delivery: Delivery) {
+  :ended_round(is_brisk) = delivery else return
+  setup.round_ended.wake_all()
+
+  // By the time that the others wake, the next job will probably be there.
+  if is_brisk { setup.job_posted.wake_all() }
 }
 
 internal fn Pool.setup(self) -> Setup { @setup }
@@ -421,17 +486,38 @@ internal fn Pool.deliver(edit self, take reply: Reply, backlog: Duration) -> Del
     identical(@state, old @state)
   }
 
-  match take @coordinator.receive(reply, Clock.monotonic(), backlog) {
-    :kept => :kept
-    :complete(quorum) => {
-      // If the round was given up, nobody is waiting for it.
-      if @state is not :working(_) { return :dropped }
-      @state = :complete(quorum)
-      :ended_round(@is_brisk)
-    }
-    :lost(_) => panic("a pool reports no faults")
-    :late | :duplicate => :dropped
+  receipt = @coordinator.receive(reply, Clock.monotonic(), backlog)
+  @state.follow(receipt, @is_brisk)
+}
+
+internal fn Pool.report_fault(edit self, id: RoundId, take fault: Fault) -> Delivery {
+  // A fault either changes nothing that a caller sees, or loses the job that it came in.
+  claim if result is :ended_round(_) {
+    old @state is :working(job) and job.round.id == id and @state is :lost(lost, _) and lost == id
+  } else {
+    identical(@state, old @state)
   }
+
+  receipt = @coordinator.report_fault(id, fault)
+  @state.follow(receipt, @is_brisk)
+}
+
+// Ends the job if the coordinator has ended its round. If that was given up, nobody is waiting.
+fn State.follow(edit self, take receipt: Receipt, is_brisk: Bool) -> Delivery {
+  match take receipt {
+    :kept => return :kept
+    :complete(quorum) => {
+      if self is not :working(_) { return :dropped }
+      self = :complete(quorum)
+    }
+    :lost(why) => {
+      :working(job) = self else return :dropped
+      self = :lost(job.round.id, why)
+    }
+    :late | :duplicate => return :dropped
+  }
+
+  :ended_round(is_brisk)
 }
 
 internal fn Pool.mark_dropped(edit self, number: Int, workers: [Int]) uses tasks {
@@ -451,27 +537,38 @@ internal fn Pool.record_progress(edit self, id: RoundId, worker: Int, done: Int,
 
 // Whether the pool still has this round, which it doesn't once the round's run has stopped.
 fn Pool.is_turn_of(self, id: RoundId) -> Bool {
-  @is_working_on(id) or (@state is :complete(quorum) and quorum.round.id == id)
+  match @state {
+    :working(job) => job.round.id == id
+    :complete(quorum) => quorum.round.id == id
+    :lost(lost, _) => lost == id
+    :stopped | :idle => false
+  }
 }
 
 internal fn Pool.collect(edit self, id: RoundId) -> Quorum? fails NoTotal {
   claim if succeeds and result is some(quorum) {
     quorum.round.id == id
+  } else if fails :lost(why) {
+    old @state is :lost(lost, cause) and lost == id and cause == why
   } else {
     identical(@state, old @state)
   }
 
   if not @is_turn_of(id) { fail :not_running }
-  if @state is not :complete(_) { return none }
+  if @state is :working(_) { return none }
 
-  :complete(quorum) = replace(edit @state, :idle) else panic("the round is complete")
-  quorum
+  match take replace(edit @state, :idle) {
+    :complete(quorum) => quorum
+    :lost(_, why) => fail :lost(why)
+    else => panic("the round has ended")
+  }
 }
 
 internal fn Pool.give_up(edit self, id: RoundId) {
   claim identical(@state, old @state)
     or (old @state is :working(job) and job.round.id == id)
     or (old @state is :complete(quorum) and quorum.round.id == id)
+    or (old @state is :lost(lost, _) and lost == id)
 
   if @is_turn_of(id) { @state = :idle }
 }
