@@ -18,6 +18,8 @@ pub data Config {
   history: History = 32,
   // Whether a Pool's run goes on when a worker's function fails, or its partial sum breaks a bound.
   survive_faults: Bool = false,
+  // Whether a round only gives a total if its replies agree on the partitions that they share.
+  compare_holders: Bool = false,
 }
 
 pub type BadConfig =

@@ -206,5 +206,8 @@ fn decode(edit total: [Int], own: Factor?, replies: [Reply], factors: [Factor]) 
     }
   }
 
-  _ = combine.combine(edit total, own, terms) catch _ { panic("a reply is within its bound") }
+  var no_fingerprints = List<u64>()
+  _ = combine.combine(edit total, own, terms, edit no_fingerprints) catch _ {
+    panic("a reply is within its bound")
+  }
 }

@@ -5,6 +5,7 @@ part proofs/round
 import tasks
 import ./coding/combine { Bound, Factor, Term }
 import ./coding/field { congruent }
+import ./coding/fingerprint
 import ./coding/scheme { Scheme, Share }
 import ./loss { Fault }
 import ./plan { Plan }
@@ -29,11 +30,20 @@ pub unique type Reply {
   internal readonly shares: List<Share>,
   internal readonly values: List<Int>,
   internal readonly bound: Bound,
+  // One for each share if the round compares its holders, and otherwise none.
+  internal readonly fingerprints: List<u64>,
   // The partial sums that it was made from, one for each share.
   internal readonly inputs: ProofOnly<List<List<Int>>>,
 }
   claim @scheme.are_shares_of(@worker, @shares)
   claim is_combination(@values, @bound, @shares, @inputs)
+  claim @fingerprints.size <= @inputs.size and are_fingerprints_of(@fingerprints, @inputs)
+
+spec fn are_fingerprints_of(fingerprints: [u64], inputs: [List<Int>]) -> Bool {
+  every step in 0..min(fingerprints.size, inputs.size) {
+    fingerprints[step] == fingerprint.of(inputs[step], 0)
+  }
+}
 
 // Whether each value is within the bound, and is in the field what the shares make of the inputs.
 internal spec fn is_combination(
@@ -118,6 +128,11 @@ pub fn Round.vector_size(self) -> Size { @plan.config.vector_size }
 
 internal fn Round.scheme(self) -> Scheme { Scheme { workers: @workers(), overlap: @overlap } }
 
+// How many fingerprints a reply carries. With no overlap there's nothing to compare.
+internal fn Round.fingerprint_count(self) -> Size {
+  if @plan.config.compare_holders and @overlap > 0 { @overlap + 1 } else { 0 }
+}
+
 // Whether these values have the size and the bound that were declared for a partition.
 pub spec fn Round.allows(self, partition: Int, values: [Int]) -> Bool {
   bound = @plan.config.partition_bounds.get(partition) else return false
@@ -130,7 +145,9 @@ pub fn Round.encode(self, worker: Int, partial_sums: [[Int]]) -> Reply fails Bad
   claim never panics
   claim if succeeds { result.round == @id and result.worker == worker }
   claim if succeeds {
-    result.scheme == @scheme() and result.values.size == @vector_size()
+    result.scheme == @scheme()
+      and result.values.size == @vector_size()
+      and result.fingerprints.size == @fingerprint_count()
   }
 
   claim succeeds
@@ -156,7 +173,8 @@ pub fn Round.encode(self, worker: Int, partial_sums: [[Int]]) -> Reply fails Bad
   }
 
   var values = List.filled(@plan.config.vector_size, 0)
-  bound = combine.combine(edit values, none, terms) catch _ {
+  var fingerprints = List.filled(@fingerprint_count(), u64(0))
+  bound = combine.combine(edit values, none, terms, edit fingerprints) catch _ {
     fail @find_broken_bound(shares, terms)
   }
 
@@ -171,6 +189,7 @@ pub fn Round.encode(self, worker: Int, partial_sums: [[Int]]) -> Reply fails Bad
     shares,
     values,
     bound,
+    fingerprints,
     inputs: proof_only(partial_sums),
   }
 }
@@ -206,6 +225,7 @@ internal unique type Encoder {
   done: Size = 0,
   values: List<Int> = [],
   bound: Bound = 0,
+  fingerprints: List<u64> = [],
   // It's all zeros between partial sums, and empty until one needs it.
   spare: List<Int> = [],
   // The partial sums that are done.
@@ -230,16 +250,18 @@ internal spec fn Encoder.is_making(self, round: Round) -> Bool {
     and ((@done > 0 and round.overlap > 0) or is_zeros(@spare))
     and round.scheme().are_shares_of(@worker, @shares)
     and @inputs.size == @done
+    and @fingerprints.size == round.fingerprint_count()
 }
 
 // Its values are what it should have made of the partial sums that are done. The first of them gets
-// its weight, and has its bound tested, when the second is added.
+// its weight and its fingerprint, and has its bound tested, when the second is added.
 internal spec fn Encoder.has_inputs(self, round: Round) -> Bool {
   require @is_making(round)
 
   if @done == 0 { return true }
   if @done == 1 and round.overlap > 0 { return @values == @inputs[0] }
   is_combination(@values, @bound, @shares[..@done], @inputs)
+    and are_fingerprints_of(@fingerprints, @inputs)
     and every step, input in @inputs { round.allows(@shares[step].partition, input) }
 }
 
@@ -257,6 +279,7 @@ internal fn Encoder.begin(edit self, round: Round) {
   @prepare(round)
   @round = round
   @shares = round.scheme().shares(@worker)
+  @fingerprints = List.filled(round.fingerprint_count(), u64(0))
   @done = 0
   @inputs = proof_only([])
   if round.overlap > 0 and @spare.size != round.vector_size() {
@@ -305,10 +328,22 @@ internal fn Encoder.accept(edit self) fails BadPartialSum {
   first = round.factor(@shares[0])
   {
     if @shares.size == 1 {
-      @bound = combine.combine(edit @values, first, [])
+      @bound = combine.combine(edit @values, first, [], edit @fingerprints)
     } else if @done > 0 {
       own = if @done == 1 { first } else { Factor { weight: 1, bound: @bound } }
-      @bound = combine.absorb(edit @values, own, edit @spare, round.factor(@shares[@done]))
+      (from, to) = if @fingerprints.is_empty() {
+        (0, 0)
+      } else {
+        (if @done == 1 { 0 } else { @done }, @done + 1)
+      }
+
+      @bound = combine.absorb(
+        edit @values,
+        own,
+        edit @spare,
+        round.factor(@shares[@done]),
+        edit @fingerprints[from..to],
+      )
     }
   } catch broken {
     share = @shares[if broken.is_in_term { @done } else { 0 }]
@@ -354,6 +389,7 @@ internal fn Encoder.finish(edit self) -> Reply {
   claim old @round is some(begun)
     and result.scheme == begun.scheme()
     and result.values.size == begun.vector_size()
+    and result.fingerprints.size == begun.fingerprint_count()
     and every step, input in result.inputs { begun.allows(result.shares[step].partition, input) }
   claim @is_idle() and @worker == old @worker
 
@@ -366,6 +402,7 @@ internal fn Encoder.finish(edit self) -> Reply {
     shares,
     values: replace(edit @values, []),
     bound: @bound,
+    fingerprints: replace(edit @fingerprints, []),
     inputs: @inputs,
   }
 }

@@ -2,8 +2,13 @@ import random
 import ./coding/field
 import ./plan { Config }
 
-fn round_of(partition_bounds: [Int], vector_size: Size, overlap: Size) -> Round {
-  config = Config { partition_bounds, vector_size, work_budget: overlap + 1 }
+fn round_of(
+  partition_bounds: [Int],
+  vector_size: Size,
+  overlap: Size,
+  compare_holders: Bool = false,
+) -> Round {
+  config = Config { partition_bounds, vector_size, work_budget: overlap + 1, compare_holders }
   Round.new(RoundId { run: tasks.Notify.new(), number: 1 }, overlap, Frozen.of(Plan.new(config)))
 }
 
@@ -48,8 +53,9 @@ test "an Encoder's replies are those of encode, even after it abandons one" (see
   (worker, size) = (rng.below(workers), rng.below(40))
   bounds = List.filled_by(workers, _ => (field.max_magnitude / workers) >> (20 * rng.below(3)))
   var encoder = Encoder.new(worker)
+  compare_holders = each(false, true)
   for _ in 0..3 {
-    round = round_of(bounds, size, rng.below(workers))
+    round = round_of(bounds, size, rng.below(workers), compare_holders)
     sums = round.partitions(worker)
       .map(at => List.filled_by(size, _ => rng.below(2 * bounds[at] + 1) - bounds[at]))
 
@@ -63,7 +69,14 @@ test "an Encoder's replies are those of encode, even after it abandons one" (see
     expect encoder.abandon() == done
 
     slices = sums.map(sum => sum[..])
-    expect encoder.encode(round, slices).values == round.encode(worker, slices).values
+    (stepwise, at_once) = (encoder.encode(round, slices), round.encode(worker, slices))
+    expect stepwise.values == at_once.values and stepwise.fingerprints == at_once.fingerprints
+    expect at_once.fingerprints
+      == if compare_holders and round.overlap > 0 {
+        sums.map(sum => fingerprint.of_stretch(sum, 0))
+      } else {
+        []
+      }
   }
 }
 

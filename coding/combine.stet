@@ -5,10 +5,14 @@
 //
 // Usually the weights are small, and the bounds show that the plain integer sum is its own residue.
 // That takes a fraction of the work of multiplying in the field.
+//
+// A caller can ask for the vectors' fingerprints too. Each tile's is taken as the tile comes into
+// the cache, so that needs no second pass over memory.
 part proofs/combine
 
 import parallel
 import ./field { Residue, congruent, max_magnitude, prime }
+import ./fingerprint
 
 const lanes = 16
 const tile_size = 2048
@@ -72,12 +76,20 @@ type Group { own: Factor?, bound: Bound, cut: CutFactors? }
 
 // Weights `sum` by its `own` factor, and adds the weighted terms to it. With no factor, what it
 // held doesn't count. Returns the bound of the result. After a failure, `sum` holds nothing of use.
-pub fn combine(edit sum: [Int], own: Factor?, terms: [Term]) -> Bound fails BrokenBound {
+//
+// `fingerprints` is either empty, or gets the fingerprint of each term.
+pub fn combine(edit sum: [Int], own: Factor?, terms: [Term], edit fingerprints: [u64]) -> Bound
+    fails BrokenBound {
   require terms.all(term => term.values.size == sum.size)
+  require fingerprints.is_empty() or fingerprints.size == terms.size
   claim never panics
   claim succeeds == every at in 0..sum.size { keeps_bounds(own, old sum[at], terms, at) }
   claim if succeeds {
     every at in 0..sum.size { is_sum(sum[at], result, own, old sum[at], terms, at) }
+  }
+
+  claim if succeeds {
+    every which, found in fingerprints { found == fingerprint.of(terms[which].values, 0) }
   }
 
   var groups: List<Group> = [Group.of(own, terms.first_items(group_size))]
@@ -89,7 +101,7 @@ pub fn combine(edit sum: [Int], own: Factor?, terms: [Term]) -> Bound fails Brok
   }
 
   bound = groups[groups.size - 1].bound
-  var failures = no_failures(sum.size)
+  var failures = no_failures(sum.size), by_part = no_fingerprints(sum.size, fingerprints.size)
   parallel.each_index(failures.size, number => {
     spec start = min(number * items_per_thread, sum.size)
 
@@ -100,12 +112,19 @@ pub fn combine(edit sum: [Int], own: Factor?, terms: [Term]) -> Bound fails Brok
     }
 
     edit part = sum.chunk_up_to(number, items_per_thread)
-    combine_part(edit part, groups, terms, number * items_per_thread) catch broken {
+    combine_part(
+      edit part,
+      groups,
+      terms,
+      number * items_per_thread,
+      edit by_part[number],
+    ) catch broken {
       failures[number] = broken
     }
   })
 
   fail_with_first(failures)
+  join_fingerprints(edit fingerprints, by_part)
   bound
 }
 
@@ -122,7 +141,26 @@ fn fail_with_first(failures: [BrokenBound?]) fails BrokenBound {
   }
 }
 
-fn combine_part(edit part: [Int], groups: [Group], terms: [Term], start: Size) fails BrokenBound {
+// Has a place for the fingerprints of each thread's part of some vectors.
+fn no_fingerprints(items: Size, vectors: Size) -> List<List<u64>> {
+  List.filled(items.ceil_div(items_per_thread), List.filled(vectors, u64(0)))
+}
+
+fn join_fingerprints(edit fingerprints: [u64], by_part: [List<u64>]) {
+  for which in 0..fingerprints.size {
+    var whole: u64 = 0
+    for found in by_part { whole = whole +% found[which] }
+    fingerprints[which] = whole
+  }
+}
+
+fn combine_part(
+  edit part: [Int],
+  groups: [Group],
+  terms: [Term],
+  start: Size,
+  edit fingerprints: [u64],
+) fails BrokenBound {
   spec own = groups[0].own
   spec bound = groups[groups.size - 1].bound
   proved require have_items(terms, start + part.size)
@@ -134,7 +172,16 @@ fn combine_part(edit part: [Int], groups: [Group], terms: [Term], start: Size) f
   }
 
   for at in 0..part.size by tile_size {
-    combine_tile(edit part[at..min(at + tile_size, part.size)], groups, terms, start + at)
+    end = min(at + tile_size, part.size)
+    for which in 0..fingerprints.size {
+      fingerprint.extend(
+        edit fingerprints[which],
+        terms[which].values[start + at..start + end],
+        start + at,
+      )
+    }
+
+    combine_tile(edit part[at..end], groups, terms, start + at)
   }
 }
 
@@ -161,9 +208,16 @@ inline fn combine_tile(edit tile: [Int], groups: [Group], terms: [Term], start: 
 
 // Like `combine` with one term, which is left as zeros. Clearing it while it's in the cache saves a
 // trip to memory.
-pub fn absorb(edit sum: [Int], own: Factor, edit values: [Int], factor: Factor) -> Bound
-    fails BrokenBound {
-  require values.size == sum.size
+//
+// `fingerprints` is empty, or gets that of `values`, or gets those of `sum` and `values`.
+pub fn absorb(
+  edit sum: [Int],
+  own: Factor,
+  edit values: [Int],
+  factor: Factor,
+  edit fingerprints: [u64],
+) -> Bound fails BrokenBound {
+  require values.size == sum.size, fingerprints.size <= 2
   spec terms = [Term { values: old values, factor }]
   claim never panics
   claim succeeds == every at in 0..sum.size { keeps_bounds(own, old sum[at], terms, at) }
@@ -173,8 +227,11 @@ pub fn absorb(edit sum: [Int], own: Factor, edit values: [Int], factor: Factor) 
     }
   }
 
+  claim if succeeds and fingerprints.size == 2 { fingerprints[0] == fingerprint.of(old sum, 0) }
+  claim if succeeds and fingerprints.last() is some(last) { last == fingerprint.of(old values, 0) }
+
   group = Group.of(own, [Term { values, factor }])
-  var failures = no_failures(sum.size)
+  var failures = no_failures(sum.size), by_part = no_fingerprints(sum.size, fingerprints.size)
   parallel.each_index(failures.size, number => {
     spec start = min(number * items_per_thread, sum.size)
 
@@ -190,16 +247,54 @@ pub fn absorb(edit sum: [Int], own: Factor, edit values: [Int], factor: Factor) 
 
     edit sum_part = sum.chunk_up_to(number, items_per_thread)
     edit part = values.chunk_up_to(number, items_per_thread)
-    absorb_part(edit sum_part, own, edit part, factor, group) catch broken {
-      failures[number] = BrokenBound { ..broken, index: number * items_per_thread + broken.index }
+    absorb_part(
+      edit sum_part,
+      own,
+      edit part,
+      factor,
+      group,
+      number * items_per_thread,
+      edit by_part[number],
+    ) catch broken {
+      failures[number] = broken
     }
   })
 
   fail_with_first(failures)
+  join_fingerprints(edit fingerprints, by_part)
   group.bound
 }
 
-fn absorb_part(edit sum: [Int], own: Factor, edit values: [Int], factor: Factor, group: Group)
+fn absorb_part(
+  edit sum: [Int],
+  own: Factor,
+  edit values: [Int],
+  factor: Factor,
+  group: Group,
+  start: Size,
+  edit fingerprints: [u64],
+) fails BrokenBound {
+  stretch_size = if fingerprints.is_empty() { items_per_thread } else { tile_size }
+  var at: Size = 0
+  while at < sum.size {
+    end = min(at + stretch_size, sum.size)
+    if fingerprints.size == 2 {
+      fingerprint.extend(edit fingerprints[0], sum[at..end], start + at)
+    }
+
+    if edit fingerprints.last() is some(last) {
+      fingerprint.extend(edit last, values[at..end], start + at)
+    }
+
+    absorb_stretch(edit sum[at..end], own, edit values[at..end], factor, group) catch broken {
+      fail BrokenBound { ..broken, index: start + at + broken.index }
+    }
+
+    at = end
+  }
+}
+
+fn absorb_stretch(edit sum: [Int], own: Factor, edit values: [Int], factor: Factor, group: Group)
     fails BrokenBound {
   require values.size == sum.size
   proved require group.own == own, group.suits([Term { values: [], factor }])

@@ -16,17 +16,26 @@ fn plain_combine(terms: [Term], size: Size) -> List<Int>? {
   out
 }
 
-fn fast_combine(terms: [Term], size: Size) -> List<Int>? {
+// Has places for this many fingerprints. What's there already mustn't count.
+fn places(count: Size) -> List<u64> { List.filled(count, u64(7)) }
+
+fn fingerprints_of(terms: [Term]) -> List<u64> {
+  terms.map(term => fingerprint.of_stretch(term.values, 0))
+}
+
+fn fast_combine(terms: [Term], size: Size, fingerprint_count: Size = 0) -> List<Int>? {
   var out = List.filled(size, Int.max_value())  // What's there already mustn't count.
-  bound = combine(edit out, none, terms) catch _ { return none }
+  var fingerprints = places(fingerprint_count)
+  bound = combine(edit out, none, terms, edit fingerprints) catch _ { return none }
+  expect fingerprints == fingerprints_of(terms[..fingerprint_count])
   expect out.all(value => value.abs() <= bound)
   out
 }
 
 // Adds the other terms to a copy of the first.
 fn combine_in_place(terms: [Term]) -> List<Int>? {
-  var sum = copy terms[0].values
-  bound = combine(edit sum, terms[0].factor, terms[1..]) catch _ { return none }
+  var sum = copy terms[0].values, fingerprints = places(0)
+  bound = combine(edit sum, terms[0].factor, terms[1..], edit fingerprints) catch _ { return none }
   expect sum.all(value => value.abs() <= bound)
   sum
 }
@@ -39,10 +48,13 @@ fn expect_plain_answer(terms: [Term], size: Size) {
   answer = plain_combine(terms, size)
   expect answer is not none
   expect fast_combine(terms, size) == answer
+  expect fast_combine(terms, size, terms.size) == answer
   if not terms.is_empty() { expect combine_in_place(terms) == answer }
-  if terms is [first, second] {
-    var sum = copy first.values, values = copy second.values
-    bound = absorb(edit sum, first.factor, edit values, second.factor)
+  [first, second] = terms else return
+  for count in 0..=2 {
+    var sum = copy first.values, values = copy second.values, fingerprints = places(count)
+    bound = absorb(edit sum, first.factor, edit values, second.factor, edit fingerprints)
+    expect fingerprints == fingerprints_of(terms.last_items(count))
     expect sum.all(value => value.abs() <= bound)
     expect some(sum) == answer and values.all(value => value == 0)
   }
@@ -134,7 +146,11 @@ test "absorbing says which value broke its bound" {
 }
 
 fn failure_of_absorb(edit sum: [Int], edit values: [Int], factor: Factor) -> BrokenBound? {
-  _ = absorb(edit sum, factor, edit values, factor) catch broken { return broken }
+  var fingerprints = places(each(0, 2))
+  _ = absorb(edit sum, factor, edit values, factor, edit fingerprints) catch broken {
+    return broken
+  }
+
   none
 }
 
@@ -159,7 +175,8 @@ test "the vector code does every whole row that keeps its bounds" {
 test "of the bounds that are broken in several threads' parts, the first is reported" {
   var values = List.filled(2 * items_per_thread + 1, 0), sum = copy values
   (values[items_per_thread + 1], values[2 * items_per_thread]) = (2, 3)
-  expect combine(edit sum, none, [term_of(values, 1, 1)]) fails BrokenBound {
+  var fingerprints = places(each(0, 1))
+  expect combine(edit sum, none, [term_of(values, 1, 1)], edit fingerprints) fails BrokenBound {
     is_in_term: true,
     index: items_per_thread + 1,
     value: 2,

@@ -24,6 +24,11 @@ inline fn key_of(index: u64) -> u64 { index *% splitmix.increment }
 
 inline fn mark(value: Int, key: u64) -> u64 { splitmix.mix(u64.wrap(value) +% key) }
 
+// Adds the next stretch of a vector to the fingerprint of what came before it.
+pub fn extend(edit so_far: u64, values: [Int], start: Size) {
+  so_far = so_far +% of_stretch(values, start)
+}
+
 pub simd fn of_stretch(values: [Int], start: Size) -> u64 {
   claim result == of(values, start)
   claim never panics
