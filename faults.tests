@@ -21,6 +21,7 @@ fn usual_config() -> Config {
     work_budget: 2,
     min_overlap: 1,
     survive_faults: true,
+    compare_holders: true,
   }
 }
 
@@ -176,4 +177,52 @@ test "plain serve takes a failure that has no text, and survives it" {
 
   reason = gradsum.FaultReason.failed("it failed, and threads.serve_with_reasons would say why")
   expect total == total_without([2], [Fault { worker: 2, partition: 2, reason }])
+}
+
+// Worker 0 hangs, so workers 1 and 2 are both among the replies.
+test "a dispute loses its round whether or not faults are survived, and the run goes on"
+    with Workers = pool_of(Config { ..usual_config(), survive_faults: each(false, true) }) {
+  on_pool(
+    (call, piece, edit sum) => {
+      if piece.worker == 0 { _ = tasks.sleep(1m) }
+      add_up(piece, edit sum)
+      if call == 1 and piece == Piece { partition: 2, worker: 1 } { sum[0] += 1 }
+    },
+    () => {
+      expect threads.sum(Workers, 1) fails :lost(why) and why == :dispute(2, [1, 2])
+      expect threads.sum(Workers, 2) == total_without([0])
+    },
+  )
+}
+
+// Returns each call's overlap, which has to be 1 for a dispute, and how many calls were lost.
+// Worker 0 is slow in the first ten.
+fn overlaps_and_losses(is_disputed: Bool) -> (List<Int>, Int) {
+  sim.set_max_delay(0ms)
+  with Workers = pool_of(Config { ..usual_config(), min_overlap: 0, history: 4 }) {
+    on_pool(
+      (call, piece, edit sum) => {
+        if piece.worker == 0 and call < 10 { _ = tasks.sleep(25ms) }
+        add_up(piece, edit sum)
+        if is_disputed and piece == Piece { partition: 2, worker: 1 } { sum[0] += 1 }
+      },
+      () => {
+        var losses = 0
+        overlaps = List.filled_by(30, call => {
+          threads.sum(Workers, call).missing.size catch :lost(:dispute(_, _)) {
+            losses += 1
+            1
+          }
+        })
+
+        (overlaps, losses)
+      },
+    )
+  }
+}
+
+test "a dispute doesn't affect the choice of overlap" {
+  (usual, _) = overlaps_and_losses(false)
+  (disputed, losses) = overlaps_and_losses(true)
+  expect disputed == usual and losses >= 10 and usual.last() == 0
 }

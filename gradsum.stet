@@ -14,6 +14,7 @@ pub module
 import tasks
 import ./coding/field
 import ./delays { Delays }
+import ./holders { is_disputed }
 import ./loss { are_in_worker_order }
 import ./plan { Plan }
 import ./quorum { all_belong_to, are_among_missing }
@@ -128,11 +129,7 @@ pub fn Coordinator.receive(
   // A round ends with the first reply that makes enough, and not before.
   claim if old @open is some(round) and is_current and not is_repeat {
     if old @replies.size + 1 + round.overlap == round.workers() {
-      result is :complete(quorum)
-        and identical(quorum.round, round)
-        and identical(quorum.replies, old @replies + [old reply])
-        and quorum.faults == old @faults
-        and @open is none
+      @open is none and ends_with(result, round, old @replies + [old reply], old @faults)
     } else {
       result is :kept
         and identical(@replies, old @replies + [old reply])
@@ -153,7 +150,21 @@ pub fn Coordinator.receive(
   if @open is some(open) and @replies.size < open.workers() - open.overlap { return :kept }
 
   round = @open.take() else panic("the round is open")
-  :complete(Quorum.new(round, replace(edit @replies, []), replace(edit @faults, [])))
+  enough = Quorum.new(round, replace(edit @replies, []), replace(edit @faults, []))
+  if holders.find_dispute(enough) is some(dispute) { return :lost(dispute) }
+  :complete(enough)
+}
+
+// Enough replies make a quorum, unless they're compared and disagree.
+spec fn ends_with(receipt: Receipt, round: Round, replies: [Reply], faults: [Fault]) -> Bool {
+  match receipt {
+    :complete(quorum) => identical(quorum.round, round)
+      and identical(quorum.replies, replies)
+      and quorum.faults == faults
+      and every partition in 0..round.workers() { not is_disputed(replies, partition) }
+    :lost(why) => round.plan.config.compare_holders and holders.names_dispute(why, replies)
+    :kept | :late | :duplicate => false
+  }
 }
 
 // Takes a worker's fault in place of its reply. Pass late ones too, so that later rounds cover

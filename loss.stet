@@ -9,6 +9,9 @@ pub type FaultReason = failed(Text) | out_of_bounds(index: Int, value: Int)
 pub type Loss =
   // More workers faulted than the overlap. The faults are in worker order.
   | faults(List<Fault>)
+  // The replies disagree on this partition, and on no lower one. These are all of its holders among
+  // them, in order.
+  | dispute(partition: Int, holders: List<Int>)
 
 pub spec fn are_in_worker_order(faults: [Fault]) -> Bool {
   every at, fault in faults {
@@ -36,6 +39,7 @@ Loss is Shown {
         list = faults.map(fault => "{fault}").join("; ")
         "more workers faulted than the round could do without ({list})"
       }
+      :dispute(partition, holders) => "workers {holders} don't all agree on partition {partition}"
     }
   }
 }

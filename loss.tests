@@ -8,3 +8,5 @@ test "a round that's lost to faults says what each of them was" {
     == "more workers faulted than the round could do without (worker 1, partition 2: disk error; "
       + "worker 3, partition 0: item 7 is -1001, which is beyond its declared bound)"
 }
+
+expect "{Loss.dispute(6, [4, 5, 6])}" == "workers [4, 5, 6] don't all agree on partition 6"

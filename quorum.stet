@@ -22,7 +22,9 @@ pub unique type Quorum {
   claim are_in_worker_order(@faults) and are_among_missing(@faults, @replies)
 
 fn fits(reply: Reply, round: Round) -> Bool {
-  reply.scheme == round.scheme() and reply.values.size == round.vector_size()
+  reply.scheme == round.scheme()
+    and reply.values.size == round.vector_size()
+    and reply.fingerprints.size == round.fingerprint_count()
 }
 
 // Whether the replies were all made for this round, each by a different worker.

@@ -476,12 +476,12 @@ internal fn Pool.is_working_on(self, id: RoundId) -> Bool {
 }
 
 internal fn Pool.deliver(edit self, take reply: Reply, backlog: Duration) -> Delivery uses Clock {
-  // A reply either changes nothing that a caller sees, or completes the job that it was made for.
+  // A reply either changes nothing that a caller sees, or ends the job that it was made for.
   claim if result is :ended_round(_) {
     old @state is :working(job)
       and job.round.id == old reply.round
-      and @state is :complete(quorum)
-      and identical(quorum.round, job.round)
+      and ((@state is :complete(quorum) and identical(quorum.round, job.round))
+        or (@state is :lost(lost, _) and lost == job.round.id))
   } else {
     identical(@state, old @state)
   }
