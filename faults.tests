@@ -1,5 +1,7 @@
 // Plays runs in which workers go wrong, on a simulated clock.
+import arrays
 import cores
+import random
 import sim
 import tasks
 import ./gradsum { Config, Fault }
@@ -225,4 +227,125 @@ test "a dispute doesn't affect the choice of overlap" {
   (usual, _) = overlaps_and_losses(false)
   (disputed, losses) = overlaps_and_losses(true)
   expect disputed == usual and losses >= 10 and usual.last() == 0
+}
+
+type Conduct = well | slow | failing | slow_to_fail | out_of_bounds | off_by_one
+
+// Each call's sums are its own, so anything that strays from one round into another shows.
+fn behave(conduct: Conduct, call: Int, piece: Piece, edit sum: [Int]) {
+  sum[0] += call + 1
+  sum[1] += 10 * piece.partition
+  _ = tasks.sleep(if conduct is :slow | :slow_to_fail { 30ms } else { 1ms })
+  match conduct {
+    :well | :slow => {}
+    :failing | :slow_to_fail => fail DiskError {}
+    :out_of_bounds => sum[0] = 1001 + call
+    :off_by_one => sum[1] += 1
+  }
+}
+
+// `conduct[worker][step]` is how each worker behaves in each of its partitions.
+fn is_true_fault(fault: Fault, call: Int, conduct: [[Conduct; 3]]) -> Bool {
+  match conduct[fault.worker][(fault.partition - fault.worker).floor_mod(4)] {
+    :failing | :slow_to_fail => fault.reason == :failed("disk error")
+    :out_of_bounds => fault.reason == :out_of_bounds(0, 1001 + call)
+    :well | :slow | :off_by_one => false
+  }
+}
+
+fn expect_fair_outcome(call: Int, conduct: [[Conduct; 3]]) {
+  total = threads.sum(Workers, call) catch :lost(why) {
+    match why {
+      :faults(faults) => {
+        expect 1 <= faults.size <= 3 and faults.map(fault => fault.worker).is_sorted()
+        expect faults.all(fault => is_true_fault(fault, call, conduct))
+      }
+      :dispute(partition, holders) => {
+        wrong = holders.count(who => conduct[who][(partition - who).floor_mod(4)] is :off_by_one)
+        expect 0 < wrong < holders.size
+      }
+    }
+
+    return
+  }
+
+  for fault in total.faults {
+    expect is_true_fault(fault, call, conduct) and total.missing.has(fault.worker)
+  }
+
+  var expected = [4 * (call + 1), 60]
+  for partition in 0..4 {
+    var offsets = Set<Int>()
+    for step in 0..=total.missing.size {
+      worker = (partition - step).floor_mod(4)
+      if total.missing.has(worker) { continue }
+      expect conduct[worker][step] is :well | :slow | :off_by_one
+      _ = offsets.add(Int(conduct[worker][step] is :off_by_one))
+    }
+
+    expect offsets.size == 1
+    expected[1] += offsets.keys()[0]
+  }
+
+  expect total.values == expected
+}
+
+// Each of three callers makes three calls, and in the last all the workers are well.
+test "callers who sum at once each get a true total or a true reason, whatever workers do"
+    with Workers =
+      pool_of(Config { ..usual_config(), min_overlap: 0, work_budget: 3, history: 2 }) {
+  simulate(() => {
+    var rng = random.new(Sim.below(1_000_000))
+    conduct = List.filled_by(9, call => List.filled_by(4, _ => arrays.map([0; 3], _ => {
+      if call % 3 == 2 or rng.below(4) > 0 { Conduct.well } else { Conduct.all[rng.below(6)] }
+    })))
+
+    on_pool(
+      (call, piece, edit sum) => {
+        step = (piece.partition - piece.worker).floor_mod(4)
+        behave(conduct[call][piece.worker][step], call, piece, edit sum)
+      },
+      () => {
+        _ = tasks.map_index(3, caller => {
+          for call in 3 * caller..3 * caller + 3 { expect_fair_outcome(call, conduct[call]) }
+        })
+      },
+    )
+  })
+}
+
+test "a round that's lost after its caller has timed out leaves nothing to the next"
+    with Workers = pool_of(usual_config()) {
+  conduct = each(Conduct.failing, Conduct.off_by_one)
+  total = simulate(
+    () => on_pool(
+      (call, piece, edit sum) => {
+        is_wrong = call == 0 and piece.partition == piece.worker
+        behave(if is_wrong { conduct } else { :well }, call, piece, edit sum)
+      },
+      () => {
+        expect tasks.limit_waits(
+          500us * Sim.below(6),
+          () => threads.sum(Workers, 0),
+        ) fails :interrupted | :lost(_)
+        _ = tasks.sleep(5ms * Sim.below(2))
+        threads.sum(Workers, 1)
+      },
+    )
+  )
+
+  expect total.values == [8, 60] and total.faults == []
+}
+
+test "a failure that the end of the run caused isn't a fault"
+    with Workers = pool_of(usual_config()) {
+  on_pool(
+    (_, piece, edit sum) => {
+      if piece.worker == 0 and tasks.sleep(1h) is not :woke { fail DiskError {} }
+      add_up(piece, edit sum)
+    },
+    () => { expect threads.sum(Workers, 1) == total_without([0]) },
+  )
+
+  expect Workers.report_fault never called
 }

@@ -207,6 +207,7 @@ test "no vector is copied on its way from the partial sums to the total" {
     partition_bounds: List.filled(workers, each(1, max_total / workers)),
     vector_size: long_size,
     work_budget: each(1, 3),
+    compare_holders: each(false, true),
   })
 
   opened = lab.begin_round(now())

@@ -193,12 +193,14 @@ test "rounds are brisk only while they come quickly" with Workers = four_workers
 test "a worker makes one spare vector, and then one vector for each reply" {
   // It's long enough that all the other allocations add up to less than one vector.
   vector_size = 1 << 15
-  (overlap, rounds) = (each(0, 1, 3), 2)
+  (overlap, rounds, is_careful) = (each(0, 1, 3), 2, each(false, true))
   config = Config {
     partition_bounds: List.filled(4, each(100_000, gradsum.max_total / 4)),
     vector_size,
     work_budget: overlap + 1,
     min_overlap: overlap,
+    survive_faults: is_careful,
+    compare_holders: is_careful,
   }
 
   with Workers = Pool<Int>.new(config) {
@@ -464,4 +466,34 @@ test "whatever the workers' paces were, steady ones lead to the quickest overlap
   // A round lasts until all but `overlap` of the workers have done `overlap + 1` partitions.
   times = List.filled_by(work_budget, overlap => (overlap + 1) * steady.sorted()[3 - overlap])
   for overlap in overlaps[25..] { expect times[overlap] == times.min() }
+}
+
+test "rounds go on after each kind of loss, with short vectors or long ones" {
+  config = Config {
+    partition_bounds: List.filled(4, 100_000),
+    vector_size: 2,
+    work_budget: 2,
+    min_overlap: 1,
+    survive_faults: true,
+    compare_holders: true,
+  }
+
+  var pool = Pool<Int>.new(config)
+  pool.setup.has_long_vectors = each(false, true)
+  with Workers = take pool {
+    simulate(
+      () => on_threads(
+        (input, piece, edit out) => {
+          add_up(input, piece, edit out, sim.one_of([0ms, 1ms, 50ms]))
+          if input == 1 and piece.worker < 2 { fail Broken {} }
+          if input == 2 { out[1] = piece.worker }
+        },
+        () => {
+          expect sum(Workers, 1) fails :lost(:faults([_, _]))
+          expect sum(Workers, 2) fails :lost(:dispute(_, [_, _]))
+          expect sum(Workers, 3).values == [3333, -4]
+        },
+      )
+    )
+  }
 }

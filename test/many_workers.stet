@@ -23,10 +23,14 @@ fn play_round(edit lab: gradsum.Coordinator, order: [Int]) {
   if totals != [[workers]] { panic("the round has one total, which is the plain sum") }
 }
 
-fn main() {
+fn play_rounds(compare_holders: Bool) {
   partition_bounds = List.filled(workers, 1)
-  var lab =
-    gradsum.Coordinator.new(gradsum.Config { partition_bounds, vector_size: 1, work_budget: 3 })
+  var lab = gradsum.Coordinator.new(gradsum.Config {
+    partition_bounds,
+    vector_size: 1,
+    work_budget: 3,
+    compare_holders,
+  })
 
   // The first rounds have overlap, and the later ones a history of delays to choose from.
   var rng = random.new(1), everyone = List.filled_by(workers, worker => worker)
@@ -37,4 +41,8 @@ fn main() {
     rng.shuffle(edit order)
     play_round(edit lab, order)
   }
+}
+
+fn main() {
+  for compare_holders in [false, true] { play_rounds(compare_holders) }
 }

@@ -25,15 +25,16 @@ fn fit() {
   }
 }
 
-fn main() {
+fn run(is_careful: Bool) {
   config = gradsum.Config {
     partition_bounds: List.filled(workers, 8),
     vector_size,
     work_budget: 3,
     min_overlap: 2,
+    survive_faults: is_careful,
+    compare_holders: is_careful,
   }
 
-  before = peak_memory()
   with Workers = threads.Pool<Int>.new(config) {
     threads.run(
       Workers,
@@ -41,6 +42,11 @@ fn main() {
       fit,
     )
   }
+}
+
+fn main() {
+  before = peak_memory()
+  for is_careful in [false, true] { run(is_careful) }
 
   // What isn't a vector takes much less than one.
   vectors = (peak_memory() - before) / vector_bytes
