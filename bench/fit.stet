@@ -31,13 +31,24 @@ fn fit(rounds: Int) -> Int {
 }
 
 fn main() -> u8 {
-  [some(vector_size), some(rounds), some(min_overlap)] = Env.args().map(arg => arg.to_int()) else {
-    Log.line("usage: fit VECTOR_SIZE ROUNDS MIN_OVERLAP")
+  var args = Env.args()
+  is_careful = args.last() is some(last) and last == "careful"
+  if is_careful { _ = args.pop() }
+  [some(vector_size), some(rounds), some(min_overlap)] = args.map(arg => arg.to_int()) else {
+    Log.line("usage: fit VECTOR_SIZE ROUNDS MIN_OVERLAP [careful]")
     return 2
   }
 
   partition_bounds = List.filled(workers, bound)
-  config = gradsum.Config { partition_bounds, vector_size, work_budget: 3, min_overlap }
+  config = gradsum.Config {
+    partition_bounds,
+    vector_size,
+    work_budget: 3,
+    min_overlap,
+    survive_faults: is_careful,
+    compare_holders: is_careful,
+  }
+
   checksum = with Workers = threads.Pool<Int>.new(config) {
     threads.run(
       Workers,

@@ -3,7 +3,7 @@ import cores
 import gradsum { Config, Coordinator }
 import gradsum/threads
 
-data Shape { workers: Size, overlap: Size, size: Size }
+data Shape { workers: Size, overlap: Size, size: Size, is_careful: Bool }
 
 locked port Workers = threads.Pool<Int>
 
@@ -16,6 +16,8 @@ fn Shape.config(self) -> Config {
     vector_size: @size,
     work_budget: @overlap + 1,
     min_overlap: @overlap,
+    survive_faults: @is_careful,
+    compare_holders: @is_careful,
   }
 }
 
@@ -94,9 +96,11 @@ fn time_round(sign: Int, expected: [Int]) -> Duration {
 }
 
 fn main() -> u8 {
-  [some(workers), some(overlap), some(size), some(rounds)] = Env.args()
-      .map(arg => arg.to_int()) else {
-    Log.line("usage: bench WORKERS OVERLAP VECTOR_SIZE ROUNDS")
+  var args = Env.args()
+  is_careful = args.last() is some(last) and last == "careful"
+  if is_careful { _ = args.pop() }
+  [some(workers), some(overlap), some(size), some(rounds)] = args.map(arg => arg.to_int()) else {
+    Log.line("usage: bench WORKERS OVERLAP VECTOR_SIZE ROUNDS [careful]")
     return 2
   }
 
@@ -105,7 +109,7 @@ fn main() -> u8 {
     return 2
   }
 
-  shape = Shape { workers, overlap, size }
+  shape = Shape { workers, overlap, size, is_careful }
   partial_sums = List.filled_by(workers, partition => shape.partial_sum(partition))
   expected = time_plain_sum(shape, partial_sums)
   time_coding(shape, partial_sums, expected)
