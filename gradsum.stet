@@ -50,6 +50,7 @@ pub unique type Coordinator {
 }
   claim if @open is some(round) {
     round.id == @latest
+      and identical(round.plan, @plan)
       and all_belong_to(@replies, round)
       and @replies.size < round.workers() - round.overlap
       and @faults.size <= round.overlap

@@ -175,7 +175,7 @@ pub fn Round.encode(self, worker: Int, partial_sums: [[Int]]) -> Reply fails Bad
   var values = List.filled(@plan.config.vector_size, 0)
   var fingerprints = List.filled(@fingerprint_count(), u64(0))
   bound = combine.combine(edit values, none, terms, edit fingerprints) catch _ {
-    fail @find_broken_bound(shares, terms)
+    fail find_broken_bound(shares, terms)
   }
 
   prove every at, value in values { congruent(value, coded_item(shares, partial_sums, at)) } by {
@@ -199,16 +199,17 @@ fn Round.factor(self, share: Share) -> Factor {
 }
 
 // Combining stops at any value that's out of bounds, so this goes back for the first one.
-fn Round.find_broken_bound(self, shares: [Share], terms: [Term]) -> BadPartialSum {
+fn find_broken_bound(shares: [Share], terms: [Term]) -> BadPartialSum {
   for at, term in terms {
-    if @broken_bound(shares[at].partition, term.values) is some(bad) { return bad }
+    if broken_bound(shares[at].partition, term.values, term.factor.bound) is some(bad) {
+      return bad
+    }
   }
 
   panic("combine only fails if a value is out of bounds")
 }
 
-fn Round.broken_bound(self, partition: Int, values: [Int]) -> BadPartialSum? {
-  bound = @plan.config.partition_bounds[partition]
+fn broken_bound(partition: Int, values: [Int], bound: Bound) -> BadPartialSum? {
   index = try values.find_where(value => value < -bound or value > bound)
   :out_of_bounds(partition, index, values[index])
 }
@@ -365,8 +366,12 @@ internal fn Encoder.accept(edit self) fails BadPartialSum {
 // Tests the partial sums that haven't been read yet, for a reply that's about to be abandoned.
 internal fn Encoder.untested_broken_bound(self) -> BadPartialSum? {
   round = @round else panic("a reply has been begun")
-  if @done == 1 and round.broken_bound(@shares[0].partition, @values) is some(bad) { return bad }
-  round.broken_bound(@next_partition(), @buffer())
+  (first, last) = (@shares[0], @shares[@done])
+  if @done == 1 and broken_bound(first.partition, @values, round.factor(first).bound) is some(bad) {
+    return bad
+  }
+
+  broken_bound(last.partition, @buffer(), round.factor(last).bound)
 }
 
 // Drops the reply, with a partial sum in the buffer. Returns how many partial sums were computed.

@@ -300,6 +300,13 @@ fn make_reply<Input: Owned, E>(
     reply.round == job.round.id and reply.worker == old encoder.worker
   }
 
+  // With `survive_faults`, no failure or broken bound can end the run. Without it, there's no
+  // fault.
+  claim if job.round.plan.config.survive_faults { succeeds }
+  claim if succeeds and result is :faulted(fault) {
+    job.round.plan.config.survive_faults and fault.worker == old encoder.worker
+  }
+
   // The reply is made from what the caller's function gave for each partition, on this job's input.
   claim before compute<Input>(given, piece, _, _) {
     identical(given, job) and piece.worker == old encoder.worker

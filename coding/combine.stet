@@ -101,7 +101,9 @@ pub fn combine(edit sum: [Int], own: Factor?, terms: [Term], edit fingerprints: 
   }
 
   bound = groups[groups.size - 1].bound
-  var failures = no_failures(sum.size), by_part = no_fingerprints(sum.size, fingerprints.size)
+  count = fingerprints.size
+  spec vectors = terms[..count].map(term => term.values)
+  var failures = no_failures(sum.size), by_part = List.filled(failures.size, List<u64>())
   parallel.each_index(failures.size, number => {
     spec start = min(number * items_per_thread, sum.size)
 
@@ -111,20 +113,21 @@ pub fn combine(edit sum: [Int], own: Factor?, terms: [Term], edit fingerprints: 
       any at in 0..sum.size { not keeps_bounds(own, old sum[at], terms, at) }
     }
 
+    invariant every done in 0..number {
+      failures[done] is not none or are_of_part(by_part[done], vectors, done)
+    }
+
     edit part = sum.chunk_up_to(number, items_per_thread)
-    combine_part(
-      edit part,
-      groups,
-      terms,
-      number * items_per_thread,
-      edit by_part[number],
-    ) catch broken {
+    {
+      by_part[number] = combine_part(edit part, groups, terms, number * items_per_thread, count)
+    } catch broken {
       failures[number] = broken
     }
   })
 
   fail_with_first(failures)
   join_fingerprints(edit fingerprints, by_part)
+  proof parts_add_up(fingerprints, by_part, vectors)
   bound
 }
 
@@ -141,29 +144,34 @@ fn fail_with_first(failures: [BrokenBound?]) fails BrokenBound {
   }
 }
 
-// Has a place for the fingerprints of each thread's part of some vectors.
-fn no_fingerprints(items: Size, vectors: Size) -> List<List<u64>> {
-  List.filled(items.ceil_div(items_per_thread), List.filled(vectors, u64(0)))
-}
-
+// Adds up each vector's fingerprint from those of the threads' parts.
 fn join_fingerprints(edit fingerprints: [u64], by_part: [List<u64>]) {
+  proved require every found in by_part { found.size == fingerprints.size }
+  claim every which, whole in fingerprints { whole == sum_of_parts(by_part, which) }
+
   for which in 0..fingerprints.size {
     var whole: u64 = 0
-    for found in by_part { whole = whole +% found[which] }
+    for number, found in by_part {
+      invariant whole == sum_of_parts(by_part[..number], which)
+
+      whole = whole +% found[which]
+    }
+
     fingerprints[which] = whole
   }
 }
 
+// Returns the fingerprints of this part of the first `count` terms.
 fn combine_part(
   edit part: [Int],
   groups: [Group],
   terms: [Term],
   start: Size,
-  edit fingerprints: [u64],
-) fails BrokenBound {
+  count: Size,
+) -> List<u64> fails BrokenBound {
   spec own = groups[0].own
   spec bound = groups[groups.size - 1].bound
-  proved require have_items(terms, start + part.size)
+  proved require have_items(terms, start + part.size), count <= terms.size
   proved require groups.size == max(terms.size.ceil_div(group_size), 1),
     are_groups_for(groups, own, terms)
   claim succeeds == every i in 0..part.size { keeps_bounds(own, old part[i], terms, start + i) }
@@ -171,17 +179,40 @@ fn combine_part(
     every i in 0..part.size { is_sum(part[i], bound, own, old part[i], terms, start + i) }
   }
 
+  claim if succeeds {
+    result.size == count and are_of_terms(result, terms, start, start + part.size)
+  }
+
+  var fingerprints = List.filled(count, u64(0))
   for at in 0..part.size by tile_size {
+    invariant fingerprints.size == count
+    invariant are_of_terms(fingerprints, terms, start, start + min(at, part.size))
+
     end = min(at + tile_size, part.size)
-    for which in 0..fingerprints.size {
-      fingerprint.extend(
-        edit fingerprints[which],
-        terms[which].values[start + at..start + end],
-        start + at,
-      )
+    extend_fingerprints(edit fingerprints, terms, start, start + at, start + end)
+    combine_tile(edit part[at..end], groups, terms, start + at)
+  }
+
+  fingerprints
+}
+
+// The fingerprints cover the terms' values from `start` up to `from`, and this takes them on to
+// `to`.
+fn extend_fingerprints(edit fingerprints: [u64], terms: [Term], start: Size, from: Size, to: Size) {
+  proved require start <= from <= to, have_items(terms, to)
+  proved require are_of_terms(fingerprints, terms, start, from)
+  claim are_of_terms(fingerprints, terms, start, to)
+
+  for which in 0..fingerprints.size {
+    invariant every other in which..fingerprints.size {
+      fingerprints[other] == old fingerprints[other]
     }
 
-    combine_tile(edit part[at..end], groups, terms, start + at)
+    invariant are_of_terms(fingerprints[..which], terms, start, to)
+
+    values = terms[which].values
+    proof ranges_add_up(values, start, from, to)
+    fingerprint.extend(edit fingerprints[which], values[from..to], from)
   }
 }
 
@@ -231,7 +262,9 @@ pub fn absorb(
   claim if succeeds and fingerprints.last() is some(last) { last == fingerprint.of(old values, 0) }
 
   group = Group.of(own, [Term { values, factor }])
-  var failures = no_failures(sum.size), by_part = no_fingerprints(sum.size, fingerprints.size)
+  count = fingerprints.size
+  spec vectors = [old sum, old values][2 - count..]
+  var failures = no_failures(sum.size), by_part = List.filled(failures.size, List<u64>())
   parallel.each_index(failures.size, number => {
     spec start = min(number * items_per_thread, sum.size)
 
@@ -245,26 +278,27 @@ pub fn absorb(
       }
     }
 
+    invariant every done in 0..number {
+      failures[done] is not none or are_of_part(by_part[done], vectors, done)
+    }
+
     edit sum_part = sum.chunk_up_to(number, items_per_thread)
     edit part = values.chunk_up_to(number, items_per_thread)
-    absorb_part(
-      edit sum_part,
-      own,
-      edit part,
-      factor,
-      group,
-      number * items_per_thread,
-      edit by_part[number],
-    ) catch broken {
+    {
+      by_part[number] =
+        absorb_part(edit sum_part, own, edit part, factor, group, number * items_per_thread, count)
+    } catch broken {
       failures[number] = broken
     }
   })
 
   fail_with_first(failures)
   join_fingerprints(edit fingerprints, by_part)
+  proof parts_add_up(fingerprints, by_part, vectors)
   group.bound
 }
 
+// Returns the last `count` of the fingerprints that `sum` and `values` had.
 fn absorb_part(
   edit sum: [Int],
   own: Factor,
@@ -272,18 +306,44 @@ fn absorb_part(
   factor: Factor,
   group: Group,
   start: Size,
-  edit fingerprints: [u64],
-) fails BrokenBound {
-  stretch_size = if fingerprints.is_empty() { items_per_thread } else { tile_size }
-  var at: Size = 0
+  count: Size,
+) -> List<u64> fails BrokenBound {
+  proved require values.size == sum.size, start + sum.size <= Size.largest(), count <= 2
+  proved require group.own == own, group.suits([Term { values: [], factor }])
+  claim succeeds
+    == every i in 0..sum.size { own.allows(old sum[i]) and factor.allows(old values[i]) }
+  claim if succeeds {
+    every i in 0..sum.size {
+      is_absorbed(sum[i], group, old sum[i], factor, old values[i]) and values[i] == 0
+    }
+  }
+
+  claim if succeeds {
+    result.size == count
+      and (count < 2 or result[0] == fingerprint.of(old sum, start))
+      and (count < 1 or result[count - 1] == fingerprint.of(old values, start))
+  }
+
+  stretch_size = if count == 0 { items_per_thread } else { tile_size }
+  var of_sum: u64 = 0, of_values: u64 = 0, at: Size = 0
   while at < sum.size {
-    end = min(at + stretch_size, sum.size)
-    if fingerprints.size == 2 {
-      fingerprint.extend(edit fingerprints[0], sum[at..end], start + at)
+    decreases sum.size - at
+    invariant at <= sum.size
+      and every i in at..sum.size { sum[i] == old sum[i] and values[i] == old values[i] }
+    invariant every i in 0..at {
+      is_absorbed(sum[i], group, old sum[i], factor, old values[i]) and values[i] == 0
     }
 
-    if edit fingerprints.last() is some(last) {
-      fingerprint.extend(edit last, values[at..end], start + at)
+    invariant count < 2 or of_sum == fingerprint.of((old sum)[..at], start)
+    invariant count < 1 or of_values == fingerprint.of((old values)[..at], start)
+
+    end = min(at + stretch_size, sum.size)
+    prove sum[at..end] == (old sum)[at..end] and values[at..end] == (old values)[at..end]
+    proof fingerprint.stretches_add_up(old sum, start, at, end)
+    proof fingerprint.stretches_add_up(old values, start, at, end)
+    if count >= 2 { fingerprint.extend(edit of_sum, sum[at..end], start + at) }
+    if count >= 1 {
+      fingerprint.extend(edit of_values, values[at..end], start + at)
     }
 
     absorb_stretch(edit sum[at..end], own, edit values[at..end], factor, group) catch broken {
@@ -292,6 +352,8 @@ fn absorb_part(
 
     at = end
   }
+
+  copy [of_sum, of_values][2 - count..]
 }
 
 fn absorb_stretch(edit sum: [Int], own: Factor, edit values: [Int], factor: Factor, group: Group)

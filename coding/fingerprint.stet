@@ -5,6 +5,8 @@
 // the same mark, so a change to one item always shows. Other changes only cancel by chance, since
 // marks aren't linear in the values or the indexes. But there's no secret, so a miss can be
 // crafted.
+part proofs/fingerprint
+
 import splitmix
 
 const lanes = 16
@@ -15,10 +17,16 @@ pub spec fn of(values: [Int], start: Int) -> Int { marks(values, start, values.s
 
 // The sum of the marks of the first `count` values.
 spec fn marks(values: [Int], start: Int, count: Int) -> Int {
+  claim result >= 0
+
   range_list(0, count).sum(at => mark_at(values.get(at) else 0, start + at))
 }
 
-spec fn mark_at(value: Int, index: Int) -> Int { mark(Int.wrap(value), key_of(u64.wrap(index))) }
+spec fn mark_at(value: Int, index: Int) -> Int {
+  splitmix.mix(low_bits(value) +% key_of(low_bits(index)))
+}
+
+spec fn low_bits(number: Int) -> u64 { u64(number.floor_mod(1 << 64)) }
 
 inline fn key_of(index: u64) -> u64 { index *% splitmix.increment }
 
@@ -41,13 +49,23 @@ pub simd fn of_stretch(values: [Int], start: Size) -> u64 {
 
     values.prefetch(at + prefetch_distance)
     values.prefetch(at + prefetch_distance + lanes / 2)
-    for k in 0..lanes { sums[k] = sums[k] +% mark(values[at + k], keys[k]) }
+    for k in 0..lanes {
+      invariant (sums.sum() - marks(values, start, at + k)) % (1 << 64) == 0
+
+      sums[k] = sums[k] +% mark(values[at + k], keys[k])
+    }
+
     for k in 0..lanes { keys[k] = keys[k] +% key_of(lanes) }
     at += lanes
   }
 
   var sum: u64 = 0
-  for k in 0..lanes { sum = sum +% sums[k] }
+  for k in 0..lanes {
+    invariant sum == sums[..k].sum() % (1 << 64)
+
+    sum = sum +% sums[k]
+  }
+
   for i in at..values.size {
     invariant sum == marks(values, start, i) % (1 << 64)
 

@@ -170,3 +170,61 @@ proof fn limb_products_add_up(cut: CutFactor, value: Int) {
     product_grows(high, cut.for_high[limb], 1 << 32, 1 << limb_bits)
   }
 }
+
+// The fingerprint of a vector's items from one index up to another.
+spec fn of_range(values: [Int], from: Int, to: Int) -> Int {
+  if 0 <= from <= to <= values.size { fingerprint.of(values[from..to], from) } else { 0 }
+}
+
+spec fn are_of_terms(fingerprints: [u64], terms: [Term], from: Int, to: Int) -> Bool {
+  fingerprints.size <= terms.size
+    and every which, found in fingerprints { found == of_range(terms[which].values, from, to) }
+}
+
+// Whether these are the fingerprints of one thread's part of each vector.
+spec fn are_of_part(fingerprints: [u64], vectors: [[Int]], number: Int) -> Bool {
+  fingerprints.size == vectors.size and every which, values in vectors {
+    fingerprints[which] == of_range(
+      values,
+      number * items_per_thread,
+      min((number + 1) * items_per_thread, values.size),
+    )
+  }
+}
+
+spec fn sum_of_parts(by_part: [List<u64>], which: Int) -> Int {
+  by_part.sum(found => found.get(which) else 0) % (1 << 64)
+}
+
+proof fn ranges_add_up(values: [Int], start: Int, from: Int, to: Int) {
+  require 0 <= start <= from <= to <= values.size
+  claim of_range(values, start, to)
+    == (of_range(values, start, from) + of_range(values, from, to)) % (1 << 64)
+
+  fingerprint.stretches_add_up(values[start..], start, from - start, to - start)
+}
+
+proof fn parts_add_up(fingerprints: [u64], by_part: [List<u64>], vectors: [[Int]]) {
+  require fingerprints.size == vectors.size
+  require every values in vectors { values.size.ceil_div(items_per_thread) == by_part.size }
+  require every number, found in by_part { are_of_part(found, vectors, number) }
+  require every which, whole in fingerprints { whole == sum_of_parts(by_part, which) }
+  claim every which, whole in fingerprints { whole == fingerprint.of(vectors[which], 0) } by {
+    first_parts_add_up(by_part, vectors, which)
+  }
+}
+
+proof fn first_parts_add_up(by_part: [List<u64>], vectors: [[Int]], which: Int) {
+  require 0 <= which < vectors.size, by_part.size <= vectors[which].size.ceil_div(items_per_thread)
+  require every number, found in by_part { are_of_part(found, vectors, number) }
+  decreases by_part.size
+
+  spec end = min(by_part.size * items_per_thread, vectors[which].size)
+  claim sum_of_parts(by_part, which) == of_range(vectors[which], 0, end)
+
+  if by_part.size > 0 {
+    last = by_part.size - 1
+    first_parts_add_up(by_part[..last], vectors, which)
+    ranges_add_up(vectors[which], 0, last * items_per_thread, end)
+  }
+}
