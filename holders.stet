@@ -76,8 +76,6 @@ fn one_fingerprint_each(replies: [Reply], partitions: Size) -> List<u64> {
 
   var chosen = List.filled(partitions, u64(0))
   for at, reply in replies {
-    invariant chosen.size == partitions and are_given(chosen, replies, at, 0)
-
     for step, found in reply.fingerprints {
       invariant chosen.size == partitions and are_given(chosen, replies, at, step)
 

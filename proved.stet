@@ -173,9 +173,7 @@ proof fn one_change_is_disputed(enough: Quorum, one: Reply, other: Reply) {
       }
     } by {
       if share.partition == other_share.partition {
-        prove step < one.inputs.size and other_step < other.inputs.size
         fingerprint.one_change_shows(one.inputs[step], other.inputs[other_step])
-        prove enough.round.overlap > 0
         prove not holders.is_disputed(enough.replies, share.partition)
         prove one.fingerprints[step] == other.fingerprints[other_step]
       }

@@ -330,7 +330,6 @@ fn make_reply<Input: Owned, E>(
     invariant encoder.is_making(job.round)
       and encoder.has_inputs(job.round)
       and is_zeros(encoder.buffer())
-    invariant encoder.partitions_left() == left and encoder.worker == old encoder.worker
     invariant compute.calls.size + left == job.round.overlap + 1
     invariant every step, input in encoder.inputs {
       any compute(_, piece, _, _) returned sum {

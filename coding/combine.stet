@@ -151,12 +151,7 @@ fn join_fingerprints(edit fingerprints: [u64], by_part: [List<u64>]) {
 
   for which in 0..fingerprints.size {
     var whole: u64 = 0
-    for number, found in by_part {
-      invariant whole == sum_of_parts(by_part[..number], which)
-
-      whole = whole +% found[which]
-    }
-
+    for found in by_part { whole = whole +% found[which] }
     fingerprints[which] = whole
   }
 }
@@ -204,10 +199,6 @@ fn extend_fingerprints(edit fingerprints: [u64], terms: [Term], start: Size, fro
   claim are_of_terms(fingerprints, terms, start, to)
 
   for which in 0..fingerprints.size {
-    invariant every other in which..fingerprints.size {
-      fingerprints[other] == old fingerprints[other]
-    }
-
     invariant are_of_terms(fingerprints[..which], terms, start, to)
 
     values = terms[which].values
@@ -328,12 +319,11 @@ fn absorb_part(
   var of_sum: u64 = 0, of_values: u64 = 0, at: Size = 0
   while at < sum.size {
     decreases sum.size - at
-    invariant at <= sum.size
-      and every i in at..sum.size { sum[i] == old sum[i] and values[i] == old values[i] }
     invariant every i in 0..at {
       is_absorbed(sum[i], group, old sum[i], factor, old values[i]) and values[i] == 0
     }
 
+    // Each stretch is fingerprinted before it's overwritten.
     invariant count < 2 or of_sum == fingerprint.of((old sum)[..at], start)
     invariant count < 1 or of_values == fingerprint.of((old values)[..at], start)
 
@@ -370,9 +360,6 @@ fn absorb_stretch(edit sum: [Int], own: Factor, edit values: [Int], factor: Fact
   }
 
   done = if group.cut is none { absorb_plain_rows(edit sum, own, edit values, factor) } else { 0 }
-  prove every i in 0..done {
-    is_absorbed(sum[i], group, old sum[i], factor, old values[i])
-  }
 
   for at in done..sum.size by tile_size {
     invariant every i in at..sum.size { sum[i] == old sum[i] and values[i] == old values[i] }

@@ -15,11 +15,6 @@ spec fn is_plain_sum(sum: Int, own: Factor?, held: Int, terms: [Term], at: Int) 
   keeps_bounds(own, held, terms, at) and sum == weighted_sum(own, held, terms, at)
 }
 
-proof fn product_is_within_reach(factor: Factor, value: Int) {
-  require factor.allows(value)
-  claim -factor.exact_reach() <= factor.weight * value <= factor.exact_reach()
-}
-
 proof fn sum_is_within_reach(own: Factor?, held: Int, terms: [Term], at: Int) {
   decreases terms.size
   claim if keeps_bounds(own, held, terms, at) {
@@ -27,10 +22,7 @@ proof fn sum_is_within_reach(own: Factor?, held: Int, terms: [Term], at: Int) {
   }
 
   if keeps_bounds(own, held, terms, at) {
-    if terms.last() is some(last) {
-      sum_is_within_reach(own, held, terms[..terms.size - 1], at)
-      product_is_within_reach(last.factor, last.item(at))
-    }
+    if terms.last() is some(last) { sum_is_within_reach(own, held, terms[..terms.size - 1], at) }
   }
 }
 
@@ -165,9 +157,6 @@ proof fn limb_products_add_up(cut: CutFactor, value: Int) {
   prove every limb in 0..3 {
     cut.limb_product(limb, shifted) == low * cut.for_low[limb] + high * cut.for_high[limb]
       and cut.limb_product(limb, shifted) <= max_limb_product
-  } by {
-    product_grows(low, cut.for_low[limb], 1 << 32, 1 << limb_bits)
-    product_grows(high, cut.for_high[limb], 1 << 32, 1 << limb_bits)
   }
 }
 

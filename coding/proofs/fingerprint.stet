@@ -16,8 +16,6 @@ pub proof fn stretches_add_up(values: [Int], start: Int, middle: Int, end: Int) 
     == (of(values[..middle], start) + of(values[middle..end], start + middle)) % (1 << 64)
 
   marks_add_up(values, start, middle, end, end - middle)
-  marks_add_up(values, start, 0, middle, middle)
-  marks_add_up(values, start, 0, end, end)
 }
 
 pub spec fn differ_in_one_item(a: [Int], b: [Int]) -> Bool {
@@ -89,7 +87,8 @@ proof fn mixing_is_undone(n: u64) {
 
   once = shifted_in(n, 30) *% first_factor
   twice = shifted_in(once, 27) *% second_factor
-  prove splitmix.mix(n) == shifted_in(twice, 31)
+
+  // These are the five steps, from the last to the first.
   shifts_are_undone(twice)
   product_is_undone(shifted_in(once, 27), second_factor, second_inverse)
   shifts_are_undone(once)
