@@ -1,12 +1,18 @@
 # Notes
 
 ## Open questions
-- Is it soon enough that a Pool's worker finds a broken bound in its *first* partial sum only when it
-  has computed its second? That's when the first is read. Testing it sooner would take a second
+- Is it soon enough that a Pool's worker finds a broken bound in its *first* partial sum only when
+  it has computed its second? That's when the first is read. Testing it sooner would take a second
   pass, against rule 6, so such a worker does one more partition before it faults.
-- May the two settings add a case to `Receipt` and to `NoTotal`? A lost round has to be told somehow,
-  so each has `:lost`. With both off it never comes, unless you report faults yourself. But a `match`
-  that lists every case needs an arm for it before it builds again.
+- Is it all right that a fault only has your failure's text if the workers are started with
+  `threads.serve_with_reasons`? Stet can only print a failure whose type is Shown. If
+  `threads.serve` asked for that, programs with other failures would no longer build, against rule
+  10.
+- Does "read once" allow for the cache? A fingerprint is taken from each 16 KB of a partial sum just
+  before that's combined. That's one pass over memory, though the processor loads each item twice.
+- May the two settings add a case to `Receipt` and to `NoTotal`? A lost round has to be told
+  somehow, so each has `:lost`. With both off it never comes, unless you report faults yourself. But
+  a `match` that lists every case needs an arm for it before it builds again.
 
 ## Rules that must always hold
 1. My total is exactly the plain integer sum, whichever permitted set of workers is missing.
@@ -32,7 +38,8 @@
   while README.md says so.
 - `min_overlap` is 0 by default, since prompt workers shouldn't do twice the work unasked.
 - A total isn't tested against the declared bounds. That would catch too few of the totals that are
-  spoiled by workers who disagree on a partial sum (143 of 327 in a trial). `compare_holders` is for those.
+  spoiled by workers who disagree on a partial sum (143 of 327 in a trial). `compare_holders` is for
+  those.
 
 ## Other rules
 - The first round has as much overlap as the budget allows.
@@ -51,8 +58,8 @@
 - Without `survive_faults`, if a partial sum fails, or a value that's encoded breaks its bound, the
   whole `threads.run` fails. A failure that comes after the body has returned is ignored, and so is
   a bound that's broken in a round that's over.
-- With `survive_faults`, a bound that's broken in a round that's over is a late fault. A failure that
-  comes after the run has canceled its workers isn't a fault.
+- With `survive_faults`, a bound that's broken in a round that's over is a late fault. A failure
+  that comes after the run has canceled its workers isn't a fault.
 - If a worker goes wrong in several ways in a round, its failure or fault may name any of them.
 - A round that's lost to a dispute doesn't list its faults.
 - `threads.run` cancels its stragglers' waits when it ends, but waits for one that's computing to

@@ -48,10 +48,12 @@ fn main() {
 | `work_budget` | The most partitions that a worker may be given in a round. |
 | `min_overlap` | How many workers every round can do without, however prompt they've been. It's 0 by default. |
 | `history` | How many rounds' delays the overlap is chosen from. It's 32 by default. |
+| `survive_faults` | Whether a Pool's run goes on when your function fails or breaks a bound. It's off by default. |
+| `compare_holders` | Whether a round's replies have to agree on the partitions that they share. It's off by default. |
 
-- **A partial sum has to be the same on every worker, to the last bit,** or the total is noise, and
-  that isn't detected. Seed any sampling by the round and the partition, never by the worker.
-  `fixed.from_float` and `fixed.to_float`, in lab/gradsum/fixed, convert floats.
+- **A partial sum has to be the same on every worker, to the last bit,** or the total is noise.
+  Only `compare_holders` detects that. Seed any sampling by the round and the partition, never by
+  the worker. `fixed.from_float` and `fixed.to_float`, in lab/gradsum/fixed, convert floats.
 - **If a worker might hang,** set `min_overlap`, since the overlap falls to 0 while all are prompt.
   Or call `threads.sum` inside `tasks.limit_waits`, and try again if it fails with `:interrupted`,
   unless a deadline or a cancel of your own has made `tasks.is_canceled()` true. The next round does
@@ -63,6 +65,78 @@ fn main() {
 demo/main.stet fits a line while one worker slows down and recovers:
 
     stet build demo/main.stet -o tmp/demo && tmp/demo
+
+## When workers go wrong
+
+With `survive_faults` and `compare_holders` on, a worker that goes wrong costs you at most that
+round. You get the plain sum of one worker's answer for each partition, or `threads.sum` fails with
+`:lost(why)`, and the run goes on. Nothing is retried for you. This fit backs off when a step is so
+long that it breaks a bound:
+
+```stet
+fn slope_at(log_rate: F64) -> F64 {
+  fixed.to_float(threads.sum(Workers, log_rate).values[0], fraction_bits) / F64(workers)
+}
+
+fn fit() -> F64 {
+  var model = 0.0, slope = slope_at(0.0), step = 1.0
+  for _ in 0..60 {
+    trial = model - step * slope
+    slope = slope_at(trial) catch :lost(:faults(faults)) {
+      Console.print("backing off from a step of {step}, after {faults.size} faults")
+      step /= 4.0
+      continue
+    }
+
+    model = trial
+  }
+
+  model
+}
+```
+
+A shorter step wouldn't settle a dispute, so it lets that end the fit. demo/back_off.stet is the
+whole program.
+
+### Surviving faults
+
+A worker *faults* when your function fails, or its partial sum breaks a bound. It drops that round,
+and takes part in the next. A panic isn't a fault, and isn't survived.
+
+- **Start the workers with `threads.serve_with_reasons`,** in place of `threads.serve`, to get your
+  failure's text. It needs failures that can be printed. `serve` takes any, and survives them too,
+  but can only say that your function failed.
+- A `Fault` has a `worker`, a `partition` and a `reason`, which is `:failed(text)` or
+  `:out_of_bounds(index, value)`. Faults, reasons and losses all print as readable text.
+- If enough others reply, the Total's `faults` has the round's faults so far, in worker order.
+- Once more workers have faulted than the overlap, the call fails with `:lost(:faults(faults))`. So
+  at an overlap of 0, one fault loses the round. Set `min_overlap` if that matters.
+- A fault that comes after its round is over is listed nowhere. But late or not, later rounds cover
+  that worker as far as the budget allows, until it's heard from without a fault.
+- A worker's first partial sum is read along with its second, so a bound that's broken in the first
+  is only found then.
+
+If you run the workers yourself, call `Coordinator.report_fault(round.id, fault)` in place of
+`receive`, whatever the settings. Either may return `:lost(why)`, and a Quorum has `faults`. If
+`Round.encode` fails with `bad`, the fault is `bad.as_fault(worker)`. A worker's first word in an
+open round stands, and any more is a `:duplicate`.
+
+### Comparing holders
+
+Each reply carries a 64-bit fingerprint of each of its partial sums. If those of a round's replies
+differ, it's lost with `:dispute(partition, holders)`. That names the lowest partition in dispute,
+and all of its holders among the replies. Nobody is outvoted, and the overlap isn't affected.
+
+Workers that agree are never refused, and a difference in one item is always caught. **Comparing can
+miss these:**
+
+- **A partition that only one of the replies holds.** The round waits for no extra reply, and uses
+  that answer. So nothing is caught at an overlap of 0, which is where prompt workers end up unless
+  you set `min_overlap`. Nor is anything if the overlap is so high that one reply is enough.
+- **A mistake that all the holders who replied made alike.**
+- **A difference in several items, by chance.** That's less than once in a billion, even for swapped
+  items or small changes that cancel.
+- **A difference that was crafted to fool it.** The fingerprint has no secret.
 
 ## How the overlap is chosen
 
@@ -128,13 +202,33 @@ A round of four threads on a short vector takes about 15 µs.
 | 8 | 2 | 1,000,000 | 2 ms | 2.5 ms | 14 ms |
 | 4 | 1 | 10,000,000 | 14 ms | 17 ms | 67 ms |
 
+### What comparing costs
+
+A fingerprint is taken in the same pass, from each 16 KB of a partial sum just before that's
+combined. So a partial sum still comes from memory once, and the cost is arithmetic: about 0.7 ns of
+one core for each item, or 1.6 ns without AVX-512. It needs no more vectors, and isn't done at an
+overlap of 0. Surviving faults adds no work to a reply that's in time.
+
+Put `careful` after a benchmark's arguments to turn both settings on. These are medians of nine runs
+that took turns, and were measured apart from the tables above:
+
+| Benchmark | Both off | Both on |
+|-|-:|-:|
+| `fit 1000000 100 2` | 2.3 s | 3.1 s |
+| `fit 200 50000 2` | 1.9 s | 2.0 s |
+| `bench 8 2 1000000 9`, to encode one reply | 2.3 ms | 3.1 ms |
+| `bench 4 1 10000000 5`, to encode one reply | 16 ms | 20 ms |
+
+Decoding and peak memory are the same.
+
 ## What's proved
 
 **The total is the plain integer sum,** for any number of workers, any overlap and any vector size.
 `whole_round` in proved.stet says so of a Coordinator's real calls. If the partial sums keep their
 bounds, and are the same on every worker, then a total comes whichever permitted set of workers is
-missing, and it's exact. Replies may come in any order, with repeats and earlier rounds' replies
-among them. That rests on these:
+missing or has faulted, and it's exact. That holds with any settings, so workers that agree are
+never refused. Replies and faults may come in any order, with repeats and earlier rounds' among
+them. That rests on these:
 
 - A worker's partitions differ, and each partition has overlap + 1 holders.
 - A reply is its worker's coded combination of its partial sums, and is within the bound that it
@@ -149,7 +243,19 @@ among them. That rests on these:
 - The replies that a total is decoded from all carry its round's id, and come from different
   workers. A coordinator never uses an id twice. A late or repeated reply leaves the open round as
   it was.
-- A coordinator ends a round at the first reply that makes enough, and not before.
+- No reply ends a round but the first that makes enough, and that one always does.
+
+**A Coordinator loses a round only for a reason, and gives it.**
+
+- A worker's first word in an open round stands. A late or repeated fault leaves the open round as
+  it was.
+- No fault loses a round but the first that's more than its overlap, and that one always does. The
+  loss has just the faults that were kept, in worker order. So does a Quorum, and none of their
+  workers is among its replies.
+- A reply's fingerprints are those of the partial sums that it was made from.
+- With `compare_holders`, enough replies give a Quorum exactly when their fingerprints agree. If
+  not, the loss names the lowest partition in dispute, and its holders among them, in order.
+- With `compare_holders`, no Quorum has two answers for a partition that differ in just one item.
 
 **Bounds and budgets are kept.**
 
@@ -165,8 +271,10 @@ among them. That rests on these:
 - Your function always gets a buffer of zeros, of the right size.
 - A worker's reply carries the round that it began, and is made from what your function gave for
   that round's input.
-- A reply can only complete the job that it was made for. Collecting or giving up a round by its id
-  never touches another round.
+- With `survive_faults`, making a reply never fails, whatever your function does short of a panic.
+  Without it, there's never a fault.
+- A reply or a fault can only end the job that it was made for. Collecting or giving up a round by
+  its id never touches another round.
 
 Those are proved for an Input of Int, which the code only passes along. A claim can't name your
 function, so what's said of it here, and of the budget above, is proved of the helper that calls it,
@@ -176,11 +284,12 @@ loop gives a plain loop's result.
 ## What's checked on every call
 
 - Each value that's encoded is within its partition's bound. If not, the failure says which.
-- A Quorum's replies have its round's number of workers, overlap and vector size. Only a bug could
-  break that, and the proof that decoding doesn't panic relies on this check.
+- A Quorum's replies have its round's number of workers, overlap and vector size, and carry
+  fingerprints if it compares them. Only a bug could break that. The proofs that decoding doesn't
+  panic, and that a difference in one item is caught, rely on this check.
 - The decoding weights count every partition exactly once, which is proved too.
 
-Nothing checks that your function gives the same answer on every worker.
+Without `compare_holders`, nothing checks that your function gives the same answer on every worker.
 
 ## What's only tested
 
@@ -192,15 +301,21 @@ Nothing checks that your function gives the same answer on every worker.
 - `compute` calls your function once, with the round's input and the right partition, and nothing
   else calls it.
 - Two coordinators never have the same round id.
-- A failure names the right partition, item and value.
+- A failure or a fault names the right partition, and the right text or item and value.
+- `threads.sum` passes on its own round's faults or loss, fails at once when that's lost, and leaves
+  the pool to the next caller. That's tried with several callers, and workers that go wrong at
+  random.
+- A worker that faulted is covered until it's heard from, and a dispute doesn't move the overlap.
+- Fingerprints catch differences in several items. The tests try billions of pairs of small changes
+  and of changes to high bits, and none is missed. The chance of a miss isn't proved.
 - The overlap follows the delays, and is the one that a plain version chooses. If a Pool's workers
   keep steady paces, it settles on the quickest.
 - With stalls of 10 to 200 ms every 1 to 8 rounds, on 8 workers whose partitions take 2 ms, a
   simulated run takes at most 25% longer than at its best overlap, on a Pool or a Coordinator. The
   overlap falls to 0 when stalls stop, or are clearly quicker to wait for.
 - A Coordinator's round takes time in step with its workers, up to 300,000 of them.
-- `begin_round`, `receive` and a Pool's code don't panic, if their `require`s are met. What's proved
-  of them is about the calls that return.
+- `begin_round`, `receive`, `report_fault` and a Pool's code don't panic, if their `require`s are
+  met. What's proved of them is about the calls that return.
 - No vector is copied, and a Pool's worker holds at most two. Tests count the bytes that each step
   allocates, and test/peak_memory.stet measures a fit on real threads.
 - The vector code does the work, and doesn't leave it to the slow code.

@@ -3,11 +3,12 @@
 // This module is for callers who run their own workers:
 // 1. `Coordinator.begin_round` returns a Round, which every worker is given.
 // 2. A worker computes a partial sum for each of `Round.partitions`, and calls `Round.encode`.
-// 3. `Coordinator.receive` takes the replies, and returns a Quorum once it has enough.
+// 3. `Coordinator.receive` takes the replies, and returns a Quorum once it has enough, unless
+//    `compare_holders` is on and they disagree.
 // 4. `Quorum.total` is the sum over all the partitions.
 //
-// A worker that can't reply is reported by `Coordinator.report_fault`.
-// README.md says which times to report, so that the overlap is chosen well.
+// A worker that can't reply is reported by `Coordinator.report_fault`. README.md says which times
+// to report, so that the overlap is chosen well.
 
 pub module
 
@@ -197,6 +198,7 @@ pub fn Coordinator.report_fault(edit self, id: RoundId, take fault: Fault) -> Re
 
   claim @latest == old @latest and identical(@plan, old @plan)
 
+  // A duplicate is dropped before it can affect the overlap.
   if @is_open(id) and @has_answered[fault.worker] { return :duplicate }
   if id.run == @latest.run { @delays.record_fault(id.number, fault.worker) }
   if not @is_open(id) { return :late }
