@@ -1,5 +1,4 @@
 // Plays runs in which workers go wrong, on a simulated clock.
-import arrays
 import cores
 import random
 import sim
@@ -245,7 +244,7 @@ fn behave(conduct: Conduct, call: Int, piece: Piece, edit sum: [Int]) {
 }
 
 // `conduct[worker][step]` is how each worker behaves in each of its partitions.
-fn is_true_fault(fault: Fault, call: Int, conduct: [[Conduct; 3]]) -> Bool {
+fn is_true_fault(fault: Fault, call: Int, conduct: [List<Conduct>]) -> Bool {
   match conduct[fault.worker][(fault.partition - fault.worker).floor_mod(4)] {
     :failing | :slow_to_fail => fault.reason == :failed("disk error")
     :out_of_bounds => fault.reason == :out_of_bounds(0, 1001 + call)
@@ -253,7 +252,7 @@ fn is_true_fault(fault: Fault, call: Int, conduct: [[Conduct; 3]]) -> Bool {
   }
 }
 
-fn expect_fair_outcome(call: Int, conduct: [[Conduct; 3]]) {
+fn expect_fair_outcome(call: Int, conduct: [List<Conduct>]) {
   total = threads.sum(Workers, call) catch :lost(why) {
     match why {
       :faults(faults) => {
@@ -296,7 +295,7 @@ test "callers who sum at once each get a true total or a true reason, whatever w
       pool_of(Config { ..usual_config(), min_overlap: 0, work_budget: 3, history: 2 }) {
   simulate(() => {
     var rng = random.new(Sim.below(1_000_000))
-    conduct = List.filled_by(9, call => List.filled_by(4, _ => arrays.map([0; 3], _ => {
+    conduct = List.filled_by(9, call => List.filled_by(4, _ => List.filled_by(3, _ => {
       if call % 3 == 2 or rng.below(4) > 0 { Conduct.well } else { Conduct.all[rng.below(6)] }
     })))
 
