@@ -52,6 +52,8 @@ pub simd fn of_stretch(values: [Int], start: Size) -> u64 {
     for k in 0..lanes {
       invariant (sums.sum() - marks(values, start, at + k)) % (1 << 64) == 0
 
+      // Without this step and the one like it below, the proof takes half a minute to find.
+      proof one_more_mark(values, start, at + k, keys[k])
       sums[k] = sums[k] +% mark(values[at + k], keys[k])
     }
 
@@ -69,6 +71,7 @@ pub simd fn of_stretch(values: [Int], start: Size) -> u64 {
   for i in at..values.size {
     invariant sum == marks(values, start, i) % (1 << 64)
 
+    proof one_more_mark(values, start, i, key_of(u64(start + i)))
     sum = sum +% mark(values[i], key_of(u64(start + i)))
   }
 

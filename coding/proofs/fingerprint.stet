@@ -1,6 +1,11 @@
 // Why a fingerprint can be made a stretch at a time, and always shows a change to one item.
 part of fingerprint
 
+proof fn one_more_mark(values: [Int], start: Size, at: Size, key: u64) {
+  require at < values.size, key == key_of(u64(start + at))
+  claim marks(values, start, at + 1) == marks(values, start, at) + mark(values[at], key)
+}
+
 proof fn marks_add_up(values: [Int], start: Int, from: Int, to: Int, count: Int) {
   require 0 <= from, 0 <= count, from + count <= to <= values.size
   decreases count
