@@ -1,23 +1,17 @@
 # Notes
 
 ## Open questions
-- Is it soon enough that a Pool's worker finds a broken bound in its *first* partial sum only when
-  it has computed its second? That's when the first is read. Testing it sooner would take a second
-  pass, against rule 6, so such a worker does one more partition before it faults.
-- Is it all right that a fault only has your failure's text if the workers are started with
-  `threads.serve_with_reasons`? Stet can only print a failure whose type is Shown. If
-  `threads.serve` asked for that, programs with other failures would no longer build, against rule
-  10.
-- Does "read once" allow for the cache? A fingerprint is taken from each 16 KB of a partial sum just
-  before that's combined. That's one pass over memory, though the processor loads each item twice.
-- May the two settings add a case to `Receipt` and to `NoTotal`? A lost round has to be told
-  somehow, so each has `:lost`. With both off it never comes, unless you report faults yourself. But
-  a `match` that lists every case needs an arm for it before it builds again.
+- Is it all right that weights are also refused if they could wrap the field? The ticket only
+  refuses a list of the wrong length. But if each partition's bound times the magnitude of its
+  weight adds up to 2^60 or more, a total could come out wrong, against rules 1 and 3. So bounds
+  that fill the field leave no room for larger weights.
 
 ## Rules that must always hold
-1. My total is exactly the plain integer sum, whichever permitted set of workers is missing.
+1. Any total that I get is exactly the integer sum of each partial sum times its weight, whichever
+   permitted set of workers is missing. If I give no weights, each is 1.
 2. A late reply never gets into another round's total.
-3. If my declared bounds could wrap the field, I'm refused, and so is a value that breaks its bound.
+3. If my declared bounds could wrap the field, alone or with a round's weights, I'm refused, and so
+   is a value that breaks its bound.
 4. No worker is given more work than my budget allows.
 5. A round doesn't wait for workers that it can do without.
 6. My vectors are combined in one pass, and aren't copied, whatever the settings.
@@ -25,11 +19,17 @@
    budget allows it.
 8. My workers aren't kept on extra work when it would be quicker to wait.
 9. With `survive_faults` and `compare_holders` on, a worker that goes wrong costs me at most that
-   round. I get the plain sum of one worker's answer for each partition, or I'm told why not, and my
-   run goes on.
+   round. I get the weighted sum of one worker's answer for each partition, or I'm told why not, and
+   my run goes on.
 10. With both off, my programs behave as they did before there were such settings, and are as fast.
 11. Workers that agree are never refused, and holders that differ in one item are always caught if
     both are among a round's replies.
+12. One round's weights never affect another round's total.
+13. If I give no weights, my programs work as they did before there were weights, and are as fast.
+14. Weights only affect the total. Bounds, comparisons and faults are about unweighted partial sums,
+    even at a weight of 0, and the assignments and the choice of overlap don't look at weights.
+15. A round whose weights are refused never begins. No worker is asked for anything, a round that's
+    open stays open, and my run goes on.
 
 ## Settled by the owner
 - The work budget is the most partitions that one worker may be given in a round.
@@ -40,6 +40,10 @@
 - A total isn't tested against the declared bounds. That would catch too few of the totals that are
   spoiled by workers who disagree on a partial sum (143 of 327 in a trial). `compare_holders` is for
   those.
+- A bound that's broken in a Pool's worker's first partial sum may be found after its second.
+- Getting a failure's text may need its own way of starting the workers.
+- A second load from the cache still counts as reading once.
+- An old program may need a line for a lost round.
 
 ## Other rules
 - The first round has as much overlap as the budget allows.
@@ -54,6 +58,7 @@
 - A round that a worker never began counts as waiting for it until it's next heard from. But its
   pace there is at most the time until the next round began, plus the pace that it came back with.
 - Beginning a round gives up one that's still open.
+- A Pool refuses bad weights at once, without waiting for a turn, and even if it isn't running.
 - A Pool's worker drops a round that's over after its current partition, and goes on to the newest.
 - Without `survive_faults`, if a partial sum fails, or a value that's encoded breaks its bound, the
   whole `threads.run` fails. A failure that comes after the body has returned is ignored, and so is
