@@ -1,4 +1,4 @@
-// What a caller declares about a run, and the checks that it has to pass.
+// What a caller declares about a run or a round, and the checks that it has to pass.
 import ./coding/field
 
 pub type History = Size where it >= 2
@@ -41,6 +41,19 @@ BadConfig is Shown {
   }
 }
 
+// Why a round's weights were refused.
+pub type BadWeights = wrong_length(given: Int, partitions: Int) | could_wrap
+
+BadWeights is Shown {
+  fn text(self) -> Text {
+    match self {
+      :wrong_length(given, partitions) =>
+        "a round needs one weight for each partition, which is {partitions} and not {given}"
+      :could_wrap => "partition_bounds times the weights' magnitudes add up to 2^60 or more, so a total could wrap the field"
+    }
+  }
+}
+
 // A Config that has been checked.
 pub type Plan { pub readonly config: Config }
   claim @config.partition_bounds.all(bound => bound >= 0)
@@ -67,6 +80,31 @@ pub fn Plan.new(take config: Config) -> Plan fails BadConfig {
   if reach > field.max_magnitude { fail :could_wrap }
 
   Plan { config }
+}
+
+// Whether there's a weight for each partition, and no weighted total could wrap the field.
+pub spec fn are_workable_weights(weights: [Int], bounds: [Int]) -> Bool {
+  weights.size == bounds.size and weighted_reach(weights, bounds) < 1 << 60
+}
+
+// The largest magnitude that a weighted sum of values within these bounds can have.
+pub spec fn weighted_reach(weights: [Int], bounds: [Int]) -> Int {
+  require weights.size == bounds.size
+
+  range_list(0, bounds.size).sum(at => max(weights[at], -weights[at]) * bounds[at])
+}
+
+pub fn Plan.check_weights(self, weights: [Int]) fails BadWeights {
+  claim succeeds == are_workable_weights(weights, @config.partition_bounds)
+  claim (fails :wrong_length(_, _)) == (weights.size != @config.partition_bounds.size)
+  claim never panics
+
+  if weights.size != @workers() { fail :wrong_length(weights.size, @workers()) }
+
+  // The bounds add up to less than 2^60, so this stays below 2^123.
+  var reach = i128(0)
+  for at, bound in @config.partition_bounds { reach += i128(weights[at]).abs() * bound }
+  if reach > field.max_magnitude { fail :could_wrap }
 }
 
 pub fn Plan.workers(self) -> Size { @config.partition_bounds.size }

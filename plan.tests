@@ -23,3 +23,25 @@ test "overlap is limited by the budget, and by the number of workers" {
   expect plan_for([1, 1, 1], work_budget: 2).max_overlap() == 1
   expect plan_for([1, 1, 1], work_budget: Int.max_value()).max_overlap() == 2
 }
+
+test "a round needs one weight for each partition" {
+  given = each(0, 3, 5)
+  expect plan_for([1, 1, 1, 1]).check_weights(List.filled(given, 1)) fails BadWeights(why)
+    and why == :wrong_length(given, 4)
+    and "{why}" == "a round needs one weight for each partition, which is 4 and not {given}"
+}
+
+test "weighted bounds may fill the field, but not pass it" {
+  sign = each(1, -1)
+  expect plan_for([1 << 30, 1]).check_weights([sign << 29, (1 << 59) - 1]) succeeds
+  expect plan_for([1 << 30, 1]).check_weights([sign << 29, 1 << 59]) fails :could_wrap
+}
+
+test "weights can't hide their size by wrapping an Int" {
+  weight = each(Int.min_value(), Int.max_value(), 1 << 32)
+  expect plan_for([1 << 32, 1 << 59]).check_weights([weight, weight]) fails :could_wrap
+}
+
+test "a partition whose bound is 0 may have any weight" {
+  expect plan_for([0, 5]).check_weights([each(Int.min_value(), Int.max_value()), 1]) succeeds
+}
