@@ -25,6 +25,7 @@ fn fits(reply: Reply, round: Round) -> Bool {
   reply.scheme == round.scheme()
     and reply.values.size == round.vector_size()
     and reply.fingerprints.size == round.fingerprint_count()
+    and round.has_weights_of(reply.shares)
 }
 
 // Whether the replies were all made for this round, each by a different worker.
@@ -53,10 +54,27 @@ pub spec fn is_plain_sum(total: [Int], partial_sums: [List<Int>]) -> Bool {
     and every at, value in total { value == partial_sums.sum(values => values[at]) }
 }
 
-// The main promise: whichever partial sums the replies were made from, this is their integer sum.
+pub spec fn is_weighted_sum(total: [Int], weights: [Int], partial_sums: [List<Int>]) -> Bool {
+  weights.size == partial_sums.size
+    and (every values in partial_sums { values.size == total.size })
+    and every at, value in total {
+      value == range_list(0, weights.size)
+        .sum(partition => weights[partition] * partial_sums[partition][at])
+    }
+}
+
+// The main promise: whichever partial sums the replies were made from, this is their integer sum,
+// with the round's weights if it has any.
 pub spec fn Quorum.has_total(self, total: [Int]) -> Bool {
   every partial_sums: List<List<Int>> {
-    if @is_made_from(partial_sums) { is_plain_sum(total, partial_sums) }
+    if @is_made_from(partial_sums) { is_total(total, @round, partial_sums) }
+  }
+}
+
+spec fn is_total(total: [Int], round: Round, partial_sums: [List<Int>]) -> Bool {
+  match round.weights {
+    some(weights) => is_weighted_sum(total, weights, partial_sums)
+    none => is_plain_sum(total, partial_sums)
   }
 }
 
@@ -97,7 +115,7 @@ pub fn Quorum.missing(self) -> List<Int> {
   missing
 }
 
-// The sum of every partition's partial sum.
+// The sum of every partition's partial sum, times its weight if the round has weights.
 pub fn Quorum.total(self) -> List<Int> {
   claim @has_total(result)
   claim never panics

@@ -8,19 +8,22 @@ import ./coding/field { congruent }
 import ./coding/fingerprint
 import ./coding/scheme { Scheme, Share }
 import ./loss { Fault }
-import ./plan { Plan }
+import ./plan { Plan, are_workable_weights }
 
 // Nothing waits on `run`. It's a key that no other coordinator has, so that a reply that's left
 // over from one fit can't pass for the round of the same number in the next.
 pub data RoundId { run: tasks.Notify, number: Int }
 
-// A round's assignments. It's cheap to copy, so give one to each worker.
+// A round's assignments and weights. It's cheap to copy, so give one to each worker.
 pub type Round {
   pub readonly id: RoundId,
   pub readonly overlap: Size,
   internal readonly plan: Frozen<Plan>,
+  // One for each partition. If there are none, each is 1.
+  internal readonly weights: Frozen<List<Int>>?,
 }
   claim @plan.config.min_overlap <= @overlap < min(@plan.config.work_budget, @plan.workers())
+  claim @weights is not some(given) or are_workable_weights(given, @plan.config.partition_bounds)
 
 // One worker's coded combination of its partial sums. It's unique so that it's never copied.
 pub unique type Reply {
@@ -58,7 +61,7 @@ internal spec fn is_combination(
 }
 
 internal spec fn coded_item(shares: [Share], inputs: [List<Int>], at: Int) -> Int {
-  range_list(0, shares.size).sum(step => shares[step].coefficient * item(inputs, step, at))
+  range_list(0, shares.size).sum(step => shares[step].multiplier() * item(inputs, step, at))
 }
 
 internal spec fn item(vectors: [List<Int>], which: Int, at: Int) -> Int {
@@ -103,10 +106,17 @@ pub fn BadPartialSum.as_fault(self, worker: Int) -> Fault {
   }
 }
 
-internal fn Round.new(id: RoundId, overlap: Size, take plan: Frozen<Plan>) -> Round {
+internal fn Round.new(
+  id: RoundId,
+  overlap: Size,
+  take plan: Frozen<Plan>,
+  take weights: Frozen<List<Int>>? = none,
+) -> Round {
   proved require plan.config.min_overlap <= overlap <= plan.max_overlap()
+  proved require weights is not some(given)
+    or are_workable_weights(given, plan.config.partition_bounds)
 
-  Round { id, overlap, plan }
+  Round { id, overlap, plan, weights }
 }
 
 // The partitions whose partial sums this worker has to compute.
@@ -128,6 +138,28 @@ pub fn Round.vector_size(self) -> Size { @plan.config.vector_size }
 
 internal fn Round.scheme(self) -> Scheme { Scheme { workers: @workers(), overlap: @overlap } }
 
+internal fn Round.weight(self, partition: Int) -> Int {
+  require 0 <= partition < @workers()
+
+  if @weights is some(given) { given[partition] } else { 1 }
+}
+
+// The code's shares for a worker, with this round's weights.
+fn Round.shares(self, worker: Int) -> List<Share> {
+  require 0 <= worker < @workers()
+  claim @scheme().are_shares_of(worker, result) and @has_weights_of(result)
+
+  var shares = @scheme().shares(worker)
+  for edit share in shares { share.weight = @weight(share.partition) }
+  shares
+}
+
+internal fn Round.has_weights_of(self, shares: [Share]) -> Bool {
+  shares.all(
+    share => 0 <= share.partition < @workers() and share.weight == @weight(share.partition)
+  )
+}
+
 // How many fingerprints a reply carries. With no overlap there's nothing to compare.
 internal fn Round.fingerprint_count(self) -> Size {
   if @plan.config.compare_holders and @overlap > 0 { @overlap + 1 } else { 0 }
@@ -140,6 +172,7 @@ pub spec fn Round.allows(self, partition: Int, values: [Int]) -> Bool {
 }
 
 // Makes a worker's reply from the partial sums of `partitions(worker)`, given in that order.
+// They're unweighted, since this applies the round's weights.
 pub fn Round.encode(self, worker: Int, partial_sums: [[Int]]) -> Reply fails BadPartialSum {
   require 0 <= worker < @workers(), partial_sums.size == @overlap + 1
   claim never panics
@@ -148,6 +181,7 @@ pub fn Round.encode(self, worker: Int, partial_sums: [[Int]]) -> Reply fails Bad
     result.scheme == @scheme()
       and result.values.size == @vector_size()
       and result.fingerprints.size == @fingerprint_count()
+      and @has_weights_of(result.shares)
   }
 
   claim succeeds
@@ -157,7 +191,7 @@ pub fn Round.encode(self, worker: Int, partial_sums: [[Int]]) -> Reply fails Bad
       and result.shares.map(share => share.partition) == @partitions(worker)
   }
 
-  shares = @scheme().shares(worker)
+  shares = @shares(worker)
   var terms = List<Term>()
   for at, values in partial_sums {
     invariant terms.size == at
@@ -195,7 +229,7 @@ pub fn Round.encode(self, worker: Int, partial_sums: [[Int]]) -> Reply fails Bad
 }
 
 fn Round.factor(self, share: Share) -> Factor {
-  Factor { weight: share.coefficient, bound: @plan.config.partition_bounds[share.partition] }
+  Factor { weight: share.multiplier(), bound: @plan.config.partition_bounds[share.partition] }
 }
 
 // Combining stops at any value that's out of bounds, so this goes back for the first one.
@@ -250,12 +284,13 @@ internal spec fn Encoder.is_making(self, round: Round) -> Bool {
     and (round.overlap == 0 or @spare.size == round.vector_size())
     and ((@done > 0 and round.overlap > 0) or is_zeros(@spare))
     and round.scheme().are_shares_of(@worker, @shares)
+    and round.has_weights_of(@shares)
     and @inputs.size == @done
     and @fingerprints.size == round.fingerprint_count()
 }
 
 // Its values are what it should have made of the partial sums that are done. The first of them gets
-// its weight and its fingerprint, and has its bound tested, when the second is added.
+// its factor and its fingerprint, and has its bound tested, when the second is added.
 internal spec fn Encoder.has_inputs(self, round: Round) -> Bool {
   require @is_making(round)
 
@@ -279,7 +314,7 @@ internal fn Encoder.begin(edit self, round: Round) {
 
   @prepare(round)
   @round = round
-  @shares = round.scheme().shares(@worker)
+  @shares = round.shares(@worker)
   @fingerprints = List.filled(round.fingerprint_count(), u64(0))
   @done = 0
   @inputs = proof_only([])
@@ -325,7 +360,7 @@ internal fn Encoder.accept(edit self) fails BadPartialSum {
   round = @round else panic("a reply has been begun")
   spec input = @buffer()
 
-  // The first partial sum gets its weight when the second is added, if there is one.
+  // The first partial sum gets its factor when the second is added, if there is one.
   first = round.factor(@shares[0])
   {
     if @shares.size == 1 {
@@ -395,6 +430,7 @@ internal fn Encoder.finish(edit self) -> Reply {
     and result.scheme == begun.scheme()
     and result.values.size == begun.vector_size()
     and result.fingerprints.size == begun.fingerprint_count()
+    and begun.has_weights_of(result.shares)
     and every step, input in result.inputs { begun.allows(result.shares[step].partition, input) }
   claim @is_idle() and @worker == old @worker
 

@@ -7,12 +7,18 @@ fn round_of(
   vector_size: Size,
   overlap: Size,
   compare_holders: Bool = false,
+  weights: List<Int>? = none,
 ) -> Round {
   config = Config { partition_bounds, vector_size, work_budget: overlap + 1, compare_holders }
-  Round.new(RoundId { run: tasks.Notify.new(), number: 1 }, overlap, Frozen.of(Plan.new(config)))
+  id = RoundId { run: tasks.Notify.new(), number: 1 }
+  Round.new(id, overlap, Frozen.of(Plan.new(config)), weights.map(given => Frozen.of(given)))
 }
 
-fn sample_round(overlap: Size = 1) -> Round { round_of([10, 20, 30], 2, overlap) }
+// Each test runs with and without weights, since it's the unweighted sums that are tested.
+fn sample_round(overlap: Size = 1) -> Round {
+  choices: List<List<Int>?> = [none, [0, 0, 0], [5, -7, 2]]
+  round_of([10, 20, 30], 2, overlap, weights: choices[each(0..3)])
+}
 
 test "each partial sum is held to its own partition's bound" {
   round = sample_round()
@@ -53,9 +59,15 @@ test "an Encoder's replies are those of encode, even after it abandons one" (see
   (worker, size) = (rng.below(workers), rng.below(40))
   bounds = List.filled_by(workers, _ => (field.max_magnitude / workers) >> (20 * rng.below(3)))
   var encoder = Encoder.new(worker)
-  compare_holders = each(false, true)
+  (compare_holders, is_weighted) = (each(false, true), each(false, true))
   for _ in 0..3 {
-    round = round_of(bounds, size, rng.below(workers), compare_holders)
+    weights: List<Int>? = if is_weighted {
+      bounds.map(bound => (rng.below(3) - 1) * (field.max_magnitude / workers / bound))
+    } else {
+      none
+    }
+
+    round = round_of(bounds, size, rng.below(workers), compare_holders, weights)
     sums = round.partitions(worker)
       .map(at => List.filled_by(size, _ => rng.below(2 * bounds[at] + 1) - bounds[at]))
 

@@ -24,8 +24,11 @@ import ./field { Residue, congruent }
 // There are as many partitions as workers, and any `overlap` of the workers may be missing.
 pub data Scheme { workers: Size, overlap: Size } where overlap < workers
 
-// The multiple of one partition's partial sum that a reply contains.
-pub data Share { partition: Int, coefficient: Residue }
+// A reply contains one partition's partial sum times `weight` and times `coefficient`. The weight
+// is the round's, and stays in the total. The coefficient is the code's, and decoding takes it out.
+pub data Share { partition: Int, coefficient: Residue, weight: Int = 1 }
+
+pub fn Share.multiplier(self) -> Residue { field.multiply(@coefficient, @weight) }
 
 // How far round the ring it is from a worker to a partition.
 pub spec fn Scheme.distance(self, worker: Int, partition: Int) -> Int {

@@ -4,7 +4,7 @@ part of round
 proof fn terms_are_shares(terms: [Term], shares: [Share], inputs: [List<Int>], at: Int) {
   require terms.size == shares.size == inputs.size
   require every step, term in terms {
-    term.values == inputs[step] and term.factor.weight == shares[step].coefficient
+    term.values == inputs[step] and term.factor.weight == shares[step].multiplier()
   }
 
   decreases terms.size
@@ -21,5 +21,5 @@ proof fn one_more_share(shares: [Share], inputs: [List<Int>], next: [Int], at: I
 
   spec done = inputs.size
   claim coded_item(shares[..done + 1], inputs + [next], at)
-    == coded_item(shares[..done], inputs, at) + shares[done].coefficient * (next.get(at) else 0)
+    == coded_item(shares[..done], inputs, at) + shares[done].multiplier() * (next.get(at) else 0)
 }
