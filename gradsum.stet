@@ -1,7 +1,8 @@
 // Adds up vectors from several workers exactly, without waiting for the slowest of them.
 //
 // This module is for callers who run their own workers:
-// 1. `Coordinator.begin_round` returns a Round, which every worker is given.
+// 1. `Coordinator.begin_round` returns a Round, which every worker is given. To weight its
+//    partitions, call `begin_weighted_round` instead.
 // 2. A worker computes a partial sum for each of `Round.partitions`, and calls `Round.encode`.
 // 3. `Coordinator.receive` takes the replies, and returns a Quorum once it has enough, unless
 //    `compare_holders` is on and they disagree.
@@ -17,17 +18,19 @@ import ./coding/field
 import ./delays { Delays }
 import ./holders { is_disputed }
 import ./loss { are_in_worker_order }
-import ./plan { Plan }
+import ./plan { Plan, are_workable_weights }
 import ./quorum { all_belong_to, are_among_missing }
 import ./round
 
 pub type History = plan.History
 
-// The most that a Config's bounds may add up to, which is 2^60 - 1.
+// The most that a Config's bounds may add up to, alone or times the magnitudes of a round's
+// weights. It's 2^60 - 1.
 pub const max_total = field.max_magnitude
 
 pub type Config = plan.Config
 pub type BadConfig = plan.BadConfig
+pub type BadWeights = plan.BadWeights
 pub type Round = round.Round
 pub type RoundId = round.RoundId
 pub type Reply = round.Reply
@@ -91,16 +94,52 @@ pub fn Coordinator.workers(self) -> Size { @plan.workers() }
 // Opens the next round, with an overlap that suits the recent delays. If the last one is still
 // open, it's given up, and its replies are dropped.
 pub fn Coordinator.begin_round(edit self, now: MonotonicTime) -> Round {
-  claim @plan.config.min_overlap <= result.overlap < @plan.config.work_budget
-  claim identical(result.plan, old @plan) and identical(@plan, old @plan)
-  claim result.id.run == old @latest.run and result.id.number == old @latest.number + 1
-  claim identical(@open, some(result)) and @replies.is_empty() and @faults.is_empty()
+  claim @has_begun(result, old self) and result.weights is none
+
+  @open_round(now, none)
+}
+
+// Like `begin_round`, but the total is the sum of each partition's partial sum times its weight. If
+// the weights are refused, nothing changes, and a round that's open stays open.
+pub fn Coordinator.begin_weighted_round(edit self, now: MonotonicTime, weights: [Int]) -> Round
+    fails BadWeights {
+  claim succeeds == are_workable_weights(weights, old @plan.config.partition_bounds)
+  claim if succeeds {
+    @has_begun(result, old self) and result.weights is some(given) and given == weights
+  } else {
+    identical(self, old self)
+  }
+
+  @plan.check_weights(weights)
+  @open_round(now, Frozen.of(copy weights))
+}
+
+// Whether this round has just been opened, as the next after those of `before`.
+spec fn Coordinator.has_begun(self, round: Round, before: Coordinator) -> Bool {
+  @plan.config.min_overlap <= round.overlap < @plan.config.work_budget
+    and identical(round.plan, before.plan)
+    and identical(@plan, before.plan)
+    and round.id.run == before.latest.run
+    and round.id.number == before.latest.number + 1
+    and identical(@open, some(round))
+    and @replies.is_empty()
+    and @faults.is_empty()
+}
+
+fn Coordinator.open_round(
+  edit self,
+  now: MonotonicTime,
+  take weights: Frozen<List<Int>>?,
+) -> Round {
+  proved require weights is not some(given)
+    or are_workable_weights(given, @plan.config.partition_bounds)
+  claim @has_begun(result, old self) and identical(result.weights, old weights)
 
   @latest.number += 1
   overlap = @delays.choose_overlap(@plan.config.min_overlap, @plan.max_overlap())
   if @plan.has_choice_of_overlap() { @delays.begin_round(@latest.number, overlap, now) }
 
-  round = Round.new(@latest, overlap, @plan)
+  round = Round.new(@latest, overlap, @plan, weights)
   @open = round
   @has_answered.fill(false)
   @faults.clear()

@@ -210,7 +210,13 @@ test "no vector is copied on its way from the partial sums to the total" {
     compare_holders: each(false, true),
   })
 
-  opened = lab.begin_round(now())
+  weight = each(1, -1)
+  opened = if weight == 1 {
+    lab.begin_round(now())
+  } else {
+    lab.begin_weighted_round(now(), List.filled(workers, weight))
+  }
+
   ones = List.filled(long_size, 1)
   partial_sums = List.filled(opened.overlap + 1, ones[..])
   var last: Quorum? = none, total = List<Int>()
@@ -232,5 +238,5 @@ test "no vector is copied on its way from the partial sums to the total" {
     }
   }) == 0
 
-  expect total == List.filled(long_size, workers)
+  expect total == List.filled(long_size, weight * workers)
 }
