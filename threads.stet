@@ -22,7 +22,7 @@ pub module
 import semaphore
 import tasks
 import ./gradsum { BadConfig, BadPartialSum, Config, Coordinator, Quorum, Reply, Round, RoundId }
-import ./gradsum { Fault, Loss, Receipt }
+import ./gradsum { BadWeights, Fault, Loss, Receipt }
 import ./round { Encoder, is_zeros }
 
 // The runtime has 256 threads, and one is the caller's.
@@ -211,11 +211,27 @@ fn serve_until_stopped<Input: Owned, E>(
 // lost. Calls from several tasks take turns. For a time limit, call it inside `tasks.limit_waits`.
 pub fn sum<Input: Owned>(pool: port Pool<Input>, take input: Input) -> Total fails NoTotal
     uses tasks, Clock {
+  sum_in_turn(pool, input, none)
+}
+
+// Like `sum`, but the total is the sum of each partition's partial sum times its weight. Bad
+// weights are refused at once, without waiting for a turn.
+pub fn weighted_sum<Input: Owned>(
+  pool: port Pool<Input>,
+  take input: Input,
+  weights: [Int],
+) -> Total fails BadWeights | NoTotal uses tasks, Clock {
+  pool.check_weights(weights)
+  sum_in_turn(pool, input, weights)
+}
+
+fn sum_in_turn<Input: Owned>(pool: port Pool<Input>, take input: Input, weights: [Int]?) -> Total
+    fails NoTotal {
   shared_input = Frozen.of(input)
   setup = pool.setup()
   quorum = semaphore.with_permit_from(
     request => pool.handle_turn(request),
-    () => run_round(pool, setup, shared_input),
+    () => run_round(pool, setup, shared_input, weights),
   ) catch failure {
     if failure is NoTotal.lost(why) { fail :lost(why) }
 
@@ -231,9 +247,13 @@ pub fn sum<Input: Owned>(pool: port Pool<Input>, take input: Input) -> Total fai
   Total { values, missing, faults }
 }
 
-fn run_round<Input: Owned>(pool: port Pool<Input>, setup: Setup, input: Frozen<Input>) -> Quorum
-    fails NoTotal {
-  id = pool.begin(setup.run_number, input)
+fn run_round<Input: Owned>(
+  pool: port Pool<Input>,
+  setup: Setup,
+  input: Frozen<Input>,
+  weights: [Int]?,
+) -> Quorum fails NoTotal {
+  id = pool.begin(setup.run_number, input, weights)
   setup.job_posted.wake_all()
   stay_awake(pool)
   :ok(quorum) = setup.round_ended.wait_for_item(() => pool.collect(id)) else {
@@ -450,12 +470,26 @@ internal fn Pool.handle_turn(edit self, request: semaphore.Request) -> semaphore
   @turns.handle(request)
 }
 
+internal fn Pool.check_weights(self, weights: [Int]) fails BadWeights {
+  @coordinator.plan.check_weights(weights)
+}
+
 // It's the caller's turn, so a round that's still here was left by one that was stopped.
-internal fn Pool.begin(edit self, run_number: Int, take input: Frozen<Input>) -> RoundId
-    fails NoTotal uses Clock {
+internal fn Pool.begin(
+  edit self,
+  run_number: Int,
+  take input: Frozen<Input>,
+  weights: [Int]? = none,
+) -> RoundId fails NoTotal uses Clock {
   claim succeeds == (old @state is not :stopped and old @setup.run_number == run_number)
   claim if succeeds {
-    @state is :working(job) and job.round.id == result and identical(job.input, old input)
+    @state is :working(job)
+      and job.round.id == result
+      and identical(job.input, old input)
+      and match weights {
+        some(asked) => job.round.weights is some(given) and given == asked
+        none => job.round.weights is none
+      }
   } else {
     identical(@state, old @state)
   }
@@ -465,7 +499,13 @@ internal fn Pool.begin(edit self, run_number: Int, take input: Frozen<Input>) ->
   now = Clock.monotonic()
   @is_brisk = @last_start is some(start) and now - start < brisk_round
   @last_start = now
-  round = @coordinator.begin_round(now)
+  round = match weights {
+    some(given) => @coordinator.begin_weighted_round(now, given) catch _ {
+      panic("weighted_sum has checked the weights")
+    }
+    none => @coordinator.begin_round(now)
+  }
+
   id = round.id
   @state = :working(Job { round, input, start: now })
   id

@@ -1,5 +1,12 @@
 // Plays rounds that weight their partitions, on a simulated clock.
-import ./gradsum { Config, Coordinator, Receipt, Round }
+import cores
+import sim
+import tasks
+import ./gradsum { BadWeights, Config, Coordinator, Fault, Receipt, Round }
+import ./threads { NoTotal, Piece, Total }
+
+// A round's input is the number of its call.
+locked port Workers = threads.Pool<Int>
 
 fn usual_config() -> Config {
   Config { partition_bounds: List.filled(4, 1000), vector_size: 2, work_budget: 2, min_overlap: 1 }
@@ -92,4 +99,161 @@ test "weights don't affect the assignments or the choice of overlap" (
       _ = weighted.receive(other.encode(worker, sums), arrival)
     }
   }
+}
+
+fn pool_of(take config: Config) -> threads.Pool<Int> { threads.Pool<Int>.new(config) }
+
+fn on_pool<Answer, E: Copy>(
+  partial_sum: concurrent fn(Int, Piece, edit [Int]) fails E,
+  body: concurrent fn() -> Answer fails E,
+) -> Answer {
+  threads.run(
+    Workers,
+    count => cores.each(count, thread => threads.serve(Workers, thread, partial_sum)),
+    body,
+  )
+}
+
+fn add_up(piece: Piece, edit sum: [Int], delay: Duration = 10ms) {
+  _ = tasks.sleep(delay)
+  for at, value in usual_sum(piece.partition) { sum[at] += value }
+}
+
+test "a pool gives the weighted total whichever worker hangs, and then forgets the weights"
+    with Workers = pool_of(usual_config()) {
+  hung = each(0..4)
+  on_pool(
+    (_, piece, edit sum) => add_up(piece, edit sum, if piece.worker == hung { 1h } else { 10ms }),
+    () => {
+      expect threads.weighted_sum(Workers, 1, [2, 0, 1, 1])
+        == Total { values: [90, -4], missing: [hung] }
+      expect threads.sum(Workers, 2) == Total { values: [100, -4], missing: [hung] }
+    },
+  )
+}
+
+test "a pool's weighted sums may pass the declared bounds" {
+  (overlap, is_careful) = (each(1, 0), each(false, true))
+  config = Config {
+    ..usual_config(),
+    work_budget: overlap + 1,
+    min_overlap: overlap,
+    survive_faults: is_careful,
+    compare_holders: is_careful,
+  }
+
+  total = with Workers = pool_of(config) {
+    on_pool(
+      (_, _, edit sum) => sum.copy_from([1000, -1000]),
+      () => threads.weighted_sum(Workers, 1, [3, 0, 0, 5]),
+    )
+  }
+
+  expect total.values == [8000, -8000] and total.faults == []
+}
+
+test "callers who sum at once each get their own weights, in any order of threads"
+    with Workers = pool_of(usual_config()) {
+  (first, second, plain) = simulate(
+    () => on_pool(
+      (_, piece, edit sum) => add_up(piece, edit sum, sim.one_of([0ms, 1ms, 50ms])),
+      () => tasks.all(
+        () => threads.weighted_sum(Workers, 1, [1, 0, 0, 0]).values,
+        () => threads.weighted_sum(Workers, 2, [0, 0, 0, 7]).values,
+        () => threads.sum(Workers, 3).values,
+      ),
+    )
+  )
+
+  expect first == [10, -1] and second == [280, -7] and plain == [100, -4]
+}
+
+test "a round that times out leaves its weights to no other"
+    with Workers = pool_of(usual_config()) {
+  totals = simulate(
+    () => on_pool(
+      (_, piece, edit sum) => add_up(piece, edit sum, 5ms),
+      () => {
+        _ = tasks.limit_waits(
+          1ms * Sim.below(15),
+          () => threads.weighted_sum(Workers, 1, [5, 5, 5, 5]).values,
+        ) catch :interrupted {
+          []
+        }
+
+        (threads.sum(Workers, 2).values, threads.weighted_sum(Workers, 3, [1, 2, 3, 4]).values)
+      },
+    )
+  )
+
+  expect totals.0 == [100, -4] and totals.1 == [300, -10]
+}
+
+fn refusal_of(weights: [Int]) -> BadWeights? {
+  _ = threads.weighted_sum(Workers, 0, weights) catch BadWeights(why) { return why }
+  none
+}
+
+test "a pool asks no worker for a round that it refuses, and its run goes on"
+    with Workers = pool_of(usual_config()) {
+  on_pool(
+    (call, piece, edit sum) => {
+      expect call == 1
+      add_up(piece, edit sum)
+    },
+    () => {
+      for given in [3, 5, 0] {
+        expect refusal_of(List.filled(given, 1)) == BadWeights.wrong_length(given, 4)
+      }
+
+      expect refusal_of([1, 1, 1, Int.min_value()]) == BadWeights.could_wrap
+      _ = tasks.sleep(1s)
+      expect threads.sum(Workers, 1).values == [100, -4]
+    },
+  )
+
+  expect Workers.begin.calls.size == 1
+}
+
+test "a refusal neither waits for another caller's round nor spoils it"
+    with Workers = pool_of(usual_config()) {
+  (total, _) = on_pool(
+    (_, piece, edit sum) => add_up(piece, edit sum, 1m),
+    () => tasks.all(
+      () => threads.weighted_sum(Workers, 1, [2, 0, 1, 1]),
+      () => {
+        _ = tasks.sleep(1s)
+        expect tasks.limit_waits(1s, () => refusal_of([1])) == BadWeights.wrong_length(1, 4)
+      },
+    ),
+  )
+
+  expect total.values == [90, -4]
+}
+
+test "a pool that isn't running still says what's wrong with weights"
+    with Workers = pool_of(usual_config()) {
+  expect refusal_of([1]) == BadWeights.wrong_length(1, 4)
+  expect threads.weighted_sum(Workers, 1, [1, 2, 3, 4]) fails NoTotal.not_running
+}
+
+test "a partition of weight 0 is still computed, tested and compared"
+    with Workers =
+      pool_of(Config { ..usual_config(), survive_faults: true, compare_holders: true }) {
+  weights = [1, 1, 0, 1]
+  on_pool(
+    (call, piece, edit sum) => {
+      add_up(piece, edit sum, if piece.worker == 0 { 1h } else { 10ms })
+      if call == 1 and piece == Piece { partition: 2, worker: 1 } { sum[0] = 31 }
+      if call == 2 and piece.partition == 2 { sum[0] = 1001 }
+    },
+    () => {
+      expect threads.weighted_sum(Workers, 1, weights) fails :lost(why)
+        and why == :dispute(2, [1, 2])
+
+      broken = [1, 2].map(worker => Fault { worker, partition: 2, reason: :out_of_bounds(0, 1001) })
+      expect threads.weighted_sum(Workers, 2, weights) fails :lost(why) and why == :faults(broken)
+      expect threads.weighted_sum(Workers, 3, weights) == Total { values: [70, -3], missing: [0] }
+    },
+  )
 }
