@@ -7,9 +7,13 @@ const workers = 300_000
 // Such a round takes well under a second, and minutes if each reply looks at all the others.
 const time_limit = 20s
 
-fn play_round(edit lab: gradsum.Coordinator, order: [Int]) {
+fn play_round(edit lab: gradsum.Coordinator, order: [Int], weights: [Int]? = none) {
   start = Clock.monotonic()
-  round = lab.begin_round(start)
+  round = match weights {
+    some(given) => lab.begin_weighted_round(start, given)
+    none => lab.begin_round(start)
+  }
+
   partial_sums = List.filled(round.overlap + 1, [1][..])
   var totals = List<List<Int>>()
   for worker in order {
@@ -20,7 +24,7 @@ fn play_round(edit lab: gradsum.Coordinator, order: [Int]) {
     }
   }
 
-  if totals != [[workers]] { panic("the round has one total, which is the plain sum") }
+  if totals != [[weights?.sum() else workers]] { panic("the round has one total, which is exact") }
 }
 
 fn play_rounds(compare_holders: Bool) {
@@ -36,6 +40,7 @@ fn play_rounds(compare_holders: Bool) {
   var rng = random.new(1), everyone = List.filled_by(workers, worker => worker)
   play_round(edit lab, everyone)
   play_round(edit lab, everyone.reversed())
+  play_round(edit lab, everyone, everyone.map(partition => partition % 7 - 2)[..])
   for repeats in [0, workers] {
     var order = everyone + List.filled_by(repeats, _ => rng.below(workers))
     rng.shuffle(edit order)
