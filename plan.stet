@@ -101,9 +101,19 @@ pub fn Plan.check_weights(self, weights: [Int]) fails BadWeights {
 
   if weights.size != @workers() { fail :wrong_length(weights.size, @workers()) }
 
-  // The bounds add up to less than 2^60, so this stays below 2^123.
+  bounds = @config.partition_bounds[..]
   var reach = i128(0)
-  for at, bound in @config.partition_bounds { reach += i128(weights[at]).abs() * bound }
+  for at, bound in bounds {
+    invariant reach == weighted_reach(weights[..at], bounds[..at])
+
+    // The bounds add up to less than 2^60, so this can't overflow.
+    invariant 0 <= reach <= bounds[..at].sum() * (1 << 63)
+
+    prove bounds[..at + 1].sum() <= bounds.sum()
+    prove 0 <= max(weights[at], -weights[at]) * bound <= bound * (1 << 63)
+    reach += i128(weights[at]).abs() * bound
+  }
+
   if reach > field.max_magnitude { fail :could_wrap }
 }
 

@@ -3,7 +3,8 @@ import ./coding/fingerprint
 import ./gradsum { Coordinator, Fault, Quorum, Receipt, Reply, RoundId }
 import ./holders
 import ./loss
-import ./quorum { is_plain_sum }
+import ./plan { are_workable_weights }
+import ./quorum { is_plain_sum, is_weighted_sum }
 
 // A worker's reply to this round or its fault in it, or any that's left from another.
 pub type Arrival =
@@ -13,12 +14,13 @@ pub type Arrival =
   | stray_fault(RoundId, Fault)
 
 // Makes the calls of a whole round, on a coordinator with any history and any settings. Replies and
-// faults arrive in any order, and may be repeated. The total is the plain sum, and it comes
-// whichever workers are missing or have faulted, as long as there are no more of those than the
-// overlap.
+// faults arrive in any order, and may be repeated. The total has this round's weights and no
+// other's, and it comes whichever workers are missing or have faulted, as long as there are no more
+// of those than the overlap.
 pub fn whole_round(
   edit coordinator: Coordinator,
   partial_sums: [List<Int>],
+  weights: [Int]?,
   take arrivals: List<Arrival>,
   now: MonotonicTime,
 ) -> (Size, List<Int>?) {
@@ -43,13 +45,24 @@ pub fn whole_round(
     }
   }
 
-  claim never fails
-  claim if succeeds and result.1 is some(total) { is_plain_sum(total, partial_sums) }
+  claim succeeds
+    == (weights is not some(given) or are_workable_weights(given, config.partition_bounds))
+  claim if succeeds and result.1 is some(total) {
+    match weights {
+      some(given) => is_weighted_sum(total, given, partial_sums)
+      none => is_plain_sum(total, partial_sums)
+    }
+  }
+
   claim if succeeds and result.1 is none {
     range_list(0, workers).count(worker => is_well(old arrivals, worker)) < workers - result.0
   }
 
-  round = coordinator.begin_round(now)
+  round = match weights {
+    some(given) => coordinator.begin_weighted_round(now, given)
+    none => coordinator.begin_round(now)
+  }
+
   for at, arrival in take arrivals {
     invariant identical(coordinator.open, some(round))
     invariant every kept in coordinator.replies { kept.is_made_from(partial_sums) }

@@ -6,8 +6,8 @@ import ./coding/combine { Factor, Term }
 import ./coding/field { congruent }
 import ./coding/scheme { Scheme, Share, multiple_of, times_counted }
 import ./loss { Fault, are_in_worker_order }
-import ./plan { Plan }
-import ./round { Reply, Round, coded_item }
+import ./plan { weighted_reach }
+import ./round { Reply, Round, coded_item, item }
 
 // Decoding needs nothing else, so it can be done outside whatever lock guards a Coordinator.
 pub unique type Quorum {

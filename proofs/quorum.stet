@@ -1,4 +1,4 @@
-// Why the weighted replies add up to the plain integer sum.
+// Why the weighted replies add up to the exact integer sum.
 part of quorum
 
 spec fn Quorum.is_decoded_by(self, factors: [Factor]) -> Bool {
@@ -88,20 +88,52 @@ proof fn decoding_is_exact(quorum: Quorum, factors: [Factor], total: [Int]) {
   claim quorum.has_total(total)
 
   prove every partial_sums: List<List<Int>> {
-    if quorum.is_made_from(partial_sums) { is_plain_sum(total, partial_sums) }
+    if quorum.is_made_from(partial_sums) { is_total(total, quorum.round, partial_sums) }
   } by {
-    prove every at, value in total { value == partial_sums.sum(values => values[at]) } by {
-      column = column_of(partial_sums, at)
-      replies_count_partitions(quorum.replies, factors, partial_sums, at)
+    weights = weights_of(quorum.round)
+    prove every at, value in total { value == column_of(weights, partial_sums, at).sum() } by {
+      column = column_of(weights, partial_sums, at)
+      replies_count_partitions(quorum.replies, factors, weights, partial_sums, at)
       counted_once(counts_of(quorum.replies, factors, column.size), column)
-      totals_never_wrap(quorum.round.plan.value, column, value)
+      totals_never_wrap(quorum.round, partial_sums, at, value)
     }
+
+    columns_make_total(total, quorum.round, partial_sums)
   }
 }
 
-// One item of each partial sum.
-spec fn column_of(partial_sums: [List<Int>], at: Int) -> [Int] {
-  partial_sums.map(values => values.get(at) else 0)
+spec fn weights_of(round: Round) -> [Int] {
+  range_list(0, round.workers()).map(partition => round.weight(partition))
+}
+
+// One item of each partial sum, times its weight.
+spec fn column_of(weights: [Int], partial_sums: [List<Int>], at: Int) -> [Int] {
+  require weights.size == partial_sums.size
+
+  range_list(0, weights.size)
+    .map(partition => weights[partition] * item(partial_sums, partition, at))
+}
+
+proof fn columns_make_total(total: [Int], round: Round, partial_sums: [List<Int>]) {
+  require partial_sums.size == round.workers()
+  require every values in partial_sums { values.size == total.size }
+  require every at, value in total {
+    value == column_of(weights_of(round), partial_sums, at).sum()
+  }
+
+  claim is_total(total, round, partial_sums)
+
+  if round.weights is some(given) {
+    prove weights_of(round) == given
+    prove every at, value in total {
+      value == range_list(0, given.size)
+        .sum(partition => given[partition] * partial_sums[partition][at])
+    }
+  } else {
+    prove every at, value in total { value == partial_sums.sum(values => values[at]) } by {
+      prove column_of(weights_of(round), partial_sums, at) == partial_sums.map(values => values[at])
+    }
+  }
 }
 
 spec fn dot(counts: [Int], column: [Int]) -> Int {
@@ -129,29 +161,46 @@ spec fn counts_of(replies: [Reply], factors: [Factor], partitions: Int) -> [Int]
 proof fn shares_count_partitions(
   shares: [Share],
   inputs: [List<Int>],
+  weights: [Int],
   partial_sums: [List<Int>],
   at: Int,
 ) {
-  require inputs.size == shares.size
+  require inputs.size == shares.size, weights.size == partial_sums.size
   require every step, share in shares {
-    0 <= share.partition < partial_sums.size and inputs[step] == partial_sums[share.partition]
+    0 <= share.partition < partial_sums.size
+      and inputs[step] == partial_sums[share.partition]
+      and share.weight == weights[share.partition]
   }
 
   decreases shares.size
-  claim coded_item(shares, inputs, at)
-    == dot(multiples_of(shares, partial_sums.size), column_of(partial_sums, at))
+  claim congruent(
+    coded_item(shares, inputs, at),
+    dot(multiples_of(shares, partial_sums.size), column_of(weights, partial_sums, at)),
+  )
 
   if shares.last() is some(share) {
     rest = shares[..shares.size - 1]
-    shares_count_partitions(rest, inputs[..rest.size], partial_sums, at)
+    shares_count_partitions(rest, inputs[..rest.size], weights, partial_sums, at)
+    (value, column) = (item(inputs, rest.size, at), column_of(weights, partial_sums, at))
+    prove coded_item(shares, inputs, at)
+      == coded_item(rest, inputs[..rest.size], at) + share.multiplier() * value
+    prove column[share.partition] == share.weight * value
+    multiplier_has_weight(share, value, column[share.partition])
     one_count_grows(
       multiples_of(rest, partial_sums.size),
       multiples_of(shares, partial_sums.size),
-      column_of(partial_sums, at),
+      column,
       share.partition,
       share.coefficient,
     )
   }
+}
+
+proof fn multiplier_has_weight(share: Share, value: Int, weighted_value: Int) {
+  require weighted_value == share.weight * value
+  claim congruent(share.multiplier() * value, share.coefficient * weighted_value)
+
+  field.congruent_multiples(share.multiplier(), share.coefficient * share.weight, value)
 }
 
 proof fn one_count_grows(before: [Int], after: [Int], column: [Int], which: Int, amount: Int) {
@@ -173,27 +222,30 @@ proof fn one_count_grows(before: [Int], after: [Int], column: [Int], which: Int,
 proof fn replies_count_partitions(
   replies: [Reply],
   factors: [Factor],
+  weights: [Int],
   partial_sums: [List<Int>],
   at: Int,
 ) {
-  require replies.size == factors.size
+  require replies.size == factors.size, weights.size == partial_sums.size
   require every reply in replies {
-    reply.is_made_from(partial_sums) and 0 <= at < reply.values.size
+    reply.is_made_from(partial_sums)
+      and 0 <= at < reply.values.size
+      and every share in reply.shares { share.weight == weights[share.partition] }
   }
 
   decreases replies.size
   claim congruent(
     weighted(replies, factors, at),
-    dot(counts_of(replies, factors, partial_sums.size), column_of(partial_sums, at)),
+    dot(counts_of(replies, factors, partial_sums.size), column_of(weights, partial_sums, at)),
   )
 
   if replies.last() is some(reply) {
     (last, size) = (replies.size - 1, partial_sums.size)
-    replies_count_partitions(replies[..last], factors[..last], partial_sums, at)
-    shares_count_partitions(reply.shares, reply.inputs, partial_sums, at)
+    replies_count_partitions(replies[..last], factors[..last], weights, partial_sums, at)
+    shares_count_partitions(reply.shares, reply.inputs, weights, partial_sums, at)
     field.congruent_multiples(
       reply.values[at],
-      coded_item(reply.shares, reply.inputs, at),
+      dot(multiples_of(reply.shares, size), column_of(weights, partial_sums, at)),
       factors[last].weight,
     )
     one_more_reply(replies, factors, size)
@@ -202,7 +254,7 @@ proof fn replies_count_partitions(
       factors[last].weight,
       multiples_of(reply.shares, size),
       counts_of(replies, factors, size),
-      column_of(partial_sums, at),
+      column_of(weights, partial_sums, at),
     )
   }
 }
@@ -250,15 +302,46 @@ proof fn counted_once(counts: [Int], column: [Int]) {
   }
 }
 
-// Under any plan that was accepted, a sum that's right in the field is right as an integer.
-pub proof fn totals_never_wrap(plan: Plan, values: [Int], decoded: field.Residue) {
-  require values.size == plan.workers()
-  require every at, bound in plan.config.partition_bounds { -bound <= values[at] <= bound }
-  require (values.sum() - decoded) % field.prime == 0
+// Under any plan and weights that were accepted, a sum that's right in the field is right as an
+// integer.
+pub proof fn totals_never_wrap(
+  round: Round,
+  partial_sums: [List<Int>],
+  at: Int,
+  decoded: field.Residue,
+) {
+  require partial_sums.size == round.workers(), 0 <= at < round.vector_size()
+  require every partition, values in partial_sums { round.allows(partition, values) }
 
-  claim decoded == values.sum()
+  spec column = column_of(weights_of(round), partial_sums, at)
 
-  sum_is_within_bounds(values, plan.config.partition_bounds)
+  require (column.sum() - decoded) % field.prime == 0
+
+  claim decoded == column.sum()
+
+  (weights, bounds) = (weights_of(round), round.plan.config.partition_bounds)
+  reaches = range_list(0, bounds.size)
+    .map(partition => max(weights[partition], -weights[partition]) * bounds[partition])
+  prove every partition, reach in reaches { -reach <= column[partition] <= reach } by {
+    product_is_within_bound(
+      weights[partition],
+      item(partial_sums, partition, at),
+      bounds[partition],
+    )
+  }
+
+  sum_is_within_bounds(column, reaches)
+  if round.weights is some(given) {
+    prove weights == given
+    prove reaches.sum() == weighted_reach(given, bounds)
+  } else {
+    prove reaches == bounds
+  }
+}
+
+proof fn product_is_within_bound(weight: Int, value: Int, bound: Int) {
+  require -bound <= value <= bound
+  claim -(max(weight, -weight) * bound) <= weight * value <= max(weight, -weight) * bound
 }
 
 proof fn sum_is_within_bounds(values: [Int], bounds: [Int]) {
