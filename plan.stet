@@ -109,7 +109,6 @@ pub fn Plan.check_weights(self, weights: [Int]) fails BadWeights {
     // The bounds add up to less than 2^60, so this can't overflow.
     invariant 0 <= reach <= bounds[..at].sum() * (1 << 63)
 
-    prove bounds[..at + 1].sum() <= bounds.sum()
     prove 0 <= max(weights[at], -weights[at]) * bound <= bound * (1 << 63)
     reach += i128(weights[at]).abs() * bound
   }

@@ -199,8 +199,6 @@ proof fn shares_count_partitions(
 proof fn multiplier_has_weight(share: Share, value: Int, weighted_value: Int) {
   require weighted_value == share.weight * value
   claim congruent(share.multiplier() * value, share.coefficient * weighted_value)
-
-  field.congruent_multiples(share.multiplier(), share.coefficient * share.weight, value)
 }
 
 proof fn one_count_grows(before: [Int], after: [Int], column: [Int], which: Int, amount: Int) {
@@ -322,13 +320,6 @@ pub proof fn totals_never_wrap(
   (weights, bounds) = (weights_of(round), round.plan.config.partition_bounds)
   reaches = range_list(0, bounds.size)
     .map(partition => max(weights[partition], -weights[partition]) * bounds[partition])
-  prove every partition, reach in reaches { -reach <= column[partition] <= reach } by {
-    product_is_within_bound(
-      weights[partition],
-      item(partial_sums, partition, at),
-      bounds[partition],
-    )
-  }
 
   sum_is_within_bounds(column, reaches)
   if round.weights is some(given) {
@@ -337,11 +328,6 @@ pub proof fn totals_never_wrap(
   } else {
     prove reaches == bounds
   }
-}
-
-proof fn product_is_within_bound(weight: Int, value: Int, bound: Int) {
-  require -bound <= value <= bound
-  claim -(max(weight, -weight) * bound) <= weight * value <= max(weight, -weight) * bound
 }
 
 proof fn sum_is_within_bounds(values: [Int], bounds: [Int]) {
