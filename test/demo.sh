@@ -12,3 +12,7 @@ stet build demo/back_off.stet -o tmp/back_off
 test "$(tmp/back_off)" = 'backing off from a step of 1, after 3 faults
 backing off from a step of 0.25, after 3 faults
 rate 20.0000'
+
+# The resamples come from a fixed seed.
+stet build demo/bootstrap.stet -o tmp/bootstrap
+test "$(tmp/bootstrap)" = '90% of the means are from 18.25 to 22'
