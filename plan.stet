@@ -49,7 +49,7 @@ BadWeights is Shown {
     match self {
       :wrong_length(given, partitions) =>
         "a round needs one weight for each partition, which is {partitions} and not {given}"
-      :could_wrap => "partition_bounds times the weights' magnitudes add up to 2^60 or more, so a total could wrap the field"
+      :could_wrap => "the weighted bounds add up to 2^60 or more, so a total could wrap the field"
     }
   }
 }
