@@ -66,12 +66,45 @@ demo/main.stet fits a line while one worker slows down and recovers:
 
     stet build demo/main.stet -o tmp/demo && tmp/demo
 
+## Weighting the partitions
+
+`threads.weighted_sum` takes one whole-number weight for each partition, in partition order. Its
+total is the sum of each partial sum times its weight. This is a bootstrap round:
+
+```stet
+// Draws as many partitions as there are, with replacement, and counts how often each came up.
+fn resampled_mean(edit rng: random.Rng) -> F64 {
+  var weights = List.filled(workers, 0)
+  for _ in 0..workers { weights[rng.below(workers)] += 1 }
+  F64(threads.weighted_sum(Workers, 0, weights).values[0]) / F64(workers)
+}
+```
+
+demo/bootstrap.stet is the whole program. A weight of 0 holds a partition out, and a negative one
+subtracts it. If you run the workers yourself, call `Coordinator.begin_weighted_round(now, weights)`
+in place of `begin_round`.
+
+- The weights belong to that round alone. In `threads.sum` and `begin_round`, each is 1.
+- **Your partial sums stay unweighted,** including those that you give `Round.encode`. They're
+  what's tested against the bounds, compared between holders and reported in faults.
+- Weights don't affect the assignments or the choice of overlap. A partition of weight 0 is still
+  computed, tested and compared.
+
+Either call may refuse the weights, and fail with a `gradsum.BadWeights`. That prints as readable
+text, and `catch gradsum.BadWeights(why)` tells it from a timeout or a lost round. A refused round
+never begins: no worker is asked for anything, a round that's open stays open, and the run goes on.
+
+| BadWeights | What it says |
+|-|-|
+| `:wrong_length(given, partitions)` | There isn't one weight for each partition. An empty list is refused too. |
+| `:could_wrap` | Each partition's bound times the magnitude of its weight adds up to 2^60 or more, so the total might not be exact. Declare bounds that leave room for your weights. |
+
 ## When workers go wrong
 
 With `survive_faults` and `compare_holders` on, a worker that goes wrong costs you at most that
-round. You get the plain sum of one worker's answer for each partition, or `threads.sum` fails with
-`:lost(why)`, and the run goes on. Nothing is retried for you. This fit backs off when a step is so
-long that it breaks a bound:
+round. You get the sum of one worker's answer for each partition, with any weights that you gave, or
+the call fails with `:lost(why)`, and the run goes on. Nothing is retried for you. This fit backs
+off when a step is so long that it breaks a bound:
 
 ```stet
 fn slope_at(log_rate: F64) -> F64 {
@@ -172,7 +205,9 @@ in the same way, and report every round that a worker starts, even if it's over:
 
 Each partial sum is read once, where it lies, in vector code that also tests its bound. The code's
 coefficients are small, so that's often plain integer arithmetic, and a total reads only the replies
-that it needs. Idle cores share a long vector.
+that it needs. Idle cores share a long vector. A round's weights are multiplied into the
+coefficients, so they need no further pass or vector. Like large bounds, large weights can call for
+multiplying in the field, which is slower than plain integers.
 
 A Pool's worker holds two vectors whatever the overlap, and folds each partial sum into its reply as
 soon as it's made. The total is made in one of the replies. If rounds come less than 100 µs apart,
@@ -223,16 +258,17 @@ Decoding and peak memory are the same.
 
 ## What's proved
 
-**The total is the plain integer sum,** for any number of workers, any overlap and any vector size.
-`whole_round` in proved.stet says so of a Coordinator's real calls. If the partial sums keep their
-bounds, and are the same on every worker, then a total comes whichever permitted set of workers is
-missing or has faulted, and it's exact. That holds with any settings, so workers that agree are
-never refused. Replies and faults may come in any order, with repeats and earlier rounds' among
-them. That rests on these:
+**The total is the exact integer sum,** with its own round's weights or with none, for any number of
+workers, any overlap and any vector size. `whole_round` in proved.stet says so of a Coordinator's
+real calls. If the partial sums keep their bounds, and are the same on every worker, then a total
+comes whichever permitted set of workers is missing or has faulted, and it's exact. That holds with
+any settings, so workers that agree are never refused. Replies and faults may come in any order,
+with repeats and earlier rounds' among them, whatever weights those rounds had. That rests on these:
 
 - A worker's partitions differ, and each partition has overlap + 1 holders.
-- A reply is its worker's coded combination of its partial sums, and is within the bound that it
-  carries. The vector code is covered, and adds plain integers only when nothing can wrap.
+- A reply is its worker's coded combination of its partial sums, with its round's weights, and is
+  within the bound that it carries. The vector code is covered, and adds plain integers only when
+  nothing can wrap.
 - The decoding weights exist for every permitted set of missing workers, and count each partition
   once. The field's arithmetic is exact, its inverses are right, and its modulus is prime.
 - Each way of decoding a Quorum gives that sum, including the one that a Pool does in place.
@@ -252,7 +288,7 @@ them. That rests on these:
 - No fault loses a round but the first that's more than its overlap, and that one always does. The
   loss has just the faults that were kept, in worker order. So does a Quorum, and none of their
   workers is among its replies.
-- A reply's fingerprints are those of the partial sums that it was made from.
+- A reply's fingerprints are those of the unweighted partial sums that it was made from.
 - With `compare_holders`, enough replies give a Quorum exactly when their fingerprints agree. If
   not, the loss names the lowest partition in dispute, and its holders among them, in order.
 - With `compare_holders`, no Quorum has two answers for a partition that differ in just one item.
@@ -261,14 +297,17 @@ them. That rests on these:
 
 - A Config is accepted exactly when its bounds aren't negative and add up to less than 2^60, and its
   `min_overlap` is less than both the budget and the number of workers.
+- A Coordinator accepts weights exactly when there's one for each partition, and the bounds times
+  their magnitudes add up to less than 2^60. Refusing them leaves it just as it was.
 - `Round.encode` refuses a worker's partial sums exactly when one has the wrong size or breaks its
-  bound. A Pool's worker never makes a reply from such a one.
+  bound, whatever the weights. A Pool's worker never makes a reply from such a one.
 - No round gives a worker more partitions than the work budget, or has less than `min_overlap`. A
   Pool's worker calls your function no more often than the budget allows for one reply.
 
 **In a Pool, each step is proved, but not how the threads put them together.**
 
 - Your function always gets a buffer of zeros, of the right size.
+- A round has the weights that it was begun with, or none if it was begun with none.
 - A worker's reply carries the round that it began, and is made from what your function gave for
   that round's input.
 - With `survive_faults`, making a reply never fails, whatever your function does short of a panic.
@@ -284,9 +323,10 @@ loop gives a plain loop's result.
 ## What's checked on every call
 
 - Each value that's encoded is within its partition's bound. If not, the failure says which.
-- A Quorum's replies have its round's number of workers, overlap and vector size, and carry
-  fingerprints if it compares them. Only a bug could break that. The proofs that decoding doesn't
-  panic, and that a difference in one item is caught, rely on this check.
+- A Quorum's replies have its round's number of workers, overlap, vector size and weights, and carry
+  fingerprints if it compares them. Only a bug could break that. The proofs that a total has its own
+  round's weights, that decoding doesn't panic, and that a difference in one item is caught, rely on
+  this check.
 - The decoding weights count every partition exactly once, which is proved too.
 
 Without `compare_holders`, nothing checks that your function gives the same answer on every worker.
@@ -296,6 +336,9 @@ Without `compare_holders`, nothing checks that your function gives the same answ
 - `threads.sum` gives each caller its own round's total, doesn't wait for stragglers and doesn't
   hang. That's tried in simulated orders, with timeouts, failures and a pool that's run again, and
   on real threads.
+- `threads.weighted_sum` does the same with each caller's own weights. It refuses bad ones at once,
+  without calling your function or disturbing another caller's round.
+- Weights don't affect the assignments or the choice of overlap.
 - Callers get their turns in order, even if one is stopped in its round. However a run ends, the
   sums that are left fail with `:not_running`.
 - `compute` calls your function once, with the round's input and the right partition, and nothing
@@ -314,8 +357,8 @@ Without `compare_holders`, nothing checks that your function gives the same answ
   simulated run takes at most 25% longer than at its best overlap, on a Pool or a Coordinator. The
   overlap falls to 0 when stalls stop, or are clearly quicker to wait for.
 - A Coordinator's round takes time in step with its workers, up to 300,000 of them.
-- `begin_round`, `receive`, `report_fault` and a Pool's code don't panic, if their `require`s are
-  met. What's proved of them is about the calls that return.
+- `begin_round`, `begin_weighted_round`, `receive`, `report_fault` and a Pool's code don't panic, if
+  their `require`s are met. What's proved of them is about the calls that return.
 - No vector is copied, and a Pool's worker holds at most two. Tests count the bytes that each step
   allocates, and test/peak_memory.stet measures a fit on real threads.
 - The vector code does the work, and doesn't leave it to the slow code.

@@ -15,8 +15,7 @@ locked port Workers = threads.Pool<Int>
 
 fn add_up(_input: Int, piece: threads.Piece, edit sum: [Int]) { sum[0] += counts[piece.partition] }
 
-// Draws as many partitions as there are, with replacement. Each one's weight is how often it came
-// up.
+// Draws as many partitions as there are, with replacement, and counts how often each came up.
 fn resampled_mean(edit rng: random.Rng) -> F64 {
   var weights = List.filled(workers, 0)
   for _ in 0..workers { weights[rng.below(workers)] += 1 }
