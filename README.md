@@ -258,19 +258,28 @@ Decoding and peak memory are the same.
 
 ## What's proved
 
-**The total is the exact integer sum,** with its own round's weights or with none, for any number of
-workers, any overlap and any vector size. `whole_round` in proved.stet says so of a Coordinator's
-real calls. If the partial sums keep their bounds, and are the same on every worker, then a total
-comes whichever permitted set of workers is missing or has faulted, and it's exact. That holds with
-any settings, so workers that agree are never refused. Replies and faults may come in any order,
-with repeats and earlier rounds' among them, whatever weights those rounds had. That rests on these:
+A whole round is proved for a Coordinator. A Pool uses one, but only some of its own steps are
+proved. Unless it says otherwise, each rule is about the calls that return, and doesn't rule out a
+panic or a hang.
+
+**A Coordinator's total is the exact integer sum,** for any number of workers, overlap, vector size
+and settings. If the partial sums keep their bounds, and are the same on every worker, then:
+
+- A total comes whichever permitted set of workers is missing or has faulted. So workers that agree
+  are never refused.
+- It's exact, and has its own round's weights if there are any. That relies on a check that's made
+  on every call, of the weights that the replies carry.
+- Replies and faults may come in any order, with repeats and earlier rounds' among them.
+
+`whole_round` in proved.stet says so of the real calls. It rests on these:
 
 - A worker's partitions differ, and each partition has overlap + 1 holders.
 - A reply is its worker's coded combination of its partial sums, with its round's weights, and is
   within the bound that it carries. The vector code is covered, and adds plain integers only when
   nothing can wrap.
-- The decoding weights exist for every permitted set of missing workers, and count each partition
-  once. The field's arithmetic is exact, its inverses are right, and its modulus is prime.
+- Whichever permitted set of workers is missing, decoding finds multiples of the other replies that
+  count each partition once. The field's arithmetic is exact, its inverses are right, and its
+  modulus is prime.
 - Each way of decoding a Quorum gives that sum, including the one that a Pool does in place.
   `Round.encode`, `Quorum.total` and `Quorum.write_total` don't panic if their `require`s are met.
 
@@ -295,8 +304,8 @@ with repeats and earlier rounds' among them, whatever weights those rounds had. 
 
 **Bounds and budgets are kept.**
 
-- A Config is accepted exactly when its bounds aren't negative and add up to less than 2^60, and its
-  `min_overlap` is less than both the budget and the number of workers.
+- A Coordinator accepts a Config exactly when its bounds aren't negative and add up to less than
+  2^60, and its `min_overlap` is less than both the budget and the number of workers.
 - A Coordinator accepts weights exactly when there's one for each partition, and the bounds times
   their magnitudes add up to less than 2^60. Refusing them leaves it just as it was.
 - `Round.encode` refuses a worker's partial sums exactly when one has the wrong size or breaks its
@@ -304,16 +313,17 @@ with repeats and earlier rounds' among them, whatever weights those rounds had. 
 - No round gives a worker more partitions than the work budget, or has less than `min_overlap`. A
   Pool's worker calls your function no more often than the budget allows for one reply.
 
-**In a Pool, each step is proved, but not how the threads put them together.**
+**In a Pool, these steps are proved.** That a call gets a total at all, and that it's the right one,
+is only tested.
 
 - Your function always gets a buffer of zeros, of the right size.
 - A round has the weights that it was begun with, or none if it was begun with none.
 - A worker's reply carries the round that it began, and is made from what your function gave for
   that round's input.
-- With `survive_faults`, making a reply never fails, whatever your function does short of a panic.
+- With `survive_faults`, neither your function's failure nor a broken bound makes its worker fail.
   Without it, there's never a fault.
-- A reply or a fault can only end the job that it was made for. Collecting or giving up a round by
-  its id never touches another round.
+- A reply or a fault can only end the round that it was made for. A caller that takes its result, or
+  gives up, never touches another round.
 
 Those are proved for an Input of Int, which the code only passes along. A claim can't name your
 function, so what's said of it here, and of the budget above, is proved of the helper that calls it,
@@ -327,7 +337,7 @@ loop gives a plain loop's result.
   fingerprints if it compares them. Only a bug could break that. The proofs that a total has its own
   round's weights, that decoding doesn't panic, and that a difference in one item is caught, rely on
   this check.
-- The decoding weights count every partition exactly once, which is proved too.
+- Decoding counts every partition exactly once, which is proved too.
 
 Without `compare_holders`, nothing checks that your function gives the same answer on every worker.
 
@@ -358,7 +368,7 @@ Without `compare_holders`, nothing checks that your function gives the same answ
   overlap falls to 0 when stalls stop, or are clearly quicker to wait for.
 - A Coordinator's round takes time in step with its workers, up to 300,000 of them.
 - `begin_round`, `begin_weighted_round`, `receive`, `report_fault` and a Pool's code don't panic, if
-  their `require`s are met. What's proved of them is about the calls that return.
+  their `require`s are met.
 - No vector is copied, and a Pool's worker holds at most two. Tests count the bytes that each step
   allocates, and test/peak_memory.stet measures a fit on real threads.
 - The vector code does the work, and doesn't leave it to the slow code.
