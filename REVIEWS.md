@@ -62,3 +62,55 @@ README.md or NOTES.md names or implies each of these, but they could hurt a user
    and `:interrupted` didn't mention the fault. `min_overlap` has to cover both kinds together.
 5. **The caller's own pauses can count as a stall.** With partitions of 10 ms and 1 s between calls,
    one fault doubled every worker's work for 32 rounds. Without the pauses it did so for one.
+
+## 2027-01-08, of e2f4536
+
+The code is as it was in the review above, so its two bugs and five questions still stand. I looked
+where it didn't, through callers that aren't committed, and found no wrong total, hang or panic:
+
+- Partitions of unequal sizes: 1,500 random pools with up to two slow workers, on a simulated clock,
+  each timed against every fixed overlap that its budget allows. That found the bug below.
+- Equal partitions and steady paces: 2,000 random pools of 2 to 12 workers, with histories of 2 to
+  32. All settled within 2% of their quickest overlap.
+- 44,000 weighted runs on real threads that used their pool again, with 3 or 140,000 items. They
+  ended by returning, a worker's failure, a broken bound, the body's failure, or a deadline around
+  the whole of `threads.run`.
+- 10,000 new pools in a row, and a million rounds in one, with no growth in memory. One core.
+- 16,000 Coordinators made on 8 threads and in `tasks.isolated`, whose round ids all differed.
+- 200,000 conversions each way in `fixed`, with ties and the ends of Int, against exact fractions.
+
+### Bugs
+
+**1. With partitions of unequal sizes, the overlap can stay up for good, and make every round two or
+three times as slow as with none.** The totals are right.
+
+- Input: a Pool of 4 workers with a budget of 2, and otherwise the default Config. Worker 3 is four
+  times as slow as the others, so partition 3 is cut to a quarter of the size. Partitions 0 to 2
+  take 60 ms and partition 3 takes 15 ms, or four times that on worker 3. So every worker does its
+  own partition in 60 ms. Nothing stalls or fails, and there's no time limit.
+- Right answer: the overlap falls to 0, and a round takes 60 ms, as it does with a budget of 1.
+  NOTES.md's rule 8 forbids keeping workers on extra work when it would be quicker to wait, and
+  README.md says that steady workers settle on the quickest overlap. Neither asks for equal
+  partitions. README.md only takes it that a delay grows with the number of partitions, as it does
+  here.
+- What it did: all 2,000 rounds had an overlap of 1 and took 120 ms, on a simulated clock, with a
+  `history` of 8, 32 or 256. On real threads, with sleeps a third as long, all 300 rounds had an
+  overlap of 1. They took 41 ms, against 21 ms with a budget of 1.
+- With 8 workers and a budget of 3, where workers 3 and 7 are ten times as slow and their partitions
+  a tenth of the size, all 2,000 rounds had an overlap of 2. They took 180 ms for 60.
+- It needs no slow worker. With 4 equal workers, a budget of 3 and partitions of 60, 10, 10 and
+  10 ms, no overlap can help. But 170 of 300 rounds on real threads had some, and the overlap never
+  settled in simulation either. The workers were given 84% more partitions, and rounds took 69 ms
+  for 61.
+- Of the 1,500 random pools, 37 took over 35% longer than at their best overlap, and the worst 2.4
+  times as long.
+
+### For the owner to decide
+
+1. **A very long `history` slows quick rounds, more as the run goes on.** README.md advises a longer
+   one and names no cost. With 4 workers, a budget of 4 and 10 items, a round took about 0.01 ms at
+   the default, and 0.05 ms at 10,000. At 1,000,000 it had grown to 0.36 ms by round 100,000. Should
+   README.md warn of that?
+2. **Two pools can't be used in one fit,** as for a gradient and a Hessian of different sizes. A
+   `threads.run` in another's body doesn't compile, since its `cores.each` isn't in main's own task.
+   threads.stet says to call it from there, but README.md doesn't. Is that enough?
