@@ -13,22 +13,35 @@ locked port Workers = threads.Pool<Int>
 // shorter than the last, so that they end at about the same time.
 data Stalls { length: Duration, every: Int, burst: Int = 1, until: Int = Int.max_value() }
 
+const no_limit = 1000h
 const heavy_stalls = Stalls { length: 200ms, every: 3 }
+
+// In this round alone, these workers stall after they've done `done` partitions.
+data Hiccup { round: Int, workers: List<Int>, length: Duration, done: Int = 0 }
 
 data Trial {
   paces: List<Duration> = List.filled(8, 2ms),
+  // A partition takes its size times its worker's pace. With none, each size is 1.
+  sizes: List<Int>? = none,
+  hiccups: List<Hiccup> = [],
   stalls: Stalls? = none,
   // For this many rounds at the start, the stalls are heavy ones instead.
   heavy_rounds: Size = 0,
   // With a seed, each worker stalls at random instead, in one round of `stalls.every`.
   seed: Int? = none,
   rounds: Size = 300,
+  // The caller gives a round up after `limit`, except in this many at the start.
+  limit: Duration = no_limit,
+  unlimited_rounds: Size = 0,
+  // The caller rests for this long after each round.
+  pause: Duration = 0s,
   work_budget: Int = 4,
   min_overlap: Size = 0,
   history: gradsum.History = 32,
 }
 
-data Run { overlaps: List<Int>, time: Duration }
+// The overlaps are those of the rounds that gave totals, and the timeouts are round numbers.
+data Run { overlaps: List<Int> = [], timeouts: List<Int> = [], time: Duration = 0s }
 
 fn Trial.config(self) -> Config {
   Config {
@@ -41,8 +54,23 @@ fn Trial.config(self) -> Config {
 }
 
 // Rounds count from 1.
+fn Trial.limit_for(self, round: Int) -> Duration {
+  if round <= @unlimited_rounds { no_limit } else { @limit }
+}
+
+fn Trial.steady_time(self, piece: threads.Piece) -> Duration {
+  @paces[piece.worker] * if @sizes is some(sizes) { sizes[piece.partition] } else { 1 }
+}
+
 fn Trial.time_for(self, round: Int, piece: threads.Piece) -> Duration {
-  pace = @paces[piece.worker]
+  pace = @steady_time(piece)
+  done = (piece.partition - piece.worker).floor_mod(@paces.size)
+  for hiccup in @hiccups {
+    if hiccup.round == round and hiccup.done == done and hiccup.workers.has(piece.worker) {
+      return pace + hiccup.length
+    }
+  }
+
   stalls = if round <= @heavy_rounds { heavy_stalls } else { @stalls else return pace }
   if piece.partition != piece.worker { return pace }
   if @seed is some(seed) {
@@ -72,70 +100,101 @@ fn Trial.on_pool(self) -> Run {
           sum[0] += partial_sum(round, piece.partition)
         }),
       ),
-      () => {
-        start = Clock.monotonic()
-        var overlaps = List<Int>()
-        for round in 1..=@rounds {
-          total = threads.sum(Workers, round)
-          expect total.values == [@plain_sum(round)]
-          overlaps.push(total.missing.size)
-        }
-
-        Run { overlaps, time: Clock.monotonic() - start }
-      },
+      () => @call_pool(),
     )
   }
+}
+
+fn Trial.call_pool(self) -> Run {
+  start = Clock.monotonic()
+  var run = Run {}
+  for round in 1..=@rounds {
+    if round > 1 and @pause > 0s { _ = tasks.sleep(@pause) }
+    limit = @limit_for(round)
+    total = tasks.limit_waits(limit, () => threads.sum(Workers, round)) catch :interrupted {
+      run.timeouts.push(round)
+      continue
+    }
+
+    expect total.values == [@plain_sum(round)] and @min_overlap <= total.missing.size < @work_budget
+    run.overlaps.push(total.missing.size)
+  }
+
+  Run { ..run, time: Clock.monotonic() - start }
 }
 
 // A worker's part in a round, whose current partition is done at `due`.
 type Task { round: gradsum.Round, done: Int, due: MonotonicTime, backlog: Duration }
 
-fn Trial.task(
-  self,
-  worker: Int,
-  round: gradsum.Round,
-  done: Int,
+// A caller who runs their own workers, and reports their times as README.md says.
+type Lab {
+  trial: Trial,
+  coordinator: gradsum.Coordinator,
   now: MonotonicTime,
-  backlog: Duration,
-) -> Task {
-  piece = threads.Piece { partition: round.partitions(worker)[done], worker }
-  Task { round, done, due: now + @time_for(round.id.number, piece), backlog }
+  busy: Map<Int, Task> = Map(),
+  run: Run = Run {},
 }
 
-// Plays the workers by hand, and reports their times as README.md says.
 fn Trial.on_coordinator(self) -> Run {
   start = Clock.monotonic()
-  var lab = gradsum.Coordinator.new(@config()), now = start, overlaps = List<Int>()
-  var busy = Map<Int, Task>()
-  for number in 1..=@rounds {
-    (round, began) = (lab.begin_round(now), now)
-    overlaps.push(round.overlap)
-    for worker in 0..@paces.size {
-      if not busy.has(worker) { busy[worker] = @task(worker, round, 0, now, 0s) }
-    }
+  var lab = Lab { trial: self, coordinator: gradsum.Coordinator.new(@config()), now: start }
+  for _ in 0..@rounds { lab.play_round() }
+  Run { ..lab.run, time: lab.now - start }
+}
 
-    while lab.is_open(round.id) {
-      worker = busy.keys().min_by(key => busy[key].due) else panic("a worker is busy")
-      task = busy.swap_remove(worker) else panic("that worker is busy")
-      now = task.due
-      (id, done) = (task.round.id, task.done + 1)
-      if done > task.round.overlap {
-        sums = task.round.partitions(worker).map(partition => [partial_sum(id.number, partition)])
-        reply = task.round.encode(worker, sums.map(sum => sum[..]))
-        if lab.receive(reply, now, task.backlog) is :complete(enough) {
-          expect enough.total() == [@plain_sum(number)]
-        }
-      } else if lab.is_open(id) {
-        busy[worker] = @task(worker, task.round, done, now, task.backlog)
-      } else {
-        lab.record_progress(id, worker, done, now, task.backlog)
-      }
-
-      if id != round.id { busy[worker] = @task(worker, round, 0, now, now - began) }
-    }
+fn Lab.play_round(edit self) {
+  (round, began) = (@coordinator.begin_round(@now), @now)
+  expect @trial.min_overlap <= round.overlap < @trial.work_budget
+  for worker in 0..round.workers() {
+    if not @busy.has(worker) { @start_partition(worker, round, 0, 0s) }
   }
 
-  Run { overlaps, time: now - start }
+  deadline = began + @trial.limit_for(round.id.number)
+  while @coordinator.is_open(round.id) and @wait_for_worker(deadline) is some(worker) {
+    @end_partition(worker, round, began)
+  }
+
+  if @coordinator.is_open(round.id) { @run.timeouts.push(round.id.number) }
+
+  rested = @now + @trial.pause
+  while @wait_for_worker(rested) is some(worker) { @end_partition(worker, round, began) }
+}
+
+// Returns the next worker to end a partition, or none if the deadline comes first.
+fn Lab.wait_for_worker(edit self, deadline: MonotonicTime) -> Int? {
+  if @busy.keys().min_by(key => @busy[key].due) is some(worker) and @busy[worker].due < deadline {
+    @now = @busy[worker].due
+    return worker
+  }
+
+  @now = deadline
+  none
+}
+
+fn Lab.start_partition(edit self, worker: Int, round: gradsum.Round, done: Int, backlog: Duration) {
+  piece = threads.Piece { partition: round.partitions(worker)[done], worker }
+  @busy[worker] = Task { round, done, due: @now + @trial.time_for(round.id.number, piece), backlog }
+}
+
+fn Lab.end_partition(edit self, worker: Int, newest: gradsum.Round, began: MonotonicTime) {
+  task = @busy.swap_remove(worker) else panic("that worker is busy")
+  (id, done) = (task.round.id, task.done + 1)
+  if done > task.round.overlap {
+    sums = task.round.partitions(worker).map(partition => [partial_sum(id.number, partition)])
+    reply = task.round.encode(worker, sums.map(sum => sum[..]))
+    if @coordinator.receive(reply, @now, task.backlog) is :complete(enough) {
+      expect enough.total() == [@trial.plain_sum(id.number)]
+      @run.overlaps.push(task.round.overlap)
+    }
+  } else if @coordinator.is_open(id) {
+    @start_partition(worker, task.round, done, task.backlog)
+  } else {
+    @coordinator.record_progress(id, worker, done, @now, task.backlog)
+  }
+
+  if id != newest.id and @coordinator.is_open(newest.id) {
+    @start_partition(worker, newest, 0, @now - began)
+  }
 }
 
 // How long the run takes at each overlap that its budget allows.
