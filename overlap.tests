@@ -1,208 +1,5 @@
-// Plays whole runs on a simulated clock, and judges the overlaps by how long the runs take.
-import cores
-import random
-import sim
-import tasks
-import ./gradsum { Config }
-import ./threads
-
-locked port Workers = threads.Pool<Int>
-
-// Up to round `until`, a burst of stalls begins every so many rounds, with one stall to a round.
-// The workers take them in turn, and stall in their first partition. Each stall of a burst is 5 ms
-// shorter than the last, so that they end at about the same time.
-data Stalls { length: Duration, every: Int, burst: Int = 1, until: Int = Int.max_value() }
-
-const no_limit = 1000h
-const heavy_stalls = Stalls { length: 200ms, every: 3 }
-
-// In this round alone, these workers stall after they've done `done` partitions.
-data Hiccup { round: Int, workers: List<Int>, length: Duration, done: Int = 0 }
-
-data Trial {
-  paces: List<Duration> = List.filled(8, 2ms),
-  // A partition takes its size times its worker's pace. With none, each size is 1.
-  sizes: List<Int>? = none,
-  hiccups: List<Hiccup> = [],
-  stalls: Stalls? = none,
-  // For this many rounds at the start, the stalls are heavy ones instead.
-  heavy_rounds: Size = 0,
-  // With a seed, each worker stalls at random instead, in one round of `stalls.every`.
-  seed: Int? = none,
-  rounds: Size = 300,
-  // The caller gives a round up after `limit`, except in this many at the start.
-  limit: Duration = no_limit,
-  unlimited_rounds: Size = 0,
-  // The caller rests for this long after each round.
-  pause: Duration = 0s,
-  work_budget: Int = 4,
-  min_overlap: Size = 0,
-  history: gradsum.History = 32,
-}
-
-// The overlaps are those of the rounds that gave totals, and the timeouts are round numbers.
-data Run { overlaps: List<Int> = [], timeouts: List<Int> = [], time: Duration = 0s }
-
-fn Trial.config(self) -> Config {
-  Config {
-    partition_bounds: List.filled(@paces.size, 1_000_000),
-    vector_size: 1,
-    work_budget: @work_budget,
-    min_overlap: @min_overlap,
-    history: @history,
-  }
-}
-
-// Rounds count from 1.
-fn Trial.limit_for(self, round: Int) -> Duration {
-  if round <= @unlimited_rounds { no_limit } else { @limit }
-}
-
-fn Trial.steady_time(self, piece: threads.Piece) -> Duration {
-  @paces[piece.worker] * if @sizes is some(sizes) { sizes[piece.partition] } else { 1 }
-}
-
-fn Trial.time_for(self, round: Int, piece: threads.Piece) -> Duration {
-  pace = @steady_time(piece)
-  done = (piece.partition - piece.worker).floor_mod(@paces.size)
-  for hiccup in @hiccups {
-    if hiccup.round == round and hiccup.done == done and hiccup.workers.has(piece.worker) {
-      return pace + hiccup.length
-    }
-  }
-
-  stalls = if round <= @heavy_rounds { heavy_stalls } else { @stalls else return pace }
-  if piece.partition != piece.worker { return pace }
-  if @seed is some(seed) {
-    var rng = random.new((seed * @rounds + round) * @paces.size + piece.worker)
-    return if rng.below(stalls.every) == 0 { pace + stalls.length } else { pace }
-  }
-
-  (bursts, place) = (round / stalls.every, round % stalls.every)
-  is_due = bursts > 0 and place < stalls.burst and round <= stalls.until
-  is_its_turn = (bursts * stalls.burst + place) % @paces.size == piece.worker
-  if is_due and is_its_turn { pace + stalls.length - 5ms * place } else { pace }
-}
-
-fn partial_sum(round: Int, partition: Int) -> Int { round << partition }
-
-fn Trial.plain_sum(self, round: Int) -> Int { round * ((1 << @paces.size) - 1) }
-
-fn Trial.on_pool(self) -> Run {
-  sim.set_max_delay(0ms)
-  with Workers = threads.Pool<Int>.new(@config()) {
-    threads.run(
-      Workers,
-      count => cores.each(
-        count,
-        thread => threads.serve(Workers, thread, (round, piece, edit sum) => {
-          _ = tasks.sleep(@time_for(round, piece))
-          sum[0] += partial_sum(round, piece.partition)
-        }),
-      ),
-      () => @call_pool(),
-    )
-  }
-}
-
-fn Trial.call_pool(self) -> Run {
-  start = Clock.monotonic()
-  var run = Run {}
-  for round in 1..=@rounds {
-    if round > 1 and @pause > 0s { _ = tasks.sleep(@pause) }
-    limit = @limit_for(round)
-    total = tasks.limit_waits(limit, () => threads.sum(Workers, round)) catch :interrupted {
-      run.timeouts.push(round)
-      continue
-    }
-
-    expect total.values == [@plain_sum(round)] and @min_overlap <= total.missing.size < @work_budget
-    run.overlaps.push(total.missing.size)
-  }
-
-  Run { ..run, time: Clock.monotonic() - start }
-}
-
-// A worker's part in a round, whose current partition is done at `due`.
-type Task { round: gradsum.Round, done: Int, due: MonotonicTime, backlog: Duration }
-
-// A caller who runs their own workers, and reports their times as README.md says.
-type Lab {
-  trial: Trial,
-  coordinator: gradsum.Coordinator,
-  now: MonotonicTime,
-  busy: Map<Int, Task> = Map(),
-  run: Run = Run {},
-}
-
-fn Trial.on_coordinator(self) -> Run {
-  start = Clock.monotonic()
-  var lab = Lab { trial: self, coordinator: gradsum.Coordinator.new(@config()), now: start }
-  for _ in 0..@rounds { lab.play_round() }
-  Run { ..lab.run, time: lab.now - start }
-}
-
-fn Lab.play_round(edit self) {
-  (round, began) = (@coordinator.begin_round(@now), @now)
-  expect @trial.min_overlap <= round.overlap < @trial.work_budget
-  for worker in 0..round.workers() {
-    if not @busy.has(worker) { @start_partition(worker, round, 0, 0s) }
-  }
-
-  deadline = began + @trial.limit_for(round.id.number)
-  while @coordinator.is_open(round.id) and @wait_for_worker(deadline) is some(worker) {
-    @end_partition(worker, round, began)
-  }
-
-  if @coordinator.is_open(round.id) { @run.timeouts.push(round.id.number) }
-
-  rested = @now + @trial.pause
-  while @wait_for_worker(rested) is some(worker) { @end_partition(worker, round, began) }
-}
-
-// Returns the next worker to end a partition, or none if the deadline comes first.
-fn Lab.wait_for_worker(edit self, deadline: MonotonicTime) -> Int? {
-  if @busy.keys().min_by(key => @busy[key].due) is some(worker) and @busy[worker].due < deadline {
-    @now = @busy[worker].due
-    return worker
-  }
-
-  @now = deadline
-  none
-}
-
-fn Lab.start_partition(edit self, worker: Int, round: gradsum.Round, done: Int, backlog: Duration) {
-  piece = threads.Piece { partition: round.partitions(worker)[done], worker }
-  @busy[worker] = Task { round, done, due: @now + @trial.time_for(round.id.number, piece), backlog }
-}
-
-fn Lab.end_partition(edit self, worker: Int, newest: gradsum.Round, began: MonotonicTime) {
-  task = @busy.swap_remove(worker) else panic("that worker is busy")
-  (id, done) = (task.round.id, task.done + 1)
-  if done > task.round.overlap {
-    sums = task.round.partitions(worker).map(partition => [partial_sum(id.number, partition)])
-    reply = task.round.encode(worker, sums.map(sum => sum[..]))
-    if @coordinator.receive(reply, @now, task.backlog) is :complete(enough) {
-      expect enough.total() == [@trial.plain_sum(id.number)]
-      @run.overlaps.push(task.round.overlap)
-    }
-  } else if @coordinator.is_open(id) {
-    @start_partition(worker, task.round, done, task.backlog)
-  } else {
-    @coordinator.record_progress(id, worker, done, @now, task.backlog)
-  }
-
-  if id != newest.id and @coordinator.is_open(newest.id) {
-    @start_partition(worker, newest, 0, @now - began)
-  }
-}
-
-// How long the run takes at each overlap that its budget allows.
-fn Trial.held_times(self) -> List<Duration> {
-  List.filled_by(@work_budget, overlap => {
-    Trial { ..self, min_overlap: overlap, work_budget: overlap + 1 }.on_pool().time
-  })
-}
+// Judges the overlaps by how long whole runs take.
+import ./trials { Run, Stalls, Trial }
 
 fn is_close_to_best(time: Duration, held_times: [Duration]) -> Bool {
   held_times.all(held => time <= held * 6 / 5)
