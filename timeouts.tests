@@ -1,0 +1,39 @@
+// Plays runs whose caller tries again after each timeout.
+import ./trials { Hiccup, Trial }
+
+const hung = 100_000h
+const usual = Trial { paces: List.filled(4, 1s), work_budget: 3, limit: 2.5s, rounds: 200 }
+
+fn expect_few_timeouts(trial: Trial) {
+  for run in [trial.on_pool(), trial.on_coordinator()] { expect run.timeouts.size <= 10 }
+}
+
+test "retries soon give totals when the first overlap is too slow for the limit" {
+  expect_few_timeouts(usual)
+}
+
+test "retries soon give totals again after one stall" {
+  hiccup = Hiccup { round: 11, workers: [0, 1], length: 3s }
+  expect_few_timeouts(Trial { ..usual, hiccups: [hiccup], unlimited_rounds: 10, rounds: 210 })
+}
+
+test "retries soon give totals again after every worker has stalled" {
+  expect_few_timeouts(Trial {
+    paces: List.filled(8, 1s),
+    hiccups: [Hiccup { round: 11, workers: List.filled_by(8, worker => worker), length: 5s }],
+    work_budget: 6,
+    limit: 5s,
+    unlimited_rounds: 10,
+    rounds: 210,
+  })
+}
+
+test "retries find the one overlap that covers a hung worker in time" {
+  expect_few_timeouts(Trial { ..usual, paces: [hung, 1s, 1s, 1s], limit: 2.8s })
+}
+
+test "with no limit, a worker that hangs in the first round is never waited for" {
+  hang = Hiccup { round: 1, workers: [0], length: hung, done: each(0..3) }
+  trial = Trial { paces: usual.paces, hiccups: [hang], work_budget: 3, rounds: 2000 }
+  for run in [trial.on_pool(), trial.on_coordinator()] { expect run.timeouts == [] }
+}
