@@ -1,7 +1,7 @@
 // Plays runs whose caller tries again after each timeout.
-import ./trials { Hiccup, Trial }
+import random
+import ./trials { Hiccup, Trial, hung }
 
-const hung = 100_000h
 const usual = Trial { paces: List.filled(4, 1s), work_budget: 3, limit: 2.5s, rounds: 200 }
 
 fn expect_few_timeouts(trial: Trial) {
@@ -36,4 +36,28 @@ test "with no limit, a worker that hangs in the first round is never waited for"
   hang = Hiccup { round: 1, workers: [0], length: hung, done: each(0..3) }
   trial = Trial { paces: usual.paces, hiccups: [hang], work_budget: 3, rounds: 2000 }
   for run in [trial.on_pool(), trial.on_coordinator()] { expect run.timeouts == [] }
+}
+
+// Some workers may hang, and some may stall once, for up to 30 times the limit.
+test "if any permitted overlap takes at most half the limit, retries give totals and go on doing so" (
+  seed: u32,
+) {
+  var rng = random.new(seed)
+  var trial = Trial {
+    ..trials.steady_trial(edit rng),
+    rounds: 400,
+    unlimited_rounds: 10 * rng.below(2),
+  }
+
+  workers = trial.paces.size
+  for _ in 0..rng.below(2) * rng.below(trial.work_budget) { trial.paces[rng.below(workers)] = hung }
+  trial.limit = trial.quickest_round() * (20 + rng.below(20)) / 10
+
+  stalled = List.filled_by(rng.below(2) * rng.below(2 * workers), _ => rng.below(workers))
+  trial.hiccups = [
+    Hiccup { round: 11, workers: stalled, length: trial.limit * rng.below(300) / 10 },
+  ]
+  for run in [trial.on_pool(), trial.on_coordinator()] {
+    expect run.timeouts.size <= 100 and run.timeouts.count(round => round > 200) <= 10
+  }
 }

@@ -13,6 +13,9 @@ locked port Workers = threads.Pool<Int>
 // shorter than the last, so that they end at about the same time.
 pub data Stalls { length: Duration, every: Int, burst: Int = 1, until: Int = Int.max_value() }
 
+// A worker that takes this long outlasts any run.
+pub const hung = 1_000_000h
+
 const no_limit = 1000h
 const heavy_stalls = Stalls { length: 200ms, every: 3 }
 
@@ -202,4 +205,44 @@ pub fn Trial.held_times(self) -> List<Duration> {
   List.filled_by(@work_budget, overlap => {
     Trial { ..self, min_overlap: overlap, work_budget: overlap + 1 }.on_pool().time
   })
+}
+
+// How long a round takes with this overlap, if nothing stalls and all the workers are free for it.
+pub fn Trial.steady_round(self, overlap: Int) -> Duration {
+  workers = @paces.size
+  times = List.filled_by(workers, worker => {
+    pieces = List.filled_by(overlap + 1, done => threads.Piece {
+      partition: (worker + done) % workers,
+      worker,
+    })
+
+    pieces.sum(piece => @steady_time(piece))
+  })
+
+  times.sorted()[workers - 1 - overlap]
+}
+
+pub fn Trial.quickest_round(self) -> Duration {
+  var quickest = @steady_round(@min_overlap)
+  for overlap in @min_overlap..@work_budget { quickest = min(quickest, @steady_round(overlap)) }
+  quickest
+}
+
+// Draws 2 to 8 workers with steady paces, of which about a quarter are slow. The partitions are
+// equal, or cut to suit their own workers, or of any size.
+pub fn steady_trial(edit rng: random.Rng) -> Trial {
+  workers = 2 + rng.below(7)
+  paces = List.filled_by(workers, _ => {
+    10us * (100 + rng.below(20)) * if rng.below(4) == 0 { 2 + rng.below(9) } else { 1 }
+  })
+
+  sizes = match rng.below(3) {
+    0 => List.filled(workers, 60)
+    1 => paces.map(pace => 60ms / pace)
+    else => List.filled_by(workers, _ => 6 + rng.below(55))
+  }
+
+  work_budget = 2 + rng.below(workers - 1)
+  min_overlap = if rng.below(4) == 0 { rng.below(work_budget) } else { 0 }
+  Trial { paces, sizes, work_budget, min_overlap, history: [2, 8, 32][rng.below(3)] }
 }
