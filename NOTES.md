@@ -1,10 +1,7 @@
 # Notes
 
 ## Open questions
-- Is it all right that weights are also refused if they could wrap the field? The ticket only
-  refuses a list of the wrong length. But if each partition's bound times the magnitude of its
-  weight adds up to 2^60 or more, a total could come out wrong, against rules 1 and 3. So bounds
-  that fill the field leave no room for larger weights.
+None.
 
 ## Rules that must always hold
 1. Any total that I get is exactly the integer sum of each partial sum times its weight, whichever
@@ -12,7 +9,7 @@
 2. A late reply never gets into another round's total.
 3. If my declared bounds could wrap the field, alone or with a round's weights, I'm refused, and so
    is a value that breaks its bound.
-4. No worker is given more work than my budget allows.
+4. No worker is given more work than my budget allows, and no round has less than my least overlap.
 5. A round doesn't wait for workers that it can do without.
 6. My vectors are combined in one pass, and aren't copied, whatever the settings.
 7. When stalls keep holding my rounds up, the overlap rises to cover them, if that's quicker and my
@@ -30,6 +27,8 @@
     even at a weight of 0, and the assignments and the choice of overlap don't look at weights.
 15. A round whose weights are refused never begins. No worker is asked for anything, a round that's
     open stays open, and my run goes on.
+16. While my workers keep steady paces, my retries don't time out forever when a permitted overlap
+    would finish well within my limit.
 
 ## Settled by the owner
 - The work budget is the most partitions that one worker may be given in a round.
@@ -44,20 +43,23 @@
 - Getting a failure's text may need its own way of starting the workers.
 - A second load from the cache still counts as reading once.
 - An old program may need a line for a lost round.
+- Weights that could wrap the field are refused.
 
 ## Other rules
 - The first round has as much overlap as the budget allows.
 - Later rounds have the overlap that would have got through the remembered rounds soonest, taking a
   worker's delay to grow with its number of partitions. A tie goes to less overlap.
-- Workers that are silent for a whole round after the one they missed, or that stall a round, are
-  covered as far as the budget allows, until they're heard from.
+- Workers that are silent for a whole round after the one they missed are covered as far as the
+  budget allows, until they're heard from.
 - A worker that faulted, even late, is covered in the same way, until it's heard from in a later
   round than the fault's. A fault that's a duplicate doesn't count.
 - Workers that hadn't answered when a round was lost to faults didn't stall it.
 - A late reply's timing counts toward the choice of overlap, though its values are dropped.
 - A round that a worker never began counts as waiting for it until it's next heard from. But its
   pace there is at most the time until the next round began, plus the pace that it came back with.
-- Beginning a round gives up one that's still open.
+- Beginning a round gives up one that's still open. A round that's given up counts as a timeout,
+  even if its call was canceled. The round after a lost one isn't a retry.
+- A timeout while an overlap is being kept may change that overlap, but not how long it's kept.
 - A Pool refuses bad weights at once, without waiting for a turn, and even if it isn't running.
 - A Pool's worker drops a round that's over after its current partition, and goes on to the newest.
 - Without `survive_faults`, if a partial sum fails, or a value that's encoded breaks its bound, the

@@ -56,8 +56,8 @@ fn main() {
   the worker. `fixed.from_float` and `fixed.to_float`, in lab/gradsum/fixed, convert floats.
 - **If a worker might hang,** set `min_overlap`, since the overlap falls to 0 while all are prompt.
   Or call `threads.sum` inside `tasks.limit_waits`, and try again if it fails with `:interrupted`,
-  unless a deadline or a cancel of your own has made `tasks.is_canceled()` true. The next round does
-  without the silent workers, as far as the budget allows. After `:not_running`, don't try again.
+  unless a deadline or a cancel of your own has made `tasks.is_canceled()` true. "After a timeout"
+  says how the retries find an overlap that's in time. After `:not_running`, don't try again.
 - **To run the workers yourself,** use `gradsum.Coordinator`, which starts nothing and never waits.
   The top of gradsum.stet lists its four steps. It has no limit on workers, where a Pool has 255.
   "How the overlap is chosen" says what to report to it.
@@ -200,6 +200,26 @@ in the same way, and report every round that a worker starts, even if it's over:
   earlier one, and 0 if it was free already. A negative one panics. Give all of it, whether the
   cause was a stall or steady slowness. If you leave it out, a worker that's a little slow can keep
   the overlap up.
+
+### After a timeout
+
+**A retry covers the workers that missed the limit. If the budget can't cover that many, it falls
+back to covering just those that haven't been heard from since the timeouts began.** So if your
+workers keep steady paces, and some permitted overlap takes at most half your limit, retries give
+totals, usually after just a few timeouts.
+
+Whatever has to be repeated is done for twice as long. A second fallback in a row has two tries, and
+a third has four, so that workers can finish what they were busy with. And if timeouts soon come
+back, the overlap that ends them is kept for 32 rounds, then 64 and so on, before the delays choose
+again. "Soon" is within 64 rounds. With a `history` above 32, those numbers grow in step with it.
+
+- **Give each retry a limit too.** A fallback may wait for a worker that hung during the timeouts.
+- Retries can't succeed while too many workers are still busy with an earlier round. So a partition
+  that takes many times your limit can cost several times that many timeouts.
+- An overlap that's being kept isn't always the quickest. It only rises to cover workers that are
+  silent or have faulted, and after a long spell of timeouts it may be kept for as long again.
+- If you run the workers yourself, beginning a round gives up one that's open. If you pause between
+  the two, call `Coordinator.give_up(round.id)` first, or late replies will pass for timely ones.
 
 ## Speed
 

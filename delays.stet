@@ -17,7 +17,8 @@ type Timing {
 pub type Delays {
   capacity: Size,
   recent: Deque<Timing> = Deque(),
-  // For each worker, the newest round that has its pace. All the earlier ones have it too.
+  // For each worker, the newest round that it was heard from in. That and the earlier ones have its
+  // pace.
   last_heard: List<Int>,
   // For each worker, the newest round that it faulted in, or 0.
   last_fault: List<Int>,
@@ -55,7 +56,10 @@ pub fn Delays.record(
   // Only a later round than its fault's can show that a worker is well again.
   if number <= @last_fault[worker] { return }
 
+  newest = @recent.last()?.number else return
   heard_before = @last_heard[worker]
+  @last_heard[worker] = max(heard_before, min(number, newest))
+
   var own_pace = 0s, next_start: MonotonicTime? = none
   for at in reverse 0..@recent.size {
     edit timing = @recent[at]
@@ -76,7 +80,6 @@ pub fn Delays.record(
 
     next_start = timing.start
     timing.paces.insert(timing.paces.partition_point(other => other <= pace), pace)
-    @last_heard[worker] = max(@last_heard[worker], timing.number)
   }
 }
 
@@ -94,14 +97,10 @@ pub fn Delays.choose_overlap(self, lowest: Size, highest: Size) -> Size {
   require lowest <= highest < @workers()
   claim lowest <= result <= highest
 
-  // With nothing known, take the most cover. Otherwise cover those who may never answer.
-  rounds = @rounds_to_judge()
-  if rounds == 0 { return highest }
-
-  // Whoever is silent in one round is silent in the later ones too, so the last has the most.
-  var best = @silent_or_faulty(@recent[rounds - 1]).clamp(lowest, highest)
+  var best = @workers_to_cover().clamp(lowest, highest)
   if best == highest { return best }
 
+  rounds = @rounds_to_judge()
   var best_time = @time_with(best, rounds)
   for overlap in best + 1..=highest {
     time = @time_with(overlap, rounds)
@@ -111,11 +110,20 @@ pub fn Delays.choose_overlap(self, lowest: Size, highest: Size) -> Size {
   best
 }
 
-// Counts the workers that a round has no pace for, and those that have faulted since they gave one.
-fn Delays.silent_or_faulty(self, timing: Timing) -> Int {
-  var count = @workers() - timing.paces.size
+// Counts the workers that may never answer, which is all of them while nothing is known.
+pub fn Delays.workers_to_cover(self) -> Int {
+  rounds = @rounds_to_judge()
+
+  // Whoever is silent in one round is silent in the later ones too, so the last has the most.
+  if rounds == 0 { @workers() } else { @silent_or_faulty(@recent[rounds - 1].number) }
+}
+
+// Counts the workers that haven't been heard from in this round or a later one, and those that have
+// faulted since they were.
+pub fn Delays.silent_or_faulty(self, number: Int) -> Int {
+  var count = 0
   for worker, heard in @last_heard {
-    if timing.number <= heard <= @last_fault[worker] { count += 1 }
+    if heard < number or heard <= @last_fault[worker] { count += 1 }
   }
 
   count

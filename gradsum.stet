@@ -20,6 +20,7 @@ import ./holders { is_disputed }
 import ./loss { are_in_worker_order }
 import ./plan { Plan, are_workable_weights }
 import ./quorum { all_belong_to, are_among_missing }
+import ./retries { Retries }
 import ./round
 
 pub type History = plan.History
@@ -45,6 +46,7 @@ pub type Loss = loss.Loss
 pub unique type Coordinator {
   internal readonly plan: Frozen<Plan>,
   delays: Delays,
+  retries: Retries,
   internal readonly latest: RoundId,
   internal readonly open: Round? = none,
   internal readonly replies: List<Reply> = [],
@@ -83,6 +85,7 @@ pub fn Coordinator.new(take config: Config) -> Coordinator fails BadConfig uses 
   checked = Plan.new(config)
   Coordinator {
     delays: Delays.new(checked.workers(), checked.config.history),
+    retries: Retries.new(checked.config.history),
     has_answered: List.filled(checked.workers(), false),
     plan: Frozen.of(checked),
     latest: RoundId { run: tasks.Notify.new(), number: 0 },
@@ -135,8 +138,10 @@ fn Coordinator.open_round(
     or are_workable_weights(given, @plan.config.partition_bounds)
   claim @has_begun(result, old self) and identical(result.weights, old weights)
 
+  @give_up(@latest)
   @latest.number += 1
-  overlap = @delays.choose_overlap(@plan.config.min_overlap, @plan.max_overlap())
+  (lowest, highest) = (@plan.config.min_overlap, @plan.max_overlap())
+  overlap = @retries.choose_overlap(@latest.number, @delays, lowest, highest)
   if @plan.has_choice_of_overlap() { @delays.begin_round(@latest.number, overlap, now) }
 
   round = Round.new(@latest, overlap, @plan, weights)
@@ -146,6 +151,20 @@ fn Coordinator.open_round(
   @replies.clear()
   @replies.reserve(@workers() - overlap)
   round
+}
+
+// Ends a round that has taken too long, if it's still open, and drops its replies. Beginning the
+// next round does that too, so this is only needed if there's a pause between them.
+pub fn Coordinator.give_up(edit self, id: RoundId) {
+  claim if id == @latest { @open is none } else { identical(self, old self) }
+  claim @latest == old @latest and identical(@plan, old @plan)
+
+  if id != @latest { return }
+
+  round = @open.take() else return
+  missing = round.workers() - @replies.size
+  @retries.record_given_up(id.number, missing, @plan.max_overlap())
+  @replies.clear()
 }
 
 // Takes a reply that arrived at `now`. Pass late ones too, since they show how slow their workers
@@ -191,6 +210,7 @@ pub fn Coordinator.receive(
   if @open is some(open) and @replies.size < open.workers() - open.overlap { return :kept }
 
   round = @open.take() else panic("the round is open")
+  @retries.record_in_time(round.id.number, round.overlap)
   enough = Quorum.new(round, replace(edit @replies, []), replace(edit @faults, []))
   if holders.find_dispute(enough) is some(dispute) { return :lost(dispute) }
   :complete(enough)
@@ -249,6 +269,7 @@ pub fn Coordinator.report_fault(edit self, id: RoundId, take fault: Fault) -> Re
   @open = none
   @replies.clear()
   @delays.record_loss()
+  @retries.record_loss()
   :lost(:faults(replace(edit @faults, [])))
 }
 

@@ -40,6 +40,19 @@ test "nothing of a round that was given up enters the next" {
   expect is_total_of(lab.receive(reply_to(second, 0), now()), 2)
 }
 
+test "giving a round up makes its replies late, and leaves any other round open" {
+  var earlier = new_coordinator(2), lab = new_coordinator(2)
+  first = lab.begin_round(now())
+  lab.give_up(earlier.begin_round(now()).id)
+  expect lab.is_open(first.id)
+  lab.give_up(first.id)
+  expect lab.receive(reply_to(first, 0), now()) is :late
+
+  second = lab.begin_round(now())
+  lab.give_up(first.id)
+  expect lab.is_open(second.id)
+}
+
 test "a reply from an earlier fit doesn't enter the round with the same number" {
   var earlier = new_coordinator(4), lab = new_coordinator(4)
   left_over = reply_to(earlier.begin_round(now()), 0)
@@ -192,6 +205,18 @@ test "a worker that faults, even late, is covered, but not for a fault that's a 
   if moment == "late" { expect lab.report_fault(opened.id, fault_of(0)) is :late }
   expect play_round(edit lab, 10ms) == Int(moment != "duplicate")
   expect play_round(edit lab, 10ms) == 0
+}
+
+test "faults that lose a retry are covered in the next round" {
+  var lab = new_coordinator(3)
+  _ = play_round(edit lab, 10ms)
+  given_up = lab.begin_round(now())
+  for worker in 0..3 { _ = lab.receive(reply_to(given_up, worker), now()) }
+
+  retry = lab.begin_round(now())
+  expect lab.report_fault(retry.id, fault_of(2)) is :kept
+  expect lab.report_fault(retry.id, fault_of(3)) is :lost(_)
+  expect lab.begin_round(now()).overlap == 2
 }
 
 // It's long enough that all the other allocations add up to less than one vector.

@@ -616,5 +616,8 @@ internal fn Pool.give_up(edit self, id: RoundId) {
     or (old @state is :complete(quorum) and quorum.round.id == id)
     or (old @state is :lost(lost, _) and lost == id)
 
-  if @is_turn_of(id) { @state = :idle }
+  if not @is_turn_of(id) { return }
+
+  @state = :idle
+  @coordinator.give_up(id)
 }

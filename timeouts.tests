@@ -38,7 +38,8 @@ test "with no limit, a worker that hangs in the first round is never waited for"
   for run in [trial.on_pool(), trial.on_coordinator()] { expect run.timeouts == [] }
 }
 
-// Some workers may hang, and some may stall once, for up to 30 times the limit.
+// Some workers may hang, and some may stall once, for up to 30 times the limit. The caller may
+// pause.
 test "if any permitted overlap takes at most half the limit, retries give totals and go on doing so" (
   seed: u32,
 ) {
@@ -52,6 +53,7 @@ test "if any permitted overlap takes at most half the limit, retries give totals
   workers = trial.paces.size
   for _ in 0..rng.below(2) * rng.below(trial.work_budget) { trial.paces[rng.below(workers)] = hung }
   trial.limit = trial.quickest_round() * (20 + rng.below(20)) / 10
+  trial.pause = trial.limit * rng.below(2) * rng.below(20) / 10
 
   stalled = List.filled_by(rng.below(2) * rng.below(2 * workers), _ => rng.below(workers))
   trial.hiccups = [
