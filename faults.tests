@@ -348,3 +348,34 @@ test "a failure that the end of the run caused isn't a fault"
 
   expect Workers.report_fault never called
 }
+
+test "one fault doesn't keep the overlap up for a caller who pauses between calls"
+    with Workers = pool_of(Config { ..usual_config(), min_overlap: 0 }) {
+  time_to_fail = each(0ms, 1ms, 10ms)
+  on_pool(
+    (call, piece, edit sum) => {
+      if call == 5 and piece.worker == 2 {
+        _ = tasks.sleep(time_to_fail)
+        fail DiskError {}
+      }
+
+      add_up(piece, edit sum)
+    },
+    () => {
+      var with_overlap = 0
+      for call in 1..=50 {
+        _ = tasks.sleep(1s)
+        if call == 5 {
+          expect threads.sum(Workers, call) fails :lost(_)
+          continue
+        }
+
+        total = threads.sum(Workers, call)
+        expect total.values == [100, -4]
+        if call > 5 and not total.missing.is_empty() { with_overlap += 1 }
+      }
+
+      expect with_overlap <= 2
+    },
+  )
+}
