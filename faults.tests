@@ -379,3 +379,41 @@ test "one fault doesn't keep the overlap up for a caller who pauses between call
     },
   )
 }
+
+// Returns each call's overlap, or none if it had no total. The workers go wrong or stall now and
+// then, and some calls time out, but all the workers are idle within 100 ms of a round's end.
+fn overlaps_with_pause(seed: u32, pause: Duration) -> List<Int?> {
+  sim.set_max_delay(0ms)
+  var rng = random.new(seed)
+  config = Config { ..usual_config(), min_overlap: 0, work_budget: 2 + rng.below(3) }
+  limits = List.filled_by(40, _ => if rng.below(8) == 0 { 500us + 1ms * rng.below(40) } else { 1h })
+  conduct = List.filled_by(40, _ => List.filled_by(16, _ => {
+    if rng.below(20) > 0 { Conduct.well } else { Conduct.all[rng.below(6)] }
+  }))
+
+  with Workers = pool_of(config) {
+    on_pool(
+      (call, piece, edit sum) => {
+        // No two workers finish at once, since their order could then differ between runs.
+        _ = tasks.sleep(9ms + 7us * piece.worker)
+        behave(conduct[call][4 * piece.worker + piece.partition], call, piece, edit sum)
+      },
+      () => List.filled_by(limits.size, call => {
+        _ = tasks.sleep(pause)
+        tasks.limit_waits(
+          limits[call],
+          () => some(Int(threads.sum(Workers, call).missing.size)),
+        ) catch no_total {
+          expect no_total is :interrupted | :lost(_)
+          none
+        }
+      }),
+    )
+  }
+}
+
+test "once the workers are idle, the length of a pause makes no difference to any overlap" (
+  seed: u32,
+) {
+  expect overlaps_with_pause(seed, 1h) == overlaps_with_pause(seed, 100ms)
+}
