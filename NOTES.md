@@ -57,6 +57,7 @@ None.
 - A late reply's timing counts toward the choice of overlap, though its values are dropped.
 - A round that a worker never began counts as waiting for it until it's next heard from. But its
   pace there is at most the time until the next round began, plus the pace that it came back with.
+  Time when no round is open, and the worker has nothing to do, is left out of that.
 - Beginning a round gives up one that's still open. A round that's given up counts as a timeout,
   even if its call was canceled. The round after a lost one isn't a retry.
 - A timeout while an overlap is being kept may change that overlap, but not how long it's kept.

@@ -149,7 +149,7 @@ and takes part in the next. A panic isn't a fault, and isn't survived.
 - A worker's first partial sum is read along with its second, so a bound that's broken in the first
   is only found then.
 
-If you run the workers yourself, call `Coordinator.report_fault(round.id, fault)` in place of
+If you run the workers yourself, call `Coordinator.report_fault(round.id, fault, now)` in place of
 `receive`, whatever the settings. Either may return `:lost(why)`, and a Quorum has `faults`. If
 `Round.encode` fails with `bad`, the fault is `bad.as_fault(worker)`. A worker's first word in an
 open round stands, and any more is a `:duplicate`.
@@ -189,13 +189,16 @@ estimate, from each worker's delay for a partition, and it takes these for grant
   again across the rounds that its worker skips. So once the overlap is up, it may stay up for
   stalls that it would be a little quicker to wait for.
 
+Your own pauses don't count against a worker, except while it's still busy with an earlier round.
+
 A Pool does its own timing. To get choices as good from a Coordinator, have your workers drop rounds
 in the same way, and report every round that a worker starts, even if it's over:
 
 - Call `receive(reply, now, backlog)` for a reply, or
   `record_progress(round.id, worker, partitions_done, now, backlog)` for a round that was dropped.
 - `now` is when the report arrived, by the clock that you give `begin_round`. Take nothing off it,
-  or stalls will be hidden.
+  or stalls will be hidden. `report_fault` can do without it, but may then miss a stall that ended in
+  the fault.
 - `backlog` is the time from when the round reached the worker until the worker was free of the
   earlier one, and 0 if it was free already. A negative one panics. Give all of it, whether the
   cause was a stall or steady slowness. If you leave it out, a worker that's a little slow can keep
@@ -219,7 +222,8 @@ again. "Soon" is within 64 rounds. With a `history` above 32, those numbers grow
 - An overlap that's being kept isn't always the quickest. It only rises to cover workers that are
   silent or have faulted, and after a long spell of timeouts it may be kept for as long again.
 - If you run the workers yourself, beginning a round gives up one that's open. If you pause between
-  the two, call `Coordinator.give_up(round.id)` first, or late replies will pass for timely ones.
+  the two, call `Coordinator.give_up(round.id, now)` first, or late replies will pass for timely
+  ones.
 
 ## Speed
 

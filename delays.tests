@@ -112,6 +112,23 @@ test "each round that a worker skipped counts only its own stretch of the stall"
   expect delays.recent.map(timing => timing.paces) == [[12ms], [12ms], [12ms], [2ms]]
 }
 
+// The pace that's remembered for a worker that faulted after this long, if that's known. Its round
+// was open for 20 ms, and it came back with a pace of 10 ms in the next, which began after 1 s.
+fn pace_of_fault(after: Duration?) -> Duration {
+  var delays = Delays.new(1, 8)
+  start = Clock.monotonic()
+  delays.begin_round(1, 0, start)
+  delays.record_end(start + 20ms)
+  delays.record_fault(1, 0, after.map(delay => start + delay))
+  delays.begin_round(2, 0, start + 1s)
+  delays.record(2, 0, 1, start + 1010ms)
+  delays.recent[0].paces[0]
+}
+
+test "a pause counts against a worker only for as long as the worker was busy" {
+  expect pace_of_fault(none) == 30ms and pace_of_fault(300ms) == 310ms
+}
+
 // The pace that's remembered for a worker that did two partitions of 10 ms after this backlog.
 fn pace_after(backlog: Duration) -> Duration {
   var delays = Delays.new(1, 8)
@@ -142,12 +159,24 @@ type PlainDelays {
   recent: Deque<PlainTiming> = Deque(),
   // Each has a round's number and a worker.
   faults: List<(Int, Int)> = [],
+  reports: List<(Int, Int)> = [],
   lost_rounds: List<Int> = [],
+  is_open: Bool = false,
+  // The last times that each round was seen to be open, and each worker to be busy.
+  seen_open: Map<Int, MonotonicTime> = Map(),
+  seen_busy: Map<Int, MonotonicTime> = Map(),
 }
 
 fn PlainDelays.begin_round(edit self, number: Int, overlap: Size, now: MonotonicTime) {
+  @see(now)
   @recent.push_back(PlainTiming { number, overlap, start: now, paces: List.filled(@workers, none) })
   if @recent.size > @capacity { _ = @recent.pop_front() }
+  @is_open = true
+  @see(now)
+}
+
+fn PlainDelays.see(edit self, now: MonotonicTime) {
+  if @is_open and @recent.last() is some(newest) { @seen_open[newest.number] = now }
 }
 
 fn PlainDelays.record(
@@ -158,15 +187,29 @@ fn PlainDelays.record(
   now: MonotonicTime,
   backlog: Duration,
 ) {
+  @see(now)
   if @faults.any(((round, who)) => who == worker and round >= number) { return }
+  if @reports.any(((round, who)) => who == worker and round >= number) or number < 1 { return }
+
+  @reports.push((min(number, @recent[@recent.size - 1].number), worker))
+  busy_until = @seen_busy.get(worker) else MonotonicTime.distant_past()
+  @seen_busy[worker] = now
 
   starts = @recent.filter(timing => timing.number <= number).map(timing => timing.start)
   working = now - (starts.last() else return) - backlog
   stalled = max(backlog - working / partitions, 0s)
+  rests = List.filled_by(starts.size - 1, at => {
+    earlier = @recent[at].number
+    has_faulted_since = @faults.any(((round, who)) => who == worker and round > earlier)
+    was_busy = not has_faulted_since and busy_until > @seen_open[earlier]
+    max(starts[at + 1] - if was_busy { busy_until } else { @seen_open[earlier] }, 0s)
+  })
+
   for at, start in starts {
     if @recent[at].paces[worker] is not none { continue }
     @recent[at].paces[worker] = if starts.get(at + 1) is some(next) {
-      min((now - start) / partitions, working / partitions + (next - start))
+      since_start = now - start - rests[at..].sum(rest => rest)
+      min(since_start / partitions, working / partitions + (next - start) - rests[at])
     } else {
       (working + stalled) / partitions
     }
@@ -220,13 +263,19 @@ test "the choices are the plain version's" (seed: u32) {
     for _ in 0..rng.below(4 * workers) {
       answered = number + 1 - rng.below(rng.below(9) + 1)
       (worker, partitions) = (rng.below(workers), rng.below(3) + 1)
+      now = start + 10ms * number + 1ms * (1 << rng.below(8))
       if has_faults and rng.below(10) == 0 {
-        fast.record_fault(answered, worker)
+        is_timed = rng.below(2) == 0
+        fast.record_fault(answered, worker, if is_timed { now } else { none })
         plain.faults.push((answered, worker))
+        if is_timed {
+          plain.see(now)
+          plain.seen_busy[worker] = now
+        }
+
         continue
       }
 
-      now = start + 10ms * number + 1ms * (1 << rng.below(8))
       backlog = 1ms * rng.below(2) * rng.below(40)
       fast.record(answered, worker, partitions, now, backlog)
       plain.record(answered, worker, partitions, now, backlog)
@@ -235,6 +284,12 @@ test "the choices are the plain version's" (seed: u32) {
     if has_faults and rng.below(4) == 0 {
       fast.record_loss()
       plain.lost_rounds.push(number)
+      plain.is_open = false
+    } else if rng.below(2) == 0 {
+      end = start + 10ms * number + 1ms * rng.below(10)
+      fast.record_end(end)
+      plain.see(end)
+      plain.is_open = false
     }
 
     for highest in 0..workers {

@@ -158,8 +158,9 @@ test "a worker that goes wrong in a round that's over is covered, unlike one tha
     }),
   )
 
-  // As after a silence, the first round is too fresh to judge, and is then remembered as a stall.
-  expect overlaps == if mishap is :nothing { [2, 0, 0] } else { [2, 2, 1] }
+  // As after a silence, the first round is too fresh to judge. It's then dated like one that was
+  // skipped, which leaves the quicker of the two paces still worth waiting for.
+  expect overlaps == if mishap is :nothing { [2, 0, 0] } else { [2, 2, Int(pace == 16ms)] }
 }
 
 type Unshown { code: Int }

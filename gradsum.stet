@@ -138,7 +138,7 @@ fn Coordinator.open_round(
     or are_workable_weights(given, @plan.config.partition_bounds)
   claim @has_begun(result, old self) and identical(result.weights, old weights)
 
-  @give_up(@latest)
+  @give_up(@latest, now)
   @latest.number += 1
   (lowest, highest) = (@plan.config.min_overlap, @plan.max_overlap())
   overlap = @retries.choose_overlap(@latest.number, @delays, lowest, highest)
@@ -155,7 +155,7 @@ fn Coordinator.open_round(
 
 // Ends a round that has taken too long, if it's still open, and drops its replies. Beginning the
 // next round does that too, so this is only needed if there's a pause between them.
-pub fn Coordinator.give_up(edit self, id: RoundId) {
+pub fn Coordinator.give_up(edit self, id: RoundId, now: MonotonicTime) {
   claim if id == @latest { @open is none } else { identical(self, old self) }
   claim @latest == old @latest and identical(@plan, old @plan)
 
@@ -163,6 +163,7 @@ pub fn Coordinator.give_up(edit self, id: RoundId) {
 
   round = @open.take() else return
   missing = round.workers() - @replies.size
+  @delays.record_end(now)
   @retries.record_given_up(id.number, missing, @plan.max_overlap())
   @replies.clear()
 }
@@ -210,6 +211,7 @@ pub fn Coordinator.receive(
   if @open is some(open) and @replies.size < open.workers() - open.overlap { return :kept }
 
   round = @open.take() else panic("the round is open")
+  @delays.record_end(now)
   @retries.record_in_time(round.id.number, round.overlap)
   enough = Quorum.new(round, replace(edit @replies, []), replace(edit @faults, []))
   if holders.find_dispute(enough) is some(dispute) { return :lost(dispute) }
@@ -229,8 +231,13 @@ spec fn ends_with(receipt: Receipt, round: Round, replies: [Reply], faults: [Fau
 }
 
 // Takes a worker's fault in place of its reply. Pass late ones too, so that later rounds cover
-// their workers.
-pub fn Coordinator.report_fault(edit self, id: RoundId, take fault: Fault) -> Receipt {
+// their workers. `now` is when it arrived. Without it, a stall that ends in a fault may be missed.
+pub fn Coordinator.report_fault(
+  edit self,
+  id: RoundId,
+  take fault: Fault,
+  now: MonotonicTime? = none,
+) -> Receipt {
   spec is_current = old @open is not none and id == old @latest
   spec is_repeat = is_among(old fault.worker, old @replies, old @faults)
 
@@ -259,7 +266,7 @@ pub fn Coordinator.report_fault(edit self, id: RoundId, take fault: Fault) -> Re
 
   // A duplicate is dropped before it can affect the overlap.
   if @is_open(id) and @has_answered[fault.worker] { return :duplicate }
-  if id.run == @latest.run { @delays.record_fault(id.number, fault.worker) }
+  if id.run == @latest.run { @delays.record_fault(id.number, fault.worker, now) }
   if not @is_open(id) { return :late }
 
   @has_answered[fault.worker] = true

@@ -43,13 +43,13 @@ test "nothing of a round that was given up enters the next" {
 test "giving a round up makes its replies late, and leaves any other round open" {
   var earlier = new_coordinator(2), lab = new_coordinator(2)
   first = lab.begin_round(now())
-  lab.give_up(earlier.begin_round(now()).id)
+  lab.give_up(earlier.begin_round(now()).id, now())
   expect lab.is_open(first.id)
-  lab.give_up(first.id)
+  lab.give_up(first.id, now())
   expect lab.receive(reply_to(first, 0), now()) is :late
 
   second = lab.begin_round(now())
-  lab.give_up(first.id)
+  lab.give_up(first.id, now())
   expect lab.is_open(second.id)
 }
 

@@ -536,7 +536,7 @@ internal fn Pool.deliver(edit self, take reply: Reply, backlog: Duration) -> Del
   @state.follow(receipt, @is_brisk)
 }
 
-internal fn Pool.report_fault(edit self, id: RoundId, take fault: Fault) -> Delivery {
+internal fn Pool.report_fault(edit self, id: RoundId, take fault: Fault) -> Delivery uses Clock {
   // A fault either changes nothing that a caller sees, or loses the job that it came in.
   claim if result is :ended_round(_) {
     old @state is :working(job) and job.round.id == id and @state is :lost(lost, _) and lost == id
@@ -544,7 +544,7 @@ internal fn Pool.report_fault(edit self, id: RoundId, take fault: Fault) -> Deli
     identical(@state, old @state)
   }
 
-  receipt = @coordinator.report_fault(id, fault)
+  receipt = @coordinator.report_fault(id, fault, Clock.monotonic())
   @state.follow(receipt, @is_brisk)
 }
 
@@ -610,7 +610,7 @@ internal fn Pool.collect(edit self, id: RoundId) -> Quorum? fails NoTotal {
   }
 }
 
-internal fn Pool.give_up(edit self, id: RoundId) {
+internal fn Pool.give_up(edit self, id: RoundId) uses Clock {
   claim identical(@state, old @state)
     or (old @state is :working(job) and job.round.id == id)
     or (old @state is :complete(quorum) and quorum.round.id == id)
@@ -619,5 +619,5 @@ internal fn Pool.give_up(edit self, id: RoundId) {
   if not @is_turn_of(id) { return }
 
   @state = :idle
-  @coordinator.give_up(id)
+  @coordinator.give_up(id, Clock.monotonic())
 }

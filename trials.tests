@@ -160,7 +160,7 @@ fn Lab.play_round(edit self) {
   if @coordinator.is_open(round.id) { @run.timeouts.push(round.id.number) }
   if @trial.pause == 0s { return }
 
-  @coordinator.give_up(round.id)
+  @coordinator.give_up(round.id, @now)
   rested = @now + @trial.pause
   while @wait_for_worker(rested) is some(worker) { @end_partition(worker, round, began) }
 }
