@@ -100,3 +100,38 @@ test "whatever came before, stalls that are clearly quicker to wait for are wait
   run = Trial { stalls, heavy_rounds: each(6, 30), history, rounds: settled + every }.on_pool()
   expect run.overlaps[settled..] == List.filled(every, 0)
 }
+
+fn expect_mean_round(trial: Trial, most: Duration) {
+  for run in [trial.on_pool(), trial.on_coordinator(reports_each_partition: true)] {
+    expect run.time / trial.rounds <= most
+  }
+}
+
+test "the overlap falls when a slow worker's partition has been cut to suit it" {
+  trial = Trial {
+    paces: [1ms, 1ms, 1ms, 4ms],
+    sizes: [60, 60, 60, 15],
+    work_budget: 2,
+    rounds: 2000,
+  }
+
+  expect_mean_round(trial, 75ms)
+}
+
+test "the overlap falls though two slow workers spend several rounds on their second partitions" {
+  (paces, sizes) = ([1ms, 1ms, 1ms, 10ms], [60, 60, 60, 6])
+  trial = Trial {
+    paces: paces[..] + paces[..],
+    sizes: sizes[..] + sizes[..],
+    work_budget: 3,
+    rounds: 2000,
+  }
+
+  expect_mean_round(trial, 75ms)
+}
+
+test "the overlap stays up for a slow worker whose partition is like the others" {
+  var trial = Trial { rounds: 2000 }
+  trial.paces[3] = 20ms
+  expect_mean_round(trial, 5ms)
+}

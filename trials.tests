@@ -132,15 +132,16 @@ type Task { round: gradsum.Round, done: Int, due: MonotonicTime, backlog: Durati
 // A caller who runs their own workers, and reports their times as README.md says.
 type Lab {
   trial: Trial,
+  reports_each_partition: Bool,
   coordinator: gradsum.Coordinator,
   now: MonotonicTime,
   busy: Map<Int, Task> = Map(),
   run: Run = Run {},
 }
 
-pub fn Trial.on_coordinator(self) -> Run {
+pub fn Trial.on_coordinator(self, reports_each_partition: Bool = false) -> Run {
   start = Clock.monotonic()
-  var lab = Lab { trial: self, coordinator: gradsum.Coordinator.new(@config()), now: start }
+  var lab = Lab { trial: self, reports_each_partition, coordinator: gradsum.Coordinator.new(@config()), now: start }
   for _ in 0..@rounds { lab.play_round() }
   Run { ..lab.run, time: lab.now - start }
 }
@@ -192,6 +193,7 @@ fn Lab.end_partition(edit self, worker: Int, newest: gradsum.Round, began: Monot
       @run.overlaps.push(task.round.overlap)
     }
   } else if @coordinator.is_open(id) {
+    if @reports_each_partition { @coordinator.record_progress(id, worker, done, @now, task.backlog) }
     @start_partition(worker, task.round, done, task.backlog)
   } else {
     @coordinator.record_progress(id, worker, done, @now, task.backlog)
