@@ -1,4 +1,5 @@
 // Judges the overlaps by how long whole runs take.
+import random
 import ./trials { Run, Stalls, Trial }
 
 fn is_close_to_best(time: Duration, held_times: [Duration]) -> Bool {
@@ -134,4 +135,21 @@ test "the overlap stays up for a slow worker whose partition is like the others"
   var trial = Trial { rounds: 2000 }
   trial.paces[3] = 20ms
   expect_mean_round(trial, 5ms)
+}
+
+test "steady workers are never kept on an overlap that takes half as long again as a lower one" (
+  seed: u32,
+) {
+  var rng = random.new(seed)
+  trial = trials.steady_trial(edit rng)
+  times = List.filled_by(trial.work_budget, overlap => trial.steady_round(overlap))
+  for run in [trial.on_pool(), trial.on_coordinator(reports_each_partition: true)] {
+    is_far_slower = run.overlaps[100..].map(overlap => {
+      times[trial.min_overlap..overlap].any(lower => times[overlap] >= lower * 3 / 2)
+    })
+
+    // It may be tried again and again, since a higher overlap's time is only a guess.
+    for stretch in is_far_slower.chunks(50) { expect stretch.has(false) }
+    expect run.time / trial.rounds <= 2 * times[trial.min_overlap]
+  }
 }
