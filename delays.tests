@@ -101,7 +101,7 @@ test "a reply also dates the rounds that its worker skipped, and no later one" {
   for earlier in 0..3 { delays.begin_round(earlier + 1, 0, start + 10ms * earlier) }
   delays.record(2, 0, 1, start + 25ms)
   delays.record(2, 0, 1, start + 99ms)
-  expect delays.recent.map(timing => timing.paces) == [[25ms], [15ms], []]
+  expect delays.recent.map(timing => timing.paces[0]) == [[25ms], [15ms], []]
 }
 
 test "each round that a worker skipped counts only its own stretch of the stall" {
@@ -109,7 +109,7 @@ test "each round that a worker skipped counts only its own stretch of the stall"
   start = Clock.monotonic()
   for earlier in 0..4 { delays.begin_round(earlier + 1, 0, start + 10ms * earlier) }
   delays.record(4, 0, 1, start + 34ms, backlog: 2ms)
-  expect delays.recent.map(timing => timing.paces) == [[12ms], [12ms], [12ms], [2ms]]
+  expect delays.recent.map(timing => timing.paces[0]) == [[12ms], [12ms], [12ms], [2ms]]
 }
 
 // The pace that's remembered for a worker that faulted after this long, if that's known. Its round
@@ -122,7 +122,7 @@ fn pace_of_fault(after: Duration?) -> Duration {
   delays.record_fault(1, 0, after.map(delay => start + delay))
   delays.begin_round(2, 0, start + 1s)
   delays.record(2, 0, 1, start + 1010ms)
-  delays.recent[0].paces[0]
+  delays.recent[0].paces[0][0]
 }
 
 test "a pause counts against a worker only for as long as the worker was busy" {
@@ -135,11 +135,35 @@ fn pace_after(backlog: Duration) -> Duration {
   start = Clock.monotonic()
   delays.begin_round(1, 1, start)
   delays.record(1, 0, 2, start + backlog + 20ms, backlog)
-  delays.recent[0].paces[0]
+  delays.recent[0].paces[0][0]
 }
 
 test "only one partition's worth of a backlog is left out" {
   expect [0ms, 7ms, 10ms, 12ms, 110ms].map(pace_after) == [10ms, 10ms, 10ms, 11ms, 60ms]
+}
+
+// The worker does a partition of 10 ms and stalls for 90 in its second, so it skips round 2 and
+// starts round 3 late.
+test "a partition, and the lateness that it causes, count only against overlaps that have it" {
+  var delays = Delays.new(2, 8)
+  start = Clock.monotonic()
+  delays.begin_round(1, 1, start)
+  delays.record(1, 0, 1, start + 10ms)
+  for number in 2..=3 { delays.begin_round(number, 1, start + 20ms * (number - 1)) }
+  delays.record(1, 0, 2, start + 110ms)
+  delays.record(3, 0, 1, start + 120ms, backlog: 70ms)
+  delays.record(3, 0, 2, start + 130ms, backlog: 70ms)
+  expect delays.recent.map(timing => timing.paces[0]) == [[10ms], [10ms], [10ms]]
+  expect delays.recent.map(timing => timing.paces[1]) == [[55ms], [30ms], [40ms]]
+}
+
+test "a worker that faulted isn't well again for having done only some of an open round" {
+  var delays = Delays.new(4, 8)
+  delays.observe(1, [10, 10, 10, 10])
+  delays.record_fault(1, 1)
+  delays.observe(1, [10, none, 10, 10])
+  delays.record(2, 1, 1, Clock.monotonic() + 10ms)
+  expect delays.choose_overlap(0, 3) == 1
 }
 
 test "any delays lead to a choice within the limits" (rounds: List<(u8, [Int?; 4])>) {
@@ -150,8 +174,16 @@ test "any delays lead to a choice within the limits" (rounds: List<(u8, [Int?; 4
   }
 }
 
-// The plain version keeps each worker's pace in a place of its own, and sorts them for each choice.
-type PlainTiming { number: Int, overlap: Size, start: MonotonicTime, paces: List<Duration?> }
+// The plain version keeps each worker's pace at each overlap in a place of its own, and sorts them
+// for each choice. It keeps every report, and looks back through them for what it needs.
+type PlainTiming {
+  number: Int,
+  overlap: Size,
+  start: MonotonicTime,
+  paces: Map<(Int, Int), Duration> = Map(),
+}
+
+type PlainReport { round: Int, worker: Int, partitions: Int, own_pace: Duration, goes_on: Bool }
 
 type PlainDelays {
   workers: Size,
@@ -159,7 +191,7 @@ type PlainDelays {
   recent: Deque<PlainTiming> = Deque(),
   // Each has a round's number and a worker.
   faults: List<(Int, Int)> = [],
-  reports: List<(Int, Int)> = [],
+  reports: List<PlainReport> = [],
   lost_rounds: List<Int> = [],
   is_open: Bool = false,
   // The last times that each round was seen to be open, and each worker to be busy.
@@ -169,7 +201,7 @@ type PlainDelays {
 
 fn PlainDelays.begin_round(edit self, number: Int, overlap: Size, now: MonotonicTime) {
   @see(now)
-  @recent.push_back(PlainTiming { number, overlap, start: now, paces: List.filled(@workers, none) })
+  @recent.push_back(PlainTiming { number, overlap, start: now })
   if @recent.size > @capacity { _ = @recent.pop_front() }
   @is_open = true
   @see(now)
@@ -189,14 +221,30 @@ fn PlainDelays.record(
 ) {
   @see(now)
   if @faults.any(((round, who)) => who == worker and round >= number) { return }
-  if @reports.any(((round, who)) => who == worker and round >= number) or number < 1 { return }
+  newest = @recent[@recent.size - 1]
+  own = @reports.filter(report => report.worker == worker)
+  is_past =
+    own.any(report => report.round > number or (report.round == number and not report.goes_on))
+  if is_past or number < 1 or number > newest.number { return }
 
-  @reports.push((min(number, @recent[@recent.size - 1].number), worker))
   busy_until = @seen_busy.get(worker) else MonotonicTime.distant_past()
   @seen_busy[worker] = now
 
   starts = @recent.filter(timing => timing.number <= number).map(timing => timing.start)
-  working = now - (starts.last() else return) - backlog
+  working = now - (starts.last() else now) - backlog
+  goes_on = @is_open and number == newest.number and partitions < newest.overlap + 1
+  @reports.push(PlainReport {
+    round: number,
+    worker,
+    partitions,
+    own_pace: working / partitions,
+    goes_on,
+  })
+
+  if starts.is_empty() { return }
+
+  round_before = own.last_where(report => report.round < number)?.round
+  early = own.filter(report => report.round == round_before and report.goes_on)
   stalled = max(backlog - working / partitions, 0s)
   rests = List.filled_by(starts.size - 1, at => {
     earlier = @recent[at].number
@@ -206,30 +254,44 @@ fn PlainDelays.record(
   })
 
   for at, start in starts {
-    if @recent[at].paces[worker] is not none { continue }
-    @recent[at].paces[worker] = if starts.get(at + 1) is some(next) {
-      since_start = now - start - rests[at..].sum(rest => rest)
-      min(since_start / partitions, working / partitions + (next - start) - rests[at])
-    } else {
-      (working + stalled) / partitions
+    for overlap in 0..=@recent[at].overlap {
+      if @recent[at].paces.has((worker, overlap)) { continue }
+
+      // With this overlap, would the worker have been done with its round before in time?
+      in_time = early.first_where(report => report.partitions > overlap)?.own_pace
+      if starts.get(at + 1) is some(next) {
+        since_start = now - start - rests[at..].sum(rest => rest)
+        late = min(since_start / partitions, working / partitions + (next - start) - rests[at])
+        @recent[at].paces[(worker, overlap)] = in_time else late
+      } else if overlap < partitions or not goes_on {
+        delay = if in_time is none { working + stalled } else { working }
+        @recent[at].paces[(worker, overlap)] = delay / partitions
+      }
     }
   }
 }
 
+fn PlainTiming.sorted_paces(self, overlap: Int) -> List<Duration> {
+  @paces
+    .filter_map((key, pace) => if key.1 == min(overlap, @overlap) { some(pace) } else { none })
+    .sorted()
+}
+
 fn PlainDelays.choose_overlap(self, lowest: Size, highest: Size) -> Size {
-  var rounds = List<List<Duration>>(), covered = Set<Int>()
+  var rounds = List<PlainTiming>(), covered = Set<Int>()
   for at, timing in @recent {
-    paces = timing.paces.filter_map(pace => pace).sorted()
-    is_fresh = @lost_rounds.has(timing.number) or 0 < @workers - paces.size <= timing.overlap
+    unheard = @workers - timing.sorted_paces(timing.overlap).size
+    is_fresh = @lost_rounds.has(timing.number) or 0 < unheard <= timing.overlap
     if at == @recent.size - 1 and is_fresh { continue }
-    rounds.push(paces)
-    for worker, pace in timing.paces {
-      if pace is none { _ = covered.add(worker) }
+    rounds.push(timing)
+    for worker in 0..@workers {
+      if not timing.paces.has((worker, timing.overlap)) { _ = covered.add(worker) }
     }
   }
 
   for (round, worker) in @faults {
-    is_well = @recent.any(timing => timing.number > round and timing.paces[worker] is not none)
+    is_well =
+      @recent.any(timing => timing.number > round and timing.paces.has((worker, timing.overlap)))
     if not is_well { _ = covered.add(worker) }
   }
 
@@ -243,8 +305,8 @@ fn PlainDelays.choose_overlap(self, lowest: Size, highest: Size) -> Size {
   best
 }
 
-fn PlainDelays.time_with(self, overlap: Int, rounds: [List<Duration>]) -> Duration {
-  rounds.sum(paces => paces[@workers - 1 - overlap] * (overlap + 1))
+fn PlainDelays.time_with(self, overlap: Int, rounds: [PlainTiming]) -> Duration {
+  rounds.sum(timing => timing.sorted_paces(overlap)[@workers - 1 - overlap] * (overlap + 1))
 }
 
 test "the choices are the plain version's" (seed: u32) {

@@ -158,9 +158,11 @@ test "a worker that goes wrong in a round that's over is covered, unlike one tha
     }),
   )
 
-  // As after a silence, the first round is too fresh to judge. It's then dated like one that was
-  // skipped, which leaves the quicker of the two paces still worth waiting for.
-  expect overlaps == if mishap is :nothing { [2, 0, 0] } else { [2, 2, Int(pace == 16ms)] }
+  // As after a silence, the first round is too fresh to judge. It's then remembered as a stall only
+  // if the worker never got past its first partition, which is all that it would have with no
+  // overlap.
+  is_stall = mishap is :failure and bad_partition == 2
+  expect overlaps == if mishap is :nothing { [2, 0, 0] } else { [2, 2, Int(is_stall)] }
 }
 
 type Unshown { code: Int }

@@ -284,7 +284,9 @@ pub fn Coordinator.report_fault(
 pub fn Coordinator.is_open(self, id: RoundId) -> Bool { @open is not none and id == @latest }
 
 // Records how far a worker got. A worker that drops a round because it's over should report this in
-// place of a reply, or it will be taken for one that has stopped. The times are as in `receive`.
+// place of a reply, or it will be taken for one that has stopped. Report each partition of an open
+// round too, except the last, so that lower overlaps are timed and not guessed at. The times are as
+// in `receive`.
 pub fn Coordinator.record_progress(
   edit self,
   id: RoundId,

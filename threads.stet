@@ -286,7 +286,7 @@ fn work<Input: Owned, E>(
 
     // This is how long an earlier round kept the worker from this one.
     backlog = max((free_since else job.start) - job.start, 0s)
-    outcome = make_reply(pool, setup, job, edit encoder, partial_sum, describe)
+    outcome = make_reply(pool, setup, job, backlog, edit encoder, partial_sum, describe)
     free_since = Clock.monotonic()
     match take outcome {
       :replied(reply) => hand_in(pool, setup, reply, backlog)
@@ -307,6 +307,7 @@ fn make_reply<Input: Owned, E>(
   pool: port Pool<Input>,
   setup: Setup,
   job: Job<Input>,
+  backlog: Duration,
   edit encoder: Encoder,
   partial_sum: concurrent fn(Input, Piece, edit [Int]) fails E,
   describe: pure fn(E) -> Text,
@@ -376,7 +377,13 @@ fn make_reply<Input: Owned, E>(
     // Once the round is over, the rest of its partitions would only make this worker late again.
     // But a short reply that's all but done costs less to finish than to ask about.
     is_worth_asking = setup.has_long_vectors or left > 0
-    if is_worth_asking and not pool.is_working_on(job.round.id) {
+    goes_on = if left > 0 and job.round.plan.has_choice_of_overlap() {
+      pool.go_on_with(job.round.id, piece.worker, job.round.overlap + 1 - left, backlog)
+    } else {
+      not is_worth_asking or pool.is_working_on(job.round.id)
+    }
+
+    if not goes_on {
       // A worker that's both late and wrong mustn't pass for one that's well.
       if survives and encoder.untested_broken_bound() is some(bad) {
         _ = encoder.abandon()
@@ -519,6 +526,20 @@ internal fn Pool.job_after(self, number: Int) -> Job<Input>? {
 
 internal fn Pool.is_working_on(self, id: RoundId) -> Bool {
   @state is :working(job) and job.round.id == id
+}
+
+// Returns whether a worker that has done some of a round's partitions should go on with the rest,
+// and if so records its progress.
+internal fn Pool.go_on_with(
+  edit self,
+  id: RoundId,
+  worker: Int,
+  done: Int,
+  backlog: Duration,
+) -> Bool uses Clock {
+  if not @is_working_on(id) { return false }
+  @record_progress(id, worker, done, backlog)
+  true
 }
 
 internal fn Pool.deliver(edit self, take reply: Reply, backlog: Duration) -> Delivery uses Clock {

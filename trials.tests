@@ -141,7 +141,13 @@ type Lab {
 
 pub fn Trial.on_coordinator(self, reports_each_partition: Bool = false) -> Run {
   start = Clock.monotonic()
-  var lab = Lab { trial: self, reports_each_partition, coordinator: gradsum.Coordinator.new(@config()), now: start }
+  var lab = Lab {
+    trial: self,
+    reports_each_partition,
+    coordinator: gradsum.Coordinator.new(@config()),
+    now: start,
+  }
+
   for _ in 0..@rounds { lab.play_round() }
   Run { ..lab.run, time: lab.now - start }
 }
@@ -193,7 +199,10 @@ fn Lab.end_partition(edit self, worker: Int, newest: gradsum.Round, began: Monot
       @run.overlaps.push(task.round.overlap)
     }
   } else if @coordinator.is_open(id) {
-    if @reports_each_partition { @coordinator.record_progress(id, worker, done, @now, task.backlog) }
+    if @reports_each_partition {
+      @coordinator.record_progress(id, worker, done, @now, task.backlog)
+    }
+
     @start_partition(worker, task.round, done, task.backlog)
   } else {
     @coordinator.record_progress(id, worker, done, @now, task.backlog)
