@@ -29,6 +29,8 @@ None.
     open stays open, and my run goes on.
 16. While my workers keep steady paces, my retries don't time out forever when a permitted overlap
     would finish well within my limit.
+17. While they keep steady paces, they aren't kept for good on an overlap that's far slower than a
+    lower one, within the limits that README.md gives.
 
 ## Settled by the owner
 - The work budget is the most partitions that one worker may be given in a round.
@@ -47,8 +49,8 @@ None.
 
 ## Other rules
 - The first round has as much overlap as the budget allows.
-- Later rounds have the overlap that would have got through the remembered rounds soonest, taking a
-  worker's delay to grow with its number of partitions. A tie goes to less overlap.
+- A tie between overlaps goes to the lower.
+- A worker is heard from in a round once it's done with it, and not while it has partitions left.
 - Workers that are silent for a whole round after the one they missed are covered as far as the
   budget allows, until they're heard from.
 - A worker that faulted, even late, is covered in the same way, until it's heard from in a later

@@ -173,16 +173,23 @@ miss these:**
 
 ## How the overlap is chosen
 
-Each round has the overlap that would have got through the last `history` rounds soonest. That's an
-estimate, from each worker's delay for a partition, and it takes these for granted:
+Each round has the overlap that would have got through the last `history` rounds soonest. **A lower
+overlap is judged only by the partitions that it would have given each worker.** A worker does those
+first, so they're timed, and lateness that came of the rest is left out. That lets the overlap fall
+with unequal partitions, or with more workers than cores. It takes these for granted:
 
 - **The next rounds will be like the remembered ones.** A stall isn't foreseen, and the overlap
   falls once the rounds that were held up are forgotten. If they come about `history` rounds apart
   or more, or two overlaps are nearly as good, it can go back and forth, and be slower than either.
   Then set a longer `history`, or `min_overlap`.
-- **A worker's delay grows with its number of partitions,** but more work doesn't bring more stalls.
+- **At a higher overlap, each worker would keep its pace.** With unequal partitions that can be too
+  hopeful, so a slower overlap may be tried again and again, though it isn't kept.
+- **Each worker gets a core every round or two.** On 4 cores, 16 workers with a budget of 16 took
+  0.8 ms a round, against 0.7 ms with a budget of 1. But 64 with a budget of 64 took twice as long
+  over 1,000 rounds. Keep the budget small if you have more than about four workers for each core,
+  or more workers than cores in a short run. That's only measured by hand, with bench/crowded.stet.
 - **A worker drops a round that's over after its current partition,** and goes on to the newest. Its
-  *backlog* is how long an earlier round kept it from starting this one. Up to one partition's time
+  *backlog* is how long it had to wait for an earlier round or a core. Up to one partition's time
   of that is put down to the overlap and left out, so a worker that's steadily a little slow is
   waited for. The rest is a stall, and counts.
 - **It's better to cover a stall than to risk it.** One that's covered counts in its own round, and
@@ -196,11 +203,13 @@ in the same way, and report every round that a worker starts, even if it's over:
 
 - Call `receive(reply, now, backlog)` for a reply, or
   `record_progress(round.id, worker, partitions_done, now, backlog)` for a round that was dropped.
+- Call `record_progress` after each partition of an open round too, except the last. Without that,
+  unequal partitions or too few cores can keep the overlap up for good.
 - `now` is when the report arrived, by the clock that you give `begin_round`. Take nothing off it,
   or stalls will be hidden. `report_fault` can do without it, but may then miss a stall that ended in
   the fault.
-- `backlog` is the time from when the round reached the worker until the worker was free of the
-  earlier one, and 0 if it was free already. A negative one panics. Give all of it, whether the
+- `backlog` is the time from when the round reached the worker until the worker started on it,
+  and 0 if it did so at once. A negative one panics. Give all of it, whether the
   cause was a stall or steady slowness. If you leave it out, a worker that's a little slow can keep
   the overlap up.
 
@@ -387,6 +396,9 @@ Without `compare_holders`, nothing checks that your function gives the same answ
   and of changes to high bits, and none is missed. The chance of a miss isn't proved.
 - The overlap follows the delays, and is the one that a plain version chooses. If a Pool's workers
   keep steady paces, it settles on the quickest.
+- Steady workers aren't kept on an overlap that takes half as long again as a lower one, whatever
+  the partitions' sizes. Retries give totals if a permitted overlap takes at most half the limit.
+  The length of an idle pause affects no overlap. Each is tried on drawn runs.
 - With stalls of 10 to 200 ms every 1 to 8 rounds, on 8 workers whose partitions take 2 ms, a
   simulated run takes at most 25% longer than at its best overlap, on a Pool or a Coordinator. The
   overlap falls to 0 when stalls stop, or are clearly quicker to wait for.

@@ -280,14 +280,13 @@ fn work<Input: Owned, E>(
   describe: pure fn(E) -> Text,
 ) fails BadPartialSum | E {
   setup = pool.setup()
-  var encoder = Encoder.new(worker), last_number = 0, free_since: MonotonicTime? = none
+  var encoder = Encoder.new(worker), last_number = 0
   while setup.job_posted.wait_for_item(() => pool.job_after(last_number)) is :ok(job) {
     last_number = job.round.id.number
 
-    // This is how long an earlier round kept the worker from this one.
-    backlog = max((free_since else job.start) - job.start, 0s)
+    // This is how long an earlier round, or a wait for a core, kept the worker from this one.
+    backlog = Clock.monotonic() - job.start
     outcome = make_reply(pool, setup, job, backlog, edit encoder, partial_sum, describe)
-    free_since = Clock.monotonic()
     match take outcome {
       :replied(reply) => hand_in(pool, setup, reply, backlog)
       :faulted(fault) => announce(setup, pool.report_fault(job.round.id, fault))
