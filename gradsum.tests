@@ -265,3 +265,14 @@ test "no vector is copied on its way from the partial sums to the total" {
 
   expect total == List.filled(long_size, weight * workers)
 }
+
+test "another coordinator's workers are dropped, even if this one has no such worker" {
+  partition_bounds = List.filled(8, 1000)
+  var other = Coordinator.new(Config { partition_bounds, vector_size: 1, work_budget: 1 })
+  var lab = new_coordinator(2)
+  (foreign, opened) = (other.begin_round(now()), lab.begin_round(now()))
+  expect lab.report_fault(foreign.id, fault_of(7)) is :late
+  expect lab.receive(foreign.encode(7, [[80][..]]), now()) is :late
+  lab.record_progress(foreign.id, 7, 1, now())
+  expect lab.is_open(opened.id)
+}
