@@ -79,3 +79,5 @@ None.
   even if a panic or a limit stops it.
 - A `threads.sum` whose run ends before it has its total fails with `:not_running`, whether
   the run returned or failed, and even if the call was still in line or the pool has been run again.
+- A fault or progress for a worker that doesn't exist breaks a `require`, unless its round is
+  another coordinator's.

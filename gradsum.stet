@@ -238,6 +238,7 @@ pub fn Coordinator.report_fault(
   take fault: Fault,
   now: MonotonicTime? = none,
 ) -> Receipt {
+  require @is_foreign(id) or 0 <= fault.worker < @workers()
   spec is_current = old @open is not none and id == old @latest
   spec is_repeat = is_among(old fault.worker, old @replies, old @faults)
 
@@ -266,7 +267,7 @@ pub fn Coordinator.report_fault(
 
   // A duplicate is dropped before it can affect the overlap.
   if @is_open(id) and @has_answered[fault.worker] { return :duplicate }
-  if id.run == @latest.run { @delays.record_fault(id.number, fault.worker, now) }
+  if not @is_foreign(id) { @delays.record_fault(id.number, fault.worker, now) }
   if not @is_open(id) { return :late }
 
   @has_answered[fault.worker] = true
@@ -279,6 +280,9 @@ pub fn Coordinator.report_fault(
   @retries.record_loss()
   :lost(:faults(replace(edit @faults, [])))
 }
+
+// Whether this round is another coordinator's.
+pub fn Coordinator.is_foreign(self, id: RoundId) -> Bool { id.run != @latest.run }
 
 // Whether a reply to this round could still be used.
 pub fn Coordinator.is_open(self, id: RoundId) -> Bool { @open is not none and id == @latest }
@@ -295,10 +299,11 @@ pub fn Coordinator.record_progress(
   now: MonotonicTime,
   backlog: Duration = 0s,
 ) {
+  require @is_foreign(id) or 0 <= worker < @workers()
   require partitions_done > 0, backlog >= 0s
   claim identical(self, Coordinator { ..old self, delays: @delays })
 
-  if id.run == @latest.run {
+  if not @is_foreign(id) {
     @delays.record(id.number, worker, partitions_done, now, backlog)
   }
 }
