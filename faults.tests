@@ -420,3 +420,18 @@ test "once the workers are idle, the length of a pause makes no difference to an
 ) {
   expect overlaps_with_pause(seed, 1h) == overlaps_with_pause(seed, 100ms)
 }
+
+test "a hung worker and a fault hold up a round whose overlap covers only one of them"
+    with Workers = pool_of(Config { ..usual_config(), vector_size: 1 }) {
+  on_pool(
+    (call, piece, edit sum) => {
+      _ = tasks.sleep(if piece.worker == 0 { 1h } else { 10ms })
+      if call == 1 and piece.worker == 2 { fail DiskError {} }
+      sum[0] += 10 * (piece.partition + 1)
+    },
+    () => {
+      expect tasks.limit_waits(1s, () => threads.sum(Workers, 1)) fails :interrupted
+      expect tasks.limit_waits(1s, () => threads.sum(Workers, 2)).values == [100]
+    },
+  )
+}

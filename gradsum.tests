@@ -276,3 +276,73 @@ test "another coordinator's workers are dropped, even if this one has no such wo
   lab.record_progress(foreign.id, 7, 1, now())
   expect lab.is_open(opened.id)
 }
+
+// Plays rounds of 4 workers with a budget of 3, at times that are given in milliseconds.
+type Script { lab: Coordinator, start: MonotonicTime }
+
+fn Script.begin(edit self, ms: Int) -> Round { @lab.begin_round(@start + 1ms * ms) }
+
+fn Script.give_up(edit self, opened: Round, ms: Int) { @lab.give_up(opened.id, @start + 1ms * ms) }
+
+// `answers` has each partition's partial sum.
+fn Script.reply(
+  edit self,
+  opened: Round,
+  worker: Int,
+  ms: Int,
+  answers: [Int] = [10, 20, 30, 40],
+) -> Receipt {
+  sums = opened.partitions(worker).map(partition => answers[partition..=partition])
+  @lab.receive(opened.encode(worker, sums), @start + 1ms * ms)
+}
+
+// Returns the second of two rounds that were prompt, and were over at 40 ms.
+fn after_prompt_rounds(is_careful: Bool = false) -> (Script, Round) {
+  config = Config {
+    partition_bounds: List.filled(workers, 1000),
+    vector_size: 1,
+    work_budget: 3,
+    survive_faults: is_careful,
+    compare_holders: is_careful,
+  }
+
+  var script = Script { lab: Coordinator.new(config), start: now() }
+  first = script.begin(0)
+  for worker in 0..workers { _ = script.reply(first, worker, 30) }
+  second = script.begin(30)
+  for worker in 0..3 { expect script.reply(second, worker, 40) is :kept }
+  expect script.reply(second, 3, 40) is :complete(enough) and enough.total() == [100]
+  expect first.overlap == 2 and second.overlap == 0
+  (script, second)
+}
+
+test "giving up a round that has its total isn't a timeout" {
+  var (script, second) = after_prompt_rounds()
+  script.give_up(second, 40)
+  expect script.begin(40).overlap == 0
+}
+
+test "a retry covers those who were missing when its round was first given up" {
+  var (script, _) = after_prompt_rounds()
+  third = script.begin(40)
+  for worker in [0, 1] { expect script.reply(third, worker, 50) is :kept }
+  script.give_up(third, 52)
+  for worker in [2, 3] { expect script.reply(third, worker, 55) is :late }
+  script.give_up(third, 55)
+  expect third.overlap == 0 and script.begin(55).overlap == 2
+}
+
+test "a retry that's lost to a dispute was still in time" {
+  var (script, _) = after_prompt_rounds(is_careful: true)
+  third = script.begin(40)
+  for worker in 1..workers { expect script.reply(third, worker, 50) is :kept }
+  script.give_up(third, 52)
+  expect third.overlap == 0 and script.reply(third, 0, 55) is :late
+
+  retry = script.begin(55)
+  expect retry.overlap == 1 and script.reply(retry, 0, 75) is :kept
+  expect script.reply(retry, 1, 75, [10, 20, 31, 40]) is :kept
+  expect script.reply(retry, 2, 75) is :lost(why) and why == :dispute(2, [1, 2])
+  expect script.reply(retry, 3, 75) is :late
+  expect script.begin(75).overlap == 0
+}

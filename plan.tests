@@ -19,6 +19,21 @@ test "a plan that no round could follow is refused" {
   expect plan_for([1, 1], work_budget: 9, min_overlap: 2) fails :too_few_workers
 }
 
+fn refusal_of(bounds: [Int], work_budget: Int, min_overlap: Size) -> Text {
+  _ = plan_for(bounds, work_budget, min_overlap) catch why { return "{why}" }
+  "accepted"
+}
+
+test "a Config that's wrong in several ways is refused for the first of them" {
+  huge = (1 << 60) + 1
+  expect refusal_of([], 0, 2) == "partition_bounds is empty"
+  expect refusal_of([-1, huge], 0, 2) == "min_overlap has to be less than the number of workers"
+  expect refusal_of([-1, huge], 0, 0) == "work_budget has to be at least min_overlap + 1"
+  expect refusal_of([-1, huge], 1, 0) == "partition_bounds has a negative bound"
+  expect refusal_of([0, huge], 1, 0)
+    == "partition_bounds add up to 2^60 or more, so a total could wrap the field"
+}
+
 test "overlap is limited by the budget, and by the number of workers" {
   expect plan_for([1, 1, 1], work_budget: 2).max_overlap() == 1
   expect plan_for([1, 1, 1], work_budget: Int.max_value()).max_overlap() == 2

@@ -497,3 +497,13 @@ test "rounds go on after each kind of loss, with short vectors or long ones" {
     )
   }
 }
+
+test "vectors of no items give an empty total" {
+  partition_bounds = List.filled(4, 1000)
+  config = Config { partition_bounds, vector_size: 0, work_budget: 2, min_overlap: 1 }
+  total = with Workers = Pool<Int>.new(config) {
+    on_threads((_, _, edit _out) => {}, () => sum(Workers, 1))
+  }
+
+  expect total.values == [] and total.missing.size == 1
+}

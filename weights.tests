@@ -257,3 +257,14 @@ test "a partition of weight 0 is still computed, tested and compared"
     },
   )
 }
+
+test "a pool of one worker gives its partial sum, with or without a weight"
+    with Workers = pool_of(Config { partition_bounds: [1000], vector_size: 1, work_budget: 5 }) {
+  on_pool(
+    (_, _, edit sum) => { sum[0] += 10 },
+    () => {
+      expect threads.sum(Workers, 1) == Total { values: [10], missing: [] }
+      expect threads.weighted_sum(Workers, 2, [-3]) == Total { values: [-30], missing: [] }
+    },
+  )
+}
