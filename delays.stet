@@ -29,20 +29,47 @@ fn Timing.add(edit self, overlap: Int, pace: Duration) {
 // A higher overlap than the round's has to be guessed at, by taking the paces to stay as they were.
 fn Timing.paces_with(self, overlap: Int) -> [Duration] { @paces[min(overlap, @overlap)] }
 
+// A worker's word that by `time` it had done this many partitions of round `number`, which it
+// started `backlog` late.
+type Report { number: Int, worker: Int, partitions: Int, time: MonotonicTime, backlog: Duration }
+
+// The worker's pace from when it got to the round.
+fn Report.own_pace(self, timing: Timing) -> Duration {
+  (@time - timing.start - @backlog) / @partitions
+}
+
 type Worker {
+  // The newest round that it has reported on.
+  last_begun: Int = 0,
   // The newest round that it's known to be done with. That and the earlier ones have all its paces.
-  last_heard: Int = 0,
+  last_done: Int = 0,
   // The newest round that it faulted in, or 0.
   last_fault: Int = 0,
   // The last time that it's known to have had something to do.
   busy_until: MonotonicTime = MonotonicTime.distant_past(),
-  // The newest round that it has reported on.
-  last_begun: Int = 0,
-  // Its pace, without any backlog, up to each partition of that round that it went on from.
+  // A partition is *early* if the worker went on from it while the round was open. At an overlap
+  // that gives it only early partitions, it would have been done in time. These are its own paces
+  // at those overlaps, in the round that it last began.
   early_paces: List<Duration> = [],
-  // Any overlap below this would have left it free for that round, so its backlog doesn't count.
-  free_below: Size = 0,
+  // How many early partitions it had in the round that it began before that.
+  previous_early_count: Size = 0,
 }
+
+// A worker has one round at a time, so it has finished, dropped or skipped all those before this.
+fn Worker.move_on_to(edit self, number: Int) {
+  @last_done = number - 1
+  @last_begun = number
+  @previous_early_count = @early_paces.size
+  @early_paces.clear()
+}
+
+// The lowest overlap at which an unfinished round doesn't have this worker's pace yet.
+fn Worker.first_untimed_overlap(self, number: Int) -> Size {
+  if number == @last_begun { @early_paces.size } else { 0 }
+}
+
+// Whether this overlap would have left it free in time for the round that it last began.
+fn Worker.would_be_free_with(self, overlap: Int) -> Bool { overlap < @previous_early_count }
 
 // How long the worker had nothing to do between this round's end and the next one's start. If it
 // has faulted in a later round, it's only known to have been busy with that one.
@@ -60,7 +87,7 @@ pub fn Delays.new(workers: Size, capacity: Size) -> Delays {
 
 pub fn Delays.workers(self) -> Size { @by_worker.size }
 
-// Rounds are numbered from 1 up.
+// Rounds are numbered from 1 up, with no gaps.
 pub fn Delays.begin_round(edit self, number: Int, overlap: Size, now: MonotonicTime) {
   @advance_to(now)
 
@@ -75,9 +102,9 @@ pub fn Delays.begin_round(edit self, number: Int, overlap: Size, now: MonotonicT
   @recent.push_back(Timing { number, overlap, start: now, open_until: now, paces })
 }
 
-// Records that a worker has done this many partitions of a round, which an earlier round kept it
-// from starting for `backlog`. That also dates any rounds that it skipped to get there. If the
-// round is open and the worker has partitions left, it's taken to go on with them.
+// Records that a worker has done this many partitions of a round, which an earlier round or a wait
+// for a core kept it from starting for `backlog`. If the round is open and the worker has
+// partitions left, it's taken to go on with them.
 pub fn Delays.record(
   edit self,
   number: Int,
@@ -89,52 +116,77 @@ pub fn Delays.record(
   require partitions > 0
 
   @advance_to(now)
-  newest = @recent.last() else return
-  goes_on = number == newest.number and newest.status is :open and partitions <= newest.overlap
-  edit reporter = @by_worker[worker]
+  report = Report { number, worker, partitions, time: now, backlog }
+  if not @is_news(report) { return }
 
-  // Only a later round than its fault's can show that a worker is well again.
-  if not (max(reporter.last_fault, reporter.last_heard) < number <= newest.number) { return }
-
-  is_first_report = number > reporter.last_begun
-  if is_first_report { reporter.free_below = reporter.early_paces.size }
-
-  var own_pace = 0s, idle = 0s, next_start: MonotonicTime? = none
-  for at in reverse 0..@recent.size {
-    edit timing = @recent[at]
-    if timing.number <= reporter.last_heard { break }
-    if timing.number > number { continue }
-
-    delay = now - timing.start
-    known = if timing.number == reporter.last_begun { reporter.early_paces.size } else { 0 }
-    if next_start is some(next) {
-      // One wait would have ended the stall, so a skipped round counts only its own stretch of it.
-      rest = reporter.rest_after(timing, next)
-      idle += rest
-      pace = min((delay - idle) / partitions, own_pace + (next - timing.start - rest))
-      for overlap in known..timing.paces.size {
-        timing.add(overlap, reporter.early_paces.get(overlap) else pace)
-      }
-    } else {
-      // A worker that's steadily slow starts up to one partition late, and only because of the
-      // overlap: with less, the earlier round would have waited for it. So that much of a backlog
-      // isn't counted. Any more is a stall, which may have held this round up.
-      own_pace = (delay - backlog) / partitions
-      pace = (delay - min(backlog, own_pace)) / partitions
-      covered = if goes_on { partitions } else { timing.paces.size }
-      for overlap in known..covered {
-        timing.add(overlap, if overlap < reporter.free_below { own_pace } else { pace })
-      }
-    }
-
-    next_start = timing.start
+  if number > @by_worker[worker].last_begun {
+    @date_skipped_rounds(report)
+    @by_worker[worker].move_on_to(number)
   }
 
-  if is_first_report { reporter.early_paces.clear() }
-  if goes_on { reporter.early_paces.grow_to(partitions, own_pace) }
-  reporter.last_begun = number
-  reporter.last_heard = if goes_on { number - 1 } else { number }
-  reporter.busy_until = now
+  goes_on = @goes_on_after(report)
+  @time_reported_round(report, goes_on)
+  if not goes_on { @by_worker[worker].last_done = number }
+  @by_worker[worker].busy_until = now
+}
+
+// A report counts if its round has begun, and its worker isn't already done with that. Only a later
+// round than its fault's can show that a worker is well again.
+fn Delays.is_news(self, report: Report) -> Bool {
+  newest = @recent.last() else return false
+  reporter = @by_worker[report.worker]
+  max(reporter.last_fault, reporter.last_done) < report.number <= newest.number
+}
+
+fn Delays.goes_on_after(self, report: Report) -> Bool {
+  newest = @recent.last() else return false
+  report.number == newest.number and newest.status is :open and report.partitions <= newest.overlap
+}
+
+// Where a round that has begun is in `recent`, unless it has been forgotten.
+fn Delays.position_of(self, number: Int) -> Size? { Size.of(number - @recent[0].number) }
+
+// Gives a worker its paces in the rounds that it left unfinished, on its way to the reported one.
+fn Delays.date_skipped_rounds(edit self, report: Report) {
+  reported = @position_of(report.number) else return
+  reporter = @by_worker[report.worker]
+  var idle = 0s
+  for at in reverse 0..reported {
+    if @recent[at].number <= reporter.last_done { break }
+
+    (own_pace, next_start) = (report.own_pace(@recent[reported]), @recent[at + 1].start)
+    edit skipped = @recent[at]
+    rest = reporter.rest_after(skipped, next_start)
+    idle += rest
+
+    // One wait would have ended the stall, so a skipped round counts only its own stretch of it.
+    stretch = next_start - skipped.start - rest
+    pace = min((report.time - skipped.start - idle) / report.partitions, own_pace + stretch)
+    for overlap in reporter.first_untimed_overlap(skipped.number)..=skipped.overlap {
+      skipped.add(overlap, reporter.early_paces.get(overlap) else pace)
+    }
+  }
+}
+
+// Gives a worker its pace in the reported round. If it goes on, that's only at the overlaps that
+// would have given it no more partitions than it has done.
+fn Delays.time_reported_round(edit self, report: Report, goes_on: Bool) {
+  at = @position_of(report.number) else return
+  edit timing = @recent[at]
+  edit reporter = @by_worker[report.worker]
+
+  // A worker that's steadily slow starts up to one partition late, and only because of the overlap:
+  // with less, the earlier round would have waited for it. So that much of a backlog isn't counted.
+  // Any more is a stall, which may have held this round up.
+  own_pace = report.own_pace(timing)
+  pace = (report.time - timing.start - min(report.backlog, own_pace)) / report.partitions
+
+  last_overlap = if goes_on { report.partitions - 1 } else { timing.overlap }
+  for overlap in reporter.first_untimed_overlap(report.number)..=last_overlap {
+    timing.add(overlap, if reporter.would_be_free_with(overlap) { own_pace } else { pace })
+  }
+
+  if goes_on { reporter.early_paces.grow_to(report.partitions, own_pace) }
 }
 
 // A fault has no pace, however quick it was. Its round is dated like one that the worker skipped.
@@ -189,7 +241,7 @@ pub fn Delays.workers_to_cover(self) -> Int {
 // Counts the workers that aren't known to be done with this round, and those that have faulted
 // since they were last done with one.
 pub fn Delays.silent_or_faulty(self, number: Int) -> Int {
-  @by_worker.count(worker => worker.last_heard < number or worker.last_heard <= worker.last_fault)
+  @by_worker.count(worker => worker.last_done < number or worker.last_done <= worker.last_fault)
 }
 
 // The newest round is left out if it only lacks workers that it didn't wait for, who may be just a
