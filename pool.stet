@@ -48,6 +48,9 @@ type State<Input: Owned> =
 
 internal type Job<Input: Owned> { round: Round, input: Frozen<Input>, start: MonotonicTime }
 
+// How far a worker has got in a round, which it started `backlog` late.
+internal type Progress { worker: Int, partitions_done: Int, backlog: Duration }
+
 internal type Delivery = kept | ended_round(is_brisk: Bool) | dropped
 
 pub data TooManyWorkers {}
@@ -151,18 +154,17 @@ internal fn Pool.is_working_on(self, id: RoundId) -> Bool {
   @state is :working(job) and job.round.id == id
 }
 
-// Returns whether a worker that has done some of a round's partitions should go on with the rest,
-// and if so records its progress.
-internal fn Pool.go_on_with(
-  edit self,
-  id: RoundId,
-  worker: Int,
-  done: Int,
-  backlog: Duration,
-) -> Bool uses Clock {
+// Like `is_working_on`, but also records a worker's progress if so, under the same lock.
+internal fn Pool.record_if_working_on(edit self, id: RoundId, progress: Progress) -> Bool
+    uses Clock {
   if not @is_working_on(id) { return false }
-  @record_progress(id, worker, done, backlog)
+  @record_progress(id, progress)
   true
+}
+
+internal fn Pool.record_progress(edit self, id: RoundId, progress: Progress) uses Clock {
+  now = Clock.monotonic()
+  @coordinator.record_progress(id, progress.worker, progress.partitions_done, now, progress.backlog)
 }
 
 internal fn Pool.deliver(edit self, take reply: Reply, backlog: Duration) -> Delivery uses Clock {
@@ -218,11 +220,6 @@ internal fn Pool.mark_dropped(edit self, number: Int, workers: [Int]) uses tasks
 // Whether a worker's reply to this round has been dropped, or there's a newer round to work on.
 internal fn Pool.is_past(self, number: Int, worker: Int) -> Bool {
   @dropped[worker] >= number or (@state is :working(job) and job.round.id.number > number)
-}
-
-internal fn Pool.record_progress(edit self, id: RoundId, worker: Int, done: Int, backlog: Duration)
-    uses Clock {
-  @coordinator.record_progress(id, worker, done, Clock.monotonic(), backlog)
 }
 
 // Whether the pool still has this round, which it doesn't once the round's run has stopped.

@@ -7,6 +7,13 @@ pub data Piece { partition: Int, worker: Int }
 // How a worker's part in a round ended.
 type Outcome = replied(Reply) | faulted(Fault) | abandoned(partitions_done: Int) | canceled
 
+// Why a worker stopped short of a reply.
+type Stop =
+  | failed(partition: Int, text: Text)
+  | broke_bound(BadPartialSum)
+  | round_is_over
+  | canceled
+
 // Does one thread's share of every round, until the run ends.
 //
 // `partial_sum(input, piece, sum)` adds up one partition into `sum`, which starts as zeros. It has
@@ -74,8 +81,8 @@ fn work<Input: Owned, E>(
     match take outcome {
       :replied(reply) => hand_in(pool, setup, reply, backlog)
       :faulted(fault) => announce(setup, pool.report_fault(job.round.id, fault))
-      :abandoned(done) => if job.round.plan.has_choice_of_overlap() {
-        pool.record_progress(job.round.id, worker, done, backlog)
+      :abandoned(partitions_done) => if job.round.plan.has_choice_of_overlap() {
+        pool.record_progress(job.round.id, Progress { worker, partitions_done, backlog })
       }
       :canceled => return
     }
@@ -126,7 +133,6 @@ fn make_reply<Input: Owned, E>(
 
   claim compute.calls.size <= job.round.plan.config.work_budget except [partial_sum]
 
-  survives = job.round.plan.config.survive_faults
   encoder.begin(job.round)
   spec shares = encoder.shares
   for left in reverse 0..encoder.partitions_left() {
@@ -141,54 +147,94 @@ fn make_reply<Input: Owned, E>(
       }
     }
 
-    piece = Piece { partition: encoder.next_partition(), worker: encoder.worker }
-    _ = compute(job, piece, edit encoder.buffer(), partial_sum) catch failure {
-      if not survives { fail failure }
-      if tasks.is_canceled() { return :canceled }
-      _ = encoder.abandon()
-      reason = describe(failure)
-      return :faulted(Fault {
-        worker: piece.worker,
-        partition: piece.partition,
-        reason: :failed(reason),
-      })
-    }
-
-    // A function that's canceled may return with only part of its sum.
-    if tasks.is_canceled() { return :canceled }
-
-    // Once the round is over, the rest of its partitions would only make this worker late again.
-    // But a short reply that's all but done costs less to finish than to ask about.
-    is_worth_asking = setup.has_long_vectors or left > 0
-    goes_on = if left > 0 and job.round.plan.has_choice_of_overlap() {
-      pool.go_on_with(job.round.id, piece.worker, job.round.overlap + 1 - left, backlog)
-    } else {
-      not is_worth_asking or pool.is_working_on(job.round.id)
-    }
-
-    if not goes_on {
-      // A worker that's both late and wrong mustn't pass for one that's well.
-      if survives and encoder.untested_broken_bound() is some(bad) {
-        _ = encoder.abandon()
-        return :faulted(bad.as_fault(piece.worker))
-      }
-
-      return :abandoned(encoder.abandon())
-    }
-
-    encoder.accept() catch bad {
-      if survives {
-        _ = encoder.abandon()
-        return :faulted(bad.as_fault(piece.worker))
-      }
-
-      // What a straggler computes for a round that's over is of no account.
-      if pool.is_working_on(job.round.id) { fail bad }
-      return :abandoned(encoder.abandon())
-    }
+    stop = add_partition(pool, setup, job, backlog, edit encoder, partial_sum, describe)
+    if stop is some(why) { return drop_reply(pool, job.round, edit encoder, why) }
   }
 
   :replied(encoder.finish())
+}
+
+// Computes the next partial sum and takes it into the reply, or says why the worker has to stop.
+fn add_partition<Input: Owned, E>(
+  pool: port Pool<Input>,
+  setup: Setup,
+  job: Job<Input>,
+  backlog: Duration,
+  edit encoder: Encoder,
+  partial_sum: concurrent fn(Input, Piece, edit [Int]) fails E,
+  describe: pure fn(E) -> Text,
+) -> Stop? fails E {
+  proved require encoder.is_making(job.round), encoder.has_inputs(job.round)
+  proved require is_zeros(encoder.buffer()), encoder.partitions_left() > 0
+
+  survives = job.round.plan.config.survive_faults
+  piece = Piece { partition: encoder.next_partition(), worker: encoder.worker }
+  _ = compute(job, piece, edit encoder.buffer(), partial_sum) catch failure {
+    if not survives { fail failure }
+    if tasks.is_canceled() { return :canceled }
+    return :failed(piece.partition, describe(failure))
+  }
+
+  // A function that's canceled may return with only part of its sum.
+  if tasks.is_canceled() { return :canceled }
+
+  // Once the round is over, the rest of its partitions would only make this worker late again.
+  if not check_in(pool, setup, job.round, encoder, backlog) {
+    // A worker that's both late and wrong mustn't pass for one that's well.
+    if survives and encoder.untested_broken_bound() is some(bad) { return :broke_bound(bad) }
+    return :round_is_over
+  }
+
+  encoder.accept() catch bad { return :broke_bound(bad) }
+  none
+}
+
+// Tells the pool of the partition that's in the encoder's buffer, where that's of any use, and
+// returns whether the worker should go on with the round.
+fn check_in<Input: Owned>(
+  pool: port Pool<Input>,
+  setup: Setup,
+  round: Round,
+  encoder: Encoder,
+  backlog: Duration,
+) -> Bool {
+  left = encoder.partitions_left() - 1
+
+  // The reply will time the last partition. If it's short, it costs less to finish than to ask.
+  if left == 0 {
+    return not setup.has_long_vectors or pool.is_working_on(round.id)
+  }
+
+  progress = Progress { worker: encoder.worker, partitions_done: round.overlap + 1 - left, backlog }
+  if round.plan.has_choice_of_overlap() {
+    pool.record_if_working_on(round.id, progress)
+  } else {
+    pool.is_working_on(round.id)
+  }
+}
+
+// Ends a worker's part in a round without a reply, and readies its encoder for the next.
+fn drop_reply<Input: Owned>(
+  pool: port Pool<Input>,
+  round: Round,
+  edit encoder: Encoder,
+  take why: Stop,
+) -> Outcome fails BadPartialSum {
+  proved require encoder.is_making(round)
+
+  worker = encoder.worker
+  fault: Fault? = match take why {
+    :canceled => return :canceled
+    :failed(partition, text) => Fault { worker, partition, reason: :failed(text) }
+    :broke_bound(bad) if round.plan.config.survive_faults => bad.as_fault(worker)
+    :broke_bound(bad) if pool.is_working_on(round.id) => fail bad
+
+    // What a straggler computes for a round that's over is of no account.
+    :broke_bound(_) | :round_is_over => none
+  }
+
+  partitions_done = encoder.abandon()
+  if take fault is some(found) { :faulted(found) } else { :abandoned(partitions_done) }
 }
 
 // This is the only call of the caller's function. Nothing of an earlier sum is left in its buffer.
