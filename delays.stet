@@ -87,10 +87,14 @@ pub fn Delays.new(workers: Size, capacity: Size) -> Delays {
 
 pub fn Delays.workers(self) -> Size { @by_worker.size }
 
+// With a capacity of 0 no round is remembered, and so every report is ignored.
+pub fn Delays.are_tracked(self) -> Bool { @capacity > 0 }
+
 // Rounds are numbered from 1 up, with no gaps.
 pub fn Delays.begin_round(edit self, number: Int, overlap: Size, now: MonotonicTime) {
-  @advance_to(now)
+  if not @are_tracked() { return }
 
+  @advance_to(now)
   var paces = List<List<Duration>>()
   if @recent.size >= @capacity and take @recent.pop_front() is some(oldest) {
     paces = take oldest.paces

@@ -84,7 +84,7 @@ pub fn Coordinator.new(take config: Config) -> Coordinator fails BadConfig uses 
 
   checked = Plan.new(config)
   Coordinator {
-    delays: Delays.new(checked.workers(), checked.config.history),
+    delays: Delays.new(checked.workers(), checked.rounds_to_remember()),
     retries: Retries.new(checked.config.history),
     has_answered: List.filled(checked.workers(), false),
     plan: Frozen.of(checked),
@@ -93,6 +93,8 @@ pub fn Coordinator.new(take config: Config) -> Coordinator fails BadConfig uses 
 }
 
 pub fn Coordinator.workers(self) -> Size { @plan.workers() }
+
+internal fn Coordinator.tracks_delays(self) -> Bool { @delays.are_tracked() }
 
 // Opens the next round, with an overlap that suits the recent delays. If the last one is still
 // open, it's given up, and its replies are dropped.
@@ -142,7 +144,7 @@ fn Coordinator.open_round(
   @latest.number += 1
   (lowest, highest) = (@plan.config.min_overlap, @plan.max_overlap())
   overlap = @retries.choose_overlap(@latest.number, @delays, lowest, highest)
-  if @plan.has_choice_of_overlap() { @delays.begin_round(@latest.number, overlap, now) }
+  @delays.begin_round(@latest.number, overlap, now)
 
   round = Round.new(@latest, overlap, @plan, weights)
   @open = round

@@ -120,5 +120,7 @@ pub fn Plan.workers(self) -> Size { @config.partition_bounds.size }
 
 pub fn Plan.max_overlap(self) -> Size { min(@config.work_budget, @workers()) - 1 }
 
-// If there's no choice, there's no need to keep track of delays.
-pub fn Plan.has_choice_of_overlap(self) -> Bool { @config.min_overlap < @max_overlap() }
+// If there's no choice of overlap, there's no need to keep track of delays.
+pub fn Plan.rounds_to_remember(self) -> Size {
+  if @config.min_overlap < @max_overlap() { @config.history } else { 0 }
+}

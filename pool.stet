@@ -34,6 +34,7 @@ internal type Setup {
   // A caller may wait or wake so late that its run has stopped and another has started.
   run_number: Int = 0,
   has_long_vectors: Bool,
+  tracks_delays: Bool,
   job_posted: tasks.Notify,
   round_ended: tasks.Notify,
   stopping: tasks.Notify,
@@ -64,12 +65,14 @@ pub fn Pool.new(take config: Config) -> Pool<Input> fails BadConfig | TooManyWor
 
   has_long_vectors = config.vector_size >= long_vector_size
   coordinator = Coordinator.new(config)
+  tracks_delays = coordinator.tracks_delays()
   Pool {
     dropped: List.filled(coordinator.workers(), 0),
     coordinator,
     turns: semaphore.Semaphore.new(1),
     setup: Setup {
       has_long_vectors,
+      tracks_delays,
       job_posted: tasks.Notify.new(),
       round_ended: tasks.Notify.new(),
       stopping: tasks.Notify.new(),

@@ -171,6 +171,24 @@ test "a straggler's broken bound is ignored if its round is over" with Workers =
   expect totals == [[1111, -4], [2222, -4]]
 }
 
+test "workers report their progress only if there's a choice of overlap" {
+  min_overlap = each(1, 2)
+  partition_bounds = List.filled(4, 100_000)
+  config = Config { partition_bounds, vector_size: 2, work_budget: 3, min_overlap }
+  with Workers = Pool<Int>.new(config) {
+    on_threads(
+      (input, piece, edit out) => add_up(input, piece, edit out, 10ms + 25ms * piece.worker),
+      () => {
+        expect sum(Workers, 1).values == [1111, -4]
+        _ = tasks.sleep(1s)
+      },
+    )
+
+    expect Workers.record_if_working_on.calls.is_empty() == (min_overlap == 2)
+    expect Workers.record_progress.calls.is_empty() == (min_overlap == 2)
+  }
+}
+
 test "rounds are brisk only while they come quickly" with Workers = four_workers(2) {
   sim.set_max_delay(0ms)
   on_threads(

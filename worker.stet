@@ -81,8 +81,8 @@ fn work<Input: Owned, E>(
     match take outcome {
       :replied(reply) => hand_in(pool, setup, reply, backlog)
       :faulted(fault) => announce(setup, pool.report_fault(job.round.id, fault))
-      :abandoned(partitions_done) => if job.round.plan.has_choice_of_overlap() {
-        pool.record_progress(job.round.id, Progress { worker, partitions_done, backlog })
+      :abandoned(done) => if setup.progress_to_record(worker, done, backlog) is some(progress) {
+        pool.record_progress(job.round.id, progress)
       }
       :canceled => return
     }
@@ -205,12 +205,20 @@ fn check_in<Input: Owned>(
     return not setup.has_long_vectors or pool.is_working_on(round.id)
   }
 
-  progress = Progress { worker: encoder.worker, partitions_done: round.overlap + 1 - left, backlog }
-  if round.plan.has_choice_of_overlap() {
-    pool.record_if_working_on(round.id, progress)
-  } else {
-    pool.is_working_on(round.id)
+  match setup.progress_to_record(encoder.worker, round.overlap + 1 - left, backlog) {
+    some(progress) => pool.record_if_working_on(round.id, progress)
+    none => pool.is_working_on(round.id)
   }
+}
+
+// Recording takes the pool's lock, so there's nothing to record if the coordinator would ignore it.
+fn Setup.progress_to_record(
+  self,
+  worker: Int,
+  partitions_done: Int,
+  backlog: Duration,
+) -> Progress? {
+  if @tracks_delays { Progress { worker, partitions_done, backlog } } else { none }
 }
 
 // Ends a worker's part in a round without a reply, and readies its encoder for the next.
