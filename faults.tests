@@ -1,49 +1,16 @@
-// Plays runs in which workers go wrong, on a simulated clock.
-import cores
+// Plays runs in which workers go wrong, on a simulated clock. A round's input is the number of its
+// call.
 import random
 import sim
 import tasks
 import ./gradsum { Config, Fault }
+import ./pools { Workers, add_up, careful_config, on_pool, on_pool_with_reasons, pool_of }
 import ./threads { Piece, Total }
-
-// A round's input is the number of its call.
-locked port Workers = threads.Pool<Int>
 
 type DiskError {}
 
 DiskError is Shown {
   fn text(self) -> Text { "disk error" }
-}
-
-fn usual_config() -> Config {
-  Config {
-    partition_bounds: List.filled(4, 1000),
-    vector_size: 2,
-    work_budget: 2,
-    min_overlap: 1,
-    survive_faults: true,
-    compare_holders: true,
-  }
-}
-
-fn pool_of(take config: Config) -> threads.Pool<Int> { threads.Pool<Int>.new(config) }
-
-fn on_pool<Answer, E: Shown + Copy>(
-  partial_sum: concurrent fn(Int, Piece, edit [Int]) fails E,
-  body: concurrent fn() -> Answer fails E,
-) -> Answer {
-  threads.run(
-    Workers,
-    count => cores.each(count, thread => threads.serve_with_reasons(Workers, thread, partial_sum)),
-    body,
-  )
-}
-
-// It adds to the buffer, so anything that a fault left there would show in a total.
-fn add_up(piece: Piece, edit sum: [Int]) {
-  _ = tasks.sleep(10ms)
-  sum[0] += 10 * (piece.partition + 1)
-  sum[1] -= 1
 }
 
 fn disk_error(worker: Int, partition: Int) -> Fault {
@@ -55,7 +22,7 @@ fn total_without(missing: [Int], faults: [Fault] = []) -> Total {
 }
 
 fn sum_with_failed_read() -> Total {
-  on_pool(
+  on_pool_with_reasons(
     (_, piece, edit sum) => {
       if piece == Piece { partition: 2, worker: 2 } { fail DiskError {} }
       expect piece.worker != 2
@@ -65,18 +32,18 @@ fn sum_with_failed_read() -> Total {
   )
 }
 
-test "a failure costs only its worker's reply" with Workers = pool_of(usual_config()) {
+test "a failure costs only its worker's reply" with Workers = pool_of(careful_config()) {
   expect sum_with_failed_read() == total_without([2], [disk_error(2, 2)])
 }
 
 test "without survive_faults, a failure ends the run"
-    with Workers = pool_of(Config { ..usual_config(), survive_faults: false }) {
+    with Workers = pool_of(Config { ..careful_config(), survive_faults: false }) {
   expect sum_with_failed_read() fails DiskError {}
 }
 
 test "a round is lost at once when more workers fault than its overlap, and the run goes on"
-    with Workers = pool_of(usual_config()) {
-  on_pool(
+    with Workers = pool_of(careful_config()) {
+  on_pool_with_reasons(
     (call, piece, edit sum) => {
       if piece.worker == 0 { _ = tasks.sleep(1m) }
       add_up(piece, edit sum)
@@ -93,8 +60,8 @@ test "a round is lost at once when more workers fault than its overlap, and the 
 }
 
 test "a worker that keeps faulting costs one round, and the overlap falls when it's well"
-    with Workers = pool_of(Config { ..usual_config(), min_overlap: 0, history: 8 }) {
-  on_pool(
+    with Workers = pool_of(Config { ..careful_config(), min_overlap: 0, history: 8 }) {
+  on_pool_with_reasons(
     (call, piece, edit sum) => {
       if piece.worker == 3 and 21 <= call <= 40 { fail DiskError {} }
       add_up(piece, edit sum)
@@ -116,8 +83,9 @@ test "a worker that keeps faulting costs one round, and the overlap falls when i
   )
 }
 
-test "a fault that comes after its round is listed nowhere" with Workers = pool_of(usual_config()) {
-  totals = on_pool(
+test "a fault that comes after its round is listed nowhere"
+    with Workers = pool_of(careful_config()) {
+  totals = on_pool_with_reasons(
     (call, piece, edit sum) => {
       if call == 1 and piece.worker == 2 {
         _ = tasks.sleep(30ms)
@@ -137,11 +105,11 @@ type Mishap = nothing | failure | broken_bound
 // The first round has an overlap of 2, and is over at 30 ms. At a pace of 12 ms worker 2 is then in
 // its last partition, and at 16 ms in its second. Either way it would be quicker to wait for.
 test "a worker that goes wrong in a round that's over is covered, unlike one that's just late"
-    with Workers = pool_of(Config { ..usual_config(), min_overlap: 0, work_budget: 3 }) {
+    with Workers = pool_of(Config { ..careful_config(), min_overlap: 0, work_budget: 3 }) {
   sim.set_max_delay(0ms)
   mishap = each(Mishap.all)
   (pace, bad_partition) = each((12ms, 0), (16ms, 2), (16ms, 3))
-  overlaps = on_pool(
+  overlaps = on_pool_with_reasons(
     (call, piece, edit sum) => {
       if piece.worker == 2 { _ = tasks.sleep(pace - 10ms) }
       add_up(piece, edit sum)
@@ -167,17 +135,15 @@ test "a worker that goes wrong in a round that's over is covered, unlike one tha
 
 type Unshown { code: Int }
 
-test "plain serve takes a failure that has no text, and survives it" {
-  total = with Workers = threads.Pool<Int>.new(usual_config()) {
-    threads.run(
-      Workers,
-      count => cores.each(count, thread => threads.serve(Workers, thread, (_, piece, edit sum) => {
-        if piece.worker == 2 { fail Unshown { code: 5 } }
-        add_up(piece, edit sum)
-      })),
-      () => threads.sum(Workers, 1),
-    )
-  }
+test "plain serve takes a failure that has no text, and survives it"
+    with Workers = pool_of(careful_config()) {
+  total = on_pool(
+    (_, piece, edit sum) => {
+      if piece.worker == 2 { fail Unshown { code: 5 } }
+      add_up(piece, edit sum)
+    },
+    () => threads.sum(Workers, 1),
+  )
 
   reason = gradsum.FaultReason.failed("it failed, and threads.serve_with_reasons would say why")
   expect total == total_without([2], [Fault { worker: 2, partition: 2, reason }])
@@ -185,8 +151,8 @@ test "plain serve takes a failure that has no text, and survives it" {
 
 // Worker 0 hangs, so workers 1 and 2 are both among the replies.
 test "a dispute loses its round whether or not faults are survived, and the run goes on"
-    with Workers = pool_of(Config { ..usual_config(), survive_faults: each(false, true) }) {
-  on_pool(
+    with Workers = pool_of(Config { ..careful_config(), survive_faults: each(false, true) }) {
+  on_pool_with_reasons(
     (call, piece, edit sum) => {
       if piece.worker == 0 { _ = tasks.sleep(1m) }
       add_up(piece, edit sum)
@@ -203,8 +169,8 @@ test "a dispute loses its round whether or not faults are survived, and the run 
 // Worker 0 is slow in the first ten.
 fn overlaps_and_losses(is_disputed: Bool) -> (List<Int>, Int) {
   sim.set_max_delay(0ms)
-  with Workers = pool_of(Config { ..usual_config(), min_overlap: 0, history: 4 }) {
-    on_pool(
+  with Workers = pool_of(Config { ..careful_config(), min_overlap: 0, history: 4 }) {
+    on_pool_with_reasons(
       (call, piece, edit sum) => {
         if piece.worker == 0 and call < 10 { _ = tasks.sleep(25ms) }
         add_up(piece, edit sum)
@@ -295,14 +261,14 @@ fn expect_fair_outcome(call: Int, conduct: [List<Conduct>]) {
 // Each of three callers makes three calls, and in the last all the workers are well.
 test "callers who sum at once each get a true total or a true reason, whatever workers do"
     with Workers =
-      pool_of(Config { ..usual_config(), min_overlap: 0, work_budget: 3, history: 2 }) {
+      pool_of(Config { ..careful_config(), min_overlap: 0, work_budget: 3, history: 2 }) {
   simulate(() => {
     var rng = random.new(Sim.below(1_000_000))
     conduct = List.filled_by(9, call => List.filled_by(4, _ => List.filled_by(3, _ => {
       if call % 3 == 2 or rng.below(4) > 0 { Conduct.well } else { Conduct.all[rng.below(6)] }
     })))
 
-    on_pool(
+    on_pool_with_reasons(
       (call, piece, edit sum) => {
         step = (piece.partition - piece.worker).floor_mod(4)
         behave(conduct[call][piece.worker][step], call, piece, edit sum)
@@ -317,10 +283,10 @@ test "callers who sum at once each get a true total or a true reason, whatever w
 }
 
 test "a round that's lost after its caller has timed out leaves nothing to the next"
-    with Workers = pool_of(usual_config()) {
+    with Workers = pool_of(careful_config()) {
   conduct = each(Conduct.failing, Conduct.off_by_one)
   total = simulate(
-    () => on_pool(
+    () => on_pool_with_reasons(
       (call, piece, edit sum) => {
         is_wrong = call == 0 and piece.partition == piece.worker
         behave(if is_wrong { conduct } else { :well }, call, piece, edit sum)
@@ -340,8 +306,8 @@ test "a round that's lost after its caller has timed out leaves nothing to the n
 }
 
 test "a failure that the end of the run caused isn't a fault"
-    with Workers = pool_of(usual_config()) {
-  on_pool(
+    with Workers = pool_of(careful_config()) {
+  on_pool_with_reasons(
     (_, piece, edit sum) => {
       if piece.worker == 0 and tasks.sleep(1h) is not :woke { fail DiskError {} }
       add_up(piece, edit sum)
@@ -353,9 +319,9 @@ test "a failure that the end of the run caused isn't a fault"
 }
 
 test "one fault doesn't keep the overlap up for a caller who pauses between calls"
-    with Workers = pool_of(Config { ..usual_config(), min_overlap: 0 }) {
+    with Workers = pool_of(Config { ..careful_config(), min_overlap: 0 }) {
   time_to_fail = each(0ms, 1ms, 10ms)
-  on_pool(
+  on_pool_with_reasons(
     (call, piece, edit sum) => {
       if call == 5 and piece.worker == 2 {
         _ = tasks.sleep(time_to_fail)
@@ -388,14 +354,14 @@ test "one fault doesn't keep the overlap up for a caller who pauses between call
 fn overlaps_with_pause(seed: u32, pause: Duration) -> List<Int?> {
   sim.set_max_delay(0ms)
   var rng = random.new(seed)
-  config = Config { ..usual_config(), min_overlap: 0, work_budget: 2 + rng.below(3) }
+  config = Config { ..careful_config(), min_overlap: 0, work_budget: 2 + rng.below(3) }
   limits = List.filled_by(40, _ => if rng.below(8) == 0 { 500us + 1ms * rng.below(40) } else { 1h })
   conduct = List.filled_by(40, _ => List.filled_by(16, _ => {
     if rng.below(20) > 0 { Conduct.well } else { Conduct.all[rng.below(6)] }
   }))
 
   with Workers = pool_of(config) {
-    on_pool(
+    on_pool_with_reasons(
       (call, piece, edit sum) => {
         // No two workers finish at once, since their order could then differ between runs.
         _ = tasks.sleep(9ms + 7us * piece.worker)
@@ -422,8 +388,8 @@ test "once the workers are idle, the length of a pause makes no difference to an
 }
 
 test "a hung worker and a fault hold up a round whose overlap covers only one of them"
-    with Workers = pool_of(Config { ..usual_config(), vector_size: 1 }) {
-  on_pool(
+    with Workers = pool_of(Config { ..careful_config(), vector_size: 1 }) {
+  on_pool_with_reasons(
     (call, piece, edit sum) => {
       _ = tasks.sleep(if piece.worker == 0 { 1h } else { 10ms })
       if call == 1 and piece.worker == 2 { fail DiskError {} }

@@ -1,27 +1,27 @@
-import cores
 import sim
-
-locked port Workers = Pool<Int>
+import ./pools { Workers, careful_config, on_pool, pool_of, usual_config }
 
 data Broken {}
 
+// These leave room for `add_digits`.
+const roomy_bounds = List.filled(4, 100_000)
+
+fn roomy_config(work_budget: Int) -> Config {
+  Config { partition_bounds: roomy_bounds, vector_size: 2, work_budget }
+}
+
 // Each test runs twice, once with its short vectors handled as long ones are.
-fn four_workers(work_budget: Int) -> Pool<Int> {
-  config = Config { partition_bounds: List.filled(4, 100_000), vector_size: 2, work_budget }
-  var pool = Pool<Int>.new(config)
+fn pool_of_each_kind(take config: Config) -> Pool<Int> {
+  var pool = pool_of(config)
   pool.setup.has_long_vectors = each(false, true)
   pool
 }
 
-fn on_threads<Answer, E: Copy>(
-  partial_sum: concurrent fn(Int, Piece, edit [Int]) fails E,
-  body: concurrent fn() -> Answer fails E,
-) -> Answer fails BadPartialSum | E {
-  run(Workers, count => cores.each(count, thread => serve(Workers, thread, partial_sum)), body)
-}
+fn four_workers(work_budget: Int) -> Pool<Int> { pool_of_each_kind(roomy_config(work_budget)) }
 
-// It adds to the buffer, so anything that was left there would show in the total.
-fn add_up(input: Int, piece: Piece, edit out: [Int], delay: Duration) {
+// Unlike `pools.add_up`, this gives each input a total of its own, which is `input * 1111`, so that
+// a reply that strays into another round shows. And it fails if it's canceled.
+fn add_digits(input: Int, piece: Piece, edit out: [Int], delay: Duration) {
   if tasks.sleep(delay) is not :woke { fail Broken {} }
   out[0] += input * 10.pow(piece.partition)
   out[1] -= 1
@@ -29,8 +29,8 @@ fn add_up(input: Int, piece: Piece, edit out: [Int], delay: Duration) {
 
 test "rounds go on, and the run ends, while a worker is stuck" with Workers = four_workers(2) {
   start = Clock.monotonic()
-  totals = on_threads(
-    (input, piece, edit out) => add_up(
+  totals = on_pool(
+    (input, piece, edit out) => add_digits(
       input,
       piece,
       edit out,
@@ -46,8 +46,8 @@ test "rounds go on, and the run ends, while a worker is stuck" with Workers = fo
 test "callers who sum at once each get their own total, in any order of threads"
     with Workers = four_workers(3) {
   totals = simulate(
-    () => on_threads(
-      (input, piece, edit out) => add_up(input, piece, edit out, sim.one_of([0ms, 1ms, 50ms])),
+    () => on_pool(
+      (input, piece, edit out) => add_digits(input, piece, edit out, sim.one_of([0ms, 1ms, 50ms])),
       () => tasks.map_index(3, caller => [
         sum(Workers, caller).values,
         sum(Workers, caller + 5).values,
@@ -63,7 +63,7 @@ test "callers who sum at once each get their own total, in any order of threads"
 test "brisk rounds each get their own total, in any order of threads"
     with Workers = four_workers(3) {
   totals = simulate(
-    () => on_threads(
+    () => on_pool(
       (input, piece, edit out) => { out[0] += input * 10.pow(piece.partition) },
       () => tasks.map_index(2, caller => List.filled_by(3, at => sum(Workers, 3 * caller + at))),
     )
@@ -74,8 +74,8 @@ test "brisk rounds each get their own total, in any order of threads"
 
 test "a round that times out leaves nothing to the next" with Workers = four_workers(2) {
   total = simulate(
-    () => on_threads(
-      (input, piece, edit out) => add_up(input, piece, edit out, 5ms),
+    () => on_pool(
+      (input, piece, edit out) => add_digits(input, piece, edit out, 5ms),
       () => {
         _ = tasks.limit_waits(
           1ms * Sim.below(15),
@@ -93,8 +93,8 @@ test "a round that times out leaves nothing to the next" with Workers = four_wor
 }
 
 test "a retry does without the worker that stalled the round" with Workers = four_workers(2) {
-  total = on_threads(
-    (input, piece, edit out) => add_up(
+  total = on_pool(
+    (input, piece, edit out) => add_digits(
       input,
       piece,
       edit out,
@@ -112,10 +112,10 @@ test "a retry does without the worker that stalled the round" with Workers = fou
 }
 
 fn sum_once(input: Int) -> Total {
-  on_threads(
+  on_pool(
     (given, piece, edit out) => {
       if given < 0 { fail Broken {} }
-      add_up(given, piece, edit out, 1ms)
+      add_digits(given, piece, edit out, 1ms)
     },
     () => sum(Workers, input),
   )
@@ -147,7 +147,7 @@ fn give_up_quietly(piece: Piece) {
 }
 
 test "a partial sum that a cancel cut short never enters a total" with Workers = four_workers(4) {
-  expect on_threads(
+  expect on_pool(
     (_, piece, edit _out) => give_up_quietly(piece),
     () => { expect sum(Workers, 1) fails :not_running },
   ) fails Broken {}
@@ -155,10 +155,10 @@ test "a partial sum that a cancel cut short never enters a total" with Workers =
 
 test "a straggler's broken bound is ignored if its round is over" with Workers = four_workers(2) {
   slow_partition = each(2, 3)
-  totals = on_threads(
+  totals = on_pool(
     (input, piece, edit out) => {
       is_straggling = input == 1 and piece == Piece { partition: slow_partition, worker: 2 }
-      add_up(input, piece, edit out, if is_straggling { 1s } else { 10ms })
+      add_digits(input, piece, edit out, if is_straggling { 1s } else { 10ms })
       if is_straggling { out[0] = Int.max_value() }
     },
     () => {
@@ -173,11 +173,9 @@ test "a straggler's broken bound is ignored if its round is over" with Workers =
 
 test "workers report their progress only if there's a choice of overlap" {
   min_overlap = each(1, 2)
-  partition_bounds = List.filled(4, 100_000)
-  config = Config { partition_bounds, vector_size: 2, work_budget: 3, min_overlap }
-  with Workers = Pool<Int>.new(config) {
-    on_threads(
-      (input, piece, edit out) => add_up(input, piece, edit out, 10ms + 25ms * piece.worker),
+  with Workers = pool_of(Config { ..roomy_config(3), min_overlap }) {
+    on_pool(
+      (input, piece, edit out) => add_digits(input, piece, edit out, 10ms + 25ms * piece.worker),
       () => {
         expect sum(Workers, 1).values == [1111, -4]
         _ = tasks.sleep(1s)
@@ -191,7 +189,7 @@ test "workers report their progress only if there's a choice of overlap" {
 
 test "rounds are brisk only while they come quickly" with Workers = four_workers(2) {
   sim.set_max_delay(0ms)
-  on_threads(
+  on_pool(
     (_, _, edit _out) => {},
     () => {
       for pause in [0ms, 0ms, 1ms] {
@@ -221,10 +219,10 @@ test "a worker makes one spare vector, and then one vector for each reply" {
     compare_holders: is_careful,
   }
 
-  with Workers = Pool<Int>.new(config) {
+  with Workers = pool_of(config) {
     bytes = sim.bytes_allocated(
-      () => on_threads(
-        (input, piece, edit out) => add_up(input, piece, edit out, 1s),
+      () => on_pool(
+        (input, piece, edit out) => add_digits(input, piece, edit out, 1s),
         () => {
           for _ in 0..rounds { expect sum(Workers, 1).values[0] == 1111 }
         },
@@ -241,11 +239,11 @@ test "sums that outlast their run don't get a total of the next, in their turn o
   (inside, outside) = simulate(
     () => tasks.all(
       () => {
-        on_threads(
-          (input, piece, edit out) => add_up(input, piece, edit out, 1h),
+        on_pool(
+          (input, piece, edit out) => add_digits(input, piece, edit out, 1h),
           () => { _ = tasks.sleep(1m) },
         )
-        on_threads(
+        on_pool(
           (input, piece, edit out) => { out[0] += input * 10.pow(piece.partition) },
           () => sum(Workers, 2).values,
         )
@@ -279,8 +277,8 @@ test "a round that's left from an earlier run can't take or give up the next run
 
 test "a caller who sums in a loop doesn't keep another from its turn"
     with Workers = four_workers(2) {
-  (loop_ended, other_ended) = on_threads(
-    (input, piece, edit out) => add_up(input, piece, edit out, 1s),
+  (loop_ended, other_ended) = on_pool(
+    (input, piece, edit out) => add_digits(input, piece, edit out, 1s),
     () => tasks.all(
       () => {
         for _ in 0..10 { _ = sum(Workers, 1) }
@@ -312,8 +310,8 @@ fn sum_until_stopped(delay: Duration) {
 test "a caller who's stopped in its round leaves the pool to the others"
     with Workers = four_workers(2) {
   sim.allow_panics(1)
-  total = on_threads(
-    (input, piece, edit out) => add_up(input, piece, edit out, 1s),
+  total = on_pool(
+    (input, piece, edit out) => add_digits(input, piece, edit out, 1s),
     () => {
       sum_until_stopped(500ms)
       tasks.limit_waits(1m, () => sum(Workers, 2))
@@ -352,8 +350,8 @@ test "callers who wait get their totals in the order they asked, however the oth
 ) with Workers = four_workers(2) {
   sim.set_max_delay(0ms)
   sim.allow_panics(12)
-  times = on_threads(
-    (input, piece, edit out) => add_up(input, piece, edit out, 10ms),
+  times = on_pool(
+    (input, piece, edit out) => add_digits(input, piece, edit out, 10ms),
     () => tasks.map_index(callers.size, caller => make_visits(caller, callers[caller])).flatten(),
   )
 
@@ -364,8 +362,8 @@ test "callers who wait get their totals in the order they asked, however the oth
 
 test "a body that tries again after each timeout ends when a bound is broken"
     with Workers = four_workers(2) {
-  expect on_threads(
-    (input, piece, edit out) => add_up(input, piece, edit out, 1ms),
+  expect on_pool(
+    (input, piece, edit out) => add_digits(input, piece, edit out, 1ms),
     () => {
       for _ in 0..100 {
         _ = tasks.limit_waits(5s, () => sum(Workers, 101)) catch :interrupted { continue }
@@ -396,7 +394,7 @@ fn is_told_of_end(limit: Duration) -> Bool {
 // The run ends after 10 s. Where a worker ends it, the body is still summing.
 fn run_to_end(ending: Ending, limit: Duration) {
   end = Clock.monotonic() + 10s
-  on_threads(
+  on_pool(
     (_, piece, edit out) => {
       is_culprit = piece.worker == 0 and ending is :worker_fails | :bound_breaks
       _ = tasks.sleep(if is_culprit { end - Clock.monotonic() } else { 1h })
@@ -447,9 +445,9 @@ fn overlaps_with(
   sim.set_max_delay(0ms)
   partition_bounds = List.filled(4, 100_000)
   config = Config { partition_bounds, vector_size: 2, work_budget, history: 8 }
-  with Workers = Pool<Int>.new(config) {
-    on_threads(
-      (round, piece, edit out) => add_up(1, piece, edit out, pace(round, piece.worker)),
+  with Workers = pool_of(config) {
+    on_pool(
+      (round, piece, edit out) => add_digits(1, piece, edit out, pace(round, piece.worker)),
       () => List.filled_by(rounds, round => sum(Workers, round).missing.size),
     )
   }
@@ -486,42 +484,27 @@ test "whatever the workers' paces were, steady ones lead to the quickest overlap
   for overlap in overlaps[25..] { expect times[overlap] == times.min() }
 }
 
-test "rounds go on after each kind of loss, with short vectors or long ones" {
-  config = Config {
-    partition_bounds: List.filled(4, 100_000),
-    vector_size: 2,
-    work_budget: 2,
-    min_overlap: 1,
-    survive_faults: true,
-    compare_holders: true,
-  }
-
-  var pool = Pool<Int>.new(config)
-  pool.setup.has_long_vectors = each(false, true)
-  with Workers = take pool {
-    simulate(
-      () => on_threads(
-        (input, piece, edit out) => {
-          add_up(input, piece, edit out, sim.one_of([0ms, 1ms, 50ms]))
-          if input == 1 and piece.worker < 2 { fail Broken {} }
-          if input == 2 { out[1] = piece.worker }
-        },
-        () => {
-          expect sum(Workers, 1) fails :lost(:faults([_, _]))
-          expect sum(Workers, 2) fails :lost(:dispute(_, [_, _]))
-          expect sum(Workers, 3).values == [3333, -4]
-        },
-      )
+test "rounds go on after each kind of loss, with short vectors or long ones"
+    with Workers =
+      pool_of_each_kind(Config { ..careful_config(), partition_bounds: roomy_bounds }) {
+  simulate(
+    () => on_pool(
+      (input, piece, edit out) => {
+        add_digits(input, piece, edit out, sim.one_of([0ms, 1ms, 50ms]))
+        if input == 1 and piece.worker < 2 { fail Broken {} }
+        if input == 2 { out[1] = piece.worker }
+      },
+      () => {
+        expect sum(Workers, 1) fails :lost(:faults([_, _]))
+        expect sum(Workers, 2) fails :lost(:dispute(_, [_, _]))
+        expect sum(Workers, 3).values == [3333, -4]
+      },
     )
-  }
+  )
 }
 
-test "vectors of no items give an empty total" {
-  partition_bounds = List.filled(4, 1000)
-  config = Config { partition_bounds, vector_size: 0, work_budget: 2, min_overlap: 1 }
-  total = with Workers = Pool<Int>.new(config) {
-    on_threads((_, _, edit _out) => {}, () => sum(Workers, 1))
-  }
-
+test "vectors of no items give an empty total"
+    with Workers = pool_of(Config { ..usual_config(), vector_size: 0 }) {
+  total = on_pool((_, _, edit _out) => {}, () => sum(Workers, 1))
   expect total.values == [] and total.missing.size == 1
 }

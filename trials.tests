@@ -1,12 +1,10 @@
 // Plays whole runs on a simulated clock, for the tests of how the overlap is chosen.
-import cores
 import random
 import sim
 import tasks
 import ./gradsum { Config }
+import ./pools { Workers, pool_of }
 import ./threads
-
-locked port Workers = threads.Pool<Int>
 
 // Up to round `until`, a burst of stalls begins every so many rounds, with one stall to a round.
 // The workers take them in turn, and stall in their first partition. Each stall of a burst is 5 ms
@@ -93,16 +91,12 @@ fn Trial.plain_sum(self, round: Int) -> Int { round * ((1 << @paces.size) - 1) }
 
 pub fn Trial.on_pool(self) -> Run {
   sim.set_max_delay(0ms)
-  with Workers = threads.Pool<Int>.new(@config()) {
-    threads.run(
-      Workers,
-      count => cores.each(
-        count,
-        thread => threads.serve(Workers, thread, (round, piece, edit sum) => {
-          _ = tasks.sleep(@time_for(round, piece))
-          sum[0] += partial_sum(round, piece.partition)
-        }),
-      ),
+  with Workers = pool_of(@config()) {
+    pools.on_pool(
+      (round, piece, edit sum) => {
+        _ = tasks.sleep(@time_for(round, piece))
+        sum[0] += partial_sum(round, piece.partition)
+      },
       () => @call_pool(),
     )
   }

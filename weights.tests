@@ -1,20 +1,12 @@
-// Plays rounds that weight their partitions, on a simulated clock.
-import cores
+// Plays rounds that weight their partitions, on a simulated clock. A round's input is the number of
+// its call.
 import sim
 import tasks
 import ./gradsum { BadWeights, Config, Coordinator, Fault, Receipt, Round }
+import ./pools { Workers, add_up, careful_config, on_pool, pool_of, usual_config, usual_sum }
 import ./threads { NoTotal, Piece, Total }
 
-// A round's input is the number of its call.
-locked port Workers = threads.Pool<Int>
-
-fn usual_config() -> Config {
-  Config { partition_bounds: List.filled(4, 1000), vector_size: 2, work_budget: 2, min_overlap: 1 }
-}
-
 fn now() -> MonotonicTime { Clock.monotonic() }
-
-fn usual_sum(partition: Int) -> [Int; 2] { [10 * (partition + 1), -1] }
 
 // Has these workers reply in turn, and returns what became of the last reply.
 fn reply_from(
@@ -99,24 +91,6 @@ test "weights don't affect the assignments or the choice of overlap" (
       _ = weighted.receive(other.encode(worker, sums), arrival)
     }
   }
-}
-
-fn pool_of(take config: Config) -> threads.Pool<Int> { threads.Pool<Int>.new(config) }
-
-fn on_pool<Answer, E: Copy>(
-  partial_sum: concurrent fn(Int, Piece, edit [Int]) fails E,
-  body: concurrent fn() -> Answer fails E,
-) -> Answer {
-  threads.run(
-    Workers,
-    count => cores.each(count, thread => threads.serve(Workers, thread, partial_sum)),
-    body,
-  )
-}
-
-fn add_up(piece: Piece, edit sum: [Int], delay: Duration = 10ms) {
-  _ = tasks.sleep(delay)
-  for at, value in usual_sum(piece.partition) { sum[at] += value }
 }
 
 test "a pool gives the weighted total whichever worker hangs, and then forgets the weights"
@@ -238,8 +212,7 @@ test "a pool that isn't running still says what's wrong with weights"
 }
 
 test "a partition of weight 0 is still computed, tested and compared"
-    with Workers =
-      pool_of(Config { ..usual_config(), survive_faults: true, compare_holders: true }) {
+    with Workers = pool_of(careful_config()) {
   weights = [1, 1, 0, 1]
   on_pool(
     (call, piece, edit sum) => {
