@@ -1,6 +1,6 @@
 // Judges the overlaps by how long whole runs take.
 import random
-import ./trials { Run, Stalls, Trial }
+import ./trials { Opening, Run, Stalls, Trial }
 
 fn is_close_to_best(time: Duration, held_times: [Duration]) -> Bool {
   held_times.all(held => time <= held * 6 / 5)
@@ -11,6 +11,10 @@ fn Run.mostly_has(self, overlap: Int) -> Bool {
 }
 
 const long_stalls = Stalls { length: 200ms, every: 8, until: 300 }
+
+fn heavy_stalls_for(rounds: Size) -> Opening {
+  Opening { rounds, stalls: Stalls { length: 200ms, every: 3 } }
+}
 
 test "long stalls raise the overlap as far as the budget allows" {
   trial = Trial { stalls: long_stalls }
@@ -62,7 +66,7 @@ test "a Coordinator that's told of backlogs waits for a worker that's only a lit
 test "overlap isn't kept for stalls that it would be quicker to wait for" {
   // With no overlap 50 rounds and a stall take 145 ms, and with one they take 200.
   stalls = Stalls { length: 45ms, every: 50 }
-  run = Trial { stalls, heavy_rounds: 6, history: 128, rounds: 600 }.on_pool()
+  run = Trial { stalls, opening: heavy_stalls_for(6), history: 128, rounds: 600 }.on_pool()
   expect run.overlaps[500..] == List.filled(100, 0)
 }
 
@@ -98,7 +102,8 @@ test "whatever came before, stalls that are clearly quicker to wait for are wait
   stalls = Stalls { length: 100us * every * tenths, every }
   history = every * remembered
   settled = 150 + history
-  run = Trial { stalls, heavy_rounds: each(6, 30), history, rounds: settled + every }.on_pool()
+  opening = heavy_stalls_for(each(6, 30))
+  run = Trial { stalls, opening, history, rounds: settled + every }.on_pool()
   expect run.overlaps[settled..] == List.filled(every, 0)
 }
 

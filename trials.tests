@@ -11,11 +11,13 @@ import ./threads
 // shorter than the last, so that they end at about the same time.
 pub data Stalls { length: Duration, every: Int, burst: Int = 1, until: Int = Int.max_value() }
 
+// For this many rounds at the start, these take the place of a trial's own paces and stalls.
+pub data Opening { rounds: Size, paces: List<Duration>? = none, stalls: Stalls? = none }
+
 // A worker that takes this long outlasts any run.
 pub const hung = 1_000_000h
 
 const no_limit = 1000h
-const heavy_stalls = Stalls { length: 200ms, every: 3 }
 
 // In this round alone, these workers stall after they've done `done` partitions.
 pub data Hiccup { round: Int, workers: List<Int>, length: Duration, done: Int = 0 }
@@ -26,8 +28,7 @@ pub data Trial {
   sizes: List<Int>? = none,
   hiccups: List<Hiccup> = [],
   stalls: Stalls? = none,
-  // For this many rounds at the start, the stalls are heavy ones instead.
-  heavy_rounds: Size = 0,
+  opening: Opening = Opening { rounds: 0 },
   // With a seed, each worker stalls at random instead, in one round of `stalls.every`.
   seed: Int? = none,
   rounds: Size = 300,
@@ -59,30 +60,54 @@ fn Trial.limit_for(self, round: Int) -> Duration {
   if round <= @unlimited_rounds { no_limit } else { @limit }
 }
 
-fn Trial.steady_time(self, piece: threads.Piece) -> Duration {
-  @paces[piece.worker] * if @sizes is some(sizes) { sizes[piece.partition] } else { 1 }
+fn Trial.size_of(self, partition: Int) -> Int {
+  if @sizes is some(sizes) { sizes[partition] } else { 1 }
+}
+
+fn Trial.pace_in(self, round: Int, worker: Int) -> Duration {
+  if round <= @opening.rounds and @opening.paces is some(paces) {
+    paces[worker]
+  } else {
+    @paces[worker]
+  }
+}
+
+fn Trial.stalls_in(self, round: Int) -> Stalls? {
+  if round <= @opening.rounds { @opening.stalls else @stalls } else { @stalls }
 }
 
 fn Trial.time_for(self, round: Int, piece: threads.Piece) -> Duration {
-  pace = @steady_time(piece)
+  delay = @hiccup_for(round, piece) else @stall_for(round, piece) else 0s
+  @pace_in(round, piece.worker) * @size_of(piece.partition) + delay
+}
+
+fn Trial.hiccup_for(self, round: Int, piece: threads.Piece) -> Duration? {
   done = (piece.partition - piece.worker).floor_mod(@paces.size)
-  for hiccup in @hiccups {
-    if hiccup.round == round and hiccup.done == done and hiccup.workers.has(piece.worker) {
-      return pace + hiccup.length
-    }
-  }
+  @hiccups.first_where(hiccup => {
+    hiccup.round == round and hiccup.done == done and hiccup.workers.has(piece.worker)
+  })?.length
+}
 
-  stalls = if round <= @heavy_rounds { heavy_stalls } else { @stalls else return pace }
-  if piece.partition != piece.worker { return pace }
-  if @seed is some(seed) {
-    var rng = random.new((seed * @rounds + round) * @paces.size + piece.worker)
-    return if rng.below(stalls.every) == 0 { pace + stalls.length } else { pace }
-  }
+fn Trial.stall_for(self, round: Int, piece: threads.Piece) -> Duration? {
+  stalls = try @stalls_in(round)
+  if piece.partition != piece.worker { return none }
 
-  (bursts, place) = (round / stalls.every, round % stalls.every)
-  is_due = bursts > 0 and place < stalls.burst and round <= stalls.until
-  is_its_turn = (bursts * stalls.burst + place) % @paces.size == piece.worker
-  if is_due and is_its_turn { pace + stalls.length - 5ms * place } else { pace }
+  match @seed {
+    some(seed) => stalls.drawn((seed * @rounds + round) * @paces.size + piece.worker)
+    none => stalls.in_burst(round, piece.worker, @paces.size)
+  }
+}
+
+fn Stalls.drawn(self, seed: Int) -> Duration? {
+  var rng = random.new(seed)
+  if rng.below(@every) == 0 { @length } else { none }
+}
+
+fn Stalls.in_burst(self, round: Int, worker: Int, workers: Int) -> Duration? {
+  (bursts, place) = (round / @every, round % @every)
+  is_due = bursts > 0 and place < @burst and round <= @until
+  is_its_turn = (bursts * @burst + place) % workers == worker
+  if is_due and is_its_turn { @length - 5ms * place } else { none }
 }
 
 fn partial_sum(round: Int, partition: Int) -> Int { round << partition }
@@ -218,12 +243,8 @@ pub fn Trial.held_times(self) -> List<Duration> {
 pub fn Trial.steady_round(self, overlap: Int) -> Duration {
   workers = @paces.size
   times = List.filled_by(workers, worker => {
-    pieces = List.filled_by(overlap + 1, done => threads.Piece {
-      partition: (worker + done) % workers,
-      worker,
-    })
-
-    pieces.sum(piece => @steady_time(piece))
+    sizes = List.filled_by(overlap + 1, done => @size_of((worker + done) % workers))
+    @paces[worker] * sizes.sum()
   })
 
   times.sorted()[workers - 1 - overlap]
