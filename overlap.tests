@@ -58,9 +58,12 @@ test "stalls don't raise the overlap past the budget" {
   expect run.mostly_has(1) and run.overlaps.max() == 1
 }
 
-test "a Coordinator that's told of backlogs waits for a worker that's only a little slow" {
+test "overlap isn't kept for a worker that it would be quicker to wait for" {
+  // With no overlap a round takes 17 ms, and with one it takes 20.
   trial = Trial { paces: [10ms, 10ms, 10ms, 17ms], rounds: 40, work_budget: 2, history: 8 }
-  expect trial.on_coordinator().overlaps[30..] == List.filled(10, 0)
+  for run in [trial.on_pool(), trial.on_coordinator()] {
+    expect run.overlaps[30..] == List.filled(10, 0)
+  }
 }
 
 test "overlap isn't kept for stalls that it would be quicker to wait for" {
@@ -105,6 +108,35 @@ test "whatever came before, stalls that are clearly quicker to wait for are wait
   opening = heavy_stalls_for(each(6, 30))
   run = Trial { stalls, opening, history, rounds: settled + every }.on_pool()
   expect run.overlaps[settled..] == List.filled(every, 0)
+}
+
+// The paces are in milliseconds, and change after five rounds.
+fn trial_with_paces(earlier: [Int], steady: [Int], work_budget: Int) -> Trial {
+  Trial {
+    opening: Opening { rounds: 5, paces: earlier.map(ms => 1ms * ms) },
+    paces: steady.map(ms => 1ms * ms),
+    rounds: 30,
+    work_budget,
+    history: 8,
+  }
+}
+
+test "the wait for a backlog, just after the overlap has fallen, doesn't raise it again" {
+  // With no overlap a round takes 42 ms, and with one it takes 44.
+  run = trial_with_paces([10, 10, 10, 17], [22, 10, 10, 42], 2).on_pool()
+  expect run.overlaps[20..] == List.filled(10, 0)
+}
+
+type Pace = Int where 10 <= it <= 45
+
+test "whatever the workers' paces were, steady ones lead to the quickest overlap" (
+  earlier: [Pace; 4],
+  steady: [Pace; 4],
+) {
+  trial = trial_with_paces(earlier.map(ms => Int(ms)), steady.map(ms => Int(ms)), each(2..=4))
+  for overlap in trial.on_pool().overlaps[25..] {
+    expect trial.steady_round(overlap) == trial.quickest_round()
+  }
 }
 
 fn expect_mean_round(trial: Trial, most: Duration) {

@@ -435,55 +435,6 @@ test "however a run ends, every sum that's left is told so, and the run gives th
   expect told == List.filled(callers, true)
 }
 
-// Runs rounds one straight after another, and returns the overlap of each. `pace` says how long a
-// worker takes for a partition in a round.
-fn overlaps_with(
-  work_budget: Int,
-  rounds: Size,
-  pace: concurrent fn(Int, Int) -> Duration,
-) -> List<Int> {
-  sim.set_max_delay(0ms)
-  partition_bounds = List.filled(4, 100_000)
-  config = Config { partition_bounds, vector_size: 2, work_budget, history: 8 }
-  with Workers = pool_of(config) {
-    on_pool(
-      (round, piece, edit out) => add_digits(1, piece, edit out, pace(round, piece.worker)),
-      () => List.filled_by(rounds, round => sum(Workers, round).missing.size),
-    )
-  }
-}
-
-test "overlap isn't kept for a worker that it would be quicker to wait for" {
-  // With no overlap a round takes 17 ms, and with one it takes 20.
-  overlaps = overlaps_with(2, 40, (_, worker) => if worker == 3 { 17ms } else { 10ms })
-  expect overlaps[30..] == List.filled(10, 0)
-}
-
-test "the wait for a backlog, just after the overlap has fallen, doesn't raise it again" {
-  // With no overlap a round takes 42 ms, and with one it takes 44.
-  overlaps = overlaps_with(2, 30, (round, worker) => {
-    1ms * if round < 5 { [10, 10, 10, 17][worker] } else { [22, 10, 10, 42][worker] }
-  })
-
-  expect overlaps[20..] == List.filled(10, 0)
-}
-
-type Pace = Int where 10 <= it <= 45
-
-test "whatever the workers' paces were, steady ones lead to the quickest overlap" (
-  earlier: [Pace; 4],
-  steady: [Pace; 4],
-) {
-  work_budget = each(2..=4)
-  overlaps = overlaps_with(work_budget, 30, (round, worker) => {
-    1ms * if round < 5 { earlier[worker] } else { steady[worker] }
-  })
-
-  // A round lasts until all but `overlap` of the workers have done `overlap + 1` partitions.
-  times = List.filled_by(work_budget, overlap => (overlap + 1) * steady.sorted()[3 - overlap])
-  for overlap in overlaps[25..] { expect times[overlap] == times.min() }
-}
-
 test "rounds go on after each kind of loss, with short vectors or long ones"
     with Workers =
       pool_of_each_kind(Config { ..careful_config(), partition_bounds: roomy_bounds }) {
