@@ -18,7 +18,7 @@ fn heavy_stalls_for(rounds: Size) -> Opening {
 
 test "long stalls raise the overlap as far as the budget allows" {
   trial = Trial { stalls: long_stalls }
-  for run in [trial.on_pool(), trial.on_coordinator()] {
+  for run in trial.in_each_way() {
     expect run.mostly_has(3)
     expect is_close_to_best(run.time, trial.held_times())
   }
@@ -61,9 +61,7 @@ test "stalls don't raise the overlap past the budget" {
 test "overlap isn't kept for a worker that it would be quicker to wait for" {
   // With no overlap a round takes 17 ms, and with one it takes 20.
   trial = Trial { paces: [10ms, 10ms, 10ms, 17ms], rounds: 40, work_budget: 2, history: 8 }
-  for run in [trial.on_pool(), trial.on_coordinator()] {
-    expect run.overlaps[30..] == List.filled(10, 0)
-  }
+  for run in trial.in_each_way() { expect run.overlaps[30..] == List.filled(10, 0) }
 }
 
 test "overlap isn't kept for stalls that it would be quicker to wait for" {
@@ -88,8 +86,8 @@ test "whatever stalls keep coming, a run is nearly as quick as at its best overl
 ) {
   stalls = Stalls { length: 10ms * tens_of_ms, every, burst }
   trial = Trial { stalls, work_budget }
-  time = max(trial.on_pool().time, trial.on_coordinator().time)
-  for held in trial.held_times() { expect time <= held * 5 / 4 }
+  runs = trial.in_each_way()
+  for held in trial.held_times() { expect runs.all(run => run.time <= held * 5 / 4) }
 }
 
 type LongPeriod = Int where 10 <= it <= 100
@@ -140,9 +138,7 @@ test "whatever the workers' paces were, steady ones lead to the quickest overlap
 }
 
 fn expect_mean_round(trial: Trial, most: Duration) {
-  for run in [trial.on_pool(), trial.on_coordinator(reports_each_partition: true)] {
-    expect run.time / trial.rounds <= most
-  }
+  for run in [trial.on_pool(), trial.on_coordinator()] { expect run.time / trial.rounds <= most }
 }
 
 test "the overlap falls when a slow worker's partition has been cut to suit it" {
@@ -180,7 +176,7 @@ test "steady workers are never kept on an overlap that takes half as long again 
   var rng = random.new(seed)
   trial = trials.steady_trial(edit rng)
   times = List.filled_by(trial.work_budget, overlap => trial.steady_round(overlap))
-  for run in [trial.on_pool(), trial.on_coordinator(reports_each_partition: true)] {
+  for run in [trial.on_pool(), trial.on_coordinator()] {
     is_far_slower = run.overlaps[100..].map(overlap => {
       times[trial.min_overlap..overlap].any(lower => times[overlap] >= lower * 3 / 2)
     })

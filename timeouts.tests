@@ -4,12 +4,8 @@ import ./trials { Hiccup, Trial, hung }
 
 const usual = Trial { paces: List.filled(4, 1s), work_budget: 3, limit: 2.5s, rounds: 200 }
 
-fn runs_of(trial: Trial) -> List<trials.Run> {
-  [trial.on_pool(), trial.on_coordinator(), trial.on_coordinator(reports_each_partition: true)]
-}
-
 fn expect_few_timeouts(trial: Trial) {
-  for run in runs_of(trial) { expect run.timeouts.size <= 10 }
+  for run in trial.in_each_way() { expect run.timeouts.size <= 10 }
 }
 
 test "retries soon give totals when the first overlap is too slow for the limit" {
@@ -39,7 +35,7 @@ test "retries find the one overlap that covers a hung worker in time" {
 test "with no limit, a worker that hangs in the first round is never waited for" {
   hang = Hiccup { round: 1, workers: [0], length: hung, done: each(0..3) }
   trial = Trial { paces: usual.paces, hiccups: [hang], work_budget: 3, rounds: 2000 }
-  for run in runs_of(trial) { expect run.timeouts == [] }
+  for run in trial.in_each_way() { expect run.timeouts == [] }
 }
 
 // Some workers may hang, and some may stall once, for up to 30 times the limit. The caller may
@@ -63,7 +59,7 @@ test "if any permitted overlap takes at most half the limit, retries give totals
   trial.hiccups = [
     Hiccup { round: 11, workers: stalled, length: trial.limit * rng.below(300) / 10 },
   ]
-  for run in runs_of(trial) {
+  for run in trial.in_each_way() {
     expect run.timeouts.size <= 100 and run.timeouts.count(round => round > 200) <= 10
   }
 }

@@ -148,7 +148,8 @@ fn Trial.call_pool(self) -> Run {
 // A worker's part in a round, whose current partition is done at `due`.
 type Task { round: gradsum.Round, done: Int, due: MonotonicTime, backlog: Duration }
 
-// A caller who runs their own workers, and reports their times as README.md says.
+// A caller who runs their own workers, and reports their times as README.md says. Without
+// `reports_each_partition`, it leaves out the progress that's made in an open round.
 type Lab {
   trial: Trial,
   reports_each_partition: Bool,
@@ -158,7 +159,7 @@ type Lab {
   run: Run = Run {},
 }
 
-pub fn Trial.on_coordinator(self, reports_each_partition: Bool = false) -> Run {
+pub fn Trial.on_coordinator(self, reports_each_partition: Bool = true) -> Run {
   start = Clock.monotonic()
   var lab = Lab {
     trial: self,
@@ -230,6 +231,11 @@ fn Lab.end_partition(edit self, worker: Int, newest: gradsum.Round, began: Monot
   if id != newest.id and @coordinator.is_open(newest.id) {
     @start_partition(worker, newest, 0, @now - began)
   }
+}
+
+// Plays it on a Pool, and on a Coordinator with and without reports of each partition.
+pub fn Trial.in_each_way(self) -> List<Run> {
+  [@on_pool(), @on_coordinator(), @on_coordinator(reports_each_partition: false)]
 }
 
 // How long the run takes at each overlap that its budget allows.
