@@ -145,7 +145,8 @@ internal fn Quorum.into_total(take self, on_dropped: fn([Int])) -> List<Int> {
   spec (all_factors, all_replies, size) = (factors, replies, (old self).round.vector_size())
   proof some_reply_is_needed(old self, factors)
   for at in reverse 0..replies.size {
-    invariant at <= replies.size == factors.size and any factor in factors { factor.weight != 0 }
+    invariant at <= replies.size == factors.size
+      and any factor in factors { factor.multiplier != 0 }
     invariant every index, reply in replies {
       reply.values.size == size and factors[index].bound == reply.bound
     }
@@ -154,7 +155,7 @@ internal fn Quorum.into_total(take self, on_dropped: fn([Int])) -> List<Int> {
       weighted(replies, factors, i) == weighted(all_replies, all_factors, i)
     }
 
-    if factors[at].weight == 0 {
+    if factors[at].multiplier == 0 {
       proof without_one(replies, factors, at, size)
       _ = factors.swap_remove(at)
       unused.push(replies.swap_remove(at).worker)
@@ -191,9 +192,12 @@ fn Quorum.factors(self) -> List<Factor> {
     panic("the weights count each partition once")
   }
 
-  factors =
-    List.filled_by(weights.size, at => Factor { weight: weights[at], bound: @replies[at].bound })
-  prove factors.map(factor => factor.weight) == weights
+  factors = List.filled_by(weights.size, at => Factor {
+    multiplier: weights[at],
+    bound: @replies[at].bound,
+  })
+
+  prove factors.map(factor => factor.multiplier) == weights
   factors
 }
 
@@ -207,7 +211,7 @@ fn decode(edit total: [Int], own: Factor?, replies: [Reply], factors: [Factor]) 
   claim never panics
   claim every i, value in total {
     -field.max_magnitude <= value <= field.max_magnitude
-      and congruent(value, (own?.weight else 0) * old total[i] + weighted(replies, factors, i))
+      and congruent(value, (own?.multiplier else 0) * old total[i] + weighted(replies, factors, i))
   }
 
   var terms = List<Term>()
@@ -217,11 +221,11 @@ fn decode(edit total: [Int], own: Factor?, replies: [Reply], factors: [Factor]) 
     }
 
     invariant every i in 0..total.size {
-      terms.sum(term => term.factor.weight * term.item(i))
+      terms.sum(term => term.factor.multiplier * term.item(i))
         == weighted(replies[..at], factors[..at], i)
     }
 
-    if factors[at].weight != 0 {
+    if factors[at].multiplier != 0 {
       terms.push(Term { values: reply.values, factor: factors[at] })
     }
   }

@@ -229,7 +229,7 @@ pub fn Round.encode(self, worker: Int, partial_sums: [[Int]]) -> Reply fails Bad
 }
 
 fn Round.factor(self, share: Share) -> Factor {
-  Factor { weight: share.multiplier(), bound: @plan.config.partition_bounds[share.partition] }
+  Factor { multiplier: share.multiplier(), bound: @plan.config.partition_bounds[share.partition] }
 }
 
 // Combining stops at any value that's out of bounds, so this goes back for the first one.
@@ -366,7 +366,7 @@ internal fn Encoder.accept(edit self) fails BadPartialSum {
     if @shares.size == 1 {
       @bound = combine.combine(edit @values, first, [], edit @fingerprints)
     } else if @done > 0 {
-      own = if @done == 1 { first } else { Factor { weight: 1, bound: @bound } }
+      own = if @done == 1 { first } else { Factor { multiplier: 1, bound: @bound } }
       (from, to) = if @fingerprints.is_empty() {
         (0, 0)
       } else {

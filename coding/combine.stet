@@ -1,10 +1,10 @@
-// Weighted sums of long vectors over the field. Encoding and decoding are both such a sum.
+// Sums of multiples of long vectors, over the field. Encoding and decoding are both such a sum.
 //
 // Each value is read once, where it lies, and is tested against its bound as it's multiplied. The
 // work goes a tile at a time, so that the output stays in the cache while every vector is added.
 //
-// Usually the weights are small, and the bounds show that the plain integer sum is its own residue.
-// That takes a fraction of the work of multiplying in the field.
+// Usually the multipliers are small, and the bounds show that the plain integer sum is its own
+// residue. That takes a fraction of the work of multiplying in the field.
 //
 // A caller can ask for the vectors' fingerprints too. Each tile's is taken as the tile comes into
 // the cache, so that needs no second pass over memory.
@@ -31,8 +31,8 @@ type Row = [u64; lanes]
 
 pub type Bound = Int where 0 <= it <= max_magnitude
 
-// A vector's weight, and the largest magnitude that its values may have.
-pub data Factor { weight: Residue, bound: Bound }
+// What a vector is multiplied by, and the largest magnitude that its values may have.
+pub data Factor { multiplier: Residue, bound: Bound }
 
 pub data Term { values: [Int], factor: Factor }
 
@@ -49,23 +49,23 @@ pub spec fn keeps_bounds(own: Factor?, held: Int, terms: [Term], at: Int) -> Boo
     and every term in terms { term.factor.allows(term.item(at)) }
 }
 
-// The exact weighted sum of those values.
-pub spec fn weighted_sum(own: Factor?, held: Int, terms: [Term], at: Int) -> Int {
-  (own?.weight else 0) * held + terms.sum(term => term.factor.weight * term.item(at))
+// The exact sum of those values, each times its multiplier.
+pub spec fn exact_sum(own: Factor?, held: Int, terms: [Term], at: Int) -> Int {
+  (own?.multiplier else 0) * held + terms.sum(term => term.factor.multiplier * term.item(at))
 }
 
-// Whether the values keep their bounds, and `sum` is their weighted sum in the field, within
-// `bound`.
+// Whether the values keep their bounds, and `sum` is their exact sum in the field, within `bound`.
 pub spec fn is_sum(sum: Int, bound: Int, own: Factor?, held: Int, terms: [Term], at: Int) -> Bool {
   keeps_bounds(own, held, terms, at)
     and -bound <= sum <= bound
-    and congruent(sum, weighted_sum(own, held, terms, at))
+    and congruent(sum, exact_sum(own, held, terms, at))
 }
 
 // Vector instructions multiply only 32 bits by 32. So a value is shifted up by its bound to make it
-// positive, and is cut in two halves. Each half has its own weight, which is cut in three limbs.
+// positive, and is cut in two halves. Each half has its own multiplier, cut in three limbs.
 type CutFactor { whole: Factor, for_low: [u32; 3], for_high: [u32; 3] }
-  claim are_limbs_of(@for_low, @whole.weight) and are_limbs_of(@for_high, @whole.weight * (1 << 32))
+  claim are_limbs_of(@for_low, @whole.multiplier)
+    and are_limbs_of(@for_high, @whole.multiplier * (1 << 32))
 
 // The offset cancels what the shifts by the bounds add to the sum.
 type CutFactors { own: CutFactor?, terms: List<CutFactor>, offset: u64 }
@@ -74,7 +74,7 @@ type CutFactors { own: CutFactor?, terms: List<CutFactor>, offset: u64 }
 // plain sum could wrap the field.
 type Group { own: Factor?, bound: Bound, cut: CutFactors? }
 
-// Weights `sum` by its `own` factor, and adds the weighted terms to it. With no factor, what it
+// Multiplies `sum` by its `own` factor, and adds each term times its factor. With no `own`, what it
 // held doesn't count. Returns the bound of the result. After a failure, `sum` holds nothing of use.
 //
 // `fingerprints` is either empty, or gets the fingerprint of each term.
@@ -96,7 +96,7 @@ pub fn combine(edit sum: [Int], own: Factor?, terms: [Term], edit fingerprints: 
   for index in 1..terms.size.ceil_div(group_size) {
     invariant groups.size == index and are_groups_for(groups, own, terms)
 
-    so_far = Factor { weight: 1, bound: groups[index - 1].bound }
+    so_far = Factor { multiplier: 1, bound: groups[index - 1].bound }
     groups.push(Group.of(so_far, terms.chunk_up_to(index, group_size)))
   }
 
@@ -413,7 +413,7 @@ inline fn add_item(own: Factor?, held: Int, terms: [Term], at: Size) -> Residue 
   proved require have_items(terms, at + 1)
   claim succeeds == keeps_bounds(own, held, terms, at)
   claim if fails broken { broken.index == at }
-  claim if succeeds { congruent(result, weighted_sum(own, held, terms, at)) }
+  claim if succeeds { congruent(result, exact_sum(own, held, terms, at)) }
 
   var sum: Residue = 0
   if own is some(factor) { sum = factor.add(held, sum, false, at) }
@@ -429,10 +429,10 @@ inline fn add_item(own: Factor?, held: Int, terms: [Term], at: Size) -> Residue 
 fn Factor.add(self, value: Int, sum: Residue, is_in_term: Bool, index: Int) -> Residue
     fails BrokenBound {
   if value < -@bound or value > @bound { fail BrokenBound { is_in_term, index, value } }
-  field.multiply_add(@weight, value, sum)
+  field.multiply_add(@multiplier, value, sum)
 }
 
-// The largest magnitude that the exact weighted sum can have.
+// The largest magnitude that the exact sum can have.
 spec fn reach_of(own: Factor?, terms: [Term]) -> Int {
   claim result >= 0
 
@@ -462,11 +462,11 @@ fn Group.of(own: Factor?, terms: [Term]) -> Group {
   if reach <= max_magnitude { return Group { own, bound: Int(reach), cut: none } }
 
   var offset: Residue = 0
-  if own is some(factor) { offset = field.multiply(factor.weight, -factor.bound) }
+  if own is some(factor) { offset = field.multiply(factor.multiplier, -factor.bound) }
   for index, term in terms {
     invariant congruent(offset, -shift_of(own, terms[..index]))
 
-    offset = field.multiply_add(term.factor.weight, -term.factor.bound, offset)
+    offset = field.multiply_add(term.factor.multiplier, -term.factor.bound, offset)
   }
 
   cut = CutFactors {
@@ -478,16 +478,16 @@ fn Group.of(own: Factor?, terms: [Term]) -> Group {
   Group { own, bound: max_magnitude, cut }
 }
 
-// The largest magnitude of a weighted value.
-fn Factor.reach(self) -> i128 { i128(@weight.abs()) * @bound }
+// The largest magnitude of a value times the multiplier.
+fn Factor.reach(self) -> i128 { i128(@multiplier.abs()) * @bound }
 
 fn Factor.cut(self) -> CutFactor {
   claim result.whole == self
 
   CutFactor {
     whole: self,
-    for_low: limbs(@weight),
-    for_high: limbs(field.multiply(@weight, 1 << 32)),
+    for_low: limbs(@multiplier),
+    for_high: limbs(field.multiply(@multiplier, 1 << 32)),
   }
 }
 
@@ -495,10 +495,10 @@ fn unsigned(residue: Residue) -> u64 {
   u64(if residue < 0 { residue + prime } else { residue })
 }
 
-fn limbs(weight: Residue) -> [u32; 3] {
-  claim are_limbs_of(result, weight)
+fn limbs(multiplier: Residue) -> [u32; 3] {
+  claim are_limbs_of(result, multiplier)
 
-  bits = unsigned(weight)
+  bits = unsigned(multiplier)
   mask: u64 = (1 << limb_bits) - 1
   [u32(bits & mask), u32((bits >> limb_bits) & mask), u32(bits >> (2 * limb_bits))]
 }
@@ -681,14 +681,16 @@ inline fn Factor.add_row(self, values: [Int], edit row: [Int; lanes], edit signs
     if signs[k] < top_bit { old signs[k] < top_bit and @allows(values[k]) }
   }
 
-  claim every k in 0..lanes { (row[k] - old row[k] - @weight * values[k]) % (1 << 64) == 0 }
+  claim every k in 0..lanes {
+    (row[k] - old row[k] - @multiplier * values[k]) % (1 << 64) == 0
+  }
 
   bound = u64(@bound)
   for k in 0..lanes {
     signs[k] |= (bound +% u64.wrap(values[k])) | (bound -% u64.wrap(values[k]))
   }
 
-  for k in 0..lanes { row[k] = row[k] +% @weight *% values[k] }
+  for k in 0..lanes { row[k] = row[k] +% @multiplier *% values[k] }
 }
 
 inline fn has_top_bit(row: Row) -> Bool {

@@ -7,7 +7,7 @@ fn plain_combine(terms: [Term], size: Size) -> List<Int>? {
     var sum = i128(0)
     for term in terms {
       if i128(term.values[at]).abs() > term.factor.bound { return none }
-      sum = (sum + i128(term.factor.weight) * term.values[at]).floor_mod(prime)
+      sum = (sum + i128(term.factor.multiplier) * term.values[at]).floor_mod(prime)
     }
 
     out.push(Int(if sum > prime / 2 { sum - prime } else { sum }))
@@ -40,8 +40,8 @@ fn combine_in_place(terms: [Term]) -> List<Int>? {
   sum
 }
 
-fn term_of(values: [Int], weight: Residue, bound: Bound) -> Term {
-  Term { values, factor: Factor { weight, bound } }
+fn term_of(values: [Int], multiplier: Residue, bound: Bound) -> Term {
+  Term { values, factor: Factor { multiplier, bound } }
 }
 
 fn expect_plain_answer(terms: [Term], size: Size) {
@@ -70,14 +70,19 @@ fn any_within(edit rng: random.Rng, bound: Int) -> Int {
   }
 }
 
-// With a small `max_weight`, the bounds are such that the sum may or may not fit in the field.
-fn expect_agreement(seed: u32, count: Size, size: Size, max_weight: Bound) {
-  max_bound = if max_weight == max_magnitude { max_magnitude } else { max_magnitude / (count + 1) }
+// With a small `max_multiplier`, the bounds are such that the sum may or may not fit in the field.
+fn expect_agreement(seed: u32, count: Size, size: Size, max_multiplier: Bound) {
+  max_bound = if max_multiplier == max_magnitude {
+    max_magnitude
+  } else {
+    max_magnitude / (count + 1)
+  }
+
   var rng = random.new(seed), terms = List<Term>()
   bounds = List.filled_by(count, _ => any_within(edit rng, max_bound).abs())
   vectors = bounds.map(bound => List.filled_by(size, _ => any_within(edit rng, bound)))
   for at, values in vectors {
-    terms.push(term_of(values, any_within(edit rng, max_weight), bounds[at]))
+    terms.push(term_of(values, any_within(edit rng, max_multiplier), bounds[at]))
   }
 
   expect_plain_answer(terms, size)
@@ -103,8 +108,8 @@ test "it agrees on a vector that's shared among threads" {
 
 test "the largest products don't overflow a lane" {
   values = List.filled(lanes, each(max_magnitude, -max_magnitude))
-  weight = each(-1, max_magnitude, -max_magnitude)
-  terms = List.filled(300, term_of(values, weight, max_magnitude))
+  multiplier = each(-1, max_magnitude, -max_magnitude)
+  terms = List.filled(300, term_of(values, multiplier, max_magnitude))
   expect_plain_answer(terms, lanes)
 }
 
@@ -138,7 +143,7 @@ test "absorbing says which value broke its bound" {
   size = items_per_thread + 2 * lanes + 1
   index = each(0, lanes + 3, tile_size + 1, items_per_thread + lanes, size - 1)
   is_in_term = each(false, true)
-  factor = Factor { weight: each(-3, max_magnitude), bound: 10 }
+  factor = Factor { multiplier: each(-3, max_magnitude), bound: 10 }
   var sum = List.filled(size, 10), values = List.filled(size, 10)
   if is_in_term { values[index] = -11 } else { sum[index] = -11 }
   broken = BrokenBound { is_in_term, index, value: -11 }
@@ -158,7 +163,7 @@ fn failure_of_absorb(edit sum: [Int], edit values: [Int], factor: Factor) -> Bro
 test "the vector code does every whole row that keeps its bounds" {
   size = 3 * lanes + 5
   values = List.filled_by(size, at => if at % 2 == 0 { 1000 } else { -1000 })
-  factor = Factor { weight: -3, bound: 1000 }
+  factor = Factor { multiplier: -3, bound: 1000 }
   terms = [Term { values, factor }]
   var sum = copy values, spare = copy values
   expect absorb_plain_rows(edit sum, factor, edit spare, factor) == 3 * lanes
@@ -167,7 +172,7 @@ test "the vector code does every whole row that keeps its bounds" {
   expect add_plain_rows(edit sum, factor, terms, 0) == 3 * lanes
 
   sum = copy values
-  cut = Group.of(Factor { weight: max_magnitude, bound: 1000 }, terms).cut
+  cut = Group.of(Factor { multiplier: max_magnitude, bound: 1000 }, terms).cut
     else panic("it could wrap")
   expect add_rows(edit sum, cut, terms, 0) == 3 * lanes
 }

@@ -2,8 +2,10 @@
 part of quorum
 
 spec fn Quorum.is_decoded_by(self, factors: [Factor]) -> Bool {
-  @round.scheme()
-    .counts_each_once(@replies.map(reply => reply.shares[..]), factors.map(factor => factor.weight))
+  @round.scheme().counts_each_once(
+    @replies.map(reply => reply.shares[..]),
+    factors.map(factor => factor.multiplier),
+  )
 }
 
 // The weights that count each partition once over all the workers do so over those who replied.
@@ -50,7 +52,7 @@ spec fn weighted(replies: [Reply], factors: [Factor], at: Int) -> Int {
   require replies.size == factors.size
 
   range_list(0, replies.size)
-    .sum(index => factors[index].weight * (replies[index].values.get(at) else 0))
+    .sum(index => factors[index].multiplier * (replies[index].values.get(at) else 0))
 }
 
 proof fn without_one(replies: [Reply], factors: [Factor], index: Int, size: Int) {
@@ -58,13 +60,13 @@ proof fn without_one(replies: [Reply], factors: [Factor], index: Int, size: Int)
   claim every at in 0..size {
     weighted(replies.swap_removed(index), factors.swap_removed(index), at)
       == weighted(replies, factors, at)
-        - factors[index].weight * (replies[index].values.get(at) else 0)
+        - factors[index].multiplier * (replies[index].values.get(at) else 0)
   } by {
     products = range_list(0, replies.size)
-      .map(each => factors[each].weight * (replies[each].values.get(at) else 0))
+      .map(each => factors[each].multiplier * (replies[each].values.get(at) else 0))
     (fewer_replies, fewer_factors) = (replies.swap_removed(index), factors.swap_removed(index))
     fewer = range_list(0, fewer_replies.size)
-      .map(each => fewer_factors[each].weight * (fewer_replies[each].values.get(at) else 0))
+      .map(each => fewer_factors[each].multiplier * (fewer_replies[each].values.get(at) else 0))
     prove fewer == products.swap_removed(index)
     sum_swapped_out(products, index, product => product)
     prove weighted(fewer_replies, fewer_factors, at) == fewer.sum()
@@ -73,7 +75,7 @@ proof fn without_one(replies: [Reply], factors: [Factor], index: Int, size: Int)
 
 proof fn some_reply_is_needed(quorum: Quorum, factors: [Factor]) {
   require quorum.is_decoded_by(factors)
-  claim any factor in factors { factor.weight != 0 }
+  claim any factor in factors { factor.multiplier != 0 }
 
   prove counts_of(quorum.replies, factors, 1)[0] != 0
 }
@@ -153,7 +155,7 @@ spec fn counts_of(replies: [Reply], factors: [Factor], partitions: Int) -> [Int]
     times_counted(
       partition,
       replies.map(reply => reply.shares[..]),
-      factors.map(factor => factor.weight),
+      factors.map(factor => factor.multiplier),
     )
   })
 }
@@ -244,12 +246,12 @@ proof fn replies_count_partitions(
     field.congruent_multiples(
       reply.values[at],
       dot(multiples_of(reply.shares, size), column_of(weights, partial_sums, at)),
-      factors[last].weight,
+      factors[last].multiplier,
     )
     one_more_reply(replies, factors, size)
     counts_add(
       counts_of(replies[..last], factors[..last], size),
-      factors[last].weight,
+      factors[last].multiplier,
       multiples_of(reply.shares, size),
       counts_of(replies, factors, size),
       column_of(weights, partial_sums, at),
@@ -264,7 +266,7 @@ proof fn one_more_reply(replies: [Reply], factors: [Factor], partitions: Int) {
   claim every partition in 0..partitions {
     counts_of(replies, factors, partitions)[partition]
       == counts_of(replies[..last], factors[..last], partitions)[partition]
-        + factors[last].weight * multiples_of(replies[last].shares, partitions)[partition]
+        + factors[last].multiplier * multiples_of(replies[last].shares, partitions)[partition]
   }
 }
 

@@ -4,11 +4,11 @@ part of round
 proof fn terms_are_shares(terms: [Term], shares: [Share], inputs: [List<Int>], at: Int) {
   require terms.size == shares.size == inputs.size
   require every step, term in terms {
-    term.values == inputs[step] and term.factor.weight == shares[step].multiplier()
+    term.values == inputs[step] and term.factor.multiplier == shares[step].multiplier()
   }
 
   decreases terms.size
-  claim combine.weighted_sum(none, 0, terms, at) == coded_item(shares, inputs, at)
+  claim combine.exact_sum(none, 0, terms, at) == coded_item(shares, inputs, at)
 
   if terms.size > 0 {
     last = terms.size - 1

@@ -4,7 +4,7 @@ part of combine
 spec fn Factor.exact_reach(self) -> Int {
   claim 0 <= result <= 1 << 120
 
-  max(@weight, -@weight) * @bound
+  max(@multiplier, -@multiplier) * @bound
 }
 
 spec fn have_items(terms: [Term], end: Int) -> Bool {
@@ -12,13 +12,13 @@ spec fn have_items(terms: [Term], end: Int) -> Bool {
 }
 
 spec fn is_plain_sum(sum: Int, own: Factor?, held: Int, terms: [Term], at: Int) -> Bool {
-  keeps_bounds(own, held, terms, at) and sum == weighted_sum(own, held, terms, at)
+  keeps_bounds(own, held, terms, at) and sum == exact_sum(own, held, terms, at)
 }
 
 proof fn sum_is_within_reach(own: Factor?, held: Int, terms: [Term], at: Int) {
   decreases terms.size
   claim if keeps_bounds(own, held, terms, at) {
-    -reach_of(own, terms) <= weighted_sum(own, held, terms, at) <= reach_of(own, terms)
+    -reach_of(own, terms) <= exact_sum(own, held, terms, at) <= reach_of(own, terms)
   }
 
   if keeps_bounds(own, held, terms, at) {
@@ -30,12 +30,12 @@ proof fn one_more_term(own: Factor?, held: Int, terms: [Term], index: Int, at: I
   require 0 <= index < terms.size
 
   spec (term, before, after) = (terms[index], terms[..index], terms[..index + 1])
-  claim weighted_sum(own, held, after, at)
-    == weighted_sum(own, held, before, at) + term.factor.weight * term.item(at)
+  claim exact_sum(own, held, after, at)
+    == exact_sum(own, held, before, at) + term.factor.multiplier * term.item(at)
   claim keeps_bounds(own, held, after, at)
     == (keeps_bounds(own, held, before, at) and term.factor.allows(term.item(at)))
   claim reach_of(own, after) == reach_of(own, before) + term.factor.exact_reach()
-  claim shift_of(own, after) == shift_of(own, before) + term.factor.weight * term.factor.bound
+  claim shift_of(own, after) == shift_of(own, before) + term.factor.multiplier * term.factor.bound
   claim reach_of(own, after) <= reach_of(own, terms)
 }
 
@@ -52,7 +52,9 @@ spec fn are_groups_for(groups: [Group], own: Factor?, terms: [Term]) -> Bool {
       and if index == 0 {
         group.own == own
       } else {
-        group.own is some(so_far) and so_far.weight == 1 and so_far.bound == groups[index - 1].bound
+        group.own is some(so_far)
+          and so_far.multiplier == 1
+          and so_far.bound == groups[index - 1].bound
       }
   }
 }
@@ -78,22 +80,22 @@ spec fn is_absorbed(sum: Int, group: Group, held: Int, factor: Factor, value: In
     and own.allows(held)
     and factor.allows(value)
     and -group.bound <= sum <= group.bound
-    and congruent(sum, own.weight * held + factor.weight * value)
+    and congruent(sum, own.multiplier * held + factor.multiplier * value)
 }
 
 spec fn joined(low: Int, middle: Int, high: Int) -> Int {
   low + middle * (1 << limb_bits) + high * (1 << (2 * limb_bits))
 }
 
-spec fn are_limbs_of(limbs: [u32; 3], weight: Int) -> Bool {
+spec fn are_limbs_of(limbs: [u32; 3], multiplier: Int) -> Bool {
   (every limb in 0..3 { limbs[limb] < 1 << limb_bits })
-    and congruent(joined(limbs[0], limbs[1], limbs[2]), weight)
+    and congruent(joined(limbs[0], limbs[1], limbs[2]), multiplier)
 }
 
-// What shifting each value up by its bound adds to the weighted sum.
+// What shifting each value up by its bound adds to the exact sum.
 spec fn shift_of(own: Factor?, terms: [Term]) -> Int {
-  (if own is some(factor) { factor.weight * factor.bound } else { 0 })
-    + terms.sum(term => term.factor.weight * term.factor.bound)
+  (if own is some(factor) { factor.multiplier * factor.bound } else { 0 })
+    + terms.sum(term => term.factor.multiplier * term.factor.bound)
 }
 
 spec fn CutFactors.are_cut_from(self, own: Factor?, terms: [Term]) -> Bool {
@@ -107,7 +109,7 @@ spec fn CutFactors.are_cut_from(self, own: Factor?, terms: [Term]) -> Bool {
 // The most that one value adds to a limb's sum.
 const max_limb_product = 1 << 54
 
-// Lane `k` of the limbs' sums has the weighted sum of the shifted values, and hasn't wrapped.
+// Lane `k` of the limbs' sums has the exact sum of the shifted values, and hasn't wrapped.
 spec fn lane_holds(
   sums: [Row; 3],
   k: Int,
@@ -122,7 +124,7 @@ spec fn lane_holds(
     and (every limb in 0..3 { sums[limb][k] <= (terms.size + 1) * max_limb_product })
     and congruent(
       joined(sums[0][k], sums[1][k], sums[2][k]),
-      weighted_sum(own, held, terms, at) + shift_of(own, terms),
+      exact_sum(own, held, terms, at) + shift_of(own, terms),
     )
 }
 
@@ -135,7 +137,7 @@ spec fn CutFactor.has_added(self, value: Int, before: [Row; 3], after: [Row; 3],
     and congruent(
       joined(after[0][k], after[1][k], after[2][k])
         - joined(before[0][k], before[1][k], before[2][k]),
-      @whole.weight * value + @whole.weight * @whole.bound,
+      @whole.multiplier * value + @whole.multiplier * @whole.bound,
     )
 }
 
@@ -150,7 +152,7 @@ proof fn limb_products_add_up(cut: CutFactor, value: Int) {
       cut.limb_product(1, shifted),
       cut.limb_product(2, shifted),
     ),
-    cut.whole.weight * value + cut.whole.weight * cut.whole.bound,
+    cut.whole.multiplier * value + cut.whole.multiplier * cut.whole.bound,
   )
 
   (low, high) = (shifted % (1 << 32), shifted / (1 << 32))
