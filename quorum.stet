@@ -152,7 +152,7 @@ internal fn Quorum.into_total(take self, on_dropped: fn([Int])) -> List<Int> {
     }
 
     invariant every i in 0..size {
-      weighted(replies, factors, i) == weighted(all_replies, all_factors, i)
+      scaled_sum(replies, factors, i) == scaled_sum(all_replies, all_factors, i)
     }
 
     if factors[at].multiplier == 0 {
@@ -176,28 +176,27 @@ internal fn Quorum.into_total(take self, on_dropped: fn([Int])) -> List<Int> {
   total
 }
 
-// Solves for each reply's weight.
+// Solves for each reply's scale, which is its multiplier in the total. The round's weights are
+// already in the replies, and play no part in this.
 fn Quorum.factors(self) -> List<Factor> {
   claim @is_decoded_by(result)
   claim result.size == @replies.size
     and every at, factor in result { factor.bound == @replies[at].bound }
   claim never panics
 
-  by_worker = @round.scheme().weights(@missing())
-  weights = @replies.map(reply => by_worker[reply.worker])
-  proof weights_pass_the_check(self, by_worker)
+  by_worker = @round.scheme().scales(@missing())
+  scales = @replies.map(reply => by_worker[reply.worker])
+  proof scales_pass_the_check(self, by_worker)
 
-  // This costs little beside the vectors, and a wrong weight would give a total that's just noise.
-  if not @round.scheme().recovers_total(@replies.map(reply => reply.shares[..]), weights) {
-    panic("the weights count each partition once")
+  // This costs little beside the vectors, and a wrong scale would give a total that's just noise.
+  if not @round.scheme().recovers_total(@replies.map(reply => reply.shares[..]), scales) {
+    panic("the scales count each partition once")
   }
 
-  factors = List.filled_by(weights.size, at => Factor {
-    multiplier: weights[at],
-    bound: @replies[at].bound,
-  })
+  factors =
+    List.filled_by(scales.size, at => Factor { multiplier: scales[at], bound: @replies[at].bound })
 
-  prove factors.map(factor => factor.multiplier) == weights
+  prove factors.map(factor => factor.multiplier) == scales
   factors
 }
 
@@ -211,7 +210,10 @@ fn decode(edit total: [Int], own: Factor?, replies: [Reply], factors: [Factor]) 
   claim never panics
   claim every i, value in total {
     -field.max_magnitude <= value <= field.max_magnitude
-      and congruent(value, (own?.multiplier else 0) * old total[i] + weighted(replies, factors, i))
+      and congruent(
+        value,
+        (own?.multiplier else 0) * old total[i] + scaled_sum(replies, factors, i),
+      )
   }
 
   var terms = List<Term>()
@@ -222,7 +224,7 @@ fn decode(edit total: [Int], own: Factor?, replies: [Reply], factors: [Factor]) 
 
     invariant every i in 0..total.size {
       terms.sum(term => term.factor.multiplier * term.item(i))
-        == weighted(replies[..at], factors[..at], i)
+        == scaled_sum(replies[..at], factors[..at], i)
     }
 
     if factors[at].multiplier != 0 {

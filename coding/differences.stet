@@ -1,4 +1,4 @@
-// Divided differences over the field, which are why the code's weights work. This file is only here
+// Divided differences over the field, which are why the code's scales work. This file is only here
 // for its proofs.
 import ./field { congruent, prime }
 
@@ -20,23 +20,23 @@ pub spec fn gaps(points: [Int], x: Int) -> Int {
   }
 }
 
-// Whether the points differ, and each one's weight is the inverse of its gaps.
-pub spec fn are_weights(points: [Int], weights: [Int]) -> Bool {
-  weights.size < prime and points.all_distinct(x => x) and every x in points {
-    0 <= x < weights.size and congruent(gaps(points, x) * weights[x], 1)
+// Whether the points differ, and each one's scale is the inverse of its gaps.
+pub spec fn are_scales(points: [Int], scales: [Int]) -> Bool {
+  scales.size < prime and points.all_distinct(x => x) and every x in points {
+    0 <= x < scales.size and congruent(gaps(points, x) * scales[x], 1)
   }
 }
 
-pub spec fn difference(points: [Int], weights: [Int], zeros: [Int]) -> Int {
-  points.sum(x => (weights.get(x) else 0) * polynomial(zeros, x))
+pub spec fn difference(points: [Int], scales: [Int], zeros: [Int]) -> Int {
+  points.sum(x => (scales.get(x) else 0) * polynomial(zeros, x))
 }
 
 // Over n + 1 points, a polynomial's divided difference is its coefficient of x^n.
-pub proof fn difference_is_top_coefficient(points: [Int], weights: [Int], zeros: [Int]) {
-  require are_weights(points, weights), zeros.size < points.size
+pub proof fn difference_is_top_coefficient(points: [Int], scales: [Int], zeros: [Int]) {
+  require are_scales(points, scales), zeros.size < points.size
   decreases points.size + zeros.size
   claim congruent(
-    difference(points, weights, zeros),
+    difference(points, scales, zeros),
     if zeros.size + 1 == points.size { 1 } else { 0 },
   )
 
@@ -45,62 +45,62 @@ pub proof fn difference_is_top_coefficient(points: [Int], weights: [Int], zeros:
   } else {
     // Moving the last zero onto the first point takes away that point, and one degree.
     (first, second, rest) = (points[0], points[1], zeros[..max(zeros.size - 1, 0)])
-    drop_point(points, weights, rest, 0)
-    difference_is_top_coefficient(points.without(0), shifted(weights, first), rest)
+    drop_point(points, scales, rest, 0)
+    difference_is_top_coefficient(points.without(0), shifted(scales, first), rest)
     if zeros.last() is some(last) {
-      move_zero(points, weights, rest, last, first)
-      difference_is_top_coefficient(points, weights, rest)
-      field.congruent_multiples(difference(points, weights, rest), 0, first - last)
+      move_zero(points, scales, rest, last, first)
+      difference_is_top_coefficient(points, scales, rest)
+      field.congruent_multiples(difference(points, scales, rest), 0, first - last)
       prove zeros == rest + [last]
     } else {
       // With no zero to move, put one on each of two points, and compare.
-      drop_point(points, weights, rest, 1)
-      difference_is_top_coefficient(points.without(1), shifted(weights, second), rest)
-      move_zero(points, weights, rest, second, first)
-      field.factor_cancels(first - second, difference(points, weights, rest))
+      drop_point(points, scales, rest, 1)
+      difference_is_top_coefficient(points.without(1), shifted(scales, second), rest)
+      move_zero(points, scales, rest, second, first)
+      field.factor_cancels(first - second, difference(points, scales, rest))
     }
   }
 }
 
-proof fn move_zero(points: [Int], weights: [Int], zeros: [Int], from: Int, to: Int) {
+proof fn move_zero(points: [Int], scales: [Int], zeros: [Int], from: Int, to: Int) {
   decreases points.size
-  claim difference(points, weights, zeros + [from])
-    == difference(points, weights, zeros + [to]) + (to - from) * difference(points, weights, zeros)
+  claim difference(points, scales, zeros + [from])
+    == difference(points, scales, zeros + [to]) + (to - from) * difference(points, scales, zeros)
 
   if points.last() is some(x) {
-    move_zero(points[..points.size - 1], weights, zeros, from, to)
-    (weight, value) = (weights.get(x) else 0, polynomial(zeros, x))
+    move_zero(points[..points.size - 1], scales, zeros, from, to)
+    (scale, value) = (scales.get(x) else 0, polynomial(zeros, x))
     prove polynomial(zeros + [from], x) == value * (x - from)
     prove polynomial(zeros + [to], x) == value * (x - to)
   }
 }
 
-// The weights for the other points, once this one is dropped.
-spec fn shifted(weights: [Int], dropped: Int) -> [Int] {
-  range_list(0, weights.size).map(x => weights[x] * (x - dropped))
+// The scales for the other points, once this one is dropped.
+spec fn shifted(scales: [Int], dropped: Int) -> [Int] {
+  range_list(0, scales.size).map(x => scales[x] * (x - dropped))
 }
 
-proof fn drop_point(points: [Int], weights: [Int], zeros: [Int], at: Int) {
-  require are_weights(points, weights), 0 <= at < points.size
+proof fn drop_point(points: [Int], scales: [Int], zeros: [Int], at: Int) {
+  require are_scales(points, scales), 0 <= at < points.size
 
   spec fewer = points.without(at)
-  spec new_weights = shifted(weights, points[at])
-  claim are_weights(fewer, new_weights)
-  claim difference(fewer, new_weights, zeros) == difference(points, weights, zeros + [points[at]])
+  spec new_scales = shifted(scales, points[at])
+  claim are_scales(fewer, new_scales)
+  claim difference(fewer, new_scales, zeros) == difference(points, scales, zeros + [points[at]])
 
   prove every x in fewer {
-    0 <= x < weights.size and congruent(gaps(fewer, x) * new_weights[x], 1)
+    0 <= x < scales.size and congruent(gaps(fewer, x) * new_scales[x], 1)
   } by {
     gaps_without(points, at, x)
-    prove gaps(fewer, x) * new_weights[x] == gaps(points, x) * weights[x]
+    prove gaps(fewer, x) * new_scales[x] == gaps(points, x) * scales[x]
   }
 
   prove every x in fewer {
-    (new_weights.get(x) else 0) * polynomial(zeros, x)
-      == (weights.get(x) else 0) * polynomial(zeros + [points[at]], x)
+    (new_scales.get(x) else 0) * polynomial(zeros, x)
+      == (scales.get(x) else 0) * polynomial(zeros + [points[at]], x)
   }
 
-  sum_without(points, at, x => (weights.get(x) else 0) * polynomial(zeros + [points[at]], x))
+  sum_without(points, at, x => (scales.get(x) else 0) * polynomial(zeros + [points[at]], x))
 }
 
 proof fn gaps_without(points: [Int], at: Int, x: Int) {

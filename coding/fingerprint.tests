@@ -40,7 +40,7 @@ test "no two items' changes cancel, whether they're small or in high bits" {
   }
 }
 
-// Sums that are weighted by a polynomial in the index miss some of these, such as 1, -2 and 1.
+// Sums of each item times a polynomial in its index miss some of these, such as 1, -2 and 1.
 test "all the small changes to a few items give different fingerprints, however they're spaced" {
   gap = each(1, lanes, 2048)
   var seen = Set<u64>()

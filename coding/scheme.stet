@@ -1,5 +1,9 @@
 // The gradient code: who holds which partitions, how a worker combines them, and how the replies
-// are weighted.
+// are added up.
+//
+// Three numbers multiply a partial sum on its way to a total. Its *weight* is the caller's, and
+// stays in the total. A worker multiplies it by a *coefficient* too, and decoding multiplies the
+// whole reply by a *scale*. The scales are chosen so that the coefficients cancel.
 //
 // Partitions go round a ring, and each is held by overlap + 1 workers in a row. The ring is cut
 // into as many blocks as can have that many workers, and a worker's *point* is its place in its
@@ -18,14 +22,13 @@
 
 part proofs/scheme
 
-import ./differences { are_weights, gaps, polynomial }
+import ./differences { are_scales, gaps, polynomial }
 import ./field { Residue, congruent }
 
 // There are as many partitions as workers, and any `overlap` of the workers may be missing.
 pub data Scheme { workers: Size, overlap: Size } where overlap < workers
 
-// A reply contains one partition's partial sum times `weight` and times `coefficient`. The weight
-// is the round's, and stays in the total. The coefficient is the code's, and decoding takes it out.
+// A reply contains one partition's partial sum times `weight` and times `coefficient`.
 pub data Share { partition: Int, coefficient: Residue, weight: Int = 1 }
 
 pub fn Share.multiplier(self) -> Residue { field.multiply(@coefficient, @weight) }
@@ -115,19 +118,19 @@ fn Scheme.coefficient(self, worker: Int, partition: Int) -> Residue {
   product
 }
 
-// How many times the workers' replies, weighted so, count a partition.
-pub spec fn Scheme.count_of(self, partition: Int, weights: [Int]) -> Int {
-  range_list(0, weights.size).sum(worker => weights[worker] * @multiple_for(worker, partition))
+// How many times the workers' replies, scaled so, count a partition.
+pub spec fn Scheme.count_of(self, partition: Int, scales: [Int]) -> Int {
+  range_list(0, scales.size).sum(worker => scales[worker] * @multiple_for(worker, partition))
 }
 
-pub spec fn Scheme.is_decoded_by(self, weights: [Int]) -> Bool {
-  weights.size == @workers
-    and every partition in 0..@workers { congruent(@count_of(partition, weights), 1) }
+pub spec fn Scheme.is_decoded_by(self, scales: [Int]) -> Bool {
+  scales.size == @workers
+    and every partition in 0..@workers { congruent(@count_of(partition, scales), 1) }
 }
 
-// Returns the weight of each worker's reply, which is 0 if the total doesn't need it. At most
+// Returns the scale of each worker's reply, which is 0 if the total doesn't need it. At most
 // `overlap` workers may be missing.
-pub fn Scheme.weights(self, missing: [Int]) -> List<Residue> {
+pub fn Scheme.scales(self, missing: [Int]) -> List<Residue> {
   require every worker in missing { 0 <= worker < @workers }
   claim result.size == @workers and every worker in missing { result[worker] == 0 }
   claim if missing.size <= @overlap { @is_decoded_by(result) }
@@ -148,32 +151,32 @@ pub fn Scheme.weights(self, missing: [Int]) -> List<Residue> {
   proof blocks_fill_the_ring(self)
   chosen.truncate(@points() - @overlap)
 
-  by_point = weights_at(chosen, @points())
-  weights = List.filled_by(@workers, worker => by_point[@point(worker)])
-  prove if missing.size <= @overlap { @is_decoded_by(weights) } by {
-    prove every partition in 0..@workers { congruent(@count_of(partition, weights), 1) } by {
-      difference_counts_once(self, partition, chosen, by_point, weights)
+  by_point = scales_at(chosen, @points())
+  scales = List.filled_by(@workers, worker => by_point[@point(worker)])
+  prove if missing.size <= @overlap { @is_decoded_by(scales) } by {
+    prove every partition in 0..@workers { congruent(@count_of(partition, scales), 1) } by {
+      difference_counts_once(self, partition, chosen, by_point, scales)
     }
   }
 
-  weights
+  scales
 }
 
-// The weights of a divided difference over the chosen points, and 0 for the others.
-fn weights_at(chosen: [Int], points: Size) -> List<Residue> {
+// The scales of a divided difference over the chosen points, and 0 for the others.
+fn scales_at(chosen: [Int], points: Size) -> List<Residue> {
   proved require chosen.all_distinct(point => point), every point in chosen { 0 <= point < points }
-  claim result.size == points and are_weights(chosen, result)
-  claim every point, weight in result { weight == 0 or chosen.has(point) }
+  claim result.size == points and are_scales(chosen, result)
+  claim every point, scale in result { scale == 0 or chosen.has(point) }
 
-  var weights = List<Residue>.filled(points, 0)
+  var scales = List<Residue>.filled(points, 0)
   for at, point in chosen {
-    invariant every done in chosen[..at] { congruent(gaps(chosen, done) * weights[done], 1) }
+    invariant every done in chosen[..at] { congruent(gaps(chosen, done) * scales[done], 1) }
 
     product = product_of_gaps(chosen, point)
-    weights[point] = field.inverse(product)
+    scales[point] = field.inverse(product)
   }
 
-  weights
+  scales
 }
 
 fn product_of_gaps(chosen: [Int], point: Size) -> Residue {
@@ -197,38 +200,38 @@ pub spec fn multiple_of(partition: Int, shares: [Share]) -> Int {
   shares.sum(share => if share.partition == partition { share.coefficient } else { 0 })
 }
 
-pub spec fn times_counted(partition: Int, replies: [[Share]], weights: [Int]) -> Int {
-  require replies.size == weights.size
+pub spec fn times_counted(partition: Int, replies: [[Share]], scales: [Int]) -> Int {
+  require replies.size == scales.size
 
-  range_list(0, replies.size).sum(at => weights[at] * multiple_of(partition, replies[at]))
+  range_list(0, replies.size).sum(at => scales[at] * multiple_of(partition, replies[at]))
 }
 
-pub spec fn Scheme.counts_each_once(self, replies: [[Share]], weights: [Int]) -> Bool {
-  replies.size == weights.size
-    and every partition in 0..@workers { congruent(times_counted(partition, replies, weights), 1) }
+pub spec fn Scheme.counts_each_once(self, replies: [[Share]], scales: [Int]) -> Bool {
+  replies.size == scales.size
+    and every partition in 0..@workers { congruent(times_counted(partition, replies, scales), 1) }
 }
 
-// Whether replies with these shares, weighted so, add up to each partition exactly once.
-pub fn Scheme.recovers_total(self, replies: [[Share]], weights: [Residue]) -> Bool {
-  require replies.size == weights.size
-  claim result == @counts_each_once(replies, weights)
+// Whether replies with these shares, scaled so, add up to each partition exactly once.
+pub fn Scheme.recovers_total(self, replies: [[Share]], scales: [Residue]) -> Bool {
+  require replies.size == scales.size
+  claim result == @counts_each_once(replies, scales)
 
   var counts = List<Residue>.filled(@workers, 0)
   for at, shares in replies {
     invariant counts.size == @workers
     invariant every partition, count in counts {
-      congruent(count, times_counted(partition, replies[..at], weights[..at]))
+      congruent(count, times_counted(partition, replies[..at], scales[..at]))
     }
 
     spec before = counts
     for step, share in shares {
       invariant counts.size == @workers
       invariant every partition, count in counts {
-        congruent(count, before[partition] + weights[at] * multiple_of(partition, shares[..step]))
+        congruent(count, before[partition] + scales[at] * multiple_of(partition, shares[..step]))
       }
 
       edit count = counts[share.partition]
-      count = field.multiply_add(weights[at], share.coefficient, count)
+      count = field.multiply_add(scales[at], share.coefficient, count)
     }
   }
 

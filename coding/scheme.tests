@@ -2,7 +2,7 @@ expect Scheme { workers: 5, overlap: 2 }.partitions(4) == [4, 0, 1]
 
 test "with no overlap, a reply is the plain partial sum" {
   expect Scheme { workers: 3, overlap: 0 }.shares(2) == [Share { partition: 2, coefficient: 1 }]
-  expect Scheme { workers: 3, overlap: 0 }.weights([]) == [1, 1, 1]
+  expect Scheme { workers: 3, overlap: 0 }.scales([]) == [1, 1, 1]
 }
 
 test "each partition has one more holder than may be missing" {
@@ -17,11 +17,11 @@ fn recovers_without(scheme: Scheme, missing: [Int]) -> Bool {
   present =
     List.filled_by(scheme.workers, worker => worker).filter(worker => not missing.has(worker))
   shares = present.map(worker => scheme.shares(worker))
-  weights = scheme.weights(missing)
-  scheme.recovers_total(shares.map(list => list[..]), present.map(worker => weights[worker]))
+  scales = scheme.scales(missing)
+  scheme.recovers_total(shares.map(list => list[..]), present.map(worker => scales[worker]))
 }
 
-test "the weights count each partition once, whoever is missing" {
+test "the scales count each partition once, whoever is missing" {
   workers = each(1..=11)
   everyone = List.filled_by(workers, worker => worker)
   for set in 0..(1 << workers) - 1 {
@@ -30,11 +30,11 @@ test "the weights count each partition once, whoever is missing" {
   }
 }
 
-test "weights for the wrong missing workers, or too many, don't pass" {
+test "scales for the wrong missing workers, or too many, don't pass" {
   scheme = Scheme { workers: 5, overlap: 2 }
   shares = List.filled_by(3, worker => scheme.shares(worker))
-  expect scheme.recovers_total(shares.map(list => list[..]), scheme.weights([3, 4])[..3])
-  expect not scheme.recovers_total(shares.map(list => list[..]), scheme.weights([1, 4])[..3])
+  expect scheme.recovers_total(shares.map(list => list[..]), scheme.scales([3, 4])[..3])
+  expect not scheme.recovers_total(shares.map(list => list[..]), scheme.scales([1, 4])[..3])
   expect not recovers_without(scheme, [0, 1, 3])
 }
 
@@ -53,5 +53,5 @@ test "8 workers with an overlap of 2 have small coefficients, and 4 replies give
   scheme = Scheme { workers: 8, overlap: 2 }
   worker = each(0..8)
   expect scheme.shares(worker).all(share => share.coefficient.abs() <= 3)
-  expect scheme.weights([worker, (worker + each(1..8)) % 8]).count(weight => weight != 0) == 4
+  expect scheme.scales([worker, (worker + each(1..8)) % 8]).count(scale => scale != 0) == 4
 }

@@ -1,4 +1,4 @@
-// Why the weighted replies add up to the exact integer sum.
+// Why the scaled replies add up to the exact integer sum.
 part of quorum
 
 spec fn Quorum.is_decoded_by(self, factors: [Factor]) -> Bool {
@@ -8,22 +8,22 @@ spec fn Quorum.is_decoded_by(self, factors: [Factor]) -> Bool {
   )
 }
 
-// The weights that count each partition once over all the workers do so over those who replied.
-proof fn weights_pass_the_check(quorum: Quorum, by_worker: [Int]) {
+// The scales that count each partition once over all the workers do so over those who replied.
+proof fn scales_pass_the_check(quorum: Quorum, by_worker: [Int]) {
   spec code = quorum.round.scheme()
   spec shares = quorum.replies.map(reply => reply.shares[..])
-  spec weights = quorum.replies.map(reply => by_worker[reply.worker])
+  spec scales = quorum.replies.map(reply => by_worker[reply.worker])
 
   require code.is_decoded_by(by_worker)
-  require every worker, weight in by_worker {
-    weight == 0 or any reply in quorum.replies { reply.worker == worker }
+  require every worker, scale in by_worker {
+    scale == 0 or any reply in quorum.replies { reply.worker == worker }
   }
 
-  claim code.counts_each_once(shares, weights)
+  claim code.counts_each_once(shares, scales)
 
   senders = quorum.replies.map(reply => reply.worker)
   prove every partition in 0..code.workers {
-    congruent(times_counted(partition, shares, weights), 1)
+    congruent(times_counted(partition, shares, scales), 1)
   } by {
     counts = range_list(0, by_worker.size)
       .map(worker => by_worker[worker] * code.multiple_for(worker, partition))
@@ -31,7 +31,7 @@ proof fn weights_pass_the_check(quorum: Quorum, by_worker: [Int]) {
     prove counts.sum() == code.count_of(partition, by_worker)
     prove every end in 0..senders.size + 1 {
       congruent(
-        times_counted(partition, shares[..end], weights[..end]),
+        times_counted(partition, shares[..end], scales[..end]),
         senders[..end].sum(worker => counts[worker]),
       )
     } by {
@@ -40,15 +40,15 @@ proof fn weights_pass_the_check(quorum: Quorum, by_worker: [Int]) {
         field.congruent_multiples(
           multiple_of(partition, shares[end - 1]),
           code.multiple_for(senders[end - 1], partition),
-          weights[end - 1],
+          scales[end - 1],
         )
       }
     }
   }
 }
 
-// The exact weighted sum of one item of each reply.
-spec fn weighted(replies: [Reply], factors: [Factor], at: Int) -> Int {
+// The exact sum of one item of each reply, times the reply's scale.
+spec fn scaled_sum(replies: [Reply], factors: [Factor], at: Int) -> Int {
   require replies.size == factors.size
 
   range_list(0, replies.size)
@@ -58,8 +58,8 @@ spec fn weighted(replies: [Reply], factors: [Factor], at: Int) -> Int {
 proof fn without_one(replies: [Reply], factors: [Factor], index: Int, size: Int) {
   require 0 <= index < replies.size == factors.size
   claim every at in 0..size {
-    weighted(replies.swap_removed(index), factors.swap_removed(index), at)
-      == weighted(replies, factors, at)
+    scaled_sum(replies.swap_removed(index), factors.swap_removed(index), at)
+      == scaled_sum(replies, factors, at)
         - factors[index].multiplier * (replies[index].values.get(at) else 0)
   } by {
     products = range_list(0, replies.size)
@@ -69,7 +69,7 @@ proof fn without_one(replies: [Reply], factors: [Factor], index: Int, size: Int)
       .map(each => fewer_factors[each].multiplier * (fewer_replies[each].values.get(at) else 0))
     prove fewer == products.swap_removed(index)
     sum_swapped_out(products, index, product => product)
-    prove weighted(fewer_replies, fewer_factors, at) == fewer.sum()
+    prove scaled_sum(fewer_replies, fewer_factors, at) == fewer.sum()
   }
 }
 
@@ -84,7 +84,7 @@ proof fn decoding_is_exact(quorum: Quorum, factors: [Factor], total: [Int]) {
   require quorum.is_decoded_by(factors), total.size == quorum.round.vector_size()
   require every at, value in total {
     -field.max_magnitude <= value <= field.max_magnitude
-      and congruent(value, weighted(quorum.replies, factors, at))
+      and congruent(value, scaled_sum(quorum.replies, factors, at))
   }
 
   claim quorum.has_total(total)
@@ -235,7 +235,7 @@ proof fn replies_count_partitions(
 
   decreases replies.size
   claim congruent(
-    weighted(replies, factors, at),
+    scaled_sum(replies, factors, at),
     dot(counts_of(replies, factors, partial_sums.size), column_of(weights, partial_sums, at)),
   )
 
@@ -270,15 +270,15 @@ proof fn one_more_reply(replies: [Reply], factors: [Factor], partitions: Int) {
   }
 }
 
-proof fn counts_add(before: [Int], weight: Int, more: [Int], after: [Int], column: [Int]) {
+proof fn counts_add(before: [Int], scale: Int, more: [Int], after: [Int], column: [Int]) {
   require before.size == more.size == after.size == column.size
-  require every partition, count in after { count == before[partition] + weight * more[partition] }
+  require every partition, count in after { count == before[partition] + scale * more[partition] }
   decreases column.size
-  claim dot(after, column) == dot(before, column) + weight * dot(more, column)
+  claim dot(after, column) == dot(before, column) + scale * dot(more, column)
 
   if column.size > 0 {
     last = column.size - 1
-    counts_add(before[..last], weight, more[..last], after[..last], column[..last])
+    counts_add(before[..last], scale, more[..last], after[..last], column[..last])
     dot_of_last(before, column)
   }
 }

@@ -221,20 +221,20 @@ proof fn difference_counts_once(
   partition: Int,
   chosen: [Int],
   by_point: [Int],
-  weights: [Int],
+  scales: [Int],
 ) {
   require 0 <= partition < scheme.workers,
-    weights.size == scheme.workers,
+    scales.size == scheme.workers,
     by_point.size == scheme.point_count()
-  require chosen.size == scheme.point_count() - scheme.overlap, are_weights(chosen, by_point)
-  require every point, weight in by_point { weight == 0 or chosen.has(point) }
-  require every worker, weight in weights { by_point.get(scheme.point_of(worker)) == weight }
-  claim congruent(scheme.count_of(partition, weights), 1)
+  require chosen.size == scheme.point_count() - scheme.overlap, are_scales(chosen, by_point)
+  require every point, scale in by_point { scale == 0 or chosen.has(point) }
+  require every worker, scale in scales { by_point.get(scheme.point_of(worker)) == scale }
+  claim congruent(scheme.count_of(partition, scales), 1)
 
   (zeros, holders, held) =
     (scheme.zeros_of(partition), scheme.holders(partition), scheme.held_points(partition))
-  of_workers = range_list(0, weights.size)
-    .map(worker => weights[worker] * scheme.multiple_for(worker, partition))
+  of_workers = range_list(0, scales.size)
+    .map(worker => scales[worker] * scheme.multiple_for(worker, partition))
   of_points = range_list(0, by_point.size).map(point => by_point[point] * polynomial(zeros, point))
   holders_have_different_points(scheme, partition)
 
