@@ -3,7 +3,7 @@
 part proofs/round
 
 import tasks
-import ./coding/combine { Bound, Factor, Term }
+import ./coding/combine { Bound, BrokenBound, Factor, Fingerprinted, Term }
 import ./coding/field { congruent }
 import ./coding/fingerprint
 import ./coding/scheme { Scheme, Share }
@@ -340,6 +340,22 @@ internal fn Encoder.buffer(self) -> edit [Int] {
   if @done == 0 { @values[..] } else { @spare[..] }
 }
 
+// Where the partial sum that's in the buffer comes in its reply. Each is read just once, to be
+// tested against its bound, fingerprinted and multiplied.
+type Turn =
+  | only    // It's read where it lies.
+  | first   // It's left unread, since reading it with the second saves a pass over the values.
+  | second  // It's read along with the first.
+  | later   // It's read as it's added to those before it.
+
+fn Encoder.turn(self) -> Turn {
+  match @done {
+    0 => if @shares.size == 1 { :only } else { :first }
+    1 => :second
+    else => :later
+  }
+}
+
 // Takes in the partial sum that's in the buffer. After a failure, the reply has to be abandoned.
 internal fn Encoder.accept(edit self) fails BadPartialSum {
   proved require @round is some(begun) and @is_making(begun) and @has_inputs(begun)
@@ -360,33 +376,20 @@ internal fn Encoder.accept(edit self) fails BadPartialSum {
   round = @round else panic("a reply has been begun")
   spec input = @buffer()
 
-  // The first partial sum gets its factor when the second is added, if there is one.
   first = round.factor(@shares[0])
   {
-    if @shares.size == 1 {
-      @bound = combine.combine(edit @values, first, [], edit @fingerprints)
-    } else if @done > 0 {
-      own = if @done == 1 { first } else { Factor { multiplier: 1, bound: @bound } }
-      (from, to) = if @fingerprints.is_empty() {
-        (0, 0)
-      } else {
-        (if @done == 1 { 0 } else { @done }, @done + 1)
-      }
-
-      @bound = combine.absorb(
-        edit @values,
-        own,
-        edit @spare,
-        round.factor(@shares[@done]),
-        edit @fingerprints[from..to],
-      )
+    match @turn() {
+      :only => @bound = combine.combine(edit @values, first, [], edit @fingerprints)
+      :first => {}
+      :second => @absorb_spare(round, first, :both)
+      :later => @absorb_spare(round, Factor { multiplier: 1, bound: @bound }, :just_values)
     }
   } catch broken {
     share = @shares[if broken.is_in_term { @done } else { 0 }]
     fail :out_of_bounds(share.partition, broken.index, broken.value)
   }
 
-  proof if @done > 0 or @shares.size == 1 {
+  proof if @turn() is not :first {
     prove every at, value in @values {
       congruent(value, coded_item(@shares[..@done + 1], @inputs + [input], at))
     } by {
@@ -398,11 +401,24 @@ internal fn Encoder.accept(edit self) fails BadPartialSum {
   @done += 1
 }
 
+// Multiplies the values by `own`, and moves the partial sum that's in `spare` into them. The
+// fingerprints of the `unread` vectors are taken on the way, if the round compares its holders.
+fn Encoder.absorb_spare(edit self, round: Round, own: Factor, unread: Fingerprinted)
+    fails BrokenBound {
+  wanted = if @fingerprints.is_empty() { Fingerprinted.neither } else { unread }
+  factor = round.factor(@shares[@done])
+  absorbed = combine.absorb(edit @values, own, edit @spare, factor, wanted)
+  @bound = absorbed.bound
+  if absorbed.of_sum is some(found) { @fingerprints[0] = found }
+  if absorbed.of_values is some(found) { @fingerprints[@done] = found }
+}
+
 // Tests the partial sums that haven't been read yet, for a reply that's about to be abandoned.
 internal fn Encoder.untested_broken_bound(self) -> BadPartialSum? {
   round = @round else panic("a reply has been begun")
   (first, last) = (@shares[0], @shares[@done])
-  if @done == 1 and broken_bound(first.partition, @values, round.factor(first).bound) is some(bad) {
+  if @turn() is :second
+      and broken_bound(first.partition, @values, round.factor(first).bound) is some(bad) {
     return bad
   }
 

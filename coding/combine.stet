@@ -228,34 +228,45 @@ inline fn combine_tile(edit tile: [Int], groups: [Group], terms: [Term], start: 
   }
 }
 
+// Which of its two vectors `absorb` takes the fingerprints of.
+pub table Fingerprinted | has_sum: Bool | has_values: Bool {
+  neither               | false         | false
+  just_values           | false         | true
+  both                  | true          | true
+}
+
+// The bound of the new sum, and whichever fingerprints were asked for, of the vectors as they were.
+pub data Absorbed { bound: Bound, of_sum: u64?, of_values: u64? }
+
+// The fingerprints of a part of each vector. One that wasn't asked for is 0.
+type PartFingerprints { of_sum: u64 = 0, of_values: u64 = 0 }
+
 // Like `combine` with one term, which is left as zeros. Clearing it while it's in the cache saves a
 // trip to memory.
-//
-// `fingerprints` is empty, or gets that of `values`, or gets those of `sum` and `values`.
 pub fn absorb(
   edit sum: [Int],
   own: Factor,
   edit values: [Int],
   factor: Factor,
-  edit fingerprints: [u64],
-) -> Bound fails BrokenBound {
-  require values.size == sum.size, fingerprints.size <= 2
+  wanted: Fingerprinted,
+) -> Absorbed fails BrokenBound {
+  require values.size == sum.size
   spec terms = [Term { values: old values, factor }]
   claim never panics
   claim succeeds == every at in 0..sum.size { keeps_bounds(own, old sum[at], terms, at) }
   claim if succeeds {
     every at in 0..sum.size {
-      is_sum(sum[at], result, own, old sum[at], terms, at) and values[at] == 0
+      is_sum(sum[at], result.bound, own, old sum[at], terms, at) and values[at] == 0
     }
   }
 
-  claim if succeeds and fingerprints.size == 2 { fingerprints[0] == fingerprint.of(old sum, 0) }
-  claim if succeeds and fingerprints.last() is some(last) { last == fingerprint.of(old values, 0) }
+  claim if succeeds { is_fingerprint_if(wanted.has_sum, result.of_sum, old sum) }
+  claim if succeeds {
+    is_fingerprint_if(wanted.has_values, result.of_values, old values)
+  }
 
   group = Group.of(own, [Term { values, factor }])
-  count = fingerprints.size
-  spec vectors = [old sum, old values][2 - count..]
-  var failures = no_failures(sum.size), by_part = List.filled(failures.size, List<u64>())
+  var failures = no_failures(sum.size), by_part = List.filled(failures.size, PartFingerprints {})
   parallel.each_index(failures.size, number => {
     spec start = min(number * items_per_thread, sum.size)
 
@@ -270,26 +281,47 @@ pub fn absorb(
     }
 
     invariant every done in 0..number {
-      failures[done] is not none or are_of_part(by_part[done], vectors, done)
+      failures[done] is not none
+        or ((not wanted.has_sum or by_part[done].of_sum == of_part(old sum, done))
+          and (not wanted.has_values or by_part[done].of_values == of_part(old values, done)))
     }
 
     edit sum_part = sum.chunk_up_to(number, items_per_thread)
     edit part = values.chunk_up_to(number, items_per_thread)
     {
       by_part[number] =
-        absorb_part(edit sum_part, own, edit part, factor, group, number * items_per_thread, count)
+        absorb_part(edit sum_part, own, edit part, factor, group, number * items_per_thread, wanted)
     } catch broken {
       failures[number] = broken
     }
   })
 
   fail_with_first(failures)
-  join_fingerprints(edit fingerprints, by_part)
-  proof parts_add_up(fingerprints, by_part, vectors)
-  group.bound
+  whole = join_parts(by_part)
+  proof if wanted.has_sum { parts_make_whole(by_part.map(part => part.of_sum), old sum) }
+  proof if wanted.has_values {
+    parts_make_whole(by_part.map(part => part.of_values), old values)
+  }
+
+  Absorbed {
+    bound: group.bound,
+    of_sum: if wanted.has_sum { whole.of_sum } else { none },
+    of_values: if wanted.has_values { whole.of_values } else { none },
+  }
 }
 
-// Returns the last `count` of the fingerprints that `sum` and `values` had.
+fn join_parts(by_part: [PartFingerprints]) -> PartFingerprints {
+  claim result.of_sum == by_part.sum(part => part.of_sum) % (1 << 64)
+  claim result.of_values == by_part.sum(part => part.of_values) % (1 << 64)
+
+  var of_sum: u64 = 0, of_values: u64 = 0
+  for part in by_part {
+    (of_sum, of_values) = (of_sum +% part.of_sum, of_values +% part.of_values)
+  }
+
+  PartFingerprints { of_sum, of_values }
+}
+
 fn absorb_part(
   edit sum: [Int],
   own: Factor,
@@ -297,9 +329,9 @@ fn absorb_part(
   factor: Factor,
   group: Group,
   start: Size,
-  count: Size,
-) -> List<u64> fails BrokenBound {
-  proved require values.size == sum.size, start + sum.size <= Size.largest(), count <= 2
+  wanted: Fingerprinted,
+) -> PartFingerprints fails BrokenBound {
+  proved require values.size == sum.size, start + sum.size <= Size.largest()
   proved require group.own == own, group.suits([Term { values: [], factor }])
   claim succeeds
     == every i in 0..sum.size { own.allows(old sum[i]) and factor.allows(old values[i]) }
@@ -309,13 +341,10 @@ fn absorb_part(
     }
   }
 
-  claim if succeeds {
-    result.size == count
-      and (count < 2 or result[0] == fingerprint.of(old sum, start))
-      and (count < 1 or result[count - 1] == fingerprint.of(old values, start))
-  }
+  claim if succeeds and wanted.has_sum { result.of_sum == fingerprint.of(old sum, start) }
+  claim if succeeds and wanted.has_values { result.of_values == fingerprint.of(old values, start) }
 
-  stretch_size = if count == 0 { items_per_thread } else { tile_size }
+  stretch_size = if wanted is :neither { items_per_thread } else { tile_size }
   var of_sum: u64 = 0, of_values: u64 = 0, at: Size = 0
   while at < sum.size {
     decreases sum.size - at
@@ -324,15 +353,15 @@ fn absorb_part(
     }
 
     // Each stretch is fingerprinted before it's overwritten.
-    invariant count < 2 or of_sum == fingerprint.of((old sum)[..at], start)
-    invariant count < 1 or of_values == fingerprint.of((old values)[..at], start)
+    invariant not wanted.has_sum or of_sum == fingerprint.of((old sum)[..at], start)
+    invariant not wanted.has_values or of_values == fingerprint.of((old values)[..at], start)
 
     end = min(at + stretch_size, sum.size)
     prove sum[at..end] == (old sum)[at..end] and values[at..end] == (old values)[at..end]
     proof fingerprint.stretches_add_up(old sum, start, at, end)
     proof fingerprint.stretches_add_up(old values, start, at, end)
-    if count >= 2 { fingerprint.extend(edit of_sum, sum[at..end], start + at) }
-    if count >= 1 {
+    if wanted.has_sum { fingerprint.extend(edit of_sum, sum[at..end], start + at) }
+    if wanted.has_values {
       fingerprint.extend(edit of_values, values[at..end], start + at)
     }
 
@@ -343,7 +372,7 @@ fn absorb_part(
     at = end
   }
 
-  copy [of_sum, of_values][2 - count..]
+  PartFingerprints { of_sum, of_values }
 }
 
 fn absorb_stretch(edit sum: [Int], own: Factor, edit values: [Int], factor: Factor, group: Group)

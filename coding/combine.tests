@@ -51,11 +51,14 @@ fn expect_plain_answer(terms: [Term], size: Size) {
   expect fast_combine(terms, size, terms.size) == answer
   if not terms.is_empty() { expect combine_in_place(terms) == answer }
   [first, second] = terms else return
-  for count in 0..=2 {
-    var sum = copy first.values, values = copy second.values, fingerprints = places(count)
-    bound = absorb(edit sum, first.factor, edit values, second.factor, edit fingerprints)
-    expect fingerprints == fingerprints_of(terms.last_items(count))
-    expect sum.all(value => value.abs() <= bound)
+  (of_sum, of_values) =
+    (fingerprint.of_stretch(first.values, 0), fingerprint.of_stretch(second.values, 0))
+  for wanted in Fingerprinted.all {
+    var sum = copy first.values, values = copy second.values
+    absorbed = absorb(edit sum, first.factor, edit values, second.factor, wanted)
+    expect absorbed.of_sum == if wanted is :both { some(of_sum) } else { none }
+    expect absorbed.of_values == if wanted is :neither { none } else { some(of_values) }
+    expect sum.all(value => value.abs() <= absorbed.bound)
     expect some(sum) == answer and values.all(value => value == 0)
   }
 }
@@ -151,10 +154,8 @@ test "absorbing says which value broke its bound" {
 }
 
 fn failure_of_absorb(edit sum: [Int], edit values: [Int], factor: Factor) -> BrokenBound? {
-  var fingerprints = places(each(0, 2))
-  _ = absorb(edit sum, factor, edit values, factor, edit fingerprints) catch broken {
-    return broken
-  }
+  wanted = each(Fingerprinted.neither, Fingerprinted.both)
+  _ = absorb(edit sum, factor, edit values, factor, wanted) catch broken { return broken }
 
   none
 }

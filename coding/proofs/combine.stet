@@ -172,14 +172,22 @@ spec fn are_of_terms(fingerprints: [u64], terms: [Term], from: Int, to: Int) -> 
     and every which, found in fingerprints { found == of_range(terms[which].values, from, to) }
 }
 
-// Whether these are the fingerprints of one thread's part of each vector.
+// The fingerprint of one thread's part of a vector.
+spec fn of_part(values: [Int], number: Int) -> Int {
+  of_range(values, number * items_per_thread, min((number + 1) * items_per_thread, values.size))
+}
+
 spec fn are_of_part(fingerprints: [u64], vectors: [[Int]], number: Int) -> Bool {
-  fingerprints.size == vectors.size and every which, values in vectors {
-    fingerprints[which] == of_range(
-      values,
-      number * items_per_thread,
-      min((number + 1) * items_per_thread, values.size),
-    )
+  fingerprints.size == vectors.size
+    and every which, values in vectors { fingerprints[which] == of_part(values, number) }
+}
+
+// Whether this is the vector's fingerprint if that was wanted, and none if it wasn't.
+spec fn is_fingerprint_if(is_wanted: Bool, found: u64?, values: [Int]) -> Bool {
+  if found is some(whole) {
+    is_wanted and whole == fingerprint.of(values, 0)
+  } else {
+    not is_wanted
   }
 }
 
@@ -201,21 +209,22 @@ proof fn parts_add_up(fingerprints: [u64], by_part: [List<u64>], vectors: [[Int]
   require every number, found in by_part { are_of_part(found, vectors, number) }
   require every which, whole in fingerprints { whole == sum_of_parts(by_part, which) }
   claim every which, whole in fingerprints { whole == fingerprint.of(vectors[which], 0) } by {
-    first_parts_add_up(by_part, vectors, which)
+    parts_make_whole(by_part.map(found => found.get(which) else 0), vectors[which])
   }
 }
 
-proof fn first_parts_add_up(by_part: [List<u64>], vectors: [[Int]], which: Int) {
-  require 0 <= which < vectors.size, by_part.size <= vectors[which].size.ceil_div(items_per_thread)
-  require every number, found in by_part { are_of_part(found, vectors, number) }
-  decreases by_part.size
+// The fingerprints of a vector's first parts add up to that of the items in them.
+proof fn parts_make_whole(parts: [u64], values: [Int]) {
+  require parts.size <= values.size.ceil_div(items_per_thread)
+  require every number, found in parts { found == of_part(values, number) }
+  decreases parts.size
 
-  spec end = min(by_part.size * items_per_thread, vectors[which].size)
-  claim sum_of_parts(by_part, which) == of_range(vectors[which], 0, end)
+  spec end = min(parts.size * items_per_thread, values.size)
+  claim parts.sum() % (1 << 64) == of_range(values, 0, end)
 
-  if by_part.size > 0 {
-    last = by_part.size - 1
-    first_parts_add_up(by_part[..last], vectors, which)
-    ranges_add_up(vectors[which], 0, last * items_per_thread, end)
+  if parts.size > 0 {
+    last = parts.size - 1
+    parts_make_whole(parts[..last], values)
+    ranges_add_up(values, 0, last * items_per_thread, end)
   }
 }
