@@ -6,6 +6,7 @@
 //
 // With less overlap, a worker would have had just the first few of the same partitions. So a lower
 // overlap is judged by those alone, and not by the rest or by any lateness that they caused.
+import ./ending { Ending }
 
 type Timing {
   number: Int,
@@ -202,15 +203,13 @@ pub fn Delays.record_fault(edit self, number: Int, worker: Int, time: MonotonicT
   }
 }
 
-// Records that the newest round had enough replies, or was given up.
-pub fn Delays.record_end(edit self, now: MonotonicTime) {
-  @advance_to(now)
-  if edit @recent.last() is some(newest) { newest.status = :ended }
-}
-
-// Records that faults ended the newest round, without waiting for the other workers.
-pub fn Delays.record_loss(edit self) {
-  if edit @recent.last() is some(newest) { newest.status = :lost }
+// Records how the newest round ended.
+pub fn Delays.end_round(edit self, ending: Ending) {
+  edit newest = @recent.last() else return
+  match ending {
+    :in_time(now) | :given_up(now, _) => (newest.status, newest.open_until) = (:ended, now)
+    :lost_to_faults => newest.status = :lost
+  }
 }
 
 fn Delays.advance_to(edit self, now: MonotonicTime) {

@@ -80,7 +80,7 @@ test "workers that a lost round didn't wait for aren't taken to have stalled it"
   delays.observe(0, [10, 10, 10, 10])
   delays.observe(0, [none, none, none, none])
   delays.record_fault(2, 3)
-  delays.record_loss()
+  delays.end_round(:lost_to_faults)
   expect delays.choose_overlap(0, 3) == 1
 }
 
@@ -118,7 +118,7 @@ fn pace_of_fault(after: Duration?) -> Duration {
   var delays = Delays.new(1, 8)
   start = Clock.monotonic()
   delays.begin_round(1, 0, start)
-  delays.record_end(start + 20ms)
+  delays.end_round(:in_time(start + 20ms))
   delays.record_fault(1, 0, after.map(delay => start + delay))
   delays.begin_round(2, 0, start + 1s)
   delays.record(2, 0, 1, start + 1010ms)
@@ -344,12 +344,12 @@ test "the choices are the plain version's" (seed: u32) {
     }
 
     if has_faults and rng.below(4) == 0 {
-      fast.record_loss()
+      fast.end_round(:lost_to_faults)
       plain.lost_rounds.push(number)
       plain.is_open = false
     } else if rng.below(2) == 0 {
       end = start + 10ms * number + 1ms * rng.below(10)
-      fast.record_end(end)
+      fast.end_round(if number % 2 == 0 { :in_time(end) } else { :given_up(end, 1) })
       plain.see(end)
       plain.is_open = false
     }

@@ -16,6 +16,7 @@ pub module
 import tasks
 import ./coding/field
 import ./delays { Delays }
+import ./ending { Ending }
 import ./holders { is_disputed }
 import ./loss { are_in_worker_order }
 import ./plan { Plan, are_workable_weights }
@@ -63,6 +64,8 @@ pub unique type Coordinator {
       and are_in_worker_order(@faults)
       and are_among_missing(@faults, @replies)
       and every worker, is_in in @has_answered { is_in == is_among(worker, @replies, @faults) }
+  } else {
+    @replies.is_empty() and @faults.is_empty()
   }
 
 internal spec fn is_among(worker: Int, replies: [Reply], faults: [Fault]) -> Bool {
@@ -85,7 +88,7 @@ pub fn Coordinator.new(take config: Config) -> Coordinator fails BadConfig uses 
   checked = Plan.new(config)
   Coordinator {
     delays: Delays.new(checked.workers(), checked.rounds_to_remember()),
-    retries: Retries.new(checked.config.history),
+    retries: Retries.new(checked.max_overlap(), checked.config.history),
     has_answered: List.filled(checked.workers(), false),
     plan: Frozen.of(checked),
     latest: RoundId { run: tasks.Notify.new(), number: 0 },
@@ -142,17 +145,33 @@ fn Coordinator.open_round(
 
   @give_up(@latest, now)
   @latest.number += 1
-  (lowest, highest) = (@plan.config.min_overlap, @plan.max_overlap())
-  overlap = @retries.choose_overlap(@latest.number, @delays, lowest, highest)
+  overlap = @choose_overlap()
   @delays.begin_round(@latest.number, overlap, now)
 
   round = Round.new(@latest, overlap, @plan, weights)
   @open = round
   @has_answered.fill(false)
-  @faults.clear()
-  @replies.clear()
   @replies.reserve(@workers() - overlap)
   round
+}
+
+// The delays choose the latest round's overlap, unless timeouts call for a particular one.
+fn Coordinator.choose_overlap(self) -> Size {
+  claim @plan.config.min_overlap <= result <= @plan.max_overlap()
+
+  (lowest, highest) = (@plan.config.min_overlap, @plan.max_overlap())
+  match @retries.overlap_needed(@latest.number, @delays) {
+    some(needed) => needed.clamp(lowest, highest)
+    none => @delays.choose_overlap(lowest, highest)
+  }
+}
+
+// Every round ends here. Returns the round, and the replies and faults that it had.
+fn Coordinator.end_round(edit self, ending: Ending) -> (Round, List<Reply>, List<Fault>) {
+  round = @open.take() else panic("a round is open")
+  @delays.end_round(ending)
+  @retries.end_round(round.id.number, round.overlap, ending)
+  (round, replace(edit @replies, []), replace(edit @faults, []))
 }
 
 // Ends a round that has taken too long, if it's still open, and drops its replies. Beginning the
@@ -161,18 +180,13 @@ pub fn Coordinator.give_up(edit self, id: RoundId, now: MonotonicTime) {
   claim if id == @latest { @open is none } else { identical(self, old self) }
   claim @latest == old @latest and identical(@plan, old @plan)
 
-  if id != @latest { return }
-
-  round = @open.take() else return
-  missing = round.workers() - @replies.size
-  @delays.record_end(now)
-  @retries.record_given_up(id.number, missing, @plan.max_overlap())
-  @replies.clear()
+  if @is_open(id) { _ = @end_round(:given_up(now, @workers() - @replies.size)) }
 }
 
 // Takes a reply that arrived at `now`. Pass late ones too, since they show how slow their workers
-// are. `backlog` is how long an earlier round kept the worker from starting this one. Without it,
-// the overlap may stay higher than it need be. Don't take it off `now`, which would hide stalls.
+// are. `backlog` is how long an earlier round, or a wait for a core, kept the worker from starting
+// this one. Without it, the overlap may stay higher than it need be. Don't take it off `now`, which
+// would hide stalls.
 pub fn Coordinator.receive(
   edit self,
   take reply: Reply,
@@ -208,14 +222,15 @@ pub fn Coordinator.receive(
   if not @is_open(reply.round) { return :late }
   if @has_answered[reply.worker] { return :duplicate }
 
-  @has_answered[reply.worker] = true
-  @replies.push(reply)
-  if @open is some(open) and @replies.size < open.workers() - open.overlap { return :kept }
+  if @open is some(open) and @replies.size + 1 < open.workers() - open.overlap {
+    @has_answered[reply.worker] = true
+    @replies.push(reply)
+    return :kept
+  }
 
-  round = @open.take() else panic("the round is open")
-  @delays.record_end(now)
-  @retries.record_in_time(round.id.number, round.overlap)
-  enough = Quorum.new(round, replace(edit @replies, []), replace(edit @faults, []))
+  var (round, replies, faults) = @end_round(:in_time(now))
+  replies.push(reply)
+  enough = Quorum.new(round, replies, faults)
   if holders.find_dispute(enough) is some(dispute) { return :lost(dispute) }
   :complete(enough)
 }
@@ -272,15 +287,19 @@ pub fn Coordinator.report_fault(
   if not @is_foreign(id) { @delays.record_fault(id.number, fault.worker, now) }
   if not @is_open(id) { return :late }
 
-  @has_answered[fault.worker] = true
-  @faults.insert(@faults.partition_point(other => other.worker < fault.worker), fault)
-  if @open is some(open) and @faults.size <= open.overlap { return :kept }
+  if @open is some(open) and @faults.size < open.overlap {
+    @has_answered[fault.worker] = true
+    insert_in_worker_order(edit @faults, fault)
+    return :kept
+  }
 
-  @open = none
-  @replies.clear()
-  @delays.record_loss()
-  @retries.record_loss()
-  :lost(:faults(replace(edit @faults, [])))
+  var (_, _, faults) = @end_round(:lost_to_faults)
+  insert_in_worker_order(edit faults, fault)
+  :lost(:faults(faults))
+}
+
+fn insert_in_worker_order(edit faults: List<Fault>, take fault: Fault) {
+  faults.insert(faults.partition_point(other => other.worker < fault.worker), fault)
 }
 
 // Whether this round is another coordinator's.

@@ -5,6 +5,7 @@
 // again, and has to be covered. If too many did, they had too much work, in this round or an
 // earlier one. So the retries fall back to the least overlap that covers those who may have hung.
 import ./delays { Delays }
+import ./ending { Ending }
 
 // A short history makes timeouts no cheaper, so it doesn't shorten a hold below this many rounds.
 const min_hold = 32
@@ -24,18 +25,30 @@ type Streak {
 // Otherwise the delays could keep leading back to one that times out.
 type Hold { overlap: Size, length: Int, last_number: Int }
 
-pub type Retries { first_hold: Size, streak: Streak? = none, hold: Hold? = none }
+pub type Retries { max_overlap: Size, first_hold: Size, streak: Streak? = none, hold: Hold? = none }
 
-pub fn Retries.new(history: Size) -> Retries { Retries { first_hold: max(history, min_hold) } }
+pub fn Retries.new(max_overlap: Size, history: Size) -> Retries {
+  Retries { max_overlap, first_hold: max(history, min_hold) }
+}
 
-// Records that a round was given up with this many workers missing. The budget can cover `highest`.
-pub fn Retries.record_given_up(edit self, number: Int, missing: Int, highest: Size) {
+// Records how the newest round ended, which had this number and overlap.
+pub fn Retries.end_round(edit self, number: Int, overlap: Size, ending: Ending) {
+  match ending {
+    :in_time(_) => @end_streak(number, overlap)
+    :given_up(_, missing) => @extend_streak(number, missing)
+
+    // The next round isn't a retry, so that the delays can cover the workers who faulted.
+    :lost_to_faults => @streak = none
+  }
+}
+
+fn Retries.extend_streak(edit self, number: Int, missing: Int) {
   var streak = @streak else Streak { first_number: number }
   streak.missing = missing
   if streak.tries_left > 0 {
     // The last try is repeated until there are few enough missing to cover.
-    if streak.tries_left > 1 or missing <= highest { streak.tries_left -= 1 }
-  } else if missing > highest {
+    if streak.tries_left > 1 or missing <= @max_overlap { streak.tries_left -= 1 }
+  } else if missing > @max_overlap {
     streak.fallback_tries = max(1, 2 * streak.fallback_tries)
     streak.tries_left = streak.fallback_tries
   }
@@ -43,8 +56,8 @@ pub fn Retries.record_given_up(edit self, number: Int, missing: Int, highest: Si
   @streak = streak
 }
 
-// Records that a round had enough replies in time.
-pub fn Retries.record_in_time(edit self, number: Int, overlap: Size) {
+// A round with this overlap was in time, so it may be worth holding.
+fn Retries.end_streak(edit self, number: Int, overlap: Size) {
   streak = @streak.take() else return
   if edit @hold is some(hold) and streak.first_number <= hold.last_number {
     // The delays didn't lead to this streak, so it's no reason to do without them for longer.
@@ -63,29 +76,16 @@ fn Retries.hold_length(self, streak: Streak) -> Int {
   max(@first_hold, 2 * last.length)
 }
 
-// Records that a round was lost to faults. That ends a streak, so that the next round covers them.
-pub fn Retries.record_loss(edit self) { @streak = none }
-
-// Chooses this round's overlap, or leaves that to the delays if timeouts have no bearing on it.
-pub fn Retries.choose_overlap(
-  self,
-  number: Int,
-  delays: Delays,
-  lowest: Size,
-  highest: Size,
-) -> Size {
-  require lowest <= highest < delays.workers()
-  claim lowest <= result <= highest
-
+// Returns how many workers this round has to cover, or none if timeouts have no bearing on it.
+pub fn Retries.overlap_needed(self, number: Int, delays: Delays) -> Int? {
   if @streak is some(streak) {
     is_fallback = streak.tries_left > 0
-    cover = if is_fallback { delays.silent_or_faulty(streak.first_number) } else { streak.missing }
-    return cover.clamp(lowest, highest)
+    return if is_fallback { delays.silent_or_faulty(streak.first_number) } else { streak.missing }
   }
 
   if @hold is some(hold) and number <= hold.last_number {
-    return max(hold.overlap, delays.workers_to_cover()).clamp(lowest, highest)
+    return max(hold.overlap, delays.workers_to_cover())
   }
 
-  delays.choose_overlap(lowest, highest)
+  none
 }

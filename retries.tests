@@ -6,12 +6,20 @@ fn delays_with_one_silent() -> Delays {
   delays
 }
 
+fn Retries.give_up(edit self, number: Int, missing: Int) {
+  @end_round(number, 0, :given_up(Clock.monotonic(), missing))
+}
+
+fn Retries.succeed(edit self, number: Int, overlap: Size) {
+  @end_round(number, overlap, :in_time(Clock.monotonic()))
+}
+
 // Gives up rounds with this many workers missing, and returns the overlap that follows each.
 fn overlaps_after(missing: [Int]) -> List<Int> {
-  var retries = Retries.new(8)
+  var retries = Retries.new(3, 8)
   List.filled_by(missing.size, at => {
-    retries.record_given_up(at + 1, missing[at], 3)
-    retries.choose_overlap(at + 2, delays_with_one_silent(), 0, 3)
+    retries.give_up(at + 1, missing[at])
+    retries.overlap_needed(at + 2, delays_with_one_silent()) else panic("it's a retry")
   })
 }
 
@@ -27,15 +35,15 @@ test "however long no worker replies in time, that's one fallback" {
 // Gives up each of these rounds, and has the next one succeed with an overlap of 3. Returns how
 // many rounds after the last of those keep that overlap.
 fn hold_after(timeouts: [Int], history: Size = 8) -> Int {
-  var retries = Retries.new(history), next = 1
+  var retries = Retries.new(3, history), next = 1
   for number in timeouts {
-    retries.record_given_up(number, 3, 3)
-    retries.record_in_time(number + 1, 3)
+    retries.give_up(number, 3)
+    retries.succeed(number + 1, 3)
     next = number + 2
   }
 
   delays = delays_with_one_silent()
-  overlaps = List.filled_by(200, at => retries.choose_overlap(next + at, delays, 0, 3))
+  overlaps = List.filled_by(200, at => retries.overlap_needed(next + at, delays))
   overlaps.count(overlap => overlap == 3)
 }
 
@@ -50,11 +58,11 @@ test "an overlap is held only while timeouts keep coming back, and for longer ea
 test "a timeout during a hold doesn't lengthen it" { expect hold_after([1, 10, 20]) == 22 }
 
 test "a hold still covers a silent worker" {
-  var retries = Retries.new(8)
+  var retries = Retries.new(3, 8)
   for number in [1, 3] {
-    retries.record_given_up(number, 4, 3)
-    retries.record_in_time(number + 1, 0)
+    retries.give_up(number, 4)
+    retries.succeed(number + 1, 0)
   }
 
-  expect retries.choose_overlap(5, delays_with_one_silent(), 0, 3) == 1
+  expect retries.overlap_needed(5, delays_with_one_silent()) == 1
 }
