@@ -33,6 +33,7 @@ fn Timing.paces_with(self, overlap: Int) -> [Duration] { @paces[min(overlap, @ov
 // A worker's word that by `time` it had done this many partitions of round `number`, which it
 // started `backlog` late.
 type Report { number: Int, worker: Int, partitions: Int, time: MonotonicTime, backlog: Duration }
+  where partitions > 0
 
 // The worker's pace from when it got to the round.
 fn Report.own_pace(self, timing: Timing) -> Duration {
@@ -148,8 +149,12 @@ fn Delays.goes_on_after(self, report: Report) -> Bool {
   report.number == newest.number and newest.status is :open and report.partitions <= newest.overlap
 }
 
-// Where a round that has begun is in `recent`, unless it has been forgotten.
-fn Delays.position_of(self, number: Int) -> Size? { Size.of(number - @recent[0].number) }
+// Where a round is in `recent`, if it's remembered.
+fn Delays.position_of(self, number: Int) -> Size? {
+  oldest = try @recent.first()
+  at = number - oldest.number
+  if 0 <= at < @recent.size { at } else { none }
+}
 
 // Gives a worker its paces in the rounds that it left unfinished, on its way to the reported one.
 fn Delays.date_skipped_rounds(edit self, report: Report) {
