@@ -32,8 +32,14 @@ fn Timing.paces_with(self, overlap: Int) -> [Duration] { @paces[min(overlap, @ov
 
 // A worker's word that by `time` it had done this many partitions of round `number`, which it
 // started `backlog` late.
-type Report { number: Int, worker: Int, partitions: Int, time: MonotonicTime, backlog: Duration }
-  where partitions > 0
+type Report {
+  number: Int,
+  partitions: Int,
+  time: MonotonicTime,
+  backlog: Duration,
+  // Whether it has partitions left, in a round that's still open.
+  goes_on: Bool,
+} where partitions > 0
 
 // The worker's pace from when it got to the round.
 fn Report.own_pace(self, timing: Timing) -> Duration {
@@ -56,6 +62,10 @@ type Worker {
   // How many early partitions it had in the round that it began before that.
   previous_early_count: Size = 0,
 }
+
+// Whether a report on this round would count. Only a later round than its fault's can show that a
+// worker is well again.
+fn Worker.is_unheard_in(self, number: Int) -> Bool { number > max(@last_done, @last_fault) }
 
 // A worker has one round at a time, so it has finished, dropped or skipped all those before this.
 fn Worker.move_on_to(edit self, number: Int) {
@@ -122,81 +132,61 @@ pub fn Delays.record(
   require partitions > 0
 
   @advance_to(now)
-  report = Report { number, worker, partitions, time: now, backlog }
-  if not @is_news(report) { return }
+  newest = @recent.last() else return
+  edit reporter = @by_worker[worker]
+  if number > newest.number or not reporter.is_unheard_in(number) { return }
 
-  if number > @by_worker[worker].last_begun {
-    @date_skipped_rounds(report)
-    @by_worker[worker].move_on_to(number)
+  goes_on = number == newest.number and newest.status is :open and partitions <= newest.overlap
+  report = Report { number, partitions, time: now, backlog, goes_on }
+
+  // If the round has been forgotten then so have those before it, and there's nothing to time.
+  position = Size.of(@recent.size - 1 - (newest.number - number))
+  if number > reporter.last_begun {
+    if position is some(at) { reporter.date_skipped_rounds(edit @recent, at, report) }
+    reporter.move_on_to(number)
   }
 
-  goes_on = @goes_on_after(report)
-  @time_reported_round(report, goes_on)
-  if not goes_on { @by_worker[worker].last_done = number }
-  @by_worker[worker].busy_until = now
+  if position is some(at) { reporter.time_round(edit @recent[at], report) }
+  if not goes_on { reporter.last_done = number }
+  reporter.busy_until = now
 }
 
-// A report counts if its round has begun, and its worker isn't already done with that. Only a later
-// round than its fault's can show that a worker is well again.
-fn Delays.is_news(self, report: Report) -> Bool {
-  newest = @recent.last() else return false
-  reporter = @by_worker[report.worker]
-  max(reporter.last_fault, reporter.last_done) < report.number <= newest.number
-}
-
-fn Delays.goes_on_after(self, report: Report) -> Bool {
-  newest = @recent.last() else return false
-  report.number == newest.number and newest.status is :open and report.partitions <= newest.overlap
-}
-
-// Where a round is in `recent`, if it's remembered.
-fn Delays.position_of(self, number: Int) -> Size? {
-  oldest = try @recent.first()
-  at = number - oldest.number
-  if 0 <= at < @recent.size { at } else { none }
-}
-
-// Gives a worker its paces in the rounds that it left unfinished, on its way to the reported one.
-fn Delays.date_skipped_rounds(edit self, report: Report) {
-  reported = @position_of(report.number) else return
-  reporter = @by_worker[report.worker]
+// Gives the worker its paces in the rounds that it left unfinished, on its way to the one that it
+// has reported on, which is `recent[reported]`.
+fn Worker.date_skipped_rounds(self, edit recent: Deque<Timing>, reported: Size, report: Report) {
   var idle = 0s
   for at in reverse 0..reported {
-    if @recent[at].number <= reporter.last_done { break }
+    if recent[at].number <= @last_done { break }
 
-    (own_pace, next_start) = (report.own_pace(@recent[reported]), @recent[at + 1].start)
-    edit skipped = @recent[at]
-    rest = reporter.rest_after(skipped, next_start)
+    (own_pace, next_start) = (report.own_pace(recent[reported]), recent[at + 1].start)
+    edit skipped = recent[at]
+    rest = @rest_after(skipped, next_start)
     idle += rest
 
     // One wait would have ended the stall, so a skipped round counts only its own stretch of it.
     stretch = next_start - skipped.start - rest
     pace = min((report.time - skipped.start - idle) / report.partitions, own_pace + stretch)
-    for overlap in reporter.first_untimed_overlap(skipped.number)..=skipped.overlap {
-      skipped.add(overlap, reporter.early_paces.get(overlap) else pace)
+    for overlap in @first_untimed_overlap(skipped.number)..skipped.paces.size {
+      skipped.add(overlap, @early_paces.get(overlap) else pace)
     }
   }
 }
 
-// Gives a worker its pace in the reported round. If it goes on, that's only at the overlaps that
-// would have given it no more partitions than it has done.
-fn Delays.time_reported_round(edit self, report: Report, goes_on: Bool) {
-  at = @position_of(report.number) else return
-  edit timing = @recent[at]
-  edit reporter = @by_worker[report.worker]
-
+// Gives the worker its pace in the round that it has reported on. If it goes on, that's only at the
+// overlaps that would have given it no more partitions than it has done.
+fn Worker.time_round(edit self, edit timing: Timing, report: Report) {
   // A worker that's steadily slow starts up to one partition late, and only because of the overlap:
   // with less, the earlier round would have waited for it. So that much of a backlog isn't counted.
   // Any more is a stall, which may have held this round up.
   own_pace = report.own_pace(timing)
   pace = (report.time - timing.start - min(report.backlog, own_pace)) / report.partitions
 
-  last_overlap = if goes_on { report.partitions - 1 } else { timing.overlap }
-  for overlap in reporter.first_untimed_overlap(report.number)..=last_overlap {
-    timing.add(overlap, if reporter.would_be_free_with(overlap) { own_pace } else { pace })
+  timed_overlaps = if report.goes_on { report.partitions } else { timing.paces.size }
+  for overlap in @first_untimed_overlap(report.number)..timed_overlaps {
+    timing.add(overlap, if @would_be_free_with(overlap) { own_pace } else { pace })
   }
 
-  if goes_on { reporter.early_paces.grow_to(report.partitions, own_pace) }
+  if report.goes_on { @early_paces.grow_to(report.partitions, own_pace) }
 }
 
 // A fault has no pace, however quick it was. Its round is dated like one that the worker skipped.
