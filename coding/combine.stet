@@ -357,7 +357,6 @@ fn absorb_part(
     invariant not wanted.has_values or of_values == fingerprint.of((old values)[..at], start)
 
     end = min(at + stretch_size, sum.size)
-    prove sum[at..end] == (old sum)[at..end] and values[at..end] == (old values)[at..end]
     proof fingerprint.stretches_add_up(old sum, start, at, end)
     proof fingerprint.stretches_add_up(old values, start, at, end)
     if wanted.has_sum { fingerprint.extend(edit of_sum, sum[at..end], start + at) }

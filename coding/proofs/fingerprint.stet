@@ -98,6 +98,8 @@ proof fn mixing_is_undone(n: u64) {
   product_is_undone(shifted_in(once, 27), second_factor, second_inverse)
   shifts_are_undone(once)
   product_is_undone(shifted_in(n, 30), first_factor, first_inverse)
+
+  // Mixing begins with a shift, so that is the last thing to undo.
   shifts_are_undone(n)
 }
 
